@@ -1,0 +1,16 @@
+# Notes
+
+## Open questions
+SPEC.md is silent on these. Each has the answer that the package gives today.
+- **May a tenant guarantee its projects more than it's guaranteed itself?** Yes, if there's room that nobody else was promised. The extra is then held for it, like the rest.
+- **May a ceiling be lowered below what a folder holds or has promised?** No. A vendor who downgrades a plan has to have the folder emptied first.
+- **Do folders, names and empty files take room?** No, only a file's blocks do, so nothing limits how many a tenant makes.
+- **Is a budget inside another one "across budgets" for a hard link?** Yes, since the two have different chains. All of a file's names have the same nearest budget.
+
+## Rules that must always hold
+1. No folder ever holds more than its ceiling, and the volume never holds more than its capacity.
+2. My unused guarantee is there when I want it, whatever anyone else writes, moves or is promised.
+3. What a folder is told that it can still write is exact: that much fits, and one more block doesn't.
+4. A move that would break a ceiling or a promise is refused, and whatever is refused changes nothing.
+5. Each block is charged once, along one chain of budgets. No file ever has names in two budgets.
+6. A check visits only the enclosing budgets, however many files there are.
