@@ -1,0 +1,62 @@
+fn Tree.add_budget(edit self, parent: Id, budget: Budget) -> Id {
+  dir = @add(parent)
+  expect @check_budget(dir, budget) is none
+  @set_budget(dir, budget)
+  dir
+}
+
+fn Tree.fits(self, dir: Id, blocks: Int) -> Bool { @check(dir, Change.of_files(blocks)) is none }
+
+test "a neighbor can write only what wasn't promised" {
+  var tree = Tree.new(100)
+  acme = tree.add_budget(volume, Budget { guarantee: 60 })
+  bolt = tree.add(volume)
+  expect tree.available(acme) == 100 and tree.available(bolt) == 40
+  expect tree.fits(bolt, 40)
+  expect tree.check(bolt, Change.of_files(41))
+    == Blocked { at: volume, excess: Excess { blocks: 1, is_promised: true } }
+
+  tree.charge(bolt, Change.of_files(40))
+  expect tree.available(acme) == 60 and tree.available(bolt) == 0
+  expect tree.fits(acme, 60) and not tree.fits(acme, 61)
+}
+
+test "guarantees and ceilings nest" {
+  var tree = Tree.new(100)
+  acme = tree.add_budget(volume, Budget { ceiling: 70, guarantee: 50 })
+  web = tree.add_budget(acme, Budget { guarantee: 30 })
+  logs = tree.add_budget(acme, Budget { ceiling: 45 })
+  expect tree.available(web) == 70 and tree.available(logs) == 40
+
+  tree.charge(volume, Change.of_files(50))
+  expect tree.available(web) == 50 and tree.available(logs) == 20
+}
+
+test "a budget can be put above directories that are already there, and taken away" {
+  var tree = Tree.new(100)
+  top = tree.add(volume)
+  middle = tree.add(top)
+  inner = tree.add_budget(middle, Budget {})
+  leaf = tree.add(inner)
+  tree.charge(leaf, Change.of_files(10))
+  expect tree.check_budget(top, Budget { ceiling: 9 })?.at == top
+
+  tree.set_budget(top, Budget { ceiling: 15 })
+  expect tree.budget_of(middle) == top and tree.budget_of(leaf) == inner
+  expect tree.available(leaf) == 5
+
+  tree.set_budget(top, none)
+  expect tree.budget_of(middle) == volume and tree.available(leaf) == 90
+}
+
+test "removing a directory releases its guarantee and its id" {
+  var tree = Tree.new(100)
+  first = tree.add_budget(volume, Budget { guarantee: 60 })
+  second = tree.add(volume)
+  third = tree.add(volume)
+  tree.remove(first)
+  tree.remove(third)
+  expect tree.children(volume) == [second] and tree.available(second) == 100
+  expect tree.add(second) == third and tree.add(second) == first
+  expect tree.account(first).budget is none
+}
