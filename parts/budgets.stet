@@ -1,0 +1,37 @@
+part of tenantfs
+
+// `Budget { ceiling: 100, guarantee: 40 }`, in blocks. Either can be left out.
+pub type Budget = account.Budget
+
+// Gives a directory a budget, or replaces the one that it has. What the directory already holds and
+// has promised must fit under the ceiling, and the guarantee must fit in room that's really free.
+pub fn Volume.set_budget(edit self, dir: Dir, budget: Budget) fails Refusal {
+  id = @id_of(dir)
+  if budget.ceiling is some(ceiling) and budget.guarantee > ceiling {
+    fail Refusal.guarantee_over_ceiling
+  }
+
+  @refuse_if(@tree.check_budget(id, budget))
+  @tree.set_budget(id, budget)
+}
+
+// Takes away a directory's own budget, if it has one. The budgets inside it stay.
+pub fn Volume.clear_budget(edit self, dir: Dir) fails Refusal {
+  @tree.set_budget(@id_of(dir), none)
+}
+
+// A directory's own budget.
+pub fn Volume.budget(self, dir: Dir) -> Budget? fails Refusal { @tree.account(@id_of(dir)).budget }
+
+// The most blocks that can be written directly in a directory now, given every ceiling above it and
+// everyone else's guarantees. Room that's guaranteed to a directory inside it doesn't count.
+pub fn Volume.available(self, dir: Dir) -> Int fails Refusal { @tree.available(@id_of(dir)) }
+
+// The blocks that the files in a directory and below it take.
+pub fn Volume.used(self, dir: Dir) -> Int fails Refusal { @tree.account(@id_of(dir)).used }
+
+// The blocks that are held, and not yet written, for the guarantees on a directory and below it.
+pub fn Volume.reserved(self, dir: Dir) -> Int fails Refusal {
+  footprint = @tree.account(@id_of(dir)).footprint()
+  footprint.committed - footprint.used
+}

@@ -1,0 +1,46 @@
+part of tenantfs
+
+// Why a call was refused.
+pub type Refusal =
+  // The files alone would be over a ceiling, or over the volume's capacity.
+  | over_ceiling(Shortfall)
+  // The files would fit, but not along with all the room that's guaranteed.
+  | breaks_guarantee(Shortfall)
+  | guarantee_over_ceiling
+  | not_found
+  | already_exists
+  | not_empty
+  | bad_name
+  | stale_handle
+
+// `at` is the innermost directory whose ceiling is in the way, or none for the volume's capacity.
+// `blocks` is how much higher that would have to be. One that's further out may be in the way too.
+pub data Shortfall { at: Dir?, blocks: Int }
+
+Refusal is Shown {
+  fn text(self) -> Text {
+    match self {
+      :over_ceiling(shortfall) => "there's no room: {describe(shortfall)}"
+      :breaks_guarantee(shortfall) => "a guarantee couldn't be kept: {describe(shortfall)}"
+      :guarantee_over_ceiling => "a budget's guarantee can't be more than its ceiling"
+      :not_found => "nothing has that name"
+      :already_exists => "that name is taken"
+      :not_empty => "the directory isn't empty"
+      :bad_name => `a name can't be empty, "." or "..", or have a "/"`
+      :stale_handle => "the handle refers to something that has been removed"
+    }
+  }
+}
+
+fn describe(shortfall: Shortfall) -> Text {
+  limit = if shortfall.at is none { "the volume" } else { "a directory's ceiling" }
+  "{limit} is {shortfall.blocks.with_noun("block", "blocks")} short"
+}
+
+fn Volume.refuse_if(self, verdict: Blocked?) {
+  blocked = verdict else return
+  at = if blocked.at == tree.volume { none } else { some(@dir_for(blocked.at)) }
+  shortfall = Shortfall { at, blocks: blocked.excess.blocks }
+  if blocked.excess.is_promised { fail Refusal.breaks_guarantee(shortfall) }
+  fail Refusal.over_ceiling(shortfall)
+}
