@@ -5,7 +5,7 @@
 
 pub module
 
-part parts/refusal, parts/budgets
+part parts/refusal, parts/budgets, parts/files
 
 import ./core/account { Change }
 import ./core/tree { Blocked, Id, Tree }
@@ -14,24 +14,39 @@ import ./core/tree { Blocked, Id, Tree }
 // it came from, or a later copy of that volume.
 pub type Dir { id: Id, stamp: Int }
 
+// Refers to a file in the same way, under whichever names it has, until the last is removed.
+pub type File { id: FileId, stamp: Int }
+
 Dir is Equal
+File is Equal
+
+// What a name refers to.
+pub type Entry = dir(Dir) | file(File)
 
 // A handle is good while its stamp matches. No stamp is given out twice, and none is 0, so a handle
 // never finds whatever has taken the place of what it referred to.
 const removed = 0
 
-type Directory { stamp: Int, name: Text, entries: Map<Text, Id> = Map() }
+type Target = dir(Id) | file(FileId)
+
+type Directory { stamp: Int, name: Text, entries: Map<Text, Target> = Map() }
+
+// In bytes. With a block size of 1, every budget is in bytes.
+pub type BlockSize = Size where it >= 1
 
 pub type Volume {
   pub readonly capacity: Size,
+  pub readonly block_size: BlockSize,
   pub readonly root: Dir,
   tree: Tree,
   directories: SideTable<Id, Directory>,
+  files: List<FileRecord> = [],
+  vacant_files: List<FileId> = [],
   last_stamp: Int,
 }
 
 // Makes an empty volume of `capacity` blocks.
-pub fn Volume.new(capacity: Size) -> Volume {
+pub fn Volume.new(capacity: Size, block_size: BlockSize = 4096) -> Volume {
   var accounts = Tree.new(capacity)
   root = Dir { id: accounts.add(tree.volume), stamp: 1 }
 
@@ -39,7 +54,7 @@ pub fn Volume.new(capacity: Size) -> Volume {
   var directories = SideTable<Id, Directory>.new()
   directories.push(Directory { stamp: removed, name: "" })
   directories.push(Directory { stamp: root.stamp, name: "" })
-  Volume { capacity, root, tree: accounts, directories, last_stamp: root.stamp }
+  Volume { capacity, block_size, root, tree: accounts, directories, last_stamp: root.stamp }
 }
 
 // Makes an empty directory, which has no budget of its own.
@@ -55,30 +70,50 @@ pub fn Volume.make_dir(edit self, parent: Dir, name: Str) -> Dir fails Refusal {
     @directories[id] = directory
   }
 
-  @directories[parent_id].entries[name] = id
+  @directories[parent_id].entries[name] = :dir(id)
   @dir_for(id)
 }
 
-// Removes an empty directory, along with its budget.
+// Removes a file, or an empty directory along with its budget.
 pub fn Volume.remove(edit self, parent: Dir, name: Str) fails Refusal {
   parent_id = @id_of(parent)
-  id = @directories[parent_id].entries.get(name) else fail Refusal.not_found
-  if not @directories[id].entries.is_empty() { fail Refusal.not_empty }
+  match @target(parent_id, name) {
+    :file(id) => @free_file(id)
+    :dir(id) => {
+      if not @directories[id].entries.is_empty() { fail Refusal.not_empty }
+      @tree.remove(id)
+      @directories[id] = Directory { stamp: removed, name: "" }
+    }
+  }
 
-  @tree.remove(id)
-  @directories[id] = Directory { stamp: removed, name: "" }
   @directories[parent_id].entries.swap_remove(name)
+}
+
+// Finds what a name in a directory refers to, or a path from there such as "web/index.html".
+pub fn Volume.lookup(self, from: Dir, path: Str) -> Entry fails Refusal {
+  var found = Target.dir(@id_of(from))
+  for name in path.split('/') {
+    if name.is_empty() { continue }
+    :dir(parent) = found else fail Refusal.not_a_directory
+    found = @target(parent, name)
+  }
+
+  match found {
+    :dir(id) => :dir(@dir_for(id))
+    :file(id) => :file(@file_for(id))
+  }
 }
 
 // Finds a directory by its path from the root, such as "/acme/web".
 pub fn Volume.open_dir(self, path: Str) -> Dir fails Refusal {
-  var id = @root.id
-  for name in path.split('/') {
-    if name.is_empty() { continue }
-    id = @directories[id].entries.get(name) else fail Refusal.not_found
-  }
+  :dir(dir) = @lookup(@root, path) else fail Refusal.not_a_directory
+  dir
+}
 
-  @dir_for(id)
+// Finds a file by its path from the root, such as "/acme/web/index.html".
+pub fn Volume.open_file(self, path: Str) -> File fails Refusal {
+  :file(file) = @lookup(@root, path) else fail Refusal.not_a_file
+  file
 }
 
 // The names in a directory, in the order of their bytes.
@@ -96,6 +131,10 @@ pub fn Volume.path_of(self, dir: Dir) -> Text fails Refusal {
 
   names.reverse()
   "/{names.join("/")}"
+}
+
+fn Volume.target(self, parent: Id, name: Str) -> Target {
+  @directories[parent].entries.get(name) else fail Refusal.not_found
 }
 
 fn Volume.id_of(self, dir: Dir) -> Id {

@@ -9,6 +9,8 @@ pub type Refusal =
   | guarantee_over_ceiling
   | not_found
   | already_exists
+  | not_a_directory
+  | not_a_file
   | not_empty
   | bad_name
   | stale_handle
@@ -25,6 +27,8 @@ Refusal is Shown {
       :guarantee_over_ceiling => "a budget's guarantee can't be more than its ceiling"
       :not_found => "nothing has that name"
       :already_exists => "that name is taken"
+      :not_a_directory => "that's a file, and not a directory"
+      :not_a_file => "that's a directory, and not a file"
       :not_empty => "the directory isn't empty"
       :bad_name => `a name can't be empty, "." or "..", or have a "/"`
       :stale_handle => "the handle refers to something that has been removed"

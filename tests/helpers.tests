@@ -1,0 +1,16 @@
+import tenantfs { Budget, Dir, File, Volume }
+
+// A volume whose blocks are single bytes, so that sizes and budgets can be compared at a glance.
+pub fn volume_of(capacity: Size) -> Volume { Volume.new(capacity, block_size: 1) }
+
+pub fn add_budget(edit volume: Volume, parent: Dir, name: Str, budget: Budget) -> Dir {
+  dir = volume.make_dir(parent, name)
+  volume.set_budget(dir, budget)
+  dir
+}
+
+pub fn add_file(edit volume: Volume, parent: Dir, name: Str, size: Size) -> File {
+  file = volume.create_file(parent, name)
+  volume.resize(file, size)
+  file
+}
