@@ -8,6 +8,7 @@ pub module
 part parts/refusal, parts/budgets, parts/files
 
 import ./core/account { Change }
+import ./core/contents { Contents }
 import ./core/tree { Blocked, Id, Tree }
 
 // Refers to a directory wherever it's moved, until it's removed. Use it only with the volume that

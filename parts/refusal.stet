@@ -13,6 +13,7 @@ pub type Refusal =
   | not_a_file
   | not_empty
   | bad_name
+  | file_too_large
   | stale_handle
 
 // `at` is the innermost directory whose ceiling is in the way, or none for the volume's capacity.
@@ -31,6 +32,7 @@ Refusal is Shown {
       :not_a_file => "that's a directory, and not a file"
       :not_empty => "the directory isn't empty"
       :bad_name => `a name can't be empty, "." or "..", or have a "/"`
+      :file_too_large => "a file can't have more than 2^56 bytes"
       :stale_handle => "the handle refers to something that has been removed"
     }
   }

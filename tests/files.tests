@@ -72,3 +72,33 @@ test "the largest numbers don't overflow" {
   expect add_file(edit volume, inner, "more", most) fails :over_ceiling(shortfall)
     and shortfall == Shortfall { at: outer, blocks: most }
 }
+
+test "what's written reads back, and a gap reads as zeros and is charged for" {
+  var volume = volume_of(100)
+  file = volume.create_file(volume.root, "a")
+  volume.append(file, "hello")
+  volume.write(file, 7, "you")
+  volume.write(file, 0, "J")
+  volume.write(file, 50, "")
+  expect volume.read(file, 0, 99) == concat(["Jello", [0, 0], "you"])
+  expect volume.read(file, 11, 1).is_empty() and volume.used(volume.root) == 10
+}
+
+test "a write that doesn't fit leaves no part of itself, and a full file can be overwritten" {
+  var volume = volume_of(5)
+  file = volume.create_file(volume.root, "a")
+  volume.append(file, "hello")
+  expect volume.write(file, 3, "p me") fails :over_ceiling(Shortfall { at: none, blocks: 2 })
+  expect volume.write(file, 1 << 56, "!") fails :file_too_large
+  expect volume.read(file, 0, 9) == "hello".bytes
+  volume.write(file, 0, "howdy")
+  expect volume.read(file, 0, 9) == "howdy".bytes
+}
+
+test "a new file shows nothing of a removed one" {
+  var volume = volume_of(10)
+  volume.append(volume.create_file(volume.root, "a"), "secret")
+  volume.remove(volume.root, "a")
+  file = add_file(edit volume, volume.root, "b", 6)
+  expect volume.read(file, 0, 6) == [0; 6]
+}
