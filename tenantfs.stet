@@ -5,7 +5,7 @@
 
 pub module
 
-part parts/refusal, parts/budgets, parts/files
+part parts/refusal, parts/budgets, parts/files, parts/moves
 
 import ./core/account { Change }
 import ./core/contents { Contents }

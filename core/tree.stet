@@ -96,6 +96,38 @@ pub fn Tree.check(self, dir: Id, change: Change) -> Blocked? {
   none
 }
 
+// Returns none if taking `leaving` out of one directory and adding `arriving` to another would
+// break nothing. A budget that encloses both sees only the net change, so a move within a full
+// budget fits.
+pub fn Tree.check_transfer(self, from: Id, leaving: Change, to: Id, arriving: Change) -> Blocked? {
+  var source = @budget_of(from), source_depth = @budget_depth(source), loss = leaving.negated()
+  var target = @budget_of(to), target_depth = @budget_depth(target), gain = arriving
+  while source != target {
+    if source_depth >= target_depth {
+      loss = source.account.passed_up(loss)
+      source = source.enclosing
+      source_depth -= 1
+    } else {
+      if target.account.excess(gain) is some(excess) { return Blocked { at: target, excess } }
+      gain = target.account.passed_up(gain)
+      target = target.enclosing
+      target_depth -= 1
+    }
+  }
+
+  @check(target, gain.plus(loss))
+}
+
+fn Tree.budget_depth(self, budget: Id) -> Int {
+  var at = budget, depth = 0
+  while at != volume {
+    at = at.enclosing
+    depth += 1
+  }
+
+  depth
+}
+
 // Makes a change that has passed `check`.
 pub fn Tree.charge(edit self, dir: Id, change: Change) {
   var at = dir, rest = change
@@ -104,6 +136,32 @@ pub fn Tree.charge(edit self, dir: Id, change: Change) {
     if at == volume { break }
     at = at.parent
   }
+}
+
+// Makes a transfer that has passed `check_transfer`.
+pub fn Tree.transfer(edit self, from: Id, to: Id, change: Change) {
+  if from == to { return }
+
+  // In this order, no budget is over its ceiling in between.
+  @charge(from, change.negated())
+  @charge(to, change)
+}
+
+// Whether `dir` is `top`, or is somewhere below it.
+pub fn Tree.is_inside(self, dir: Id, top: Id) -> Bool {
+  var at = dir
+  while at != top and at != volume { at = at.parent }
+  at == top
+}
+
+// Gives a directory a parent that isn't inside it. Its footprint must have passed `check_transfer`.
+pub fn Tree.move(edit self, dir: Id, parent: Id) {
+  @transfer(dir.parent, parent, dir.account.footprint())
+  @leave_parent(dir)
+  dir.parent = parent
+  dir.enclosing = @budget_of(parent)
+  @join_parent(dir)
+  @repoint_below(dir)
 }
 
 // Returns none if this directory could have this budget in place of the one that it has.

@@ -7,6 +7,7 @@ pub type Refusal =
   // The files would fit, but not along with all the room that's guaranteed.
   | breaks_guarantee(Shortfall)
   | guarantee_over_ceiling
+  | into_itself
   | not_found
   | already_exists
   | not_a_directory
@@ -26,6 +27,7 @@ Refusal is Shown {
       :over_ceiling(shortfall) => "there's no room: {describe(shortfall)}"
       :breaks_guarantee(shortfall) => "a guarantee couldn't be kept: {describe(shortfall)}"
       :guarantee_over_ceiling => "a budget's guarantee can't be more than its ceiling"
+      :into_itself => "a directory can't be moved inside itself"
       :not_found => "nothing has that name"
       :already_exists => "that name is taken"
       :not_a_directory => "that's a file, and not a directory"

@@ -1,0 +1,71 @@
+import tenantfs { Budget, Shortfall }
+import ./helpers { add_budget, add_file, volume_of }
+
+test "a moved folder is charged to its new budget, and so is what's written there later" {
+  var volume = volume_of(100)
+  acme = add_budget(edit volume, volume.root, "acme", Budget { ceiling: 50 })
+  bolt = add_budget(edit volume, volume.root, "bolt", Budget { ceiling: 30 })
+  deep = volume.make_dir(volume.make_dir(acme, "work"), "deep")
+  file = add_file(edit volume, deep, "data", 31)
+  expect volume.move(acme, "work", bolt, "job") fails :over_ceiling(shortfall)
+    and shortfall == Shortfall { at: bolt, blocks: 1 }
+  expect volume.list(bolt).is_empty() and volume.used(acme) == 31
+
+  volume.resize(file, 20)
+  volume.move(acme, "work", bolt, "job")
+  expect volume.path_of(deep) == "/bolt/job/deep"
+    and volume.open_file("/bolt/job/deep/data") == file
+  expect volume.used(acme) == 0 and volume.used(bolt) == 20 and volume.available(deep) == 10
+  expect volume.resize(file, 31) fails :over_ceiling(_)
+}
+
+test "an empty folder can't move where the guarantees inside it couldn't be kept" {
+  var volume = volume_of(100)
+  small = add_budget(edit volume, volume.root, "small", Budget { ceiling: 10 })
+  group = volume.make_dir(volume.root, "group")
+  _ = add_budget(edit volume, group, "project", Budget { guarantee: 11 })
+  expect volume.move(volume.root, "group", small, "group") fails :breaks_guarantee(shortfall)
+    and shortfall == Shortfall { at: small, blocks: 1 }
+}
+
+test "moving a file out of a guarantee needs room, since the guarantee stays" {
+  var volume = volume_of(100)
+  acme = add_budget(edit volume, volume.root, "acme", Budget { guarantee: 60 })
+  _ = add_file(edit volume, acme, "data", 41)
+  expect volume.move(acme, "data", volume.root, "data") fails :breaks_guarantee(Shortfall {
+    at: none,
+    blocks: 1,
+  })
+}
+
+test "moving a file into a guarantee frees shared room" {
+  var volume = volume_of(100)
+  acme = add_budget(edit volume, volume.root, "acme", Budget { guarantee: 60 })
+  _ = add_file(edit volume, volume.root, "data", 40)
+  volume.move(volume.root, "data", acme, "data")
+  expect volume.available(volume.root) == 40
+}
+
+test "a move between two projects of a full tenant fits" {
+  var volume = volume_of(100)
+  acme = add_budget(edit volume, volume.root, "acme", Budget { ceiling: 50 })
+  web = add_budget(edit volume, acme, "web", Budget {})
+  api = add_budget(edit volume, acme, "api", Budget {})
+  _ = add_file(edit volume, web, "data", 50)
+  expect volume.available(api) == 0
+  volume.check_move(web, "data", api, "data")
+  expect volume.used(api) == 0
+  volume.move(web, "data", api, "data")
+  expect volume.used(web) == 0 and volume.used(api) == 50
+}
+
+test "a directory can't move inside itself, or onto a name that's taken" {
+  var volume = volume_of(100)
+  outer = volume.make_dir(volume.root, "outer")
+  inner = volume.make_dir(outer, "inner")
+  expect volume.move(volume.root, "outer", each(outer, inner), "x") fails :into_itself
+  expect volume.move(outer, "inner", volume.root, "outer") fails :already_exists
+  expect volume.move(outer, "inner", outer, "a/b") fails :bad_name
+  volume.move(outer, "inner", outer, "inner")
+  expect volume.list(outer) == ["inner"]
+}
