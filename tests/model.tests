@@ -1,0 +1,130 @@
+// A slow, obvious volume, written from SPEC.md. It keeps no totals. It makes each change on a copy,
+// and then looks over the whole of that copy for a broken rule. Its blocks are single bytes.
+
+pub type Route = List<Text>
+
+pub data Limits { ceiling: Int?, guarantee: Int }
+
+pub data Folder { route: Route, limits: Limits? = none }
+
+// `file` is a position in `sizes`.
+pub data Name { route: Route, file: Int }
+
+pub data Model {
+  capacity: Int,
+  folders: List<Folder> = [Folder { route: [] }],
+  names: List<Name> = [],
+  sizes: List<Int> = [],
+}
+
+pub type Action =
+  | make_dir(Route)
+  | create_file(Route)
+  | remove(Route)
+  | resize(Route, Size)
+  | set_limits(Route, Limits?)
+  | move(Route, Route)
+
+// `invalid` is any refusal that isn't about space.
+pub type Outcome = done | invalid | no_room
+
+pub fn parent_of(route: [Text]) -> [Text] { route[..route.size - 1] }
+
+pub fn is_under(route: [Text], top: [Text]) -> Bool { route.first_items(top.size) == top }
+
+pub fn Model.perform(edit self, action: Action) -> Outcome {
+  var next = copy self
+  if not next.change(action) { return :invalid }
+  if not next.has_room() { return :no_room }
+  self = next
+  :done
+}
+
+// Makes the change whatever the budgets say. Returns false if it makes no sense.
+fn Model.change(edit self, action: Action) -> Bool {
+  match action {
+    :make_dir(route) => {
+      if @has(route) { return false }
+      @folders.push(Folder { route })
+    }
+    :create_file(route) => {
+      if @has(route) { return false }
+      @names.push(Name { route, file: @sizes.size })
+      @sizes.push(0)
+    }
+    :remove(route) => {
+      if not @has(route) or @routes().count(other => is_under(other, route)) > 1 { return false }
+      @folders.retain(folder => folder.route != route)
+      @names.retain(name => name.route != route)
+    }
+    :resize(route, size) => {
+      file = @file_at(route) else return false
+      @sizes[file] = size
+    }
+    :set_limits(route, limits) => {
+      if limits is some(given) and given.guarantee > (given.ceiling else given.guarantee) {
+        return false
+      }
+
+      for edit folder in @folders {
+        if folder.route == route { folder.limits = limits }
+      }
+    }
+    :move(from, to) => {
+      if not @has(from) { return false }
+      if from == to { return true }
+      if @has(to) or is_under(to, from) { return false }
+      for edit folder in @folders { folder.route = rerouted(folder.route, from, to) }
+      for edit name in @names { name.route = rerouted(name.route, from, to) }
+    }
+  }
+
+  true
+}
+
+fn rerouted(route: [Text], from: [Text], to: [Text]) -> Route {
+  if is_under(route, from) { to + route[from.size..] } else { route }
+}
+
+pub fn Model.routes(self) -> List<Route> {
+  @folders.map(folder => folder.route) + @names.map(name => name.route)
+}
+
+fn Model.has(self, route: [Text]) -> Bool { @routes().any(other => other == route) }
+
+fn Model.file_at(self, route: [Text]) -> Int? {
+  @names.first_where(name => name.route == route)?.file
+}
+
+pub fn Model.used(self, top: [Text]) -> Int {
+  @names.filter(name => is_under(name.route, top)).sum(name => @sizes[name.file])
+}
+
+// What this folder would hold if everyone in it wrote just enough to use up their guarantees.
+pub fn Model.owed(self, top: Folder) -> Int {
+  var total = @used(top.route)
+  for inner in @folders {
+    if inner.route.size == top.route.size + 1 and is_under(inner.route, top.route) {
+      total += @owed(inner) - @used(inner.route)
+    }
+  }
+
+  max(total, top.limits?.guarantee else 0)
+}
+
+// Every promise can be kept at once, without breaking a ceiling.
+fn Model.has_room(self) -> Bool {
+  @owed(@folders[0]) <= @capacity and @folders.all(folder => {
+    limits = folder.limits else return true
+    ceiling = limits.ceiling else return true
+    @owed(folder) <= ceiling
+  })
+}
+
+// Whether a new file of this size could be written in this folder.
+pub fn Model.fits(self, route: [Text], size: Int) -> Bool {
+  var next = copy self
+  next.names.push(Name { route: route + ["new file"], file: @sizes.size })
+  next.sizes.push(size)
+  next.has_room()
+}
