@@ -9,6 +9,8 @@ part parts/refusal, parts/budgets, parts/files, parts/moves
 
 import ./core/account { Change }
 import ./core/contents { Contents }
+import ./core/places { Places }
+import ./core/ties { Ties }
 import ./core/tree { Blocked, Id, Tree }
 
 // Refers to a directory wherever it's moved, until it's removed. Use it only with the volume that
@@ -40,6 +42,7 @@ pub type Volume {
   pub readonly block_size: BlockSize,
   pub readonly root: Dir,
   tree: Tree,
+  ties: Ties = Ties.new(),
   directories: SideTable<Id, Directory>,
   files: List<FileRecord> = [],
   vacant_files: List<FileId> = [],
@@ -75,11 +78,12 @@ pub fn Volume.make_dir(edit self, parent: Dir, name: Str) -> Dir fails Refusal {
   @dir_for(id)
 }
 
-// Removes a file, or an empty directory along with its budget.
+// Removes a file's name, and the file along with its last one. Or removes an empty directory, along
+// with its budget.
 pub fn Volume.remove(edit self, parent: Dir, name: Str) fails Refusal {
   parent_id = @id_of(parent)
   match @target(parent_id, name) {
-    :file(id) => @free_file(id)
+    :file(id) => @drop_name(id, parent_id)
     :dir(id) => {
       if not @directories[id].entries.is_empty() { fail Refusal.not_empty }
       @tree.remove(id)

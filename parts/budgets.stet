@@ -5,12 +5,14 @@ pub type Budget = account.Budget
 
 // Gives a directory a budget, or replaces the one that it has. What the directory already holds and
 // has promised must fit under the ceiling, and the guarantee must fit in room that's really free.
+// No file may have a name inside it and another outside.
 pub fn Volume.set_budget(edit self, dir: Dir, budget: Budget) fails Refusal {
   id = @id_of(dir)
   if budget.ceiling is some(ceiling) and budget.guarantee > ceiling {
     fail Refusal.guarantee_over_ceiling
   }
 
+  if @ties.is_crossed(id) { fail Refusal.link_across_budgets }
   @refuse_if(@tree.check_budget(id, budget))
   @tree.set_budget(id, budget)
 }
@@ -27,7 +29,8 @@ pub fn Volume.budget(self, dir: Dir) -> Budget? fails Refusal { @tree.account(@i
 // everyone else's guarantees. Room that's guaranteed to a directory inside it doesn't count.
 pub fn Volume.available(self, dir: Dir) -> Int fails Refusal { @tree.available(@id_of(dir)) }
 
-// The blocks that the files in a directory and below it take.
+// The blocks that the files in a directory and below it take. A file with names in several of one
+// budget's directories counts in just one of them.
 pub fn Volume.used(self, dir: Dir) -> Int fails Refusal { @tree.account(@id_of(dir)).used }
 
 // The blocks that are held, and not yet written, for the guarantees on a directory and below it.

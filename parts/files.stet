@@ -2,19 +2,32 @@ part of tenantfs
 
 type FileId = index of Volume.files
 
-// `home` is the directory that the file's blocks are charged to.
-type FileRecord { stamp: Int, home: Id, contents: Contents = Contents.new() }
+type FileRecord { stamp: Int, places: Places, contents: Contents = Contents.new() }
 
 // Makes an empty file, which takes no blocks.
 pub fn Volume.create_file(edit self, parent: Dir, name: Str) -> File fails Refusal {
   home = @id_of(parent)
   @check_new_name(home, name)
 
-  record = FileRecord { stamp: @next_stamp(), home }
+  record = FileRecord { stamp: @next_stamp(), places: Places.new(home) }
   id = @vacant_files.pop() else FileId(@files.size)
   if Int(id) == @files.size { @files.push(record) } else { @files[id] = record }
   @directories[home].entries[name] = :file(id)
   @file_for(id)
+}
+
+// Gives a file another name, which is a hard link. It costs nothing, and has to have the same
+// nearest budget as the file's other names.
+pub fn Volume.link(edit self, file: File, parent: Dir, name: Str) fails Refusal {
+  id = @file_id_of(file)
+  dir = @id_of(parent)
+  @check_new_name(dir, name)
+  if @tree.budget_of(dir) != @tree.budget_of(@files[id].places.home) {
+    fail Refusal.link_across_budgets
+  }
+
+  @files[id].places.add(dir, edit @ties, @tree)
+  @directories[dir].entries[name] = :file(id)
 }
 
 // A file's size in bytes.
@@ -26,7 +39,7 @@ pub fn Volume.size_of(self, file: File) -> Size fails Refusal {
 // read as zeros.
 pub fn Volume.resize(edit self, file: File, size: Size) fails Refusal {
   id = @file_id_of(file)
-  home = @files[id].home
+  home = @files[id].places.home
   change = Change.of_files(size.ceil_div(@block_size) - @blocks_of(id))
   @refuse_if(@tree.check(home, change))
   @tree.charge(home, change)
@@ -53,10 +66,18 @@ pub fn Volume.read(self, file: File, offset: Size, count: Size) -> List<u8> fail
   @files[@file_id_of(file)].contents.read(offset, count)
 }
 
-fn Volume.free_file(edit self, id: FileId) {
-  @tree.charge(@files[id].home, Change.of_files(-@blocks_of(id)))
-  @files[id] = FileRecord { stamp: removed, home: tree.volume }
-  @vacant_files.push(id)
+// Accounts for one of a file's names leaving a directory. The caller removes the entry.
+fn Volume.drop_name(edit self, id: FileId, dir: Id) {
+  blocks = Change.of_files(@blocks_of(id))
+  old_home = @files[id].places.home
+  if @files[id].places.has_several_names() {
+    @files[id].places.remove(dir, edit @ties, @tree)
+    @tree.transfer(old_home, @files[id].places.home, blocks)
+  } else {
+    @tree.charge(old_home, blocks.negated())
+    @files[id] = FileRecord { stamp: removed, places: Places.new(tree.volume) }
+    @vacant_files.push(id)
+  }
 }
 
 fn Volume.blocks_of(self, id: FileId) -> Int { @files[id].contents.size.ceil_div(@block_size) }

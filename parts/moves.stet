@@ -1,18 +1,20 @@
 part of tenantfs
 
 // Moves or renames a file or a directory. A directory takes its own budget and those inside it
-// along. If the result would break any ceiling or guarantee, nothing moves.
+// along. If the result would break any ceiling or guarantee, or leave a file with names in two
+// budgets, nothing moves.
 pub fn Volume.move(edit self, from: Dir, name: Str, to: Dir, new_name: Str) fails Refusal {
   @check_move(from, name, to, new_name)
 
   moved = @target(from.id, name)
   match moved {
     :file(id) => {
-      @tree.transfer(from.id, to.id, Change.of_files(@blocks_of(id)))
-      @files[id].home = to.id
+      old_home = @files[id].places.home
+      @files[id].places.move(from.id, to.id, edit @ties, @tree)
+      @tree.transfer(old_home, @files[id].places.home, Change.of_files(@blocks_of(id)))
     }
     :dir(id) => {
-      @tree.move(id, to.id)
+      if from != to { @ties.move(edit @tree, id, to.id) }
       @directories[id].name = new_name
     }
   }
@@ -30,10 +32,22 @@ pub fn Volume.check_move(self, from: Dir, name: Str, to: Dir, new_name: Str) fai
   @check_new_name(destination, new_name)
   if moved is :dir(id) and @tree.is_inside(destination, id) { fail Refusal.into_itself }
 
+  // Within one budget, no budget's totals change and no hard link is split.
+  if @tree.budget_of(source) == @tree.budget_of(destination) { return }
+  if @is_linked_outside(moved) { fail Refusal.link_across_budgets }
+
   footprint = match moved {
     :file(id) => Change.of_files(@blocks_of(id))
     :dir(id) => @tree.account(id).footprint()
   }
 
   @refuse_if(@tree.check_transfer(source, footprint, destination, footprint))
+}
+
+// Whether moving this would leave behind another name for a file that moves.
+fn Volume.is_linked_outside(self, moved: Target) -> Bool {
+  match moved {
+    :file(id) => @files[id].places.has_several_names()
+    :dir(id) => @ties.is_crossed(id)
+  }
 }

@@ -6,6 +6,8 @@ pub type Refusal =
   | over_ceiling(Shortfall)
   // The files would fit, but not along with all the room that's guaranteed.
   | breaks_guarantee(Shortfall)
+  // A file would have names in two budgets.
+  | link_across_budgets
   | guarantee_over_ceiling
   | into_itself
   | not_found
@@ -26,6 +28,7 @@ Refusal is Shown {
     match self {
       :over_ceiling(shortfall) => "there's no room: {describe(shortfall)}"
       :breaks_guarantee(shortfall) => "a guarantee couldn't be kept: {describe(shortfall)}"
+      :link_across_budgets => "a file can't have names in two budgets"
       :guarantee_over_ceiling => "a budget's guarantee can't be more than its ceiling"
       :into_itself => "a directory can't be moved inside itself"
       :not_found => "nothing has that name"

@@ -54,13 +54,14 @@ fn random_action(edit rng: Rng, model: Model) -> Action {
   fresh = folder + [["a", "b", "c"][rng.below(3)]]
   existing = rng.choice(model.routes()[1..]) else fresh
   file = rng.choice(model.names)?.route else fresh
-  match rng.below(20) {
+  match rng.below(23) {
     0..=2 if model.folders.size < 10 => :make_dir(fresh)
     3..=4 => :create_file(fresh)
-    5 => :remove(existing)
-    6..=9 => :resize(file, rng.below(14))
-    10..=11 => :set_limits(folder, random_limits(edit rng))
-    12 => :set_limits(folder, none)
+    5..=6 => :remove(existing)
+    7..=10 => :resize(file, rng.below(14))
+    11..=12 => :set_limits(folder, random_limits(edit rng))
+    13..=14 => :link(file, fresh)
+    15 => :set_limits(folder, none)
     else => :move(existing, fresh)
   }
 }
@@ -74,6 +75,7 @@ fn outcome(edit volume: Volume, action: Action) -> Outcome {
   perform(edit volume, action) catch refusal {
     return match refusal {
       :over_ceiling(_) | :breaks_guarantee(_) => :no_room
+      :link_across_budgets => :split
       else => :invalid
     }
   }
@@ -85,6 +87,8 @@ fn perform(edit volume: Volume, action: Action) {
   match action {
     :make_dir(route) => _ = volume.make_dir(holder(volume, route), last_name(route))
     :create_file(route) => _ = volume.create_file(holder(volume, route), last_name(route))
+    :link(from, to) =>
+      volume.link(volume.open_file(from.join("/")), holder(volume, to), last_name(to))
     :remove(route) => volume.remove(holder(volume, route), last_name(route))
     :resize(route, size) => volume.resize(volume.open_file(route.join("/")), size)
     :set_limits(route, some(limits)) => volume.set_budget(dir_at(volume, route), budget_for(limits))
@@ -103,8 +107,10 @@ fn expect_same(volume: Volume, model: Model) {
     expect volume.list(dir) == inside.map(route => Text(last_name(route))).sorted()
     expect route_of(volume, dir) == folder.route
     expect volume.budget(dir) == folder.limits.map(budget_for)
-    expect volume.used(dir) == model.used(folder.route)
-    expect volume.used(dir) + volume.reserved(dir) == model.owed(folder)
+    expect volume.reserved(dir) == model.owed(folder) - model.used(folder.route)
+
+    // A file that's also named outside a plain folder may be counted there instead.
+    expect 0 <= model.used(folder.route) - volume.used(dir) <= model.shared(folder.route)
 
     available = volume.available(dir)
     expect model.fits(folder.route, available) and not model.fits(folder.route, available + 1)

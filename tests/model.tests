@@ -20,13 +20,14 @@ pub data Model {
 pub type Action =
   | make_dir(Route)
   | create_file(Route)
+  | link(Route, Route)
   | remove(Route)
   | resize(Route, Size)
   | set_limits(Route, Limits?)
   | move(Route, Route)
 
-// `invalid` is any refusal that isn't about space.
-pub type Outcome = done | invalid | no_room
+// `invalid` is any refusal that isn't about budgets.
+pub type Outcome = done | invalid | split | no_room
 
 pub fn parent_of(route: [Text]) -> [Text] { route[..route.size - 1] }
 
@@ -35,6 +36,7 @@ pub fn is_under(route: [Text], top: [Text]) -> Bool { route.first_items(top.size
 pub fn Model.perform(edit self, action: Action) -> Outcome {
   var next = copy self
   if not next.change(action) { return :invalid }
+  if next.has_split_file() { return :split }
   if not next.has_room() { return :no_room }
   self = next
   :done
@@ -51,6 +53,11 @@ fn Model.change(edit self, action: Action) -> Bool {
       if @has(route) { return false }
       @names.push(Name { route, file: @sizes.size })
       @sizes.push(0)
+    }
+    :link(from, to) => {
+      file = @file_at(from) else return false
+      if @has(to) { return false }
+      @names.push(Name { route: to, file })
     }
     :remove(route) => {
       if not @has(route) or @routes().count(other => is_under(other, route)) > 1 { return false }
@@ -96,8 +103,28 @@ fn Model.file_at(self, route: [Text]) -> Int? {
   @names.first_where(name => name.route == route)?.file
 }
 
+// What the files with a name in this folder take, counting each once.
 pub fn Model.used(self, top: [Text]) -> Int {
-  @names.filter(name => is_under(name.route, top)).sum(name => @sizes[name.file])
+  files = Set.of(@names.filter(name => is_under(name.route, top)).map(name => name.file))
+  files.keys().sum(file => @sizes[file])
+}
+
+// What the files take that have a name in this folder and another outside it.
+pub fn Model.shared(self, top: [Text]) -> Int {
+  inside = Set.of(@names.filter(name => is_under(name.route, top)).map(name => name.file))
+  outside = Set.of(@names.filter(name => not is_under(name.route, top)).map(name => name.file))
+  inside.intersection(outside).keys().sum(file => @sizes[file])
+}
+
+// Whether some budget has one of a file's names, but not all of them.
+fn Model.has_split_file(self) -> Bool {
+  @folders.any(
+    folder => folder.limits is not none and @names.any(one => @names.any(other => {
+      one.file == other.file
+        and is_under(one.route, folder.route)
+        and not is_under(other.route, folder.route)
+    }))
+  )
 }
 
 // What this folder would hold if everyone in it wrote just enough to use up their guarantees.
