@@ -1,12 +1,25 @@
 part of tenantfs
 
+// What a move does when its new name is taken. Only a file can replace, or be replaced.
+pub type IfTaken = refuse | replace
+
 // Moves or renames a file or a directory. A directory takes its own budget and those inside it
 // along. If the result would break any ceiling or guarantee, or leave a file with names in two
 // budgets, nothing moves.
-pub fn Volume.move(edit self, from: Dir, name: Str, to: Dir, new_name: Str) fails Refusal {
-  @check_move(from, name, to, new_name)
-
+pub fn Volume.move(
+  edit self,
+  from: Dir,
+  name: Str,
+  to: Dir,
+  new_name: Str,
+  if_taken: IfTaken = :refuse,
+) fails Refusal {
+  @check_move(from, name, to, new_name, if_taken)
   moved = @target(from.id, name)
+  if from == to and name == new_name { return }
+
+  // What's replaced goes first, since the move may need its room.
+  if @directories[to.id].entries.get(new_name) is some(:file(id)) { @drop_name(id, to.id) }
   match moved {
     :file(id) => {
       old_home = @files[id].places.home
@@ -24,15 +37,22 @@ pub fn Volume.move(edit self, from: Dir, name: Str, to: Dir, new_name: Str) fail
 }
 
 // Fails just as `move` would, and moves nothing.
-pub fn Volume.check_move(self, from: Dir, name: Str, to: Dir, new_name: Str) fails Refusal {
+pub fn Volume.check_move(
+  self,
+  from: Dir,
+  name: Str,
+  to: Dir,
+  new_name: Str,
+  if_taken: IfTaken = :refuse,
+) fails Refusal {
   source = @id_of(from)
   destination = @id_of(to)
   moved = @target(source, name)
   if source == destination and name == new_name { return }
-  @check_new_name(destination, new_name)
+  freed = @room_freed(moved, destination, new_name, if_taken)
   if moved is :dir(id) and @tree.is_inside(destination, id) { fail Refusal.into_itself }
 
-  // Within one budget, no budget's totals change and no hard link is split.
+  // Within one budget, no budget's totals grow and no hard link is split.
   if @tree.budget_of(source) == @tree.budget_of(destination) { return }
   if @is_linked_outside(moved) { fail Refusal.link_across_budgets }
 
@@ -41,7 +61,20 @@ pub fn Volume.check_move(self, from: Dir, name: Str, to: Dir, new_name: Str) fai
     :dir(id) => @tree.account(id).footprint()
   }
 
-  @refuse_if(@tree.check_transfer(source, footprint, destination, footprint))
+  arriving = footprint.plus(Change.of_files(-freed))
+  @refuse_if(@tree.check_transfer(source, footprint, destination, arriving))
+}
+
+// Fails unless the move may have this name. Returns the blocks that it frees by taking it.
+fn Volume.room_freed(self, moved: Target, dir: Id, name: Str, if_taken: IfTaken) -> Int {
+  if if_taken == :replace
+      and moved is :file(_)
+      and @directories[dir].entries.get(name) is some(:file(id)) {
+    return if @files[id].places.has_several_names() { 0 } else { @blocks_of(id) }
+  }
+
+  @check_new_name(dir, name)
+  0
 }
 
 // Whether moving this would leave behind another name for a file that moves.

@@ -54,7 +54,7 @@ fn random_action(edit rng: Rng, model: Model) -> Action {
   fresh = folder + [["a", "b", "c"][rng.below(3)]]
   existing = rng.choice(model.routes()[1..]) else fresh
   file = rng.choice(model.names)?.route else fresh
-  match rng.below(23) {
+  match rng.below(26) {
     0..=2 if model.folders.size < 10 => :make_dir(fresh)
     3..=4 => :create_file(fresh)
     5..=6 => :remove(existing)
@@ -62,6 +62,8 @@ fn random_action(edit rng: Rng, model: Model) -> Action {
     11..=12 => :set_limits(folder, random_limits(edit rng))
     13..=14 => :link(file, fresh)
     15 => :set_limits(folder, none)
+    16..=17 => :replace(file, rng.choice(model.names)?.route else fresh)
+    18 => :replace(existing, fresh)
     else => :move(existing, fresh)
   }
 }
@@ -95,6 +97,15 @@ fn perform(edit volume: Volume, action: Action) {
     :set_limits(route, none) => volume.clear_budget(dir_at(volume, route))
     :move(from, to) => {
       volume.move(holder(volume, from), last_name(from), holder(volume, to), last_name(to))
+    }
+    :replace(from, to) => {
+      volume.move(
+        holder(volume, from),
+        last_name(from),
+        holder(volume, to),
+        last_name(to),
+        :replace,
+      )
     }
   }
 }

@@ -25,6 +25,7 @@ pub type Action =
   | resize(Route, Size)
   | set_limits(Route, Limits?)
   | move(Route, Route)
+  | replace(Route, Route)
 
 // `invalid` is any refusal that isn't about budgets.
 pub type Outcome = done | invalid | split | no_room
@@ -83,6 +84,10 @@ fn Model.change(edit self, action: Action) -> Bool {
       if @has(to) or is_under(to, from) { return false }
       for edit folder in @folders { folder.route = rerouted(folder.route, from, to) }
       for edit name in @names { name.route = rerouted(name.route, from, to) }
+    }
+    :replace(from, to) => {
+      if from != to and @file_at(from) is not none { @names.retain(name => name.route != to) }
+      return @change(:move(from, to))
     }
   }
 

@@ -69,3 +69,37 @@ test "a directory can't move inside itself, or onto a name that's taken" {
   volume.move(outer, "inner", outer, "inner")
   expect volume.list(outer) == ["inner"]
 }
+
+test "a file that replaces another can use its room, unless another name keeps it" {
+  var volume = volume_of(100)
+  live = add_budget(edit volume, volume.root, "live", Budget { ceiling: 10 })
+  current = add_file(edit volume, live, "site", 8)
+  draft = add_file(edit volume, volume.root, "draft", 10)
+  expect volume.move(volume.root, "draft", live, "site") fails :already_exists
+
+  volume.link(current, live, "backup")
+  expect volume.move(volume.root, "draft", live, "site", :replace) fails :over_ceiling(_)
+  expect volume.open_file("/live/site") == current
+
+  volume.remove(live, "backup")
+  volume.move(volume.root, "draft", live, "site", :replace)
+  expect volume.open_file("/live/site") == draft and volume.used(volume.root) == 10
+  expect volume.size_of(current) fails :stale_handle
+}
+
+test "a file that replaces itself isn't lost" {
+  var volume = volume_of(100)
+  file = add_file(edit volume, volume.root, "a", 8)
+  volume.move(volume.root, "a", volume.root, "a", :replace)
+  volume.link(file, volume.root, "b")
+  volume.move(volume.root, "a", volume.root, "b", :replace)
+  expect volume.list(volume.root) == ["b"] and volume.size_of(file) == 8
+}
+
+test "a directory neither replaces nor is replaced" {
+  var volume = volume_of(100)
+  _ = volume.make_dir(volume.root, "dir")
+  _ = volume.create_file(volume.root, "file")
+  expect volume.move(volume.root, "dir", volume.root, "file", :replace) fails :already_exists
+  expect volume.move(volume.root, "file", volume.root, "dir", :replace) fails :already_exists
+}
