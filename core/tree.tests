@@ -1,3 +1,5 @@
+import random
+
 fn Tree.add_budget(edit self, parent: Id, budget: Budget) -> Id {
   dir = @add(parent)
   expect @check_budget(dir, budget) is none
@@ -59,4 +61,41 @@ test "removing a directory releases its guarantee and its id" {
   expect tree.children(volume) == [second] and tree.available(second) == 100
   expect tree.add(second) == third and tree.add(second) == first
   expect tree.account(first).budget is none
+}
+
+// A copy that has only the budgets around these directories, and their links to the next ones up.
+// Every other link leads out of the list, so a check that followed one would panic.
+fn Tree.only_budgets_around(self, dirs: [Id]) -> Tree {
+  nowhere = Id(@nodes.size)
+  lost = Node { parent: nowhere, enclosing: nowhere, account: Account.new() }
+  var nodes = List.filled(@nodes.size, lost)
+  for dir in dirs { nodes[Int(dir)].enclosing = @nodes[dir].enclosing }
+  for id: Id, node in @nodes {
+    if node.account.budget is not none and dirs.any(dir => @is_inside(dir, id)) {
+      nodes[Int(id)] = Node { ..node, parent: nowhere }
+    }
+  }
+
+  Tree { nodes, families: SideTable.new() }
+}
+
+test "a check visits only the enclosing budgets" (seed: u32) {
+  var rng = random.new(seed), tree = Tree.new(100), dirs: List<Id> = [volume]
+  for _ in 0..30 {
+    dir = tree.add(dirs[rng.between(dirs.size / 2, dirs.size - 1)])
+    dirs.push(dir)
+    budget = Budget { ceiling: rng.between(20, 90), guarantee: rng.below(20) }
+    if rng.chance(0.3) and tree.check_budget(dir, budget) is none { tree.set_budget(dir, budget) }
+    tree.charge(dir, Change.of_files(rng.below(min(tree.available(dir), 5) + 1)))
+  }
+
+  for from in dirs {
+    to = dirs[rng.below(dirs.size)]
+    bare = tree.only_budgets_around([from, to])
+    write = Change.of_files(rng.below(60))
+    held = Change.of_files(tree.account(from).used)
+    expect bare.available(to) == tree.available(to)
+    expect bare.check(to, write) == tree.check(to, write)
+    expect bare.check_transfer(from, held, to, held) == tree.check_transfer(from, held, to, held)
+  }
 }
