@@ -1,0 +1,72 @@
+// Volumes that are too large for the other tests: very many files, very deep budgets, and very many
+// names for one file. Work that grew with the square of any of these wouldn't finish.
+import tenantfs { Budget, Volume }
+
+fn verify(what: Str, holds: Bool) {
+  if not holds { panic("wrong answer: {what}") }
+}
+
+fn many_files() {
+  count = 1_000_000
+  var volume = Volume.new(10 * count)
+  roomy = volume.make_dir(volume.root, "roomy")
+  tight = volume.make_dir(volume.root, "tight")
+  volume.set_budget(roomy, Budget { guarantee: count })
+  volume.set_budget(tight, Budget { ceiling: count - 1 })
+  work = volume.make_dir(volume.root, "work")
+  for number in 0..count { volume.resize(volume.create_file(work, "{number}"), 1) }
+
+  for _ in 0..100_000 {
+    volume.move(volume.root, "work", tight, "work") catch :over_ceiling(_) {
+      volume.move(volume.root, "work", roomy, "work")
+      volume.move(roomy, "work", volume.root, "work")
+      continue
+    }
+
+    panic("a folder moved over a ceiling")
+  }
+
+  verify("the room beside a million files", volume.available(work) == 8 * count)
+}
+
+fn deep_budgets() {
+  depth = 200_000
+  var volume = Volume.new(depth + 5), dir = volume.root
+  for _ in 0..depth {
+    // Each budget's guarantee is carved out of its parent's.
+    guarantee = volume.budget(dir)?.guarantee else depth + 1
+    dir = volume.make_dir(dir, "d")
+    volume.set_budget(dir, Budget { guarantee: guarantee - 1 })
+  }
+
+  verify("the room outside the deep budgets", volume.available(volume.root) == 5)
+  verify("the room at the bottom", volume.available(dir) == depth + 5)
+  volume.resize(volume.create_file(dir, "file"), (depth + 5) * 4096)
+  volume.move(dir, "file", volume.open_dir("/d"), "file") catch :breaks_guarantee(_) {
+    return verify("the deepest path", volume.open_dir(volume.path_of(dir)) == dir)
+  }
+
+  panic("a file moved into room that was guaranteed to others")
+}
+
+fn many_links() {
+  count = 200_000
+  var volume = Volume.new(1)
+  file = volume.create_file(volume.root, "file")
+  volume.append(file, "shared")
+  dirs = List.filled_by(count, number => volume.make_dir(volume.root, "{number}"))
+  for dir in dirs { volume.link(file, dir, "link") }
+  volume.remove(volume.root, "file")
+  for dir in dirs {
+    verify("one block for all the names", volume.used(volume.root) == 1)
+    volume.remove(dir, "link")
+  }
+
+  verify("no block without a name", volume.used(volume.root) == 0)
+}
+
+fn main() {
+  many_files()
+  deep_budgets()
+  many_links()
+}
