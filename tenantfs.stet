@@ -48,6 +48,10 @@ pub type Volume {
   vacant_files: List<FileId> = [],
   last_stamp: Int,
 }
+  // A call that's refused changes nothing at all.
+  claim every pub method {
+    if fails { identical(self, old self) }
+  }
 
 // Makes an empty volume of `capacity` blocks.
 pub fn Volume.new(capacity: Size, block_size: BlockSize = 4096) -> Volume {

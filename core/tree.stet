@@ -43,6 +43,16 @@ pub fn Tree.budget_of(self, dir: Id) -> Id {
   if dir.account.budget is none { dir.enclosing } else { dir }
 }
 
+// What the nearest budget was guaranteed, less what has been written there or promised to the
+// budgets inside it.
+pub spec fn Tree.spare_guarantee(self, dir: Id) -> Int {
+  node = @nodes.get(Int(dir)) else return 0
+  nearest =
+    @nodes.get(Int(if node.account.budget is none { node.enclosing } else { dir })) else return 0
+  budget = nearest.account.budget else return 0
+  max(budget.guarantee - nearest.account.committed, 0)
+}
+
 // Adds an empty directory without a budget. It may get the id of one that was removed.
 pub fn Tree.add(edit self, parent: Id) -> Id {
   node = Node { parent, enclosing: @budget_of(parent), account: Account.new() }
@@ -69,9 +79,16 @@ pub fn Tree.remove(edit self, dir: Id) {
 
 // The most blocks that could be written in this directory now.
 pub fn Tree.available(self, dir: Id) -> Int {
+  // However full the budgets around it are, a budget is offered its spare guarantee.
+  claim result >= @spare_guarantee(dir)
+
   // Of a write, each budget sees only what the spare guarantees inside it haven't absorbed.
   var at = @budget_of(dir), absorbed = 0, most = Int.max_value()
+  spec first = at
+  spec spare = @spare_guarantee(dir)
   loop {
+    invariant most >= spare and absorbed >= 0 and (absorbed >= spare or at == first)
+
     account = at.account
     if account.ceiling() is some(ceiling) {
       most = min(most, absorbed + ceiling - account.committed)
@@ -85,8 +102,15 @@ pub fn Tree.available(self, dir: Id) -> Int {
 
 // Returns none if a change in this directory would break no ceiling and no guarantee.
 pub fn Tree.check(self, dir: Id, change: Change) -> Blocked? {
+  // Nothing stands in the way of a budget's spare guarantee.
+  claim if change.committed <= @spare_guarantee(dir) { result is none }
+
   var at = @budget_of(dir), rest = change
+  spec first = at
+  spec is_guaranteed = change.committed <= @spare_guarantee(dir)
   while rest.committed > 0 {
+    invariant if is_guaranteed { rest.committed <= 0 or (at == first and rest == change) }
+
     if at.account.excess(rest) is some(excess) { return Blocked { at, excess } }
     if at == volume { break }
     rest = at.account.passed_up(rest)

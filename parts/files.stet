@@ -38,6 +38,10 @@ pub fn Volume.size_of(self, file: File) -> Size fails Refusal {
 // Sets a file's size in bytes. The file is charged for every block up to that size, and new bytes
 // read as zeros.
 pub fn Volume.resize(edit self, file: File, size: Size) fails Refusal {
+  // A file can always shrink, and can always grow into its budget's spare guarantee.
+  claim if (old self).is_guaranteed_room(file, size) { succeeds }
+  claim if succeeds { @size_of(file) == size }
+
   id = @file_id_of(file)
   home = @files[id].places.home
   change = Change.of_files(size.ceil_div(@block_size) - @blocks_of(id))
@@ -49,6 +53,10 @@ pub fn Volume.resize(edit self, file: File, size: Size) fails Refusal {
 // Writes all of the bytes at an offset, or none of them. The file grows if they reach past its end.
 // Overwriting needs no room, so it's never refused for the lack of it.
 pub fn Volume.write(edit self, file: File, offset: Size, bytes: [u8]) fails Refusal {
+  claim if Size.of(offset + bytes.size) is some(end) and (old self).is_guaranteed_room(file, end) {
+    succeeds
+  }
+
   id = @file_id_of(file)
   if bytes.is_empty() { return }
   end = Size.of(offset + bytes.size) else fail Refusal.file_too_large
@@ -78,6 +86,13 @@ fn Volume.drop_name(edit self, id: FileId, dir: Id) {
     @files[id] = FileRecord { stamp: removed, places: Places.new(tree.volume) }
     @vacant_files.push(id)
   }
+}
+
+// Whether the file exists, and what this size adds to it is within its budget's spare guarantee.
+spec fn Volume.is_guaranteed_room(self, file: File, size: Size) -> Bool {
+  record = @files.get(Int(file.id)) else return false
+  growth = size.ceil_div(@block_size) - record.contents.size.ceil_div(@block_size)
+  record.stamp == file.stamp and growth <= @tree.spare_guarantee(record.places.home)
 }
 
 fn Volume.blocks_of(self, id: FileId) -> Int { @files[id].contents.size.ceil_div(@block_size) }
