@@ -78,7 +78,8 @@ test "a file that replaces another can use its room, unless another name keeps i
   expect volume.move(volume.root, "draft", live, "site") fails :already_exists
 
   volume.link(current, live, "backup")
-  expect volume.move(volume.root, "draft", live, "site", :replace) fails :over_ceiling(_)
+  expect volume.move(volume.root, "draft", live, "site", :replace) fails :over_ceiling(shortfall)
+    and shortfall == Shortfall { at: live, blocks: 8 }
   expect volume.open_file("/live/site") == current
 
   volume.remove(live, "backup")
