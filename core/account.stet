@@ -37,7 +37,11 @@ pub fn Change.is_zero(self) -> Bool { @used == 0 and @committed == 0 }
 
 pub fn Account.new() -> Account { Account {} }
 
-pub fn Account.guarantee(self) -> Size { @budget?.guarantee else 0 }
+pub fn Account.guarantee(self) -> Size {
+  claim if @budget is some(budget) { result == budget.guarantee } else { result == 0 }
+
+  @budget?.guarantee else 0
+}
 
 pub fn Account.ceiling(self) -> Size? { (try @budget).ceiling }
 
