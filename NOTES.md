@@ -14,3 +14,14 @@ SPEC.md is silent on these. Each has the answer that the package gives today.
 4. A move that would break a ceiling or a promise is refused, and whatever is refused changes nothing.
 5. Each block is charged once, along one chain of budgets. No file ever has names in two budgets.
 6. A check visits only the enclosing budgets, however many files there are.
+
+## Other rules that a user would notice
+- A file is charged for every block up to its size, even where nothing was written. So overwriting is never refused for lack of room.
+- Writing no bytes doesn't extend a file.
+- Whatever is written or moved into a budget, or promised to a budget inside it, draws on that budget's guarantee.
+- A budget with no ceiling and no guarantee is still a boundary for hard links.
+- A file with names in several directories of one budget counts in `used` of just one of those directories.
+- A file goes with its last name, even if someone has its handle. That handle is then refused as stale.
+- Only a file can replace or be replaced. Replacing another name of the same file leaves the file with one name fewer, and moving something onto its own name does nothing.
+- A name is any text but "", "." and "..", without a "/". In a path, "." and ".." find nothing.
+- If several ceilings are in the way, a refusal names the innermost.
