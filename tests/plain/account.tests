@@ -1,0 +1,91 @@
+// The arithmetic of one directory's space. Everything here is counted in blocks.
+
+// A cap on a subtree, and a promise to it.
+pub data Budget { ceiling: Size? = none, guarantee: Size = 0 }
+
+// How an account's two totals go up or down.
+pub data Change { used: Int = 0, committed: Int = 0 }
+
+// By how much a change doesn't fit under a ceiling. If `is_promised`, the files alone would fit,
+// but the room is held for guarantees.
+pub data Excess { blocks: Int, is_promised: Bool }
+
+// `used` is what the files in the subtree take. `committed` adds the unused guarantees of the
+// budgets below this directory, so an outsider's write finds that room already taken.
+pub type Account {
+  pub readonly budget: Budget? = none,
+  pub readonly used: Size = 0,
+  pub readonly committed: Size = 0,
+} where used <= committed and is_within(budget, committed)
+
+fn is_within(budget: Budget?, committed: Size) -> Bool {
+  limits = budget else return true
+  ceiling = limits.ceiling else return true
+  committed <= ceiling and limits.guarantee <= ceiling
+}
+
+// The change that adding this many blocks of files makes, or removing them if it's negative.
+pub fn Change.of_files(blocks: Int) -> Change { Change { used: blocks, committed: blocks } }
+
+pub fn Change.plus(self, other: Change) -> Change {
+  Change { used: @used + other.used, committed: @committed + other.committed }
+}
+
+pub fn Change.negated(self) -> Change { Change { used: -@used, committed: -@committed } }
+
+pub fn Change.is_zero(self) -> Bool { @used == 0 and @committed == 0 }
+
+pub fn Account.new() -> Account { Account {} }
+
+pub fn Account.guarantee(self) -> Size { @budget?.guarantee else 0 }
+
+pub fn Account.ceiling(self) -> Size? { (try @budget).ceiling }
+
+// The part of the guarantee that's neither written nor promised onward to a budget below.
+pub fn Account.spare(self) -> Size { max(@guarantee() - @committed, 0) }
+
+// What this directory adds to its parent's totals. A guarantee counts in full, used or not.
+pub fn Account.footprint(self) -> Change {
+  Change { used: @used, committed: @committed + @spare() }
+}
+
+// What the parent sees of a change that's made here. The guarantee absorbs the rest.
+pub fn Account.passed_up(self, change: Change) -> Change {
+  guarantee = @guarantee()
+  after = max(guarantee, @committed + change.committed)
+  Change { used: change.used, committed: after - max(guarantee, @committed) }
+}
+
+// Returns none if the change fits under this directory's own ceiling.
+pub fn Account.excess(self, change: Change) -> Excess? {
+  excess_over(try @ceiling(), @used + change.used, @committed + change.committed)
+}
+
+// Returns none if what's here already fits under the budget's ceiling.
+pub fn Account.excess_under(self, budget: Budget) -> Excess? {
+  excess_over(try budget.ceiling, @used, @committed)
+}
+
+fn excess_over(ceiling: Size, used: Int, committed: Int) -> Excess? {
+  if committed <= ceiling { return none }
+  Excess { blocks: committed - ceiling, is_promised: used <= ceiling }
+}
+
+// Makes a change that has been checked, and returns the change for the parent.
+pub fn Account.apply(edit self, change: Change) -> Change {
+  for_parent = @passed_up(change)
+  self = Account { ..self, used: @used + change.used, committed: @committed + change.committed }
+  for_parent
+}
+
+// What the parent would see if this directory's budget were replaced.
+pub fn Account.change_for(self, budget: Budget?) -> Change {
+  Change { committed: max(budget?.guarantee else 0, @committed) - @footprint().committed }
+}
+
+// Replaces the budget with one that has been checked, and returns the change for the parent.
+pub fn Account.set_budget(edit self, budget: Budget?) -> Change {
+  for_parent = @change_for(budget)
+  @budget = budget
+  for_parent
+}

@@ -1,0 +1,95 @@
+// Says whether a hard link leads out of a subtree, without looking at its files.
+//
+// A tie joins two directories of one budget that name the same file. Each directory counts the ties
+// that have exactly one end in its subtree. While it has any, it can't be cut off from its budget.
+import ./tree { Id, Tree }
+
+pub data Tie { one: Id, other: Id, count: Int }
+
+// A directory that's missing from either table has no ties, so a volume without hard links pays
+// nothing. `partners` has each tie under both of its ends.
+pub type Ties {
+  crossings: SideTable<Id, Size> = SideTable.new(),
+  partners: Map<Id, Map<Id, Size>> = Map(),
+}
+
+pub fn Ties.new() -> Ties { Ties {} }
+
+// Whether some file has a name in this subtree and another outside it.
+pub fn Ties.is_crossed(self, dir: Id) -> Bool { @crossings.get(dir) is some(count) and count > 0 }
+
+pub fn Ties.tie(edit self, tree: Tree, one: Id, other: Id) { @adjust(tree, one, other, 1) }
+
+pub fn Ties.untie(edit self, tree: Tree, one: Id, other: Id) { @adjust(tree, one, other, -1) }
+
+// Moves a directory in the tree. The ties that lead out of it then pass other directories, so
+// they're counted again.
+pub fn Ties.move(edit self, edit tree: Tree, dir: Id, parent: Id) {
+  leaving = @leaving(tree, dir)
+  for tie in leaving { @count_crossings(tree, tie.one, tie.other, -tie.count) }
+  tree.move(dir, parent)
+  for tie in leaving { @count_crossings(tree, tie.one, tie.other, tie.count) }
+}
+
+fn Ties.leaving(self, tree: Tree, top: Id) -> List<Tie> {
+  if not @is_crossed(top) { return [] }
+
+  // A tie that leaves `top` crosses every directory on its way up, so the search can skip the rest.
+  // If it finds one end of a tie that stays inside, it finds the other, for the same reason.
+  var inside = Set.of([top]), waiting: List<Id> = [top]
+  while waiting.pop() is some(dir) {
+    for child in tree.children(dir) {
+      if not @is_crossed(child) { continue }
+      inside.add(child)
+      waiting.push(child)
+    }
+  }
+
+  var leaving = List<Tie>()
+  for one in inside {
+    partners = @partners.get(one) else continue
+    for other, count in partners {
+      if not inside.has(other) { leaving.push(Tie { one, other, count }) }
+    }
+  }
+
+  leaving
+}
+
+fn Ties.adjust(edit self, tree: Tree, one: Id, other: Id, count: Int) {
+  @count_partner(one, other, count)
+  @count_partner(other, one, count)
+  @count_crossings(tree, one, other, count)
+}
+
+fn Ties.count_partner(edit self, dir: Id, partner: Id, count: Int) {
+  edit partners = @partners.get_or_insert(dir, Map())
+  partners.get_or_insert(partner, 0) += count
+  if partners[partner] == 0 { partners.swap_remove(partner) }
+  if partners.is_empty() { @partners.swap_remove(dir) }
+}
+
+// A tie crosses each directory from its two ends up to, but not including, the one where they meet.
+fn Ties.count_crossings(edit self, tree: Tree, one: Id, other: Id, count: Int) {
+  require tree.budget_of(one) == tree.budget_of(other)
+
+  var deeper = (depth_in_budget(tree, one), one), higher = (depth_in_budget(tree, other), other)
+  while deeper != higher {
+    if deeper.0 < higher.0 { swap(edit deeper, edit higher) }
+    (depth, dir) = deeper
+    @crossings.items.grow_to(Int(dir) + 1, 0)
+    @crossings[dir] += count
+    deeper = (depth - 1, tree.parent(dir))
+  }
+}
+
+fn depth_in_budget(tree: Tree, dir: Id) -> Int {
+  budget = tree.budget_of(dir)
+  var at = dir, depth = 0
+  while at != budget {
+    at = tree.parent(at)
+    depth += 1
+  }
+
+  depth
+}
