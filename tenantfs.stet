@@ -9,13 +9,14 @@ part parts/refusal, parts/budgets, parts/files, parts/moves
 
 import ./core/account { Change }
 import ./core/contents { Contents }
+import ./core/generation { Generation }
 import ./core/places { Places }
 import ./core/ties { Ties }
 import ./core/tree { Blocked, Id, Tree }
 
 // Refers to a directory wherever it's moved, until it's removed. Use it only with the volume that
 // it came from, or a later copy of that volume.
-pub type Dir { id: Id, stamp: Int }
+pub type Dir { id: Id, generation: Generation }
 
 // Refers to a file in the same way, under whichever names it has, until the last is removed.
 pub type File { id: FileId, stamp: Int }
@@ -32,7 +33,7 @@ const removed = 0
 
 type Target = dir(Id) | file(FileId)
 
-type Directory { stamp: Int, name: Text, entries: Map<Text, Target> = Map() }
+type Directory { name: Text, entries: Map<Text, Target> = Map() }
 
 // In bytes. With a block size of 1, every budget is in bytes.
 pub type BlockSize = Size where it >= 1
@@ -46,7 +47,7 @@ pub type Volume {
   directories: SideTable<Id, Directory>,
   files: List<FileRecord> = [],
   vacant_files: List<FileId> = [],
-  last_stamp: Int,
+  last_stamp: Int = 0,
 }
   // A call that's refused changes nothing at all.
   claim every pub method {
@@ -55,14 +56,10 @@ pub type Volume {
 
 // Makes an empty volume of `capacity` blocks.
 pub fn Volume.new(capacity: Size, block_size: BlockSize = 4096) -> Volume {
-  var accounts = Tree.new(capacity)
-  root = Dir { id: accounts.add(tree.volume), stamp: 1 }
-
-  // The first is for the tree's `volume`, which no handle refers to.
-  var directories = SideTable<Id, Directory>.new()
-  directories.push(Directory { stamp: removed, name: "" })
-  directories.push(Directory { stamp: root.stamp, name: "" })
-  Volume { capacity, block_size, root, tree: accounts, directories, last_stamp: root.stamp }
+  accounts = Tree.new(capacity)
+  root = Dir { id: tree.root, generation: accounts.generation(tree.root) }
+  directories = SideTable<Id, Directory>.with_size(1, Directory { name: "" })
+  Volume { capacity, block_size, root, tree: accounts, directories }
 }
 
 // Makes an empty directory, which has no budget of its own.
@@ -71,7 +68,7 @@ pub fn Volume.make_dir(edit self, parent: Dir, name: Str) -> Dir fails Refusal {
   @check_new_name(parent_id, name)
 
   id = @tree.add(parent_id)
-  directory = Directory { stamp: @next_stamp(), name }
+  directory = Directory { name }
   if Int(id) == @directories.items.size {
     @directories.push(directory)
   } else {
@@ -91,7 +88,7 @@ pub fn Volume.remove(edit self, parent: Dir, name: Str) fails Refusal {
     :dir(id) => {
       if not @directories[id].entries.is_empty() { fail Refusal.not_empty }
       @tree.remove(id)
-      @directories[id] = Directory { stamp: removed, name: "" }
+      @directories[id] = Directory { name: "" }
     }
   }
 
@@ -147,11 +144,11 @@ fn Volume.target(self, parent: Id, name: Str) -> Target {
 }
 
 fn Volume.id_of(self, dir: Dir) -> Id {
-  if @directories.get(dir.id)?.stamp != dir.stamp { fail Refusal.stale_handle }
+  if not @tree.has(dir.id, dir.generation) { fail Refusal.stale_handle }
   dir.id
 }
 
-fn Volume.dir_for(self, id: Id) -> Dir { Dir { id, stamp: @directories[id].stamp } }
+fn Volume.dir_for(self, id: Id) -> Dir { Dir { id, generation: @tree.generation(id) } }
 
 fn Volume.next_stamp(edit self) -> Int {
   @last_stamp += 1

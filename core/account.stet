@@ -1,4 +1,4 @@
-// The arithmetic of one directory's space. Everything here is counted in blocks.
+// The arithmetic of one budget's space. Everything here is counted in blocks.
 
 // A cap on a subtree, and a promise to it.
 pub data Budget { ceiling: Size? = none, guarantee: Size = 0 }
@@ -10,19 +10,19 @@ pub data Change { used: Int = 0, committed: Int = 0 }
 // but the room is held for guarantees.
 pub data Excess { blocks: Int, is_promised: Bool }
 
+// Stands for no ceiling, so that a check needs no branch. It's beyond any sum of a few Sizes.
+const unlimited = 1 << 60
+
+type Limit = Int where 0 <= it <= unlimited
+
 // `used` is what the files in the subtree take. `committed` adds the unused guarantees of the
 // budgets below this directory, so an outsider's write finds that room already taken.
 pub type Account {
-  pub readonly budget: Budget? = none,
+  pub readonly limit: Limit = unlimited,
+  pub readonly guarantee: Size = 0,
   pub readonly used: Size = 0,
   pub readonly committed: Size = 0,
-} where used <= committed and is_within(budget, committed)
-
-fn is_within(budget: Budget?, committed: Size) -> Bool {
-  limits = budget else return true
-  ceiling = limits.ceiling else return true
-  committed <= ceiling and limits.guarantee <= ceiling
-}
+} where used <= committed <= limit and guarantee <= limit
 
 // The change that adding this many blocks of files makes, or removing them if it's negative.
 pub fn Change.of_files(blocks: Int) -> Change { Change { used: blocks, committed: blocks } }
@@ -35,23 +35,25 @@ pub fn Change.negated(self) -> Change { Change { used: -@used, committed: -@comm
 
 pub fn Change.is_zero(self) -> Bool { @used == 0 and @committed == 0 }
 
-pub fn Account.new() -> Account { Account {} }
-
-pub fn Account.guarantee(self) -> Size {
-  claim if @budget is some(budget) { result == budget.guarantee } else { result == 0 }
-
-  @budget?.guarantee else 0
+// An account with no ceiling and no guarantee, which holds this much already.
+pub fn Account.new(totals: Change = Change {}) -> Account {
+  Account { used: totals.used, committed: totals.committed }
 }
 
-pub fn Account.ceiling(self) -> Size? { (try @budget).ceiling }
+pub fn Account.budget(self) -> Budget {
+  claim result.guarantee == @guarantee
+  claim if result.ceiling is some(ceiling) { ceiling == @limit }
+
+  Budget { ceiling: Size.of(@limit), guarantee: @guarantee }
+}
 
 // The part of the guarantee that's neither written nor promised onward to a budget below.
-pub fn Account.spare(self) -> Size { max(@guarantee() - @committed, 0) }
+pub fn Account.spare(self) -> Size { max(@guarantee - @committed, 0) }
 
 // What this directory adds to its parent's totals. A guarantee counts in full, used or not.
 pub fn Account.footprint(self) -> Change {
   claim result.used == @used
-  claim result.committed == max(@guarantee(), @committed)
+  claim result.committed == max(@guarantee, @committed)
 
   Change { used: @used, committed: @committed + @spare() }
 }
@@ -59,19 +61,17 @@ pub fn Account.footprint(self) -> Change {
 // What the parent sees of a change that's made here. The guarantee absorbs the rest.
 pub fn Account.passed_up(self, change: Change) -> Change {
   // Writing within a guarantee asks nothing of anyone else, and deleting doesn't give it away.
-  claim if @committed <= @guarantee() and change.committed <= @spare() { result.committed == 0 }
+  claim if @committed <= @guarantee and change.committed <= @spare() { result.committed == 0 }
 
-  guarantee = @guarantee()
-  after = max(guarantee, @committed + change.committed)
-  Change { used: change.used, committed: after - max(guarantee, @committed) }
+  after = max(@guarantee, @committed + change.committed)
+  Change { used: change.used, committed: after - max(@guarantee, @committed) }
 }
 
 // Returns none if the change fits under this directory's own ceiling.
 pub fn Account.excess(self, change: Change) -> Excess? {
-  claim (result is not none)
-    == (@ceiling() is some(ceiling) and @committed + change.committed > ceiling)
+  claim (result is not none) == (@committed + change.committed > @limit)
 
-  excess_over(try @ceiling(), @used + change.used, @committed + change.committed)
+  excess_over(@limit, @used + change.used, @committed + change.committed)
 }
 
 // Returns none if what's here already fits under the budget's ceiling.
@@ -79,14 +79,14 @@ pub fn Account.excess_under(self, budget: Budget) -> Excess? {
   excess_over(try budget.ceiling, @used, @committed)
 }
 
-fn excess_over(ceiling: Size, used: Int, committed: Int) -> Excess? {
+fn excess_over(ceiling: Limit, used: Int, committed: Int) -> Excess? {
   if committed <= ceiling { return none }
   Excess { blocks: committed - ceiling, is_promised: used <= ceiling }
 }
 
 // Makes a change that has been checked, and returns the change for the parent.
 pub fn Account.apply(edit self, change: Change) -> Change {
-  claim @budget == old @budget
+  claim @limit == old @limit and @guarantee == old @guarantee
   claim @used == old @used + change.used and @committed == old @committed + change.committed
 
   // The parent's totals move by just what this directory's footprint does.
@@ -99,17 +99,17 @@ pub fn Account.apply(edit self, change: Change) -> Change {
 }
 
 // What the parent would see if this directory's budget were replaced.
-pub fn Account.change_for(self, budget: Budget?) -> Change {
-  Change { committed: max(budget?.guarantee else 0, @committed) - @footprint().committed }
+pub fn Account.change_for(self, budget: Budget) -> Change {
+  Change { committed: max(budget.guarantee, @committed) - @footprint().committed }
 }
 
 // Replaces the budget with one that has been checked, and returns the change for the parent.
-pub fn Account.set_budget(edit self, budget: Budget?) -> Change {
-  claim @budget == budget and @used == old @used and @committed == old @committed
+pub fn Account.set_budget(edit self, budget: Budget) -> Change {
+  claim @budget() == budget and @used == old @used and @committed == old @committed
   claim result.used == 0
   claim result.committed == @footprint().committed - (old self).footprint().committed
 
   for_parent = @change_for(budget)
-  @budget = budget
+  self = Account { ..self, limit: budget.ceiling else unlimited, guarantee: budget.guarantee }
   for_parent
 }

@@ -1,6 +1,4 @@
-fn plan(ceiling: Size, guarantee: Size) -> Account {
-  Account { budget: Budget { ceiling, guarantee } }
-}
+fn plan(ceiling: Size, guarantee: Size) -> Account { Account { limit: ceiling, guarantee } }
 
 test "a guarantee absorbs writes until it's used up" {
   var account = plan(100, 10)
@@ -38,5 +36,5 @@ test "a new guarantee costs the parent only what isn't written yet" {
   var account = Account.new()
   _ = account.apply(Change.of_files(6))
   expect account.set_budget(Budget { guarantee: 10 }) == Change { committed: 4 }
-  expect account.set_budget(none) == Change { committed: -4 }
+  expect account.set_budget(Budget {}) == Change { committed: -4 }
 }

@@ -38,11 +38,11 @@ fn Ties.leaving(self, tree: Tree, top: Id) -> List<Tie> {
   // If it finds one end of a tie that stays inside, it finds the other, for the same reason.
   var inside = Set.of([top]), waiting: List<Id> = [top]
   while waiting.pop() is some(dir) {
-    for child in tree.children(dir) {
-      if not @is_crossed(child) { continue }
+    tree.each_child(dir, child => {
+      if not @is_crossed(child) { return }
       inside.add(child)
       waiting.push(child)
-    }
+    })
   }
 
   var leaving = List<Tie>()
@@ -84,9 +84,9 @@ fn Ties.count_crossings(edit self, tree: Tree, one: Id, other: Id, count: Int) {
 }
 
 fn depth_in_budget(tree: Tree, dir: Id) -> Int {
-  budget = tree.budget_of(dir)
+  top = tree.top_of(dir)
   var at = dir, depth = 0
-  while at != budget {
+  while at != top {
     at = tree.parent(at)
     depth += 1
   }

@@ -1,9 +1,9 @@
 import random
-import ./tree { volume }
+import ./tree { root }
 
 test "a directory is crossed exactly when a tie has one end inside it" (seed: u32) {
   var rng = random.new(seed), tree = Tree.new(0), ties = Ties.new()
-  var dirs: List<Id> = [tree.add(volume)], pairs = List<(Id, Id)>()
+  var dirs: List<Id> = [root], pairs = List<(Id, Id)>()
   for _ in 0..11 { dirs.push(tree.add(dirs[rng.below(dirs.size)])) }
 
   for _ in 0..100 {

@@ -1,99 +1,144 @@
 // The directories' shape and their accounts. It knows nothing of names or files.
 //
-// Each directory has two links upward. A check follows `enclosing`, which skips from budget to
-// budget, since a plain directory can neither refuse a change nor absorb it. A change that has been
-// accepted follows `parent`, so that every directory knows its totals when it comes to be moved.
+// The budgets have a small table of their own, which is all that a check reads, since a plain
+// directory can neither refuse a change nor absorb it. A change that has been accepted is also
+// added to the plain directories above it, so that each knows its totals when it comes to be moved.
 import ./account { Account, Budget, Change, Excess }
+import ./generation { Generation }
+import ./siblings { Siblings }
 
 pub type Id = index of Tree.nodes
+pub type LedgerId = index of Tree.ledgers
 
-// The volume is a budget above the root directory, whose ceiling is the capacity. It's its own
-// parent, and every walk upward ends there.
-pub const volume = Id(0)
+// It's its own parent.
+pub const root = Id(0)
 
-// `enclosing` is the nearest directory strictly above this one that has a budget.
-type Node { parent: Id, enclosing: Id, account: Account }
+// The volume is a budget whose ceiling is the capacity. Every walk upward ends there. It holds just
+// what the root does, so it's the root's ledger too, until that gets a budget of its own.
+const volume = LedgerId(0)
 
-// `position` is where the directory is among its parent's children. These are kept apart from the
-// nodes, which is all that a write reads.
-type Family { children: List<Id> = [], position: Size = 0 }
+// `used` means nothing while the directory has a ledger.
+type Node { used: Size = 0, parent: Id }
 
-pub type Tree { nodes: List<Node>, families: SideTable<Id, Family>, vacant: List<Id> = [] }
+// What nearly every call needs to know of a directory, kept apart so that more of it stays in the
+// cache. `ledger` is the nearest budget's, which may be the directory's own.
+type Head { generation: Generation, ledger: LedgerId }
 
-// The innermost budget that a change doesn't fit in.
-pub data Blocked { at: Id, excess: Excess }
+// A budget, on the directory `top`. `enclosing` is the next one out.
+type Ledger { account: Account, enclosing: LedgerId, top: Id, parent: Id }
+
+pub type Tree {
+  nodes: List<Node>,
+  heads: SideTable<Id, Head>,
+  // For a plain directory, the unused guarantees of the budgets below it.
+  reserved: SideTable<Id, Size>,
+  children: Siblings,
+  ledgers: List<Ledger>,
+  vacant: List<Id> = [],
+  vacant_ledgers: List<LedgerId> = [],
+}
+
+// The innermost budget that a change doesn't fit in. `at` is none for the volume's capacity.
+pub data Blocked { at: Id?, excess: Excess }
 
 pub fn Tree.new(capacity: Size) -> Tree {
   var account = Account.new()
+  var children = Siblings.new()
+  var head = Head { generation: generation.unused, ledger: volume }
+
   _ = account.set_budget(Budget { ceiling: capacity })
+  children.add_parent(u32(root))
+  head.generation.begin()
   Tree {
-    nodes: [Node { parent: volume, enclosing: volume, account }],
-    families: SideTable.with_size(1, Family {}),
+    nodes: [Node { parent: root }],
+    heads: SideTable.with_size(1, head),
+    reserved: SideTable.with_size(1, 0),
+    children,
+    ledgers: [Ledger { account, enclosing: volume, top: root, parent: root }],
   }
 }
 
-pub fn Tree.account(self, dir: Id) -> read Account { @nodes[dir].account }
+pub fn Tree.generation(self, dir: Id) -> Generation { @heads[dir].generation }
 
-pub fn Tree.parent(self, dir: Id) -> Id { @nodes[dir].parent }
+pub fn Tree.has(self, dir: Id, generation: Generation) -> Bool {
+  @heads.get(dir) is some(head) and head.generation == generation
+}
 
-pub fn Tree.children(self, dir: Id) -> [Id] { @families[dir].children }
+pub fn Tree.parent(self, dir: Id) -> Id { dir.parent }
+
+pub fn Tree.has_children(self, dir: Id) -> Bool { @children.first(u32(dir)) is not none }
+
+pub fn Tree.each_child(self, dir: Id, visit: fn(Id)) {
+  @children.each(u32(dir), child => visit(Id(child)))
+}
 
 // The budget that a file in this directory is charged to first, which may be the directory's own.
-pub fn Tree.budget_of(self, dir: Id) -> Id {
-  if dir.account.budget is none { dir.enclosing } else { dir }
+pub fn Tree.budget_of(self, dir: Id) -> LedgerId { @heads[dir].ledger }
+
+// The directory that has that budget, or else the root.
+pub fn Tree.top_of(self, dir: Id) -> Id { @budget_of(dir).top }
+
+fn Tree.own_budget(self, dir: Id) -> LedgerId? {
+  ledger = @budget_of(dir)
+  if ledger.top == dir and ledger != volume { ledger } else { none }
+}
+
+pub fn Tree.budget(self, dir: Id) -> Budget? { (try @own_budget(dir)).account.budget() }
+
+// What a directory adds to its parent's totals.
+pub fn Tree.footprint(self, dir: Id) -> Change {
+  ledger = @budget_of(dir)
+  if ledger.top == dir { return ledger.account.footprint() }
+  Change { used: dir.used, committed: dir.used + @reserved[dir] }
 }
 
 // What the nearest budget was guaranteed, less what has been written there or promised to the
 // budgets inside it.
 pub spec fn Tree.spare_guarantee(self, dir: Id) -> Int {
-  node = @nodes.get(Int(dir)) else return 0
-  nearest =
-    @nodes.get(Int(if node.account.budget is none { node.enclosing } else { dir })) else return 0
-  budget = nearest.account.budget else return 0
-  max(budget.guarantee - nearest.account.committed, 0)
+  head = @heads.get(dir) else return 0
+  nearest = @ledgers.get(Int(head.ledger)) else return 0
+  max(nearest.account.guarantee - nearest.account.committed, 0)
 }
 
 // Adds an empty directory without a budget. It may get the id of one that was removed.
 pub fn Tree.add(edit self, parent: Id) -> Id {
-  node = Node { parent, enclosing: @budget_of(parent), account: Account.new() }
-  dir = @vacant.pop() else Id(@nodes.size)
-  if Int(dir) == @nodes.size {
-    @nodes.push(node)
-    @families.push(Family {})
-  } else {
-    @nodes[dir] = node
-  }
+  dir = @vacant.pop() else @new_id()
+  @nodes[dir] = Node { parent }
+  @reserved[dir] = 0
+  @heads[dir].generation.begin()
+  @heads[dir].ledger = @budget_of(parent)
+  @children.join(u32(parent), u32(dir))
+  dir
+}
 
-  @join_parent(dir)
+fn Tree.new_id(edit self) -> Id {
+  dir = Id(@nodes.size)
+  @nodes.push(Node { parent: root })
+  @heads.push(Head { generation: generation.unused, ledger: volume })
+  @reserved.push(0)
+  @children.add_parent(u32(dir))
   dir
 }
 
 // Removes an empty directory, and releases its guarantee.
 pub fn Tree.remove(edit self, dir: Id) {
-  require @children(dir).is_empty() and @account(dir).used == 0
+  require dir != root, not @has_children(dir), @footprint(dir).used == 0
 
-  @charge(dir.parent, dir.account.footprint().negated())
-  @leave_parent(dir)
-  @vacant.push(dir)
+  @clear_budget(dir)
+  @children.leave(u32(dir.parent), u32(dir))
+  if @heads[dir].generation.end() { @vacant.push(dir) }
 }
 
 // The most blocks that could be written in this directory now.
 pub fn Tree.available(self, dir: Id) -> Int {
   // However full the budgets around it are, a budget is offered its spare guarantee.
-  claim result >= @spare_guarantee(dir)
+  tested claim result >= @spare_guarantee(dir)
 
   // Of a write, each budget sees only what the spare guarantees inside it haven't absorbed.
   var at = @budget_of(dir), absorbed = 0, most = Int.max_value()
-  spec first = at
-  spec spare = @spare_guarantee(dir)
   loop {
-    invariant most >= spare and absorbed >= 0 and (absorbed >= spare or at == first)
-
     account = at.account
-    if account.ceiling() is some(ceiling) {
-      most = min(most, absorbed + ceiling - account.committed)
-    }
-
+    most = min(most, absorbed + account.limit - account.committed)
     if at == volume { return most }
     absorbed += account.spare()
     at = at.enclosing
@@ -103,21 +148,25 @@ pub fn Tree.available(self, dir: Id) -> Int {
 // Returns none if a change in this directory would break no ceiling and no guarantee.
 pub fn Tree.check(self, dir: Id, change: Change) -> Blocked? {
   // Nothing stands in the way of a budget's spare guarantee.
-  claim if change.committed <= @spare_guarantee(dir) { result is none }
+  tested claim if change.committed <= @spare_guarantee(dir) { result is none }
 
-  var at = @budget_of(dir), rest = change
-  spec first = at
-  spec is_guaranteed = change.committed <= @spare_guarantee(dir)
-  while rest.committed > 0 {
-    invariant if is_guaranteed { rest.committed <= 0 or (at == first and rest == change) }
+  @check_from(@budget_of(dir), change)
+}
 
-    if at.account.excess(rest) is some(excess) { return Blocked { at, excess } }
-    if at == volume { break }
+// This goes all the way up even when nothing is left of the change. Stopping early would be a
+// branch that can't be predicted, on numbers that are still on their way from memory.
+fn Tree.check_from(self, first: LedgerId, change: Change) -> Blocked? {
+  var at = first, rest = change
+  loop {
+    if at.account.excess(rest) is some(excess) { return @blocked(at, excess) }
+    if at == volume { return none }
     rest = at.account.passed_up(rest)
     at = at.enclosing
   }
+}
 
-  none
+fn Tree.blocked(self, ledger: LedgerId, excess: Excess) -> Blocked {
+  Blocked { at: if ledger == volume { none } else { some(ledger.top) }, excess }
 }
 
 // Returns none if taking `leaving` out of one directory and adding `arriving` to another would
@@ -132,18 +181,18 @@ pub fn Tree.check_transfer(self, from: Id, leaving: Change, to: Id, arriving: Ch
       source = source.enclosing
       source_depth -= 1
     } else {
-      if target.account.excess(gain) is some(excess) { return Blocked { at: target, excess } }
+      if target.account.excess(gain) is some(excess) { return @blocked(target, excess) }
       gain = target.account.passed_up(gain)
       target = target.enclosing
       target_depth -= 1
     }
   }
 
-  @check(target, gain.plus(loss))
+  @check_from(target, gain.plus(loss))
 }
 
-fn Tree.budget_depth(self, budget: Id) -> Int {
-  var at = budget, depth = 0
+fn Tree.budget_depth(self, ledger: LedgerId) -> Int {
+  var at = ledger, depth = 0
   while at != volume {
     at = at.enclosing
     depth += 1
@@ -152,12 +201,30 @@ fn Tree.budget_depth(self, budget: Id) -> Int {
   depth
 }
 
-// Makes a change that has passed `check`.
-pub fn Tree.charge(edit self, dir: Id, change: Change) {
-  var at = dir, rest = change
-  while not rest.is_zero() {
+// Adds blocks of files that have passed `check`, or takes some away.
+pub fn Tree.charge(edit self, dir: Id, blocks: Int) {
+  ledger = @budget_of(dir)
+  @charge_budgets(ledger, Change.of_files(blocks))
+  @charge_plain(dir, ledger.top, Change.of_files(blocks))
+}
+
+// Charges a budget and everything above it.
+fn Tree.charge_budgets(edit self, first: LedgerId, change: Change) {
+  var at = first, rest = change
+  loop {
     rest = at.account.apply(rest)
-    if at == volume { break }
+    if at == volume { return }
+    @charge_plain(at.parent, at.enclosing.top, rest)
+    at = at.enclosing
+  }
+}
+
+// Charges the directories from this one up to, but not including, the top of its budget.
+fn Tree.charge_plain(edit self, dir: Id, top: Id, change: Change) {
+  var at = dir
+  while at != top {
+    at.used += change.used
+    if change.committed != change.used { @reserved[at] += change.committed - change.used }
     at = at.parent
   }
 }
@@ -167,62 +234,98 @@ pub fn Tree.transfer(edit self, from: Id, to: Id, change: Change) {
   if from == to { return }
 
   // In this order, no budget is over its ceiling in between.
-  @charge(from, change.negated())
-  @charge(to, change)
+  (source, target) = (@budget_of(from), @budget_of(to))
+  if source != target {
+    @charge_budgets(source, change.negated())
+    @charge_budgets(target, change)
+  }
+
+  @charge_plain(from, source.top, change.negated())
+  @charge_plain(to, target.top, change)
 }
 
 // Whether `dir` is `top`, or is somewhere below it.
 pub fn Tree.is_inside(self, dir: Id, top: Id) -> Bool {
   var at = dir
-  while at != top and at != volume { at = at.parent }
+  while at != top and at != root { at = at.parent }
   at == top
 }
 
 // Gives a directory a parent that isn't inside it. Its footprint must have passed `check_transfer`.
 pub fn Tree.move(edit self, dir: Id, parent: Id) {
-  @transfer(dir.parent, parent, dir.account.footprint())
-  @leave_parent(dir)
+  @transfer(dir.parent, parent, @footprint(dir))
+  @children.leave(u32(dir.parent), u32(dir))
+  @children.join(u32(parent), u32(dir))
   dir.parent = parent
-  dir.enclosing = @budget_of(parent)
-  @join_parent(dir)
-  @repoint_below(dir)
+  if @own_budget(dir) is some(ledger) {
+    ledger.parent = parent
+    ledger.enclosing = @budget_of(parent)
+  } else {
+    @repoint(dir, @budget_of(parent))
+  }
 }
 
 // Returns none if this directory could have this budget in place of the one that it has.
 pub fn Tree.check_budget(self, dir: Id, budget: Budget) -> Blocked? {
-  if dir.account.excess_under(budget) is some(excess) { return Blocked { at: dir, excess } }
-  @check(dir.parent, dir.account.change_for(budget))
+  (account, enclosing) = if @own_budget(dir) is some(ledger) {
+    (ledger.account, ledger.enclosing)
+  } else {
+    (Account.new(@footprint(dir)), @budget_of(dir))
+  }
+
+  if account.excess_under(budget) is some(excess) { return Blocked { at: dir, excess } }
+  @check_from(enclosing, account.change_for(budget))
 }
 
-// Sets a budget that has passed `check_budget`, or takes one away, which always fits.
-pub fn Tree.set_budget(edit self, dir: Id, budget: Budget?) {
-  change = dir.account.set_budget(budget)
-  @charge(dir.parent, change)
-  @repoint_below(dir)
+// Sets a budget that has passed `check_budget`.
+pub fn Tree.set_budget(edit self, dir: Id, budget: Budget) {
+  ledger = @own_budget(dir) else @open_ledger(dir)
+  change = ledger.account.set_budget(budget)
+  @charge_plain(ledger.parent, ledger.enclosing.top, change)
+  @charge_budgets(ledger.enclosing, change)
 }
 
-// Mends `enclosing` in the directories under this one, as far down as the next budgets.
-fn Tree.repoint_below(edit self, top: Id) {
-  enclosing = @budget_of(top)
+// Gives a plain directory a budget with no ceiling and no guarantee.
+fn Tree.open_ledger(edit self, dir: Id) -> LedgerId {
+  account = Account.new(@footprint(dir))
+  opened = Ledger { account, enclosing: @budget_of(dir), top: dir, parent: dir.parent }
+  ledger = @vacant_ledgers.pop() else LedgerId(@ledgers.size)
+  if Int(ledger) == @ledgers.size { @ledgers.push(opened) } else { @ledgers[ledger] = opened }
+  @repoint(dir, ledger)
+  ledger
+}
 
-  // They all agree with each other, so one of them shows whether there's anything to do.
-  first = @children(top).first() else return
-  if first.enclosing == enclosing { return }
+// Takes away a directory's own budget, if it has one, which always fits.
+pub fn Tree.clear_budget(edit self, dir: Id) {
+  ledger = @own_budget(dir) else return
+  @set_budget(dir, Budget {})
+  dir.used = ledger.account.used
+  @reserved[dir] = ledger.account.committed - ledger.account.used
+  @repoint(dir, ledger.enclosing)
+  @vacant_ledgers.push(ledger)
+}
 
-  var waiting = copy @children(top)
-  while waiting.pop() is some(dir) {
-    dir.enclosing = enclosing
-    if dir.account.budget is none { waiting.extend(@children(dir)) }
+// Gives another nearest budget to a directory and those below it, as far down as the next budgets.
+fn Tree.repoint(edit self, top: Id, ledger: LedgerId) {
+  former = @budget_of(top)
+  if former == ledger { return }
+
+  var next = some(top)
+  while next is some(dir) {
+    is_plain = @budget_of(dir) == former
+    if is_plain { @heads[dir].ledger = ledger } else { @budget_of(dir).enclosing = ledger }
+    next = @next_below(top, dir, enter: is_plain)
   }
 }
 
-fn Tree.join_parent(edit self, dir: Id) {
-  @families[dir].position = @children(dir.parent).size
-  @families[dir.parent].children.push(dir)
-}
+// What comes after `dir` in a walk over a subtree. Unless `enter`, it skips what's below `dir`.
+pub fn Tree.next_below(self, top: Id, dir: Id, enter: Bool) -> Id? {
+  if enter and @children.first(u32(dir)) is some(child) { return Id(child) }
+  var at = dir
+  while at != top {
+    if @children.next(u32(at)) is some(sibling) { return Id(sibling) }
+    at = at.parent
+  }
 
-fn Tree.leave_parent(edit self, dir: Id) {
-  position = @families[dir].position
-  @families[dir.parent].children.swap_remove(position)
-  if @children(dir.parent).get(position) is some(moved) { @families[moved].position = position }
+  none
 }

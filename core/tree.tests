@@ -11,89 +11,90 @@ fn Tree.fits(self, dir: Id, blocks: Int) -> Bool { @check(dir, Change.of_files(b
 
 test "a neighbor can write only what wasn't promised" {
   var tree = Tree.new(100)
-  acme = tree.add_budget(volume, Budget { guarantee: 60 })
-  bolt = tree.add(volume)
+  acme = tree.add_budget(root, Budget { guarantee: 60 })
+  bolt = tree.add(root)
   expect tree.available(acme) == 100 and tree.available(bolt) == 40
   expect tree.fits(bolt, 40)
   expect tree.check(bolt, Change.of_files(41))
-    == Blocked { at: volume, excess: Excess { blocks: 1, is_promised: true } }
+    == Blocked { at: none, excess: Excess { blocks: 1, is_promised: true } }
 
-  tree.charge(bolt, Change.of_files(40))
+  tree.charge(bolt, 40)
   expect tree.available(acme) == 60 and tree.available(bolt) == 0
   expect tree.fits(acme, 60) and not tree.fits(acme, 61)
 }
 
 test "guarantees and ceilings nest" {
   var tree = Tree.new(100)
-  acme = tree.add_budget(volume, Budget { ceiling: 70, guarantee: 50 })
+  acme = tree.add_budget(root, Budget { ceiling: 70, guarantee: 50 })
   web = tree.add_budget(acme, Budget { guarantee: 30 })
   logs = tree.add_budget(acme, Budget { ceiling: 45 })
   expect tree.available(web) == 70 and tree.available(logs) == 40
 
-  tree.charge(volume, Change.of_files(50))
+  tree.charge(root, 50)
   expect tree.available(web) == 50 and tree.available(logs) == 20
 }
 
 test "a budget can be put above directories that are already there, and taken away" {
   var tree = Tree.new(100)
-  top = tree.add(volume)
+  top = tree.add(root)
   middle = tree.add(top)
   inner = tree.add_budget(middle, Budget {})
   leaf = tree.add(inner)
-  tree.charge(leaf, Change.of_files(10))
+  tree.charge(leaf, 10)
   expect tree.check_budget(top, Budget { ceiling: 9 })?.at == top
 
   tree.set_budget(top, Budget { ceiling: 15 })
-  expect tree.budget_of(middle) == top and tree.budget_of(leaf) == inner
+  expect tree.top_of(middle) == top and tree.top_of(leaf) == inner
   expect tree.available(leaf) == 5
 
-  tree.set_budget(top, none)
+  tree.clear_budget(top)
   expect tree.budget_of(middle) == volume and tree.available(leaf) == 90
 }
 
 test "removing a directory releases its guarantee and its id" {
   var tree = Tree.new(100)
-  first = tree.add_budget(volume, Budget { guarantee: 60 })
-  second = tree.add(volume)
-  third = tree.add(volume)
+  first = tree.add_budget(root, Budget { guarantee: 60 })
+  second = tree.add(root)
+  third = tree.add(root)
   tree.remove(first)
   tree.remove(third)
-  expect tree.children(volume) == [second] and tree.available(second) == 100
+  var children = List<Id>()
+  tree.each_child(root, child => children.push(child))
+  expect children == [second] and tree.available(second) == 100
   expect tree.add(second) == third and tree.add(second) == first
-  expect tree.account(first).budget is none
+  expect tree.budget(first) is none
 }
 
 // A copy that has only the budgets around these directories, and their links to the next ones up.
-// Every other link leads out of the list, so a check that followed one would panic.
+// Every other link leads out of its list, so a check that followed one would panic.
 fn Tree.only_budgets_around(self, dirs: [Id]) -> Tree {
-  nowhere = Id(@nodes.size)
-  lost = Node { parent: nowhere, enclosing: nowhere, account: Account.new() }
-  var nodes = List.filled(@nodes.size, lost)
-  for dir in dirs { nodes[Int(dir)].enclosing = @nodes[dir].enclosing }
-  for id: Id, node in @nodes {
-    if node.account.budget is not none and dirs.any(dir => @is_inside(dir, id)) {
-      nodes[Int(id)] = Node { ..node, parent: nowhere }
-    }
-  }
+  nowhere = LedgerId(@ledgers.size)
+  var heads = SideTable<Id, Head>.filled_by(@heads.items, head => Head { ..head, ledger: nowhere })
+  for dir in dirs { heads[dir] = @heads[dir] }
 
-  Tree { nodes, families: SideTable.new() }
+  lost = Ledger { account: Account.new(), enclosing: nowhere, top: root, parent: root }
+  ledgers = @ledgers.map(ledger => {
+    if dirs.any(dir => @is_inside(dir, ledger.top)) { ledger } else { lost }
+  })
+
+  Tree { nodes: [], heads, reserved: SideTable.new(), children: Siblings.new(), ledgers }
 }
 
 test "a check visits only the enclosing budgets" (seed: u32) {
-  var rng = random.new(seed), tree = Tree.new(100), dirs: List<Id> = [volume]
+  var rng = random.new(seed), tree = Tree.new(100), dirs: List<Id> = [root]
   for _ in 0..30 {
     dir = tree.add(dirs[rng.between(dirs.size / 2, dirs.size - 1)])
     dirs.push(dir)
     budget = Budget { ceiling: rng.between(20, 90), guarantee: rng.below(20) }
     if rng.chance(0.3) and tree.check_budget(dir, budget) is none { tree.set_budget(dir, budget) }
-    tree.charge(dir, Change.of_files(rng.below(min(tree.available(dir), 5) + 1)))
+    tree.charge(dir, rng.below(min(tree.available(dir), 5) + 1))
   }
 
   for from in dirs {
     to = dirs[rng.below(dirs.size)]
     bare = tree.only_budgets_around([from, to])
     write = Change.of_files(rng.below(60))
-    held = Change.of_files(tree.account(from).used)
+    held = Change.of_files(tree.footprint(from).used)
     expect bare.available(to) == tree.available(to)
     expect bare.check(to, write) == tree.check(to, write)
     expect bare.check_transfer(from, held, to, held) == tree.check_transfer(from, held, to, held)

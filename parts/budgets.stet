@@ -18,12 +18,10 @@ pub fn Volume.set_budget(edit self, dir: Dir, budget: Budget) fails Refusal {
 }
 
 // Takes away a directory's own budget, if it has one. The budgets inside it stay.
-pub fn Volume.clear_budget(edit self, dir: Dir) fails Refusal {
-  @tree.set_budget(@id_of(dir), none)
-}
+pub fn Volume.clear_budget(edit self, dir: Dir) fails Refusal { @tree.clear_budget(@id_of(dir)) }
 
 // A directory's own budget.
-pub fn Volume.budget(self, dir: Dir) -> Budget? fails Refusal { @tree.account(@id_of(dir)).budget }
+pub fn Volume.budget(self, dir: Dir) -> Budget? fails Refusal { @tree.budget(@id_of(dir)) }
 
 // The most blocks that can be written directly in a directory now, given every ceiling above it and
 // everyone else's guarantees. Room that's guaranteed to a directory inside it doesn't count.
@@ -31,10 +29,10 @@ pub fn Volume.available(self, dir: Dir) -> Int fails Refusal { @tree.available(@
 
 // The blocks that the files in a directory and below it take. A file with names in several of one
 // budget's directories counts in just one of them.
-pub fn Volume.used(self, dir: Dir) -> Int fails Refusal { @tree.account(@id_of(dir)).used }
+pub fn Volume.used(self, dir: Dir) -> Int fails Refusal { @tree.footprint(@id_of(dir)).used }
 
 // The blocks that are held, and not yet written, for the guarantees on a directory and below it.
 pub fn Volume.reserved(self, dir: Dir) -> Int fails Refusal {
-  footprint = @tree.account(@id_of(dir)).footprint()
+  footprint = @tree.footprint(@id_of(dir))
   footprint.committed - footprint.used
 }

@@ -39,21 +39,22 @@ pub fn Volume.size_of(self, file: File) -> Size fails Refusal {
 // read as zeros.
 pub fn Volume.resize(edit self, file: File, size: Size) fails Refusal {
   // A file can always shrink, and can always grow into its budget's spare guarantee.
-  claim if (old self).is_guaranteed_room(file, size) { succeeds }
-  claim if succeeds { @size_of(file) == size }
+  tested claim if (old self).is_guaranteed_room(file, size) { succeeds }
+  tested claim if succeeds { @size_of(file) == size }
 
   id = @file_id_of(file)
   home = @files[id].places.home
   change = Change.of_files(size.ceil_div(@block_size) - @blocks_of(id))
   @refuse_if(@tree.check(home, change))
-  @tree.charge(home, change)
+  @tree.charge(home, change.used)
   @files[id].contents.resize(size)
 }
 
 // Writes all of the bytes at an offset, or none of them. The file grows if they reach past its end.
 // Overwriting needs no room, so it's never refused for the lack of it.
 pub fn Volume.write(edit self, file: File, offset: Size, bytes: [u8]) fails Refusal {
-  claim if Size.of(offset + bytes.size) is some(end) and (old self).is_guaranteed_room(file, end) {
+  tested claim if Size.of(offset + bytes.size) is some(end)
+      and (old self).is_guaranteed_room(file, end) {
     succeeds
   }
 
@@ -82,8 +83,8 @@ fn Volume.drop_name(edit self, id: FileId, dir: Id) {
     @files[id].places.remove(dir, edit @ties, @tree)
     @tree.transfer(old_home, @files[id].places.home, blocks)
   } else {
-    @tree.charge(old_home, blocks.negated())
-    @files[id] = FileRecord { stamp: removed, places: Places.new(tree.volume) }
+    @tree.charge(old_home, -blocks.used)
+    @files[id] = FileRecord { stamp: removed, places: Places.new(tree.root) }
     @vacant_files.push(id)
   }
 }

@@ -58,7 +58,7 @@ pub fn Volume.check_move(
 
   footprint = match moved {
     :file(id) => Change.of_files(@blocks_of(id))
-    :dir(id) => @tree.account(id).footprint()
+    :dir(id) => @tree.footprint(id)
   }
 
   arriving = footprint.plus(Change.of_files(-freed))

@@ -50,8 +50,7 @@ fn describe(shortfall: Shortfall) -> Text {
 
 fn Volume.refuse_if(self, verdict: Blocked?) {
   blocked = verdict else return
-  at = if blocked.at == tree.volume { none } else { some(@dir_for(blocked.at)) }
-  shortfall = Shortfall { at, blocks: blocked.excess.blocks }
+  shortfall = Shortfall { at: blocked.at.map(id => @dir_for(id)), blocks: blocked.excess.blocks }
   if blocked.excess.is_promised { fail Refusal.breaks_guarantee(shortfall) }
   fail Refusal.over_ceiling(shortfall)
 }
