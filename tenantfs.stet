@@ -8,9 +8,8 @@ pub module
 part parts/refusal, parts/budgets, parts/files, parts/moves
 
 import ./core/account { Change }
-import ./core/contents { Contents }
 import ./core/generation { Generation }
-import ./core/places { Places }
+import ./core/inodes { FileId, Inodes }
 import ./core/ties { Ties }
 import ./core/tree { Blocked, Id, Tree }
 
@@ -19,17 +18,13 @@ import ./core/tree { Blocked, Id, Tree }
 pub type Dir { id: Id, generation: Generation }
 
 // Refers to a file in the same way, under whichever names it has, until the last is removed.
-pub type File { id: FileId, stamp: Int }
+pub type File { id: FileId, generation: Generation }
 
 Dir is Equal
 File is Equal
 
 // What a name refers to.
 pub type Entry = dir(Dir) | file(File)
-
-// A handle is good while its stamp matches. No stamp is given out twice, and none is 0, so a handle
-// never finds whatever has taken the place of what it referred to.
-const removed = 0
 
 type Target = dir(Id) | file(FileId)
 
@@ -45,9 +40,7 @@ pub type Volume {
   tree: Tree,
   ties: Ties = Ties.new(),
   directories: SideTable<Id, Directory>,
-  files: List<FileRecord> = [],
-  vacant_files: List<FileId> = [],
-  last_stamp: Int = 0,
+  files: Inodes = Inodes.new(),
 }
   // A call that's refused changes nothing at all.
   claim every pub method {
@@ -149,11 +142,6 @@ fn Volume.id_of(self, dir: Dir) -> Id {
 }
 
 fn Volume.dir_for(self, id: Id) -> Dir { Dir { id, generation: @tree.generation(id) } }
-
-fn Volume.next_stamp(edit self) -> Int {
-  @last_stamp += 1
-  @last_stamp
-}
 
 fn Volume.check_new_name(self, parent: Id, name: Str) {
   if not is_name(name) { fail Refusal.bad_name }

@@ -11,7 +11,11 @@ pub type Contents { pub readonly size: Size = 0, pages: Map<Int, List<u8>> = Map
 // the range.
 data Piece { page: Int, start: Int, done: Int, size: Int }
 
-pub fn Contents.new() -> Contents { Contents {} }
+// This many zeros.
+pub fn Contents.new(size: Size) -> Contents { Contents { size } }
+
+// Whether no bytes are stored, so that its size is all there is to it.
+pub fn Contents.is_blank(self) -> Bool { @pages.is_empty() }
 
 // Returns up to `count` bytes, and fewer if the file ends first.
 pub fn Contents.read(self, offset: Size, count: Size) -> List<u8> {

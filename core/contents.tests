@@ -7,7 +7,7 @@ type Step = write(Spot, Spot) | resize(Spot) | read(Spot, Spot)
 fn Spot.offset(self) -> Size { max(@edge * page_size + @nudge, 0) }
 
 test "it behaves like one plain list of bytes" (steps: List<Step>) {
-  var contents = Contents.new(), plain = List<u8>()
+  var contents = Contents.new(0), plain = List<u8>()
   for turn, step in steps {
     match step {
       :write(at, length) => {
@@ -33,7 +33,7 @@ test "it behaves like one plain list of bytes" (steps: List<Step>) {
 }
 
 test "a huge file keeps only the pages that were written" {
-  var contents = Contents.new()
+  var contents = Contents.new(0)
   contents.resize(1 << 56)
   contents.write(0, "a")
   contents.write((1 << 56) - 1, "z")

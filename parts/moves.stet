@@ -22,9 +22,9 @@ pub fn Volume.move(
   if @directories[to.id].entries.get(new_name) is some(:file(id)) { @drop_name(id, to.id) }
   match moved {
     :file(id) => {
-      old_home = @files[id].places.home
-      @files[id].places.move(from.id, to.id, edit @ties, @tree)
-      @tree.transfer(old_home, @files[id].places.home, Change.of_files(@blocks_of(id)))
+      old_home = @files.home(id)
+      @files.move_name(id, from.id, to.id, edit @ties, @tree)
+      @tree.transfer(old_home, @files.home(id), Change.of_files(@blocks_of(id)))
     }
     :dir(id) => {
       if from != to { @ties.move(edit @tree, id, to.id) }
@@ -70,7 +70,7 @@ fn Volume.room_freed(self, moved: Target, dir: Id, name: Str, if_taken: IfTaken)
   if if_taken == :replace
       and moved is :file(_)
       and @directories[dir].entries.get(name) is some(:file(id)) {
-    return if @files[id].places.has_several_names() { 0 } else { @blocks_of(id) }
+    return if @files.has_several_names(id) { 0 } else { @blocks_of(id) }
   }
 
   @check_new_name(dir, name)
@@ -80,7 +80,7 @@ fn Volume.room_freed(self, moved: Target, dir: Id, name: Str, if_taken: IfTaken)
 // Whether moving this would leave behind another name for a file that moves.
 fn Volume.is_linked_outside(self, moved: Target) -> Bool {
   match moved {
-    :file(id) => @files[id].places.has_several_names()
+    :file(id) => @files.has_several_names(id)
     :dir(id) => @ties.is_crossed(id)
   }
 }
