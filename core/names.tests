@@ -1,0 +1,42 @@
+import random
+
+// Adds and removes some of these names at random, in two directories, beside a plain Map.
+fn churn(seed: Int, pool: [Text]) -> Names {
+  var rng = random.new(seed), names = Names.new(), plain = Map<(u32, Text), u32>()
+  for id in 0..pool.size * 6 {
+    (parent, name) = (u32(rng.below(2)), pool[rng.below(pool.size)])
+    key = Key.new(parent, name)
+    expect names.find(key) == plain.get((parent, name))
+    if plain.swap_remove((parent, name)) is some(former) {
+      expect names.name(former) == name
+      names.remove(former, key)
+    } else {
+      names.add(u32(id), key)
+      plain[(parent, name)] = u32(id)
+    }
+  }
+
+  for (parent, name), id in plain { expect names.find(Key.new(parent, name)) == id }
+  names
+}
+
+test "names are found as a Map finds them" (seed: u32) {
+  _ = churn(seed, List.filled_by(100, number => "{"é".repeat(number % 14)}{number}"))
+}
+
+test "names that all want one bucket are still told apart" {
+  pool = List
+    .filled_by(9000, number => "{"x".repeat(number % 30)}{number}")
+    .filter(name => Key.new(0, name).hash % 64 == 0)
+  expect not churn(each(0..5), pool).crowded_out.is_empty()
+}
+
+test "two long names with the same hash are told apart" {
+  var names = Names.new()
+  one = Key.new(0, "a name that is too long to pack")
+  other = Key { ..one, name: "another that is just as long" }
+  names.add(0, one)
+  expect names.find(other) is none
+  names.add(1, other)
+  expect names.find(one) == 0 and names.find(other) == 1
+}
