@@ -5,11 +5,13 @@
 
 pub module
 
-part parts/refusal, parts/budgets, parts/files, parts/moves
+part parts/refusal, parts/entries, parts/budgets, parts/files, parts/moves
 
 import ./core/account { Change }
 import ./core/generation { Generation }
 import ./core/inodes { FileId, Inodes }
+import ./core/names { Key, Names }
+import ./core/siblings { Siblings }
 import ./core/ties { Ties }
 import ./core/tree { Blocked, Id, Tree }
 
@@ -26,10 +28,6 @@ File is Equal
 // What a name refers to.
 pub type Entry = dir(Dir) | file(File)
 
-type Target = dir(Id) | file(FileId)
-
-type Directory { name: Text, entries: Map<Text, Target> = Map() }
-
 // In bytes. With a block size of 1, every budget is in bytes.
 pub type BlockSize = Size where it >= 1
 
@@ -39,8 +37,10 @@ pub type Volume {
   pub readonly root: Dir,
   tree: Tree,
   ties: Ties = Ties.new(),
-  directories: SideTable<Id, Directory>,
   files: Inodes = Inodes.new(),
+  dir_names: Names = Names.new(),
+  file_names: Names = Names.new(),
+  files_in: Siblings,
 }
   // A call that's refused changes nothing at all.
   claim every pub method {
@@ -51,41 +51,37 @@ pub type Volume {
 pub fn Volume.new(capacity: Size, block_size: BlockSize = 4096) -> Volume {
   accounts = Tree.new(capacity)
   root = Dir { id: tree.root, generation: accounts.generation(tree.root) }
-  directories = SideTable<Id, Directory>.with_size(1, Directory { name: "" })
-  Volume { capacity, block_size, root, tree: accounts, directories }
+  var files_in = Siblings.new()
+  files_in.add_parent(u32(root.id))
+  Volume { capacity, block_size, root, tree: accounts, files_in }
 }
 
 // Makes an empty directory, which has no budget of its own.
 pub fn Volume.make_dir(edit self, parent: Dir, name: Str) -> Dir fails Refusal {
+  key = key_for(parent, name)
+  @prefetch(key)
   parent_id = @id_of(parent)
-  @check_new_name(parent_id, name)
+  @check_new_name(key)
 
   id = @tree.add(parent_id)
-  directory = Directory { name }
-  if Int(id) == @directories.items.size {
-    @directories.push(directory)
-  } else {
-    @directories[id] = directory
-  }
-
-  @directories[parent_id].entries[name] = :dir(id)
+  @files_in.add_parent(u32(id))
+  @dir_names.add(u32(id), key)
   @dir_for(id)
 }
 
 // Removes a file's name, and the file along with its last one. Or removes an empty directory, along
 // with its budget.
 pub fn Volume.remove(edit self, parent: Dir, name: Str) fails Refusal {
+  key = key_for(parent, name)
   parent_id = @id_of(parent)
-  match @target(parent_id, name) {
-    :file(id) => @drop_name(id, parent_id)
+  match @target(key) {
+    :file(entry) => @drop_name(entry, parent_id, key)
     :dir(id) => {
-      if not @directories[id].entries.is_empty() { fail Refusal.not_empty }
+      if @tree.has_children(id) or @files_in.first(u32(id)) is not none { fail Refusal.not_empty }
       @tree.remove(id)
-      @directories[id] = Directory { name: "" }
+      @dir_names.remove(u32(id), key)
     }
   }
-
-  @directories[parent_id].entries.swap_remove(name)
 }
 
 // Finds what a name in a directory refers to, or a path from there such as "web/index.html".
@@ -94,12 +90,13 @@ pub fn Volume.lookup(self, from: Dir, path: Str) -> Entry fails Refusal {
   for name in path.split('/') {
     if name.is_empty() { continue }
     :dir(parent) = found else fail Refusal.not_a_directory
-    found = @target(parent, name)
+    key = Key.new(u32(parent), name)
+    found = if @find_dir(key) is some(id) { :dir(id) } else { @target(key) }
   }
 
   match found {
     :dir(id) => :dir(@dir_for(id))
-    :file(id) => :file(@file_for(id))
+    :file(entry) => :file(@file_for(@files.named_by(entry)))
   }
 }
 
@@ -117,23 +114,28 @@ pub fn Volume.open_file(self, path: Str) -> File fails Refusal {
 
 // The names in a directory, in the order of their bytes.
 pub fn Volume.list(self, dir: Dir) -> List<Text> fails Refusal {
-  @directories[@id_of(dir)].entries.keys().sorted()
+  id = @id_of(dir)
+  var found = List<Text>()
+  @tree.each_child(id, child => found.push(@dir_names.name(u32(child))))
+  @files_in.each(u32(id), entry => found.push(@file_names.name(entry)))
+  found.sorted()
 }
 
 // Where a directory is now, such as "/acme/web".
 pub fn Volume.path_of(self, dir: Dir) -> Text fails Refusal {
-  var id = @id_of(dir), names = List<Str>()
+  var id = @id_of(dir), route = List<Id>(), path = List<u8>()
+  if id == @root.id { return "/" }
   while id != @root.id {
-    names.push(@directories[id].name)
+    route.push(id)
     id = @tree.parent(id)
   }
 
-  names.reverse()
-  "/{names.join("/")}"
-}
+  for step in reverse route {
+    path.push('/')
+    @dir_names.append_name(u32(step), edit path)
+  }
 
-fn Volume.target(self, parent: Id, name: Str) -> Target {
-  @directories[parent].entries.get(name) else fail Refusal.not_found
+  path.into_text() else panic("names are text")
 }
 
 fn Volume.id_of(self, dir: Dir) -> Id {
@@ -142,11 +144,3 @@ fn Volume.id_of(self, dir: Dir) -> Id {
 }
 
 fn Volume.dir_for(self, id: Id) -> Dir { Dir { id, generation: @tree.generation(id) } }
-
-fn Volume.check_new_name(self, parent: Id, name: Str) {
-  if not is_name(name) { fail Refusal.bad_name }
-  if @directories[parent].entries.has(name) { fail Refusal.already_exists }
-}
-
-// In a path, any of these would be read as something other than one name.
-fn is_name(name: Str) -> Bool { not (name is "" | "." | ".." or name.has('/')) }

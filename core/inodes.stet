@@ -8,8 +8,9 @@ import ./tree { Id, Tree }
 
 pub type FileId = index of Inodes.records
 
-// What a record's `number` is: the size of a file that's all zeros, or else a position in `stored`.
-type Kind = blank | stored
+// What a record's `number` is: the size of a file that's all zeros, or a position in `stored`. An
+// alias isn't a file. It just gives a hard link an id of its own, and its `number` is the file's.
+type Kind = blank | stored | alias
 
 // `home` is the directory that the file's blocks are charged to.
 type Record {
@@ -56,6 +57,24 @@ pub fn Inodes.add(edit self, home: Id) -> FileId {
 fn Inodes.new_id(edit self) -> FileId {
   @records.push(Record {})
   FileId(@records.size - 1)
+}
+
+// Returns an id for another name of a file. Its generation stays vacant, so no handle finds it.
+pub fn Inodes.add_alias(edit self, file: FileId) -> FileId {
+  alias = @vacant.pop() else @new_id()
+  alias.kind = :alias
+  alias.number = u32(file)
+  alias
+}
+
+pub fn Inodes.remove_alias(edit self, alias: FileId) {
+  @make_blank(alias, 0)
+  @vacant.push(alias)
+}
+
+// The file that an id stands for, which is itself unless it's an alias.
+pub fn Inodes.named_by(self, entry: FileId) -> FileId {
+  if entry.kind == :alias { FileId(entry.number) } else { entry }
 }
 
 // Removes a file that has one name.

@@ -2,11 +2,13 @@ part of tenantfs
 
 // Makes an empty file, which takes no blocks.
 pub fn Volume.create_file(edit self, parent: Dir, name: Str) -> File fails Refusal {
+  key = key_for(parent, name)
+  @prefetch(key)
   home = @id_of(parent)
-  @check_new_name(home, name)
+  @check_new_name(key)
 
   id = @files.add(home)
-  @directories[home].entries[name] = :file(id)
+  @add_file_name(id, home, key)
   @file_for(id)
 }
 
@@ -15,11 +17,12 @@ pub fn Volume.create_file(edit self, parent: Dir, name: Str) -> File fails Refus
 pub fn Volume.link(edit self, file: File, parent: Dir, name: Str) fails Refusal {
   id = @file_id_of(file)
   dir = @id_of(parent)
-  @check_new_name(dir, name)
+  key = key_for(parent, name)
+  @check_new_name(key)
   if @tree.budget_of(dir) != @tree.budget_of(@files.home(id)) { fail Refusal.link_across_budgets }
 
   @files.add_name(id, dir, edit @ties, @tree)
-  @directories[dir].entries[name] = :file(id)
+  @add_file_name(@files.add_alias(id), dir, key)
 }
 
 // A file's size in bytes.
@@ -69,8 +72,12 @@ fn Volume.charge_for(edit self, id: FileId, size: Size) {
   @tree.charge(@files.home(id), growth)
 }
 
-// Accounts for one of a file's names leaving a directory. The caller removes the entry.
-fn Volume.drop_name(edit self, id: FileId, dir: Id) {
+// Removes one of a file's names, and the file if that was its last.
+fn Volume.drop_name(edit self, entry: FileId, dir: Id, key: Key) {
+  id = @files.named_by(entry)
+  @remove_file_name(entry, dir, key)
+  if entry != id { @files.remove_alias(entry) }
+
   blocks = @blocks_of(id)
   old_home = @files.home(id)
   if @files.has_several_names(id) {

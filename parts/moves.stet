@@ -3,6 +3,9 @@ part of tenantfs
 // What a move does when its new name is taken. Only a file can replace, or be replaced.
 pub type IfTaken = refuse | replace
 
+// A move that has passed its checks, and the name of the file that it replaces.
+data Plan { moved: Target, replaced: FileId? }
+
 // Moves or renames a file or a directory. A directory takes its own budget and those inside it
 // along. If the result would break any ceiling or guarantee, or leave a file with names in two
 // budgets, nothing moves.
@@ -14,26 +17,26 @@ pub fn Volume.move(
   new_name: Str,
   if_taken: IfTaken = :refuse,
 ) fails Refusal {
-  @check_move(from, name, to, new_name, if_taken)
-  moved = @target(from.id, name)
-  if from == to and name == new_name { return }
+  (old_key, new_key) = (key_for(from, name), key_for(to, new_name))
+  plan = @plan_move(from, old_key, to, new_key, if_taken) else return
 
   // What's replaced goes first, since the move may need its room.
-  if @directories[to.id].entries.get(new_name) is some(:file(id)) { @drop_name(id, to.id) }
-  match moved {
-    :file(id) => {
+  if plan.replaced is some(entry) { @drop_name(entry, to.id, new_key) }
+  match plan.moved {
+    :file(entry) => {
+      id = @files.named_by(entry)
       old_home = @files.home(id)
       @files.move_name(id, from.id, to.id, edit @ties, @tree)
       @tree.transfer(old_home, @files.home(id), Change.of_files(@blocks_of(id)))
+      @remove_file_name(entry, from.id, old_key)
+      @add_file_name(entry, to.id, new_key)
     }
     :dir(id) => {
       if from != to { @ties.move(edit @tree, id, to.id) }
-      @directories[id].name = new_name
+      @dir_names.remove(u32(id), old_key)
+      @dir_names.add(u32(id), new_key)
     }
   }
-
-  @directories[from.id].entries.swap_remove(name)
-  @directories[to.id].entries[new_name] = moved
 }
 
 // Fails just as `move` would, and moves nothing.
@@ -45,42 +48,54 @@ pub fn Volume.check_move(
   new_name: Str,
   if_taken: IfTaken = :refuse,
 ) fails Refusal {
+  _ = @plan_move(from, key_for(from, name), to, key_for(to, new_name), if_taken)
+}
+
+// Returns none if there's nothing to do, and fails if the move is refused.
+fn Volume.plan_move(
+  self,
+  from: Dir,
+  old_key: Key,
+  to: Dir,
+  new_key: Key,
+  if_taken: IfTaken,
+) -> Plan? {
+  @prefetch(old_key)
+  @prefetch(new_key)
   source = @id_of(from)
   destination = @id_of(to)
-  moved = @target(source, name)
-  if source == destination and name == new_name { return }
-  freed = @room_freed(moved, destination, new_name, if_taken)
+  moved = @target(old_key)
+  if source == destination and old_key.name == new_key.name { return none }
+
+  replaced = if if_taken == :replace and moved is :file(_) { @find_file(new_key) } else { none }
+  if replaced is none { @check_new_name(new_key) }
   if moved is :dir(id) and @tree.is_inside(destination, id) { fail Refusal.into_itself }
 
   // Within one budget, no budget's totals grow and no hard link is split.
-  if @tree.budget_of(source) == @tree.budget_of(destination) { return }
-  if @is_linked_outside(moved) { fail Refusal.link_across_budgets }
+  if @tree.budget_of(source) != @tree.budget_of(destination) {
+    if @is_linked_outside(moved) { fail Refusal.link_across_budgets }
+    footprint = match moved {
+      :file(entry) => Change.of_files(@blocks_of(@files.named_by(entry)))
+      :dir(id) => @tree.footprint(id)
+    }
 
-  footprint = match moved {
-    :file(id) => Change.of_files(@blocks_of(id))
-    :dir(id) => @tree.footprint(id)
+    arriving = footprint.plus(Change.of_files(-@room_freed(replaced)))
+    @refuse_if(@tree.check_transfer(source, footprint, destination, arriving))
   }
 
-  arriving = footprint.plus(Change.of_files(-freed))
-  @refuse_if(@tree.check_transfer(source, footprint, destination, arriving))
+  Plan { moved, replaced }
 }
 
-// Fails unless the move may have this name. Returns the blocks that it frees by taking it.
-fn Volume.room_freed(self, moved: Target, dir: Id, name: Str, if_taken: IfTaken) -> Int {
-  if if_taken == :replace
-      and moved is :file(_)
-      and @directories[dir].entries.get(name) is some(:file(id)) {
-    return if @files.has_several_names(id) { 0 } else { @blocks_of(id) }
-  }
-
-  @check_new_name(dir, name)
-  0
+// The blocks that a move frees by taking a file's name.
+fn Volume.room_freed(self, replaced: FileId?) -> Int {
+  id = @files.named_by(replaced else return 0)
+  if @files.has_several_names(id) { 0 } else { @blocks_of(id) }
 }
 
 // Whether moving this would leave behind another name for a file that moves.
 fn Volume.is_linked_outside(self, moved: Target) -> Bool {
   match moved {
-    :file(id) => @files.has_several_names(id)
+    :file(entry) => @files.has_several_names(@files.named_by(entry))
     :dir(id) => @ties.is_crossed(id)
   }
 }
