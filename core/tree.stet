@@ -3,6 +3,8 @@
 // The budgets have a small table of their own, which is all that a check reads, since a plain
 // directory can neither refuse a change nor absorb it. A change that has been accepted is also
 // added to the plain directories above it, so that each knows its totals when it comes to be moved.
+part backlog
+
 import ./account { Account, Budget, Change, Excess }
 import ./generation { Generation }
 import ./siblings { Siblings }
@@ -17,15 +19,23 @@ pub const root = Id(0)
 // what the root does, so it's the root's ledger too, until that gets a budget of its own.
 const volume = LedgerId(0)
 
-// `used` means nothing while the directory has a ledger.
-type Node { used: Size = 0, parent: Id }
+// `used` leaves out what's in the backlog, and means nothing while the directory has a ledger.
+type Node { used: Int = 0, parent: Id }
 
 // What nearly every call needs to know of a directory, kept apart so that more of it stays in the
 // cache. `ledger` is the nearest budget's, which may be the directory's own.
 type Head { generation: Generation, ledger: LedgerId }
 
-// A budget, on the directory `top`. `enclosing` is the next one out.
-type Ledger { account: Account, enclosing: LedgerId, top: Id, parent: Id }
+// A budget, on the directory `top`. `enclosing` is the next one out. `dirs` counts those that it's
+// the nearest budget of, and `behind` its charges in the backlog.
+type Ledger {
+  account: Account,
+  enclosing: LedgerId,
+  top: Id,
+  parent: Id,
+  dirs: u32 = 0,
+  behind: u32 = 0,
+}
 
 pub type Tree {
   nodes: List<Node>,
@@ -34,6 +44,7 @@ pub type Tree {
   reserved: SideTable<Id, Size>,
   children: Siblings,
   ledgers: List<Ledger>,
+  backlog: List<Charge> = [],
   vacant: List<Id> = [],
   vacant_ledgers: List<LedgerId> = [],
 }
@@ -54,7 +65,7 @@ pub fn Tree.new(capacity: Size) -> Tree {
     heads: SideTable.with_size(1, head),
     reserved: SideTable.with_size(1, 0),
     children,
-    ledgers: [Ledger { account, enclosing: volume, top: root, parent: root }],
+    ledgers: [Ledger { account, enclosing: volume, top: root, parent: root, dirs: 1 }],
   }
 }
 
@@ -89,7 +100,8 @@ pub fn Tree.budget(self, dir: Id) -> Budget? { (try @own_budget(dir)).account.bu
 pub fn Tree.footprint(self, dir: Id) -> Change {
   ledger = @budget_of(dir)
   if ledger.top == dir { return ledger.account.footprint() }
-  Change { used: dir.used, committed: dir.used + @reserved[dir] }
+  used = dir.used + @backlog_for(dir, ledger)
+  Change { used, committed: used + @reserved[dir] }
 }
 
 // What the nearest budget was guaranteed, less what has been written there or promised to the
@@ -107,6 +119,7 @@ pub fn Tree.add(edit self, parent: Id) -> Id {
   @reserved[dir] = 0
   @heads[dir].generation.begin()
   @heads[dir].ledger = @budget_of(parent)
+  @budget_of(parent).dirs += 1
   @children.join(u32(parent), u32(dir))
   dir
 }
@@ -122,9 +135,12 @@ fn Tree.new_id(edit self) -> Id {
 
 // Removes an empty directory, and releases its guarantee.
 pub fn Tree.remove(edit self, dir: Id) {
-  require dir != root, not @has_children(dir), @footprint(dir).used == 0
+  require dir != root, not @has_children(dir)
 
   @clear_budget(dir)
+  @catch_up(@budget_of(dir))
+  if dir.used != 0 { panic("an empty directory holds no blocks") }
+  @budget_of(dir).dirs -= 1
   @children.leave(u32(dir.parent), u32(dir))
   if @heads[dir].generation.end() { @vacant.push(dir) }
 }
@@ -205,7 +221,7 @@ fn Tree.budget_depth(self, ledger: LedgerId) -> Int {
 pub fn Tree.charge(edit self, dir: Id, blocks: Int) {
   ledger = @budget_of(dir)
   @charge_budgets(ledger, Change.of_files(blocks))
-  @charge_plain(dir, ledger.top, Change.of_files(blocks))
+  @charge_plain_soon(dir, ledger, Change.of_files(blocks))
 }
 
 // Charges a budget and everything above it.
@@ -240,19 +256,34 @@ pub fn Tree.transfer(edit self, from: Id, to: Id, change: Change) {
     @charge_budgets(target, change)
   }
 
-  @charge_plain(from, source.top, change.negated())
-  @charge_plain(to, target.top, change)
+  @charge_plain_soon(from, source, change.negated())
+  @charge_plain_soon(to, target, change)
 }
 
 // Whether `dir` is `top`, or is somewhere below it.
 pub fn Tree.is_inside(self, dir: Id, top: Id) -> Bool {
-  var at = dir
-  while at != top and at != root { at = at.parent }
-  at == top
+  // Skip from budget to budget, as far as the one that `top` is in.
+  goal = @budget_of(top)
+  var at = dir, ledger = @budget_of(dir)
+  while ledger != goal {
+    if ledger == volume { return false }
+    at = ledger.parent
+    ledger = ledger.enclosing
+  }
+
+  top == goal.top or @passes(at, top, goal.top)
+}
+
+// Whether the way up from `start` comes to `dir` before it comes to `end`.
+fn Tree.passes(self, start: Id, dir: Id, end: Id) -> Bool {
+  var at = start
+  while at != dir and at != end { at = at.parent }
+  at != end
 }
 
 // Gives a directory a parent that isn't inside it. Its footprint must have passed `check_transfer`.
 pub fn Tree.move(edit self, dir: Id, parent: Id) {
+  @catch_up(@budget_of(dir))
   @transfer(dir.parent, parent, @footprint(dir))
   @children.leave(u32(dir.parent), u32(dir))
   @children.join(u32(parent), u32(dir))
@@ -287,6 +318,7 @@ pub fn Tree.set_budget(edit self, dir: Id, budget: Budget) {
 
 // Gives a plain directory a budget with no ceiling and no guarantee.
 fn Tree.open_ledger(edit self, dir: Id) -> LedgerId {
+  @catch_up(@budget_of(dir))
   account = Account.new(@footprint(dir))
   opened = Ledger { account, enclosing: @budget_of(dir), top: dir, parent: dir.parent }
   ledger = @vacant_ledgers.pop() else LedgerId(@ledgers.size)
@@ -298,6 +330,7 @@ fn Tree.open_ledger(edit self, dir: Id) -> LedgerId {
 // Takes away a directory's own budget, if it has one, which always fits.
 pub fn Tree.clear_budget(edit self, dir: Id) {
   ledger = @own_budget(dir) else return
+  @catch_up(ledger)
   @set_budget(dir, Budget {})
   dir.used = ledger.account.used
   @reserved[dir] = ledger.account.committed - ledger.account.used
@@ -313,7 +346,14 @@ fn Tree.repoint(edit self, top: Id, ledger: LedgerId) {
   var next = some(top)
   while next is some(dir) {
     is_plain = @budget_of(dir) == former
-    if is_plain { @heads[dir].ledger = ledger } else { @budget_of(dir).enclosing = ledger }
+    if is_plain {
+      @heads[dir].ledger = ledger
+      former.dirs -= 1
+      ledger.dirs += 1
+    } else {
+      @budget_of(dir).enclosing = ledger
+    }
+
     next = @next_below(top, dir, enter: is_plain)
   }
 }

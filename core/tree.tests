@@ -65,6 +65,48 @@ test "removing a directory releases its guarantee and its id" {
   expect tree.budget(first) is none
 }
 
+// Whether `dir` is `top` or below it, going by nothing but the parents.
+fn Tree.descends(self, dir: Id, top: Id) -> Bool {
+  dir == top or (dir != root and @descends(@parent(dir), top))
+}
+
+test "a directory's total is exact while charges are still on their way up to it" (seed: u32) {
+  set_time_limit(120s)
+  var rng = random.new(seed), tree = Tree.new(1 << 40), dirs: List<Id> = [root]
+  for _ in 0..40 {
+    var dir = tree.add_budget(dirs[rng.below(dirs.size)], Budget {})
+    for _ in 0..4 {
+      dir = tree.add(dir)
+      dirs.push(dir)
+    }
+  }
+
+  var held = List.filled(dirs.size, 0), has_advanced = false
+  for _ in 0..200 {
+    position = rng.below(dirs.size)
+    (dir, other) = (dirs[position], dirs[rng.below(dirs.size)])
+    expect tree.is_inside(other, dir) == tree.descends(other, dir)
+    match rng.below(30) {
+      0 => tree.set_budget(dir, Budget { guarantee: 50 })
+      1 => tree.clear_budget(tree.top_of(dir))
+      2..=3 => if not tree.is_inside(other, dir) { tree.move(dir, other) }
+      else => {
+        blocks = rng.below(99)
+        has_advanced = has_advanced or tree.backlog.size == backlog_size - 1
+        tree.charge(dir, blocks - replace(edit held[position], blocks))
+      }
+    }
+
+    if rng.chance(0.2) {
+      var expected = 0
+      for i, each_dir in dirs { expected += held[i] * Int(tree.descends(each_dir, other)) }
+      expect tree.footprint(other).used == expected
+    }
+  }
+
+  expect has_advanced
+}
+
 // A copy that has only the budgets around these directories, and their links to the next ones up.
 // Every other link leads out of its list, so a check that followed one would panic.
 fn Tree.only_budgets_around(self, dirs: [Id]) -> Tree {
@@ -74,7 +116,7 @@ fn Tree.only_budgets_around(self, dirs: [Id]) -> Tree {
 
   lost = Ledger { account: Account.new(), enclosing: nowhere, top: root, parent: root }
   ledgers = @ledgers.map(ledger => {
-    if dirs.any(dir => @is_inside(dir, ledger.top)) { ledger } else { lost }
+    if dirs.any(dir => @descends(dir, ledger.top)) { ledger } else { lost }
   })
 
   Tree { nodes: [], heads, reserved: SideTable.new(), children: Siblings.new(), ledgers }
