@@ -1,33 +1,43 @@
 // The bytes of one file. Only what has been written takes memory, so a volume of any capacity can
 // be filled by setting its files' sizes.
+import ./pages { Pages, page_size }
 
-// This has nothing to do with the volume's block size, which is only for charging.
-const page_size = 4096
+// A file that has only been written this close to its start doesn't take a whole page.
+const max_short_size = 512
 
-// A page may be missing or short, and the rest of it reads as zeros. None reaches past `size`.
-pub type Contents { pub readonly size: Size = 0, pages: Map<Int, List<u8>> = Map() }
+// What isn't stored reads as zeros, and nothing but zeros is stored past the size.
+type Store = short(List<u8>) | paged(Pages)
 
-// The part of a range that's in one page: `size` bytes from `start` in the page, and from `done` in
-// the range.
-data Piece { page: Int, start: Int, done: Int, size: Int }
+pub type Contents { pub readonly size: Size, store: Store = :short([]) }
 
 // This many zeros.
 pub fn Contents.new(size: Size) -> Contents { Contents { size } }
 
 // Whether no bytes are stored, so that its size is all there is to it.
-pub fn Contents.is_blank(self) -> Bool { @pages.is_empty() }
+pub fn Contents.is_blank(self) -> Bool {
+  match @store {
+    :short(stored) => stored.is_empty()
+    :paged(pages) => pages.is_empty()
+  }
+}
 
 // Returns up to `count` bytes, and fewer if the file ends first.
 pub fn Contents.read(self, offset: Size, count: Size) -> List<u8> {
-  var bytes = List.filled(min(count, max(@size - offset, 0)), u8(0))
-  each_piece(offset, bytes.size, piece => {
-    page = @pages.get(piece.page) else return
-    stored = min(piece.size, page.size - piece.start)
-    if stored > 0 {
-      bytes[piece.done..][..stored].copy_from(page[piece.start..][..stored])
-    }
-  })
+  total = min(count, max(@size - offset, 0))
+  var bytes = List<u8>()
+  bytes.reserve_exact(total)
+  match @store {
+    :short(stored) => bytes.extend(stored[min(offset, stored.size)..].first_items(total))
+    :paged(pages) => each_piece(offset, total, (number, start, size) => {
+      if pages.get(number) is some(page) {
+        bytes.extend(page[start..][..size])
+      } else {
+        bytes.grow_by(size, 0)
+      }
+    })
+  }
 
+  bytes.grow_to(total, 0)
   bytes
 }
 
@@ -35,39 +45,51 @@ pub fn Contents.read(self, offset: Size, count: Size) -> List<u8> {
 pub fn Contents.write(edit self, offset: Size, bytes: [u8]) {
   require offset + bytes.size <= @size
 
-  each_piece(offset, bytes.size, piece => {
-    edit page = @pages.get_or_insert(piece.page, [])
-    page.grow_to(piece.start + piece.size, 0)
-    page[piece.start..][..piece.size].copy_from(bytes[piece.done..][..piece.size])
-  })
+  if edit @store is :short(stored) {
+    if offset + bytes.size <= max_short_size {
+      stored.grow_to(offset + bytes.size, 0)
+      return stored[offset..][..bytes.size].copy_from(bytes)
+    }
+
+    var pages = Pages.new()
+    if not stored.is_empty() { pages.write(0, 0, stored) }
+    @store = :paged(pages)
+  }
+
+  if edit @store is :paged(pages) {
+    each_piece(offset, bytes.size, (number, start, size) => {
+      pages.write(number, start, bytes[number * page_size + start - offset..][..size])
+    })
+  }
 }
 
 pub fn Contents.resize(edit self, size: Size) {
   claim @size == size
 
-  if size < @size and not @pages.is_empty() { @forget_from(size) }
+  if size < @size { forget(edit @store, size, @size) }
   @size = size
 }
 
-fn Contents.forget_from(edit self, size: Size) {
-  if edit @pages.get(size / page_size) is some(page) { page.truncate(size % page_size) }
+const zeros = [u8(0); page_size]
 
-  // A huge file may have few pages, and a full one may lose few, so go through whichever is less.
-  first = size.ceil_div(page_size)
-  end = @size.ceil_div(page_size)
-  if end - first < @pages.size {
-    for number in first..end { @pages.swap_remove(number) }
-  } else {
-    @pages.retain((number, _) => number < first)
+fn forget(edit store: Store, from: Size, end: Size) {
+  match edit store {
+    :short(stored) => stored.truncate(from)
+    :paged(pages) => {
+      pages.drop_from(from.ceil_div(page_size), end.ceil_div(page_size))
+      (number, start) = (from / page_size, from % page_size)
+      if pages.get(number) is not none { pages.write(number, start, zeros[start..]) }
+    }
   }
 }
 
-fn each_piece(offset: Size, count: Size, visit: fn(Piece)) {
-  var done = 0
-  while done < count {
-    start = (offset + done) % page_size
-    size = min(page_size - start, count - done)
-    visit(Piece { page: (offset + done) / page_size, start, done, size })
-    done += size
+// Visits the part of a range that's in each page, with the page's number, and the part's start in
+// that page and its size.
+inline fn each_piece(offset: Size, count: Size, visit: fn(Size, Size, Size)) {
+  var at = offset
+  while at < offset + count {
+    size = min(page_size - at % page_size, offset + count - at)
+    visit(at / page_size, at % page_size, size)
+    at += size
   }
 }

@@ -1,10 +1,10 @@
-// A place within a few bytes of the edge of a page.
+// A place within a few bytes of the edge or the middle of a page.
 data Spot { edge: Edge, nudge: Nudge }
-type Edge = Int where 0 <= it <= 3
+type Edge = Int where 0 <= it <= 6
 type Nudge = Int where -2 <= it <= 2
 type Step = write(Spot, Spot) | resize(Spot) | read(Spot, Spot)
 
-fn Spot.offset(self) -> Size { max(@edge * page_size + @nudge, 0) }
+fn Spot.offset(self) -> Size { max(@edge * page_size / 2 + @nudge, 0) }
 
 test "it behaves like one plain list of bytes" (steps: List<Step>) {
   var contents = Contents.new(0), plain = List<u8>()
@@ -32,12 +32,17 @@ test "it behaves like one plain list of bytes" (steps: List<Step>) {
   }
 }
 
+fn Contents.page_count(self) -> Int {
+  :paged(pages) = @store else return 0
+  pages.run.size + (pages.scattered?.size else 0)
+}
+
 test "a huge file keeps only the pages that were written" {
   var contents = Contents.new(0)
   contents.resize(1 << 56)
   contents.write(0, "a")
   contents.write((1 << 56) - 1, "z")
-  expect contents.pages.size == 2 and contents.read((1 << 56) - 2, 9) == [0, 'z']
+  expect contents.page_count() == 2 and contents.read((1 << 56) - 2, 9) == [0, 'z']
   contents.resize(1)
-  expect contents.pages.size == 1
+  expect contents.page_count() == 1
 }

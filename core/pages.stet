@@ -1,0 +1,57 @@
+// The pages of a file that have been written to, by their numbers.
+
+// This has nothing to do with the volume's block size, which is only for charging. On average half
+// of a file's last page is wasted, and with smaller pages their list would cost more than that.
+pub const page_size = 1024
+
+pub type Page = Box<[u8; page_size]>
+
+// The most missing pages that one write may add to the run. Their slots take two pages' memory.
+const max_gap = 256
+
+// Most files are written from one place onward, so `run` has the pages from `first` on, and any
+// others are in `scattered`. The run only grows while there are none of those, so they never meet.
+pub type Pages { first: Size = 0, run: List<Page?> = [], scattered: Box<Map<Int, Page>>? = none }
+
+pub fn Pages.new() -> Pages { Pages {} }
+
+pub fn Pages.is_empty(self) -> Bool { @run.is_empty() and @scattered is none }
+
+pub fn Pages.get(self, number: Size) -> [u8]? {
+  if @run.get(number - @first) is some(slot) { return (try slot).value }
+  (try (try @scattered).get(number)).value
+}
+
+// Copies bytes into one page, which is added if it's missing.
+pub fn Pages.write(edit self, number: Size, start: Size, bytes: [u8]) {
+  if @is_empty() { @first = number }
+  position = number - @first
+  if @scattered is none and position <= @run.size + max_gap { @run.grow_to(position + 1, none) }
+
+  if edit @run.get(position) is some(slot) {
+    if slot is none { slot = blank_page() }
+    edit page = slot else panic("it was just set")
+    page.value[start..][..bytes.size].copy_from(bytes)
+  } else {
+    if @scattered is none { @scattered = Box.of(Map<Int, Page>()) }
+    edit scattered = @scattered else panic("it was just set")
+    scattered.get_or_insert_by(number, blank_page).value[start..][..bytes.size].copy_from(bytes)
+  }
+}
+
+fn blank_page() -> Page { Box.of([u8(0); page_size]) }
+
+// Drops the pages from `first` on. There are none from `end` on.
+pub fn Pages.drop_from(edit self, first: Size, end: Size) {
+  @run.truncate(max(first - @first, 0))
+  edit scattered = @scattered else return
+
+  // A huge file may have few pages, and a full one may lose few, so go through whichever is less.
+  if end - first < scattered.size {
+    for number in first..end { scattered.swap_remove(number) }
+  } else {
+    scattered.retain((number, _) => number < first)
+  }
+
+  if scattered.is_empty() { @scattered = none }
+}

@@ -1,0 +1,26 @@
+// Pages near the start, and on both sides of the longest gap.
+type Number = Int where 0 <= it < 16
+type Step = write(Number) | drop_from(Number)
+
+fn spread(number: Number) -> Size { number / 4 * (max_gap + 1) + number % 4 }
+
+test "pages are found wherever they're kept" (steps: List<Step>) {
+  var pages = Pages.new(), plain = Map<Int, u8>()
+  for turn, step in steps {
+    match step {
+      :write(number) => {
+        pages.write(spread(number), 5, [u8.wrap(turn)])
+        plain[spread(number)] = u8.wrap(turn)
+      }
+      :drop_from(number) => {
+        pages.drop_from(spread(number), spread(15) + 1)
+        plain.retain((kept, _) => kept < spread(number))
+      }
+    }
+
+    expect pages.is_empty() == plain.is_empty()
+    for number in 0..16 {
+      expect pages.get(spread(number)).map(page => page[5]) == plain.get(spread(number))
+    }
+  }
+}
