@@ -5,19 +5,20 @@
 
 pub module
 
-part parts/refusal, parts/entries, parts/budgets, parts/files, parts/moves
+part parts/refusal, parts/entries, parts/paths, parts/budgets, parts/files, parts/moves
 
 import ./core/account { Change }
 import ./core/generation { Generation }
 import ./core/inodes { FileId, Inodes }
-import ./core/names { Key, Names }
+import ./core/label
+import ./core/names { Key, Names, Seed, Slot }
 import ./core/siblings { Siblings }
 import ./core/ties { Ties }
 import ./core/tree { Blocked, Id, Tree }
 
 // Refers to a directory wherever it's moved, until it's removed. Use it only with the volume that
 // it came from, or a later copy of that volume.
-pub type Dir { id: Id, generation: Generation }
+pub type Dir { id: Id, generation: Generation, seed: Seed }
 
 // Refers to a file in the same way, under whichever names it has, until the last is removed.
 pub type File { id: FileId, generation: Generation }
@@ -38,8 +39,11 @@ pub type Volume {
   tree: Tree,
   ties: Ties = Ties.new(),
   files: Inodes = Inodes.new(),
-  dir_names: Names = Names.new(),
-  file_names: Names = Names.new(),
+  dir_names: Names<DirSlot> = Names.new(DirSlot { dir: tree.root, seed: 0 }),
+  file_names: Names<FileSlot> = Names.new(FileSlot { entry: FileId(0) }),
+  seeds: SideTable<Id, Seed>,
+  // The seeds of the directories that have left the names that they were made under.
+  departed: Set<Seed> = Set(),
   files_in: Siblings,
 }
   // A call that's refused changes nothing at all.
@@ -50,10 +54,17 @@ pub type Volume {
 // Makes an empty volume of `capacity` blocks.
 pub fn Volume.new(capacity: Size, block_size: BlockSize = 4096) -> Volume {
   accounts = Tree.new(capacity)
-  root = Dir { id: tree.root, generation: accounts.generation(tree.root) }
+  root = Dir { id: tree.root, generation: accounts.generation(tree.root), seed: 0 }
   var files_in = Siblings.new()
   files_in.add_parent(u32(root.id))
-  Volume { capacity, block_size, root, tree: accounts, files_in }
+  Volume {
+    capacity,
+    block_size,
+    root,
+    tree: accounts,
+    seeds: SideTable.with_size(1, root.seed),
+    files_in,
+  }
 }
 
 // Makes an empty directory, which has no budget of its own.
@@ -61,11 +72,12 @@ pub fn Volume.make_dir(edit self, parent: Dir, name: Str) -> Dir fails Refusal {
   key = key_for(parent, name)
   @prefetch(key)
   parent_id = @id_of(parent)
-  @check_new_name(key)
+  @check_new_name(parent, key)
 
   id = @tree.add(parent_id)
   @files_in.add_parent(u32(id))
-  @dir_names.add(u32(id), key)
+  @give_seed(id, key)
+  @add_dir_name(id, key)
   @dir_for(id)
 }
 
@@ -80,36 +92,9 @@ pub fn Volume.remove(edit self, parent: Dir, name: Str) fails Refusal {
       if @tree.has_children(id) or @files_in.first(u32(id)) is not none { fail Refusal.not_empty }
       @tree.remove(id)
       @dir_names.remove(u32(id), key)
+      @departed.swap_remove(@seeds[id])
     }
   }
-}
-
-// Finds what a name in a directory refers to, or a path from there such as "web/index.html".
-pub fn Volume.lookup(self, from: Dir, path: Str) -> Entry fails Refusal {
-  var found = Target.dir(@id_of(from))
-  for name in path.split('/') {
-    if name.is_empty() { continue }
-    :dir(parent) = found else fail Refusal.not_a_directory
-    key = Key.new(u32(parent), name)
-    found = if @find_dir(key) is some(id) { :dir(id) } else { @target(key) }
-  }
-
-  match found {
-    :dir(id) => :dir(@dir_for(id))
-    :file(entry) => :file(@file_for(@files.named_by(entry)))
-  }
-}
-
-// Finds a directory by its path from the root, such as "/acme/web".
-pub fn Volume.open_dir(self, path: Str) -> Dir fails Refusal {
-  :dir(dir) = @lookup(@root, path) else fail Refusal.not_a_directory
-  dir
-}
-
-// Finds a file by its path from the root, such as "/acme/web/index.html".
-pub fn Volume.open_file(self, path: Str) -> File fails Refusal {
-  :file(file) = @lookup(@root, path) else fail Refusal.not_a_file
-  file
 }
 
 // The names in a directory, in the order of their bytes.
@@ -121,26 +106,11 @@ pub fn Volume.list(self, dir: Dir) -> List<Text> fails Refusal {
   found.sorted()
 }
 
-// Where a directory is now, such as "/acme/web".
-pub fn Volume.path_of(self, dir: Dir) -> Text fails Refusal {
-  var id = @id_of(dir), route = List<Id>(), path = List<u8>()
-  if id == @root.id { return "/" }
-  while id != @root.id {
-    route.push(id)
-    id = @tree.parent(id)
-  }
-
-  for step in reverse route {
-    path.push('/')
-    @dir_names.append_name(u32(step), edit path)
-  }
-
-  path.into_text() else panic("names are text")
-}
-
 fn Volume.id_of(self, dir: Dir) -> Id {
   if not @tree.has(dir.id, dir.generation) { fail Refusal.stale_handle }
   dir.id
 }
 
-fn Volume.dir_for(self, id: Id) -> Dir { Dir { id, generation: @tree.generation(id) } }
+fn Volume.dir_for(self, id: Id) -> Dir {
+  Dir { id, generation: @tree.generation(id), seed: @seeds[id] }
+}

@@ -48,10 +48,9 @@ pub fn Label.unpack(self, edit out: List<u8>) {
   out.extend(bytes[..size])
 }
 
-// Hashes the name, along with a number that stands for its directory.
-pub inline fn Label.hash(self, seed: u32) -> u64 {
-  second = if @is_long() { 0 } else { @second }
-  mix(mix(@first, second), (u64(@last) << 32) | u64(seed))
+// The part of the name's hash that doesn't depend on its directory.
+pub inline fn Label.digest(self) -> u64 {
+  mix(@first, if @is_long() { 0 } else { @second }) ^ (u64(@last) << 32)
 }
 
 fn hash_long(name: [u8]) -> u64 {
@@ -63,7 +62,7 @@ fn hash_long(name: [u8]) -> u64 {
 }
 
 // Folds the two halves of a 128-bit product together.
-inline fn mix(one: u64, other: u64) -> u64 {
+pub inline fn mix(one: u64, other: u64) -> u64 {
   (left, right) = (one ^ 0x9e37_79b9_7f4a_7c15, other ^ 0xd1b5_4a32_d192_ed03)
   (left *% right) ^ left.mul_high(right)
 }

@@ -1,6 +1,14 @@
 // The names of one kind of thing in every directory, as a single hash table. Each thing has a
 // number and one name. A lookup reads one bucket, and then the label of what it found there.
-import ./label { Label }
+//
+// A name's hash depends on its directory's seed, which never changes, so moving a directory leaves
+// the names inside it where they are.
+import ./label { Label, mix }
+
+pub type Seed = u32
+
+// What the table holds for a name: the thing's number, and whatever else is needed at once.
+pub trait Slot { id(self) -> u32 }
 
 const slots_per_bucket = 6
 
@@ -13,39 +21,52 @@ const max_probes = 4
 
 // `tags` has a byte of each name's hash, or 0 for a free slot. Its top two bytes count the names
 // that found this bucket full and went on. If that reaches its limit, it stays there.
-type Bucket { tags: u64 = 0, ids: [u32; slots_per_bucket] = [0; slots_per_bucket] }
+type Bucket<S: Slot + Plain> { tags: u64 = 0, slots: [S; slots_per_bucket] }
 
+const every_slot: u64 = 0x8080_8080_8080
 const one_passed: u64 = 1 << 48
 const most_passed: u64 = 0xffff << 48
 
-pub type Names {
+pub type Names<S: Slot + Plain> {
   labels: List<Label> = [],
   // Their number is a power of 2.
-  buckets: List<Bucket> = [Bucket {}],
+  buckets: List<Bucket<S>>,
   count: Size = 0,
-  crowded_out: Map<(u32, Text), u32> = Map(),
+  crowded_out: Map<(u32, Text), S> = Map(),
   long_names: List<Text> = [],
   vacant_long_names: List<u32> = [],
 }
 
 // A name in a directory, ready to be looked up.
-pub type Key { pub readonly name: Str, label: Label, hash: u64 }
+pub type Key { pub readonly name: Str, label: Label, digest: u64, hash: u64 }
 
-pub inline fn Key.new(parent: u32, name: Str) -> Key {
+pub inline fn Key.new(parent: u32, seed: Seed, name: Str) -> Key {
   label = Label.new(parent, name)
-  Key { name, label, hash: label.hash(parent) }
+  digest = label.digest()
+  Key { name, label, digest, hash: mix(digest, seed) }
 }
 
-pub fn Names.new() -> Names { Names {} }
+// The same name in a directory with this seed.
+pub inline fn Key.reseed(edit self, seed: Seed) { @hash = mix(@digest, seed) }
+
+pub inline fn Key.set_parent(edit self, parent: u32) { @label.parent = parent }
+
+// The seed for a directory that's made under this name.
+pub inline fn Key.child_seed(self) -> Seed { Seed.wrap(@hash >> 24) }
+
+// `filler` is what a free slot holds.
+pub fn Names.new(filler: S) -> Names<S> {
+  Names { buckets: [Bucket { slots: [filler; slots_per_bucket] }] }
+}
 
 // The top bit of the byte for each slot that has this tag.
 inline fn Bucket.slots_with(self, tag: u8) -> u64 {
   low_bits: u64 = 0x7f7f_7f7f_7f7f_7f7f
   difference = @tags ^ (u64(tag) * 0x0101_0101_0101)
-  ~(((difference & low_bits) + low_bits) | difference) & 0x8080_8080_8080
+  ~(((difference & low_bits) + low_bits) | difference) & every_slot
 }
 
-inline fn first_slot(slots: u64) -> Int { slots.trailing_zeros() / 8 }
+inline fn first_slot(matches: u64) -> Int { matches.trailing_zeros() / 8 }
 
 inline fn tag_of(hash: u64) -> u8 { max(u8(hash >> 56), 1) }
 
@@ -56,14 +77,14 @@ inline fn Names.position(self, hash: u64, probe: Int) -> Int {
 // Starts loading the bucket that a lookup will read.
 pub inline fn Names.prefetch(self, key: Key) { @buckets.prefetch(@position(key.hash, 0)) }
 
-pub inline fn Names.find(self, key: Key) -> u32? {
+pub inline fn Names.find(self, key: Key) -> S? {
   for probe in 0..max_probes {
     bucket = @buckets[@position(key.hash, probe)]
-    var slots = bucket.slots_with(tag_of(key.hash))
-    while slots != 0 {
-      id = bucket.ids[first_slot(slots)]
-      if @is_named(id, key) { return id }
-      slots &= slots - 1
+    var matches = bucket.slots_with(tag_of(key.hash))
+    while matches != 0 {
+      slot = bucket.slots[first_slot(matches)]
+      if @is_named(slot.id(), key) { return slot }
+      matches &= matches - 1
     }
 
     if bucket.tags < one_passed { return none }
@@ -72,7 +93,7 @@ pub inline fn Names.find(self, key: Key) -> u32? {
   @find_crowded_out(key.label.parent, key.name)
 }
 
-fn Names.find_crowded_out(self, parent: u32, name: Str) -> u32? {
+fn Names.find_crowded_out(self, parent: u32, name: Str) -> S? {
   @crowded_out.get((parent, Text(name)))
 }
 
@@ -82,9 +103,10 @@ inline fn Names.is_named(self, id: u32, key: Key) -> Bool {
   Label { ..label, second: 0 } == key.label and @long_names[Int(label.second)] == key.name
 }
 
-// Names something that has no name, with one that isn't taken.
-pub fn Names.add(edit self, id: u32, key: Key) {
-  if @count >= @buckets.size * max_names_per_bucket { @grow() }
+// Names something that has no name, with one that isn't taken. `seeds` has every directory's.
+pub fn Names.add(edit self, slot: S, key: Key, seeds: [Seed]) {
+  id = slot.id()
+  if @count >= @buckets.size * max_names_per_bucket { @grow(seeds) }
   @count += 1
   @labels.grow_to(Int(id) + 1, Label {})
   @labels[id] = key.label
@@ -95,32 +117,42 @@ pub fn Names.add(edit self, id: u32, key: Key) {
     @labels[id].second = position
   }
 
-  @place(id, key.hash)
+  @place(slot, key.hash)
 }
 
-inline fn Names.place(edit self, id: u32, hash: u64) {
+inline fn Names.place(edit self, slot: S, hash: u64) {
   for probe in 0..max_probes {
     edit bucket = @buckets[@position(hash, probe)]
     free = bucket.slots_with(0)
     if free != 0 {
       bucket.tags |= u64(tag_of(hash)) << (8 * first_slot(free))
-      bucket.ids[first_slot(free)] = id
+      bucket.slots[first_slot(free)] = slot
       return
     }
 
     if bucket.tags < most_passed { bucket.tags += one_passed }
   }
 
-  @crowded_out.put((@labels[id].parent, @name(id)), id)
+  @crowded_out.put((@labels[slot.id()].parent, @name(slot.id())), slot)
 }
 
-fn Names.grow(edit self) {
-  @buckets = List.filled(@buckets.size * 2, Bucket {})
-  @crowded_out.clear()
-  for id in 0..@labels.size {
-    label = @labels[id]
-    if not label.is_empty() { @place(u32(id), label.hash(label.parent)) }
+fn Names.grow(edit self, seeds: [Seed]) {
+  larger = List.filled(@buckets.size * 2, Bucket { slots: @buckets[0].slots })
+  crowded_out = replace(edit @crowded_out, Map())
+  for bucket in replace(edit @buckets, larger) {
+    var taken = bucket.slots_with(0) ^ every_slot
+    while taken != 0 {
+      @place_again(bucket.slots[first_slot(taken)], seeds)
+      taken &= taken - 1
+    }
   }
+
+  for _, slot in crowded_out { @place_again(slot, seeds) }
+}
+
+inline fn Names.place_again(edit self, slot: S, seeds: [Seed]) {
+  label = @labels[slot.id()]
+  @place(slot, mix(label.digest(), seeds[label.parent]))
 }
 
 // Takes away the name that `find` gave this id for.
@@ -134,14 +166,14 @@ pub fn Names.remove(edit self, id: u32, key: Key) {
 
   for probe in 0..max_probes {
     edit bucket = @buckets[@position(key.hash, probe)]
-    var slots = bucket.slots_with(tag_of(key.hash))
-    while slots != 0 {
-      if bucket.ids[first_slot(slots)] == id {
-        bucket.tags &= ~(u64(0xff) << (8 * first_slot(slots)))
+    var matches = bucket.slots_with(tag_of(key.hash))
+    while matches != 0 {
+      if bucket.slots[first_slot(matches)].id() == id {
+        bucket.tags &= ~(u64(0xff) << (8 * first_slot(matches)))
         return
       }
 
-      slots &= slots - 1
+      matches &= matches - 1
     }
 
     if bucket.tags < most_passed { bucket.tags -= one_passed }

@@ -6,11 +6,22 @@ part of tenantfs
 // A file's name has the file's own id, or an alias if it was added as a hard link.
 type Target = dir(Id) | file(FileId)
 
-fn key_for(parent: Dir, name: Str) -> Key { Key.new(u32(parent.id), name) }
+data FileSlot { entry: FileId }
+data DirSlot { dir: Id, seed: Seed }
 
-inline fn Volume.find_dir(self, key: Key) -> Id? { Id(try @dir_names.find(key)) }
+FileSlot is Slot {
+  fn id(self) -> u32 { u32(@entry) }
+}
 
-inline fn Volume.find_file(self, key: Key) -> FileId? { FileId(try @file_names.find(key)) }
+DirSlot is Slot {
+  fn id(self) -> u32 { u32(@dir) }
+}
+
+inline fn key_for(parent: Dir, name: Str) -> Key { Key.new(u32(parent.id), parent.seed, name) }
+
+inline fn Volume.find_dir(self, key: Key) -> Id? { @dir_names.find(key)?.dir }
+
+inline fn Volume.find_file(self, key: Key) -> FileId? { @file_names.find(key)?.entry }
 
 // Starts loading what a name needs from both tables, so that the two waits overlap.
 inline fn Volume.prefetch(self, key: Key) {
@@ -23,7 +34,9 @@ fn Volume.target(self, key: Key) -> Target {
   :dir(@find_dir(key) else fail Refusal.not_found)
 }
 
-fn Volume.check_new_name(self, key: Key) {
+fn Volume.check_new_name(self, parent: Dir, key: Key) {
+  // Another volume's handle could have the right generation, and would file the name out of reach.
+  if @seeds[parent.id] != parent.seed { fail Refusal.stale_handle }
   if not is_name(key.name) { fail Refusal.bad_name }
   if @find_file(key) is not none or @find_dir(key) is not none { fail Refusal.already_exists }
 }
@@ -31,8 +44,12 @@ fn Volume.check_new_name(self, key: Key) {
 // In a path, any of these would be read as something other than one name.
 fn is_name(name: Str) -> Bool { not (name is "" | "." | ".." or name.has('/')) }
 
+fn Volume.add_dir_name(edit self, dir: Id, key: Key) {
+  @dir_names.add(DirSlot { dir, seed: @seeds[dir] }, key, @seeds.items)
+}
+
 fn Volume.add_file_name(edit self, entry: FileId, parent: Id, key: Key) {
-  @file_names.add(u32(entry), key)
+  @file_names.add(FileSlot { entry }, key, @seeds.items)
   @files_in.join(u32(parent), u32(entry))
 }
 

@@ -5,7 +5,7 @@ pub fn Volume.create_file(edit self, parent: Dir, name: Str) -> File fails Refus
   key = key_for(parent, name)
   @prefetch(key)
   home = @id_of(parent)
-  @check_new_name(key)
+  @check_new_name(parent, key)
 
   id = @files.add(home)
   @add_file_name(id, home, key)
@@ -18,7 +18,7 @@ pub fn Volume.link(edit self, file: File, parent: Dir, name: Str) fails Refusal 
   id = @file_id_of(file)
   dir = @id_of(parent)
   key = key_for(parent, name)
-  @check_new_name(key)
+  @check_new_name(parent, key)
   if @tree.budget_of(dir) != @tree.budget_of(@files.home(id)) { fail Refusal.link_across_budgets }
 
   @files.add_name(id, dir, edit @ties, @tree)

@@ -34,7 +34,8 @@ pub fn Volume.move(
     :dir(id) => {
       if from != to { @ties.move(edit @tree, id, to.id) }
       @dir_names.remove(u32(id), old_key)
-      @dir_names.add(u32(id), new_key)
+      @add_dir_name(id, new_key)
+      @note_departure(id, old_key)
     }
   }
 }
@@ -68,7 +69,7 @@ fn Volume.plan_move(
   if source == destination and old_key.name == new_key.name { return none }
 
   replaced = if if_taken == :replace and moved is :file(_) { @find_file(new_key) } else { none }
-  if replaced is none { @check_new_name(new_key) }
+  if replaced is none { @check_new_name(to, new_key) }
   if moved is :dir(id) and @tree.is_inside(destination, id) { fail Refusal.into_itself }
 
   // Within one budget, no budget's totals grow and no hard link is split.

@@ -1,4 +1,4 @@
-import tenantfs { Volume }
+import tenantfs { Dir, Volume }
 
 test "directories are made, found, listed and removed" {
   var volume = Volume.new(100)
@@ -31,4 +31,32 @@ test "a removed directory's handle doesn't reach the one that takes its place" {
   expect volume.list(gone) fails :stale_handle
   expect volume.make_dir(volume.root, "acme") != gone
   expect volume.make_dir(gone, "web") fails :stale_handle
+}
+
+test "a long path is followed through directories that have been moved, renamed and made again" {
+  var volume = Volume.new(100), dirs: List<Dir> = [volume.root]
+  depth = each(11, 12, 13, 24, 30)
+  for level in 0..depth {
+    dirs.push(volume.make_dir(dirs[level], if level % 5 == 3 { "new" } else { "d" }))
+  }
+
+  file = volume.create_file(dirs[depth], "f")
+  for level in 3..depth by 5 {
+    volume.move(dirs[level], "new", dirs[level], "d")
+    _ = volume.create_file(volume.make_dir(dirs[level], "new"), "d")
+  }
+
+  ending = each("", "//")
+  for level, dir in dirs { expect volume.open_dir("/d".repeat(level) + ending) == dir }
+  path = "/d".repeat(depth)
+  expect volume.open_file("{path}/f") == file and volume.open_file("{path}//f/") == file
+  expect volume.open_file("{path}/f/f") fails :not_a_directory
+  expect volume.open_file("{path}/g/f") fails :not_found
+  expect volume.open_file("/d/d/d/new/d") succeeds
+}
+
+test "another volume's handle can't add a name that no path would find" {
+  var volume = Volume.new(100), other = Volume.new(100)
+  _ = volume.make_dir(volume.root, "acme")
+  expect volume.create_file(other.make_dir(other.root, "bolt"), "a") fails :stale_handle
 }
