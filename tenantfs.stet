@@ -21,7 +21,7 @@ import ./core/tree { Blocked, Id, Tree }
 pub type Dir { id: Id, generation: Generation, seed: Seed }
 
 // Refers to a file in the same way, under whichever names it has, until the last is removed.
-pub type File { id: FileId, generation: Generation }
+pub type File { id: FileId, generation: Generation, origin: Id }
 
 Dir is Equal
 File is Equal

@@ -1,4 +1,4 @@
-// The files, apart from their names. Each has a record of 16 bytes, which is all there is to a file
+// The files, apart from their names. Each has a record of 20 bytes, which is all there is to a file
 // that has one name and was never written to.
 import ./contents { Contents }
 import ./generation { Generation }
@@ -12,10 +12,12 @@ pub type FileId = index of Inodes.records
 // alias isn't a file. It just gives a hard link an id of its own, and its `number` is the file's.
 type Kind = blank | stored | alias
 
-// `home` is the directory that the file's blocks are charged to.
+// `home` is the directory that the file's blocks are charged to, and `origin` the one that it was
+// made in. That never changes, so a handle can carry it, as a guess at the home.
 type Record {
   generation: Generation = generation.unused,
   home: Id = tree.root,
+  origin: Id = tree.root,
   number: u32 = 0,
   kind: Kind = :blank,
   has_several_names: Bool = false,
@@ -38,6 +40,8 @@ pub fn Inodes.has(self, file: FileId, generation: Generation) -> Bool {
 
 pub fn Inodes.generation(self, file: FileId) -> Generation { file.generation }
 
+pub fn Inodes.origin(self, file: FileId) -> Id { file.origin }
+
 pub fn Inodes.home(self, file: FileId) -> Id { file.home }
 
 pub fn Inodes.has_several_names(self, file: FileId) -> Bool { file.has_several_names }
@@ -51,6 +55,7 @@ pub fn Inodes.add(edit self, home: Id) -> FileId {
   file = @vacant.pop() else @new_id()
   file.generation.begin()
   file.home = home
+  file.origin = home
   file
 }
 

@@ -75,6 +75,11 @@ pub fn Tree.has(self, dir: Id, generation: Generation) -> Bool {
   @heads.get(dir) is some(head) and head.generation == generation
 }
 
+// Starts loading a directory's nearest budget. The directory needn't exist any longer.
+pub inline fn Tree.prefetch_budget(self, dir: Id) {
+  if @heads.get(dir) is some(head) { @ledgers.prefetch(Int(head.ledger)) }
+}
+
 pub fn Tree.parent(self, dir: Id) -> Id { dir.parent }
 
 pub fn Tree.has_children(self, dir: Id) -> Bool { @children.first(u32(dir)) is not none }

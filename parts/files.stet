@@ -35,6 +35,7 @@ pub fn Volume.resize(edit self, file: File, size: Size) fails Refusal {
   tested claim if (old self).is_guaranteed_room(file, size) { succeeds }
   tested claim if succeeds { @size_of(file) == size }
 
+  @tree.prefetch_budget(file.origin)
   id = @file_id_of(file)
   @charge_for(id, size)
   @files.resize(id, size)
@@ -48,6 +49,7 @@ pub fn Volume.write(edit self, file: File, offset: Size, bytes: [u8]) fails Refu
     succeeds
   }
 
+  @tree.prefetch_budget(file.origin)
   id = @file_id_of(file)
   if bytes.is_empty() { return }
   end = Size.of(offset + bytes.size) else fail Refusal.file_too_large
@@ -57,6 +59,7 @@ pub fn Volume.write(edit self, file: File, offset: Size, bytes: [u8]) fails Refu
 
 // Writes all of the bytes at the end of a file, or none of them.
 pub fn Volume.append(edit self, file: File, bytes: [u8]) fails Refusal {
+  @tree.prefetch_budget(file.origin)
   @write(file, @size_of(file), bytes)
 }
 
@@ -103,4 +106,6 @@ fn Volume.file_id_of(self, file: File) -> FileId {
   file.id
 }
 
-fn Volume.file_for(self, id: FileId) -> File { File { id, generation: @files.generation(id) } }
+fn Volume.file_for(self, id: FileId) -> File {
+  File { id, generation: @files.generation(id), origin: @files.origin(id) }
+}
