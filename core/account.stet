@@ -3,8 +3,11 @@
 // A cap on a subtree, and a promise to it.
 pub data Budget { ceiling: Size? = none, guarantee: Size = 0 }
 
+// It has room for the sum of a few Sizes, and its range spares a check from testing for overflow.
+pub type Delta = Int where -(1 << 58) <= it <= 1 << 58
+
 // How an account's two totals go up or down.
-pub data Change { used: Int = 0, committed: Int = 0 }
+pub data Change { used: Delta = 0, committed: Delta = 0 }
 
 // By how much a change doesn't fit under a ceiling. If `is_promised`, the files alone would fit,
 // but the room is held for guarantees.
@@ -20,12 +23,12 @@ type Limit = Int where 0 <= it <= unlimited
 pub type Account {
   pub readonly limit: Limit = unlimited,
   pub readonly guarantee: Size = 0,
-  pub readonly used: Size = 0,
-  pub readonly committed: Size = 0,
-} where used <= committed <= limit and guarantee <= limit
+  pub readonly used: Int = 0,
+  pub readonly committed: Int = 0,
+} where 0 <= used <= committed <= limit and guarantee <= limit
 
 // The change that adding this many blocks of files makes, or removing them if it's negative.
-pub fn Change.of_files(blocks: Int) -> Change { Change { used: blocks, committed: blocks } }
+pub fn Change.of_files(blocks: Delta) -> Change { Change { used: blocks, committed: blocks } }
 
 pub fn Change.plus(self, other: Change) -> Change {
   Change { used: @used + other.used, committed: @committed + other.committed }
@@ -85,7 +88,7 @@ fn excess_over(ceiling: Limit, used: Int, committed: Int) -> Excess? {
 }
 
 // Makes a change that has been checked, and returns the change for the parent.
-pub fn Account.apply(edit self, change: Change) -> Change {
+pub inline fn Account.apply(edit self, change: Change) -> Change {
   claim @limit == old @limit and @guarantee == old @guarantee
   claim @used == old @used + change.used and @committed == old @committed + change.committed
 
@@ -94,7 +97,7 @@ pub fn Account.apply(edit self, change: Change) -> Change {
   claim result.committed == @footprint().committed - (old self).footprint().committed
 
   for_parent = @passed_up(change)
-  self = Account { ..self, used: @used + change.used, committed: @committed + change.committed }
+  (@used, @committed) = (@used + change.used, @committed + change.committed)
   for_parent
 }
 

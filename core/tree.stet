@@ -5,7 +5,8 @@
 // added to the plain directories above it, so that each knows its totals when it comes to be moved.
 part backlog
 
-import ./account { Account, Budget, Change, Excess }
+import hint
+import ./account { Account, Budget, Change, Delta, Excess }
 import ./generation { Generation }
 import ./siblings { Siblings }
 
@@ -223,25 +224,26 @@ fn Tree.budget_depth(self, ledger: LedgerId) -> Int {
 }
 
 // Adds blocks of files that have passed `check`, or takes some away.
-pub fn Tree.charge(edit self, dir: Id, blocks: Int) {
+pub inline fn Tree.charge(edit self, dir: Id, blocks: Delta) {
   ledger = @budget_of(dir)
   @charge_budgets(ledger, Change.of_files(blocks))
   @charge_plain_soon(dir, ledger, Change.of_files(blocks))
 }
 
 // Charges a budget and everything above it.
-fn Tree.charge_budgets(edit self, first: LedgerId, change: Change) {
+inline fn Tree.charge_budgets(edit self, first: LedgerId, change: Change) {
   var at = first, rest = change
   loop {
     rest = at.account.apply(rest)
     if at == volume { return }
-    @charge_plain(at.parent, at.enclosing.top, rest)
+    if at.parent != at.enclosing.top { @charge_plain(at.parent, at.enclosing.top, rest) }
     at = at.enclosing
   }
 }
 
 // Charges the directories from this one up to, but not including, the top of its budget.
 fn Tree.charge_plain(edit self, dir: Id, top: Id, change: Change) {
+  hint.no_inline()
   var at = dir
   while at != top {
     at.used += change.used

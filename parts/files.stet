@@ -69,8 +69,9 @@ pub fn Volume.read(self, file: File, offset: Size, count: Size) -> List<u8> fail
 }
 
 // Charges for the blocks that a file gains or loses by having this size, or else fails.
-fn Volume.charge_for(edit self, id: FileId, size: Size) {
-  growth = size.ceil_div(@block_size) - @blocks_of(id)
+inline fn Volume.charge_for(edit self, id: FileId, size: Size) {
+  growth = @blocks_for(size) - @blocks_of(id)
+  if growth == 0 { return }
   @refuse_if(@tree.check(@files.home(id), Change.of_files(growth)))
   @tree.charge(@files.home(id), growth)
 }
@@ -99,7 +100,9 @@ spec fn Volume.is_guaranteed_room(self, file: File, size: Size) -> Bool {
   growth <= @tree.spare_guarantee(@files.home(file.id))
 }
 
-fn Volume.blocks_of(self, id: FileId) -> Int { @files.size(id).ceil_div(@block_size) }
+inline fn Volume.blocks_for(self, size: Size) -> Size { (size + @block_size - 1) / @block_size }
+
+inline fn Volume.blocks_of(self, id: FileId) -> Size { @blocks_for(@files.size(id)) }
 
 fn Volume.file_id_of(self, file: File) -> FileId {
   if not @files.has(file.id, file.generation) { fail Refusal.stale_handle }
