@@ -230,6 +230,50 @@ pub inline fn Tree.charge(edit self, dir: Id, blocks: Delta) {
   @charge_plain_soon(dir, ledger, Change.of_files(blocks))
 }
 
+// Does what `check` and then `charge` would, and changes nothing if the blocks don't fit. The three
+// nearest budgets, which are usually all there are, are checked on the way up and charged on the
+// way back. That's few enough instructions for the processor to start on the caller's next call
+// while it waits for their memory.
+pub inline fn Tree.charge_if_room(edit self, dir: Id, blocks: Delta) -> Blocked? {
+  nearest = @budget_of(dir)
+  change = Change.of_files(blocks)
+  verdict = @charge_last(nearest, change, (edit tree, second, for_second) => {
+    tree.charge_last(second, for_second, (edit same, third, for_third) => {
+      same.charge_last(third, for_third, (edit again, fourth, rest) => {
+        again.check_and_charge(fourth, rest)
+      })
+    })
+  })
+
+  if verdict is none { @charge_plain_soon(dir, nearest, change) }
+  verdict
+}
+
+// Charges one budget if the change fits there, and `outer` has charged those around it.
+inline fn Tree.charge_last(
+  edit self,
+  at: LedgerId,
+  change: Change,
+  outer: fn(edit Tree, LedgerId, Change) -> Blocked?,
+) -> Blocked? {
+  if at.account.excess(change) is some(excess) { return @blocked(at, excess) }
+  if at != volume {
+    (enclosing, rest) = (at.enclosing, at.account.passed_up(change))
+    if outer(edit self, enclosing, rest) is some(blocked) { return blocked }
+    if at.parent != enclosing.top { @charge_plain(at.parent, enclosing.top, rest) }
+  }
+
+  _ = at.account.apply(change)
+  none
+}
+
+fn Tree.check_and_charge(edit self, first: LedgerId, change: Change) -> Blocked? {
+  hint.no_inline()
+  verdict = @check_from(first, change)
+  if verdict is none { @charge_budgets(first, change) }
+  verdict
+}
+
 // Charges a budget and everything above it.
 inline fn Tree.charge_budgets(edit self, first: LedgerId, change: Change) {
   var at = first, rest = change

@@ -65,6 +65,27 @@ test "removing a directory releases its guarantee and its id" {
   expect tree.budget(first) is none
 }
 
+test "charging if there's room is the same as a check and then a charge, at any depth" (seed: u32) {
+  var rng = random.new(seed), tree = Tree.new(60), dirs: List<Id> = [root]
+  for level in 0..10 {
+    dirs.push(tree.add(dirs[level]))
+    budget = Budget { ceiling: rng.between(20, 90), guarantee: rng.below(20) }
+    if rng.chance(0.7) and tree.check_budget(dirs[level], budget) is none {
+      tree.set_budget(dirs[level], budget)
+    }
+  }
+
+  for _ in 0..20 {
+    (dir, blocks) = (dirs[rng.below(dirs.size)], rng.below(15))
+    var expected = copy tree
+    verdict = expected.check(dir, Change.of_files(blocks))
+    if verdict is none { expected.charge(dir, blocks) }
+    expect tree.charge_if_room(dir, blocks) == verdict
+    expect tree.ledgers == expected.ledgers
+    expect dirs.all(each_dir => tree.footprint(each_dir) == expected.footprint(each_dir))
+  }
+}
+
 // Whether `dir` is `top` or below it, going by nothing but the parents.
 fn Tree.descends(self, dir: Id, top: Id) -> Bool {
   dir == top or (dir != root and @descends(@parent(dir), top))

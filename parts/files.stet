@@ -72,8 +72,8 @@ pub fn Volume.read(self, file: File, offset: Size, count: Size) -> List<u8> fail
 inline fn Volume.charge_for(edit self, id: FileId, size: Size) {
   growth = @blocks_for(size) - @blocks_of(id)
   if growth == 0 { return }
-  @refuse_if(@tree.check(@files.home(id), Change.of_files(growth)))
-  @tree.charge(@files.home(id), growth)
+  verdict = @tree.charge_if_room(@files.home(id), growth)
+  @refuse_if(verdict)
 }
 
 // Removes one of a file's names, and the file if that was its last.
