@@ -85,6 +85,8 @@ pub fn Volume.make_dir(edit self, parent: Dir, name: Str) -> Dir fails Refusal {
 // with its budget.
 pub fn Volume.remove(edit self, parent: Dir, name: Str) fails Refusal {
   key = key_for(parent, name)
+  @file_names.prefetch(key)
+  @tree.prefetch_budget(parent.id)
   parent_id = @id_of(parent)
   match @target(key) {
     :file(entry) => @drop_name(entry, parent_id, key)

@@ -38,6 +38,8 @@ pub fn Inodes.has(self, file: FileId, generation: Generation) -> Bool {
   @records.get(Int(file)) is some(record) and record.generation == generation
 }
 
+pub inline fn Inodes.prefetch(self, file: FileId) { @records.prefetch(Int(file)) }
+
 pub fn Inodes.generation(self, file: FileId) -> Generation { file.generation }
 
 pub fn Inodes.origin(self, file: FileId) -> Id { file.origin }

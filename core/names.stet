@@ -77,12 +77,17 @@ inline fn Names.position(self, hash: u64, probe: Int) -> Int {
 // Starts loading the bucket that a lookup will read.
 pub inline fn Names.prefetch(self, key: Key) { @buckets.prefetch(@position(key.hash, 0)) }
 
-pub inline fn Names.find(self, key: Key) -> S? {
+// Starts loading a thing's name.
+pub inline fn Names.prefetch_label(self, id: u32) { @labels.prefetch(id) }
+
+// `on_candidate` is told of a likely answer before its label has come to confirm it.
+pub inline fn Names.find(self, key: Key, on_candidate: fn(S) = ignore) -> S? {
   for probe in 0..max_probes {
     bucket = @buckets[@position(key.hash, probe)]
     var matches = bucket.slots_with(tag_of(key.hash))
     while matches != 0 {
       slot = bucket.slots[first_slot(matches)]
+      on_candidate(slot)
       if @is_named(slot.id(), key) { return slot }
       matches &= matches - 1
     }
@@ -92,6 +97,9 @@ pub inline fn Names.find(self, key: Key) -> S? {
 
   @find_crowded_out(key.label.parent, key.name)
 }
+
+// The default for `on_candidate`.
+pub fn ignore<S: Plain>(_slot: S) {}
 
 fn Names.find_crowded_out(self, parent: u32, name: Str) -> S? {
   @crowded_out.get((parent, Text(name)))
@@ -139,7 +147,12 @@ inline fn Names.place(edit self, slot: S, hash: u64) {
 fn Names.grow(edit self, seeds: [Seed]) {
   larger = List.filled(@buckets.size * 2, Bucket { slots: @buckets[0].slots })
   crowded_out = replace(edit @crowded_out, Map())
-  for bucket in replace(edit @buckets, larger) {
+  former = replace(edit @buckets, larger)
+  for position, bucket in former {
+    if former.get(position + 4) is some(ahead) {
+      for slot in ahead.slots { @labels.prefetch(slot.id()) }
+    }
+
     var taken = bucket.slots_with(0) ^ every_slot
     while taken != 0 {
       @place_again(bucket.slots[first_slot(taken)], seeds)

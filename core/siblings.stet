@@ -16,6 +16,10 @@ pub fn Siblings.new() -> Siblings { Siblings {} }
 // Makes room for a parent. It has to be called before the others are given that parent.
 pub fn Siblings.add_parent(edit self, parent: u32) { @firsts.grow_to(Int(parent) + 2, nobody) }
 
+// These start loading what `join` and `leave` will read.
+pub inline fn Siblings.prefetch_parent(self, parent: u32) { @firsts.prefetch(Int(parent) + 1) }
+pub inline fn Siblings.prefetch_child(self, child: u32) { @links.prefetch(Int(child) + 1) }
+
 pub fn Siblings.first(self, parent: u32) -> u32? { child_in(@firsts[parent + 1]) }
 
 pub fn Siblings.next(self, child: u32) -> u32? { child_in(@links[child + 1].next) }

@@ -29,9 +29,22 @@ inline fn Volume.prefetch(self, key: Key) {
   @dir_names.prefetch(key)
 }
 
-fn Volume.target(self, key: Key) -> Target {
-  if @find_file(key) is some(entry) { return :file(entry) }
+// Finds what's about to be moved or removed.
+inline fn Volume.target(self, key: Key) -> Target {
+  found = @file_names.find(key, slot => {
+    @files.prefetch(slot.entry)
+    @files_in.prefetch_child(slot.id())
+  })
+
+  if found is some(slot) { return :file(slot.entry) }
   :dir(@find_dir(key) else fail Refusal.not_found)
+}
+
+// Starts loading what it takes to add a name to a directory.
+inline fn Volume.prefetch_for_new(self, parent: Dir, key: Key) {
+  @prefetch(key)
+  @seeds.items.prefetch(Int(parent.id))
+  @files_in.prefetch_parent(u32(parent.id))
 }
 
 fn Volume.check_new_name(self, parent: Dir, key: Key) {

@@ -62,7 +62,9 @@ fn Volume.plan_move(
   if_taken: IfTaken,
 ) -> Plan? {
   @prefetch(old_key)
-  @prefetch(new_key)
+  @prefetch_for_new(to, new_key)
+  @tree.prefetch_budget(from.id)
+  @tree.prefetch_budget(to.id)
   source = @id_of(from)
   destination = @id_of(to)
   moved = @target(old_key)

@@ -71,10 +71,12 @@ pub fn Volume.path_of(self, dir: Dir) -> Text fails Refusal {
   var id = @id_of(dir), route = List<Id>(), path = List<u8>()
   if id == @root.id { return "/" }
   while id != @root.id {
+    @dir_names.prefetch_label(u32(id))
     route.push(id)
     id = @tree.parent(id)
   }
 
+  path.reserve(route.size * 16)
   for step in reverse route {
     path.push('/')
     @dir_names.append_name(u32(step), edit path)
