@@ -175,16 +175,16 @@ pub fn Tree.check(self, dir: Id, change: Change) -> Blocked? {
   @check_from(@budget_of(dir), change)
 }
 
-// This goes all the way up even when nothing is left of the change. Stopping early would be a
-// branch that can't be predicted, on numbers that are still on their way from memory.
 fn Tree.check_from(self, first: LedgerId, change: Change) -> Blocked? {
   var at = first, rest = change
-  loop {
+  while rest.committed > 0 {
     if at.account.excess(rest) is some(excess) { return @blocked(at, excess) }
-    if at == volume { return none }
+    if at == volume { break }
     rest = at.account.passed_up(rest)
     at = at.enclosing
   }
+
+  none
 }
 
 fn Tree.blocked(self, ledger: LedgerId, excess: Excess) -> Blocked {
@@ -277,7 +277,7 @@ fn Tree.check_and_charge(edit self, first: LedgerId, change: Change) -> Blocked?
 // Charges a budget and everything above it.
 inline fn Tree.charge_budgets(edit self, first: LedgerId, change: Change) {
   var at = first, rest = change
-  loop {
+  while not rest.is_zero() {
     rest = at.account.apply(rest)
     if at == volume { return }
     if at.parent != at.enclosing.top { @charge_plain(at.parent, at.enclosing.top, rest) }
@@ -288,6 +288,7 @@ inline fn Tree.charge_budgets(edit self, first: LedgerId, change: Change) {
 // Charges the directories from this one up to, but not including, the top of its budget.
 fn Tree.charge_plain(edit self, dir: Id, top: Id, change: Change) {
   hint.no_inline()
+  if change.is_zero() { return }
   var at = dir
   while at != top {
     at.used += change.used
