@@ -11,7 +11,7 @@ import ./core/account { Change }
 import ./core/generation { Generation }
 import ./core/inodes { FileId, Inodes }
 import ./core/label
-import ./core/names { Key, Names, Seed, Slot }
+import ./core/names { Key, Names, Scope, Seed, Slot }
 import ./core/siblings { Siblings }
 import ./core/ties { Ties }
 import ./core/tree { Blocked, Id, Tree }
@@ -41,7 +41,7 @@ pub type Volume {
   files: Inodes = Inodes.new(),
   dir_names: Names<DirSlot> = Names.new(DirSlot { dir: tree.root, seed: 0 }),
   file_names: Names<FileSlot> = Names.new(FileSlot { entry: FileId(0) }),
-  seeds: SideTable<Id, Seed>,
+  scopes: SideTable<Id, Scope>,
   // The seeds of the directories that have left the names that they were made under.
   departed: Set<Seed> = Set(),
   files_in: Siblings,
@@ -62,7 +62,7 @@ pub fn Volume.new(capacity: Size, block_size: BlockSize = 4096) -> Volume {
     block_size,
     root,
     tree: accounts,
-    seeds: SideTable.with_size(1, root.seed),
+    scopes: SideTable.with_size(1, Scope { seed: root.seed }),
     files_in,
   }
 }
@@ -70,14 +70,13 @@ pub fn Volume.new(capacity: Size, block_size: BlockSize = 4096) -> Volume {
 // Makes an empty directory, which has no budget of its own.
 pub fn Volume.make_dir(edit self, parent: Dir, name: Str) -> Dir fails Refusal {
   key = key_for(parent, name)
-  @prefetch(key)
   parent_id = @id_of(parent)
   @check_new_name(parent, key)
 
   id = @tree.add(parent_id)
   @files_in.add_parent(u32(id))
   @give_seed(id, key)
-  @add_dir_name(id, key)
+  @add_dir_name(id, parent_id, key)
   @dir_for(id)
 }
 
@@ -94,7 +93,7 @@ pub fn Volume.remove(edit self, parent: Dir, name: Str) fails Refusal {
       if @tree.has_children(id) or @files_in.first(u32(id)) is not none { fail Refusal.not_empty }
       @tree.remove(id)
       @dir_names.remove(u32(id), key)
-      @departed.swap_remove(@seeds[id])
+      @departed.swap_remove(@scopes[id].seed)
     }
   }
 }
@@ -114,5 +113,5 @@ fn Volume.id_of(self, dir: Dir) -> Id {
 }
 
 fn Volume.dir_for(self, id: Id) -> Dir {
-  Dir { id, generation: @tree.generation(id), seed: @seeds[id] }
+  Dir { id, generation: @tree.generation(id), seed: @scopes[id].seed }
 }

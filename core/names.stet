@@ -7,6 +7,10 @@ import ./label { Label, mix }
 
 pub type Seed = u32
 
+// What's kept for each directory. `marks` is a Bloom filter of the names that it has ever had, so
+// that most new names are known to be free without waiting for their buckets.
+pub data Scope { seed: Seed, marks: u32 = 0 }
+
 // What the table holds for a name: the thing's number, and whatever else is needed at once.
 pub trait Slot { id(self) -> u32 }
 
@@ -27,11 +31,15 @@ const every_slot: u64 = 0x8080_8080_8080
 const one_passed: u64 = 1 << 48
 const most_passed: u64 = 0xffff << 48
 
+data Hashed<S: Plain> { slot: S, hash: u64 }
+
 pub type Names<S: Slot + Plain> {
   labels: List<Label> = [],
   // Their number is a power of 2.
   buckets: List<Bucket<S>>,
   count: Size = 0,
+  // The latest name waits here while its bucket is fetched, until the next one is added.
+  newest: Hashed<S>? = none,
   crowded_out: Map<(u32, Text), S> = Map(),
   long_names: List<Text> = [],
   vacant_long_names: List<u32> = [],
@@ -53,6 +61,14 @@ pub inline fn Key.set_parent(edit self, parent: u32) { @label.parent = parent }
 
 // The seed for a directory that's made under this name.
 pub inline fn Key.child_seed(self) -> Seed { Seed.wrap(@hash >> 24) }
+
+inline fn Key.marks(self) -> u32 {
+  (u32(1) << ((@hash >> 40) & 31)) | (u32(1) << ((@hash >> 48) & 31))
+}
+
+pub inline fn Scope.mark(edit self, key: Key) { @marks |= key.marks() }
+
+pub inline fn Scope.may_have(self, key: Key) -> Bool { (@marks & key.marks()) == key.marks() }
 
 // `filler` is what a free slot holds.
 pub fn Names.new(filler: S) -> Names<S> {
@@ -82,6 +98,10 @@ pub inline fn Names.prefetch_label(self, id: u32) { @labels.prefetch(id) }
 
 // `on_candidate` is told of a likely answer before its label has come to confirm it.
 pub inline fn Names.find(self, key: Key, on_candidate: fn(S) = ignore) -> S? {
+  if @newest is some(newest) and newest.hash == key.hash and @is_named(newest.slot.id(), key) {
+    return newest.slot
+  }
+
   for probe in 0..max_probes {
     bucket = @buckets[@position(key.hash, probe)]
     var matches = bucket.slots_with(tag_of(key.hash))
@@ -111,10 +131,11 @@ inline fn Names.is_named(self, id: u32, key: Key) -> Bool {
   Label { ..label, second: 0 } == key.label and @long_names[Int(label.second)] == key.name
 }
 
-// Names something that has no name, with one that isn't taken. `seeds` has every directory's.
-pub fn Names.add(edit self, slot: S, key: Key, seeds: [Seed]) {
+// Names something that has no name, with one that isn't taken. `scopes` has every directory's.
+pub fn Names.add(edit self, slot: S, key: Key, scopes: [Scope]) {
   id = slot.id()
-  if @count >= @buckets.size * max_names_per_bucket { @grow(seeds) }
+  if @newest is some(newest) { @place(newest.slot, newest.hash) }
+  if @count >= @buckets.size * max_names_per_bucket { @grow(scopes) }
   @count += 1
   @labels.grow_to(Int(id) + 1, Label {})
   @labels[id] = key.label
@@ -125,7 +146,8 @@ pub fn Names.add(edit self, slot: S, key: Key, seeds: [Seed]) {
     @labels[id].second = position
   }
 
-  @place(slot, key.hash)
+  @newest = Hashed { slot, hash: key.hash }
+  @prefetch(key)
 }
 
 inline fn Names.place(edit self, slot: S, hash: u64) {
@@ -144,7 +166,7 @@ inline fn Names.place(edit self, slot: S, hash: u64) {
   @crowded_out.put((@labels[slot.id()].parent, @name(slot.id())), slot)
 }
 
-fn Names.grow(edit self, seeds: [Seed]) {
+fn Names.grow(edit self, scopes: [Scope]) {
   larger = List.filled(@buckets.size * 2, Bucket { slots: @buckets[0].slots })
   crowded_out = replace(edit @crowded_out, Map())
   former = replace(edit @buckets, larger)
@@ -155,17 +177,17 @@ fn Names.grow(edit self, seeds: [Seed]) {
 
     var taken = bucket.slots_with(0) ^ every_slot
     while taken != 0 {
-      @place_again(bucket.slots[first_slot(taken)], seeds)
+      @place_again(bucket.slots[first_slot(taken)], scopes)
       taken &= taken - 1
     }
   }
 
-  for _, slot in crowded_out { @place_again(slot, seeds) }
+  for _, slot in crowded_out { @place_again(slot, scopes) }
 }
 
-inline fn Names.place_again(edit self, slot: S, seeds: [Seed]) {
+inline fn Names.place_again(edit self, slot: S, scopes: [Scope]) {
   label = @labels[slot.id()]
-  @place(slot, mix(label.digest(), seeds[label.parent]))
+  @place(slot, mix(label.digest(), scopes[label.parent].seed))
 }
 
 // Takes away the name that `find` gave this id for.
@@ -175,6 +197,11 @@ pub fn Names.remove(edit self, id: u32, key: Key) {
   if key.label.is_long() {
     @long_names[Int(label.second)] = ""
     @vacant_long_names.push(u32(label.second))
+  }
+
+  if @newest is some(newest) and newest.slot.id() == id {
+    @newest = none
+    return
   }
 
   for probe in 0..max_probes {

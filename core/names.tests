@@ -19,7 +19,7 @@ fn churn(seed: Int, pool: [Text]) -> Names<Thing> {
       expect names.name(former) == name
       names.remove(former, key)
     } else {
-      names.add(Thing { number: u32(id) }, key, [0, 1])
+      names.add(Thing { number: u32(id) }, key, [Scope { seed: 0 }, Scope { seed: 1 }])
       plain[(parent, name)] = u32(id)
     }
   }
@@ -42,12 +42,18 @@ test "names that all want one bucket are still told apart" {
   expect not churn(each(0..5), pool).crowded_out.is_empty()
 }
 
+test "a directory's filter never denies a name that it has" (added: List<Text>, seed: Seed) {
+  var scope = Scope { seed }
+  for name in added { scope.mark(Key.new(0, seed, name)) }
+  expect added.all(name => scope.may_have(Key.new(0, seed, name)))
+}
+
 test "two long names with the same hash are told apart" {
   var names = Names.new(Thing { number: 0 })
   one = Key.new(0, 0, "a name that is too long to pack")
   other = Key { ..one, name: "another that is just as long" }
-  names.add(Thing { number: 0 }, one, [0])
+  names.add(Thing { number: 0 }, one, [Scope { seed: 0 }])
   expect names.find(other) is none
-  names.add(Thing { number: 1 }, other, [0])
+  names.add(Thing { number: 1 }, other, [Scope { seed: 0 }])
   expect names.find(one)?.number == 0 and names.find(other)?.number == 1
 }

@@ -41,28 +41,30 @@ inline fn Volume.target(self, key: Key) -> Target {
 }
 
 // Starts loading what it takes to add a name to a directory.
-inline fn Volume.prefetch_for_new(self, parent: Dir, key: Key) {
-  @prefetch(key)
-  @seeds.items.prefetch(Int(parent.id))
+inline fn Volume.prefetch_for_new(self, parent: Dir) {
+  @scopes.items.prefetch(Int(parent.id))
   @files_in.prefetch_parent(u32(parent.id))
 }
 
 fn Volume.check_new_name(self, parent: Dir, key: Key) {
   // Another volume's handle could have the right generation, and would file the name out of reach.
-  if @seeds[parent.id] != parent.seed { fail Refusal.stale_handle }
+  if @scopes[parent.id].seed != parent.seed { fail Refusal.stale_handle }
   if not is_name(key.name) { fail Refusal.bad_name }
+  if not @scopes[parent.id].may_have(key) { return }
   if @find_file(key) is not none or @find_dir(key) is not none { fail Refusal.already_exists }
 }
 
 // In a path, any of these would be read as something other than one name.
 fn is_name(name: Str) -> Bool { not (name is "" | "." | ".." or name.has('/')) }
 
-fn Volume.add_dir_name(edit self, dir: Id, key: Key) {
-  @dir_names.add(DirSlot { dir, seed: @seeds[dir] }, key, @seeds.items)
+fn Volume.add_dir_name(edit self, dir: Id, parent: Id, key: Key) {
+  @scopes[parent].mark(key)
+  @dir_names.add(DirSlot { dir, seed: @scopes[dir].seed }, key, @scopes.items)
 }
 
 fn Volume.add_file_name(edit self, entry: FileId, parent: Id, key: Key) {
-  @file_names.add(FileSlot { entry }, key, @seeds.items)
+  @scopes[parent].mark(key)
+  @file_names.add(FileSlot { entry }, key, @scopes.items)
   @files_in.join(u32(parent), u32(entry))
 }
 

@@ -3,7 +3,7 @@ part of tenantfs
 // Makes an empty file, which takes no blocks.
 pub fn Volume.create_file(edit self, parent: Dir, name: Str) -> File fails Refusal {
   key = key_for(parent, name)
-  @prefetch_for_new(parent, key)
+  @prefetch_for_new(parent)
   home = @id_of(parent)
   @check_new_name(parent, key)
 

@@ -34,7 +34,7 @@ pub fn Volume.move(
     :dir(id) => {
       if from != to { @ties.move(edit @tree, id, to.id) }
       @dir_names.remove(u32(id), old_key)
-      @add_dir_name(id, new_key)
+      @add_dir_name(id, to.id, new_key)
       @note_departure(id, old_key)
     }
   }
@@ -62,7 +62,7 @@ fn Volume.plan_move(
   if_taken: IfTaken,
 ) -> Plan? {
   @prefetch(old_key)
-  @prefetch_for_new(to, new_key)
+  @prefetch_for_new(to)
   @tree.prefetch_budget(from.id)
   @tree.prefetch_budget(to.id)
   source = @id_of(from)

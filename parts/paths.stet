@@ -88,11 +88,12 @@ pub fn Volume.path_of(self, dir: Dir) -> Text fails Refusal {
 // Directories that shared a seed would crowd the same buckets, as when each is filled under one
 // name and then renamed. So a seed that's still in use elsewhere isn't given out again.
 fn Volume.give_seed(edit self, dir: Id, key: Key) {
-  @seeds.items.grow_to(Int(dir) + 1, 0)
-  @seeds[dir] = key.child_seed()
-  if @departed.has(@seeds[dir]) { @seeds[dir] = Seed.wrap(label.mix(@seeds[dir], u32(dir))) }
+  var seed = key.child_seed()
+  if @departed.has(seed) { seed = Seed.wrap(label.mix(seed, u32(dir))) }
+  @scopes.items.grow_to(Int(dir) + 1, Scope { seed })
+  @scopes[dir] = Scope { seed }
 }
 
 fn Volume.note_departure(edit self, dir: Id, old_key: Key) {
-  if @seeds[dir] == old_key.child_seed() { @departed.add(@seeds[dir]) }
+  if @scopes[dir].seed == old_key.child_seed() { @departed.add(@scopes[dir].seed) }
 }
