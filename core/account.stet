@@ -14,7 +14,7 @@ pub data Change { used: Delta = 0, committed: Delta = 0 }
 pub data Excess { blocks: Int, is_promised: Bool }
 
 // Stands for no ceiling, so that a check needs no branch. It's beyond any sum of a few Sizes.
-const unlimited = 1 << 60
+const unlimited = 1 << 58
 
 type Limit = Int where 0 <= it <= unlimited
 

@@ -30,9 +30,6 @@ pub inline fn Label.new(parent: u32, name: [u8]) -> Label {
 
 fn Label.size(self) -> Int { @last >> 24 }
 
-// No name is empty, so this marks a row that has none.
-pub fn Label.is_empty(self) -> Bool { @size() == 0 }
-
 pub fn Label.is_long(self) -> Bool { @size() == too_long }
 
 // Appends a name that isn't long.

@@ -114,7 +114,11 @@ pub fn Tree.footprint(self, dir: Id) -> Change {
 // budgets inside it.
 pub spec fn Tree.spare_guarantee(self, dir: Id) -> Int {
   head = @heads.get(dir) else return 0
-  nearest = @ledgers.get(Int(head.ledger)) else return 0
+  @spare_in(head.ledger)
+}
+
+spec fn Tree.spare_in(self, ledger: LedgerId) -> Int {
+  nearest = @ledgers.get(Int(ledger)) else return 0
   max(nearest.account.guarantee - nearest.account.committed, 0)
 }
 
@@ -154,11 +158,15 @@ pub fn Tree.remove(edit self, dir: Id) {
 // The most blocks that could be written in this directory now.
 pub fn Tree.available(self, dir: Id) -> Int {
   // However full the budgets around it are, a budget is offered its spare guarantee.
-  tested claim result >= @spare_guarantee(dir)
+  claim result >= @spare_guarantee(dir)
 
   // Of a write, each budget sees only what the spare guarantees inside it haven't absorbed.
   var at = @budget_of(dir), absorbed = 0, most = Int.max_value()
+  spec first = at
+  spec spare = @spare_guarantee(dir)
   loop {
+    invariant most >= spare and absorbed >= 0 and (absorbed >= spare or at == first)
+
     account = at.account
     most = min(most, absorbed + account.limit - account.committed)
     if at == volume { return most }
@@ -167,17 +175,16 @@ pub fn Tree.available(self, dir: Id) -> Int {
   }
 }
 
-// Returns none if a change in this directory would break no ceiling and no guarantee.
-pub fn Tree.check(self, dir: Id, change: Change) -> Blocked? {
-  // Nothing stands in the way of a budget's spare guarantee.
-  tested claim if change.committed <= @spare_guarantee(dir) { result is none }
-
-  @check_from(@budget_of(dir), change)
-}
-
+// Returns none if a change in this budget would break no ceiling and no guarantee.
 fn Tree.check_from(self, first: LedgerId, change: Change) -> Blocked? {
+  // Nothing stands in the way of a budget's spare guarantee.
+  spec is_guaranteed = change.committed <= @spare_in(first)
+  claim if is_guaranteed { result is none }
+
   var at = first, rest = change
   while rest.committed > 0 {
+    invariant if is_guaranteed { rest.committed <= 0 or (at == first and rest == change) }
+
     if at.account.excess(rest) is some(excess) { return @blocked(at, excess) }
     if at == volume { break }
     rest = at.account.passed_up(rest)
@@ -223,18 +230,21 @@ fn Tree.budget_depth(self, ledger: LedgerId) -> Int {
   depth
 }
 
-// Adds blocks of files that have passed `check`, or takes some away.
+// Adds blocks of files that are known to fit, or takes some away.
 pub inline fn Tree.charge(edit self, dir: Id, blocks: Delta) {
   ledger = @budget_of(dir)
   @charge_budgets(ledger, Change.of_files(blocks))
   @charge_plain_soon(dir, ledger, Change.of_files(blocks))
 }
 
-// Does what `check` and then `charge` would, and changes nothing if the blocks don't fit. The three
-// nearest budgets, which are usually all there are, are checked on the way up and charged on the
-// way back. That's few enough instructions for the processor to start on the caller's next call
-// while it waits for their memory.
+// Charges blocks of files, unless that would break a ceiling or a guarantee. The three nearest
+// budgets, which are usually all there are, are checked on the way up and charged on the way back,
+// which is quicker than two loops.
 pub inline fn Tree.charge_if_room(edit self, dir: Id, blocks: Delta) -> Blocked? {
+  // A budget can always use its spare guarantee, and a refusal changes nothing.
+  claim if blocks <= (old self).spare_guarantee(dir) { result is none }
+  claim if result is not none { identical(self, old self) }
+
   nearest = @budget_of(dir)
   change = Change.of_files(blocks)
   verdict = @charge_last(nearest, change, (edit tree, second, for_second) => {
@@ -268,6 +278,9 @@ inline fn Tree.charge_last(
 }
 
 fn Tree.check_and_charge(edit self, first: LedgerId, change: Change) -> Blocked? {
+  claim if change.committed <= 0 { result is none }
+  claim if result is not none { identical(self, old self) }
+
   hint.no_inline()
   verdict = @check_from(first, change)
   if verdict is none { @charge_budgets(first, change) }
@@ -411,7 +424,7 @@ fn Tree.repoint(edit self, top: Id, ledger: LedgerId) {
 }
 
 // What comes after `dir` in a walk over a subtree. Unless `enter`, it skips what's below `dir`.
-pub fn Tree.next_below(self, top: Id, dir: Id, enter: Bool) -> Id? {
+fn Tree.next_below(self, top: Id, dir: Id, enter: Bool) -> Id? {
   if enter and @children.first(u32(dir)) is some(child) { return Id(child) }
   var at = dir
   while at != top {

@@ -7,6 +7,8 @@ fn Tree.add_budget(edit self, parent: Id, budget: Budget) -> Id {
   dir
 }
 
+fn Tree.check(self, dir: Id, change: Change) -> Blocked? { @check_from(@budget_of(dir), change) }
+
 fn Tree.fits(self, dir: Id, blocks: Int) -> Bool { @check(dir, Change.of_files(blocks)) is none }
 
 test "a neighbor can write only what wasn't promised" {
@@ -155,11 +157,16 @@ test "a check visits only the enclosing budgets" (seed: u32) {
 
   for from in dirs {
     to = dirs[rng.below(dirs.size)]
-    bare = tree.only_budgets_around([from, to])
+    var bare = tree.only_budgets_around([from, to])
     write = Change.of_files(rng.below(60))
     held = Change.of_files(tree.footprint(from).used)
     expect bare.available(to) == tree.available(to)
     expect bare.check(to, write) == tree.check(to, write)
     expect bare.check_transfer(from, held, to, held) == tree.check_transfer(from, held, to, held)
+
+    // One that's accepted goes on to the plain directories.
+    if tree.check(to, write) is some(blocked) {
+      expect bare.charge_if_room(to, write.used) == blocked
+    }
   }
 }

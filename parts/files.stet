@@ -32,8 +32,8 @@ pub fn Volume.size_of(self, file: File) -> Size fails Refusal { @files.size(@fil
 // read as zeros.
 pub fn Volume.resize(edit self, file: File, size: Size) fails Refusal {
   // A file can always shrink, and can always grow into its budget's spare guarantee.
-  tested claim if (old self).is_guaranteed_room(file, size) { succeeds }
-  tested claim if succeeds { @size_of(file) == size }
+  claim if (old self).is_guaranteed_room(file, size) { succeeds }
+  claim if succeeds { @size_of(file) == size }
 
   @tree.prefetch_budget(file.origin)
   id = @file_id_of(file)
@@ -44,8 +44,7 @@ pub fn Volume.resize(edit self, file: File, size: Size) fails Refusal {
 // Writes all of the bytes at an offset, or none of them. The file grows if they reach past its end.
 // Overwriting needs no room, so it's never refused for the lack of it.
 pub fn Volume.write(edit self, file: File, offset: Size, bytes: [u8]) fails Refusal {
-  tested claim if Size.of(offset + bytes.size) is some(end)
-      and (old self).is_guaranteed_room(file, end) {
+  claim if Size.of(offset + bytes.size) is some(end) and (old self).is_guaranteed_room(file, end) {
     succeeds
   }
 
