@@ -5,7 +5,6 @@
 // added to the plain directories above it, so that each knows its totals when it comes to be moved.
 part backlog
 
-import hint
 import ./account { Account, Budget, Change, Delta, Excess }
 import ./generation { Generation }
 import ./siblings { Siblings }
@@ -281,14 +280,13 @@ fn Tree.check_and_charge(edit self, first: LedgerId, change: Change) -> Blocked?
   claim if change.committed <= 0 { result is none }
   claim if result is not none { identical(self, old self) }
 
-  hint.no_inline()
   verdict = @check_from(first, change)
   if verdict is none { @charge_budgets(first, change) }
   verdict
 }
 
 // Charges a budget and everything above it.
-inline fn Tree.charge_budgets(edit self, first: LedgerId, change: Change) {
+fn Tree.charge_budgets(edit self, first: LedgerId, change: Change) {
   var at = first, rest = change
   while not rest.is_zero() {
     rest = at.account.apply(rest)
@@ -300,7 +298,6 @@ inline fn Tree.charge_budgets(edit self, first: LedgerId, change: Change) {
 
 // Charges the directories from this one up to, but not including, the top of its budget.
 fn Tree.charge_plain(edit self, dir: Id, top: Id, change: Change) {
-  hint.no_inline()
   if change.is_zero() { return }
   var at = dir
   while at != top {
