@@ -47,26 +47,35 @@ These are methods of `Volume`. Budgets and totals are in blocks, and file sizes 
 A call that can't be done fails with a `Refusal` (parts/refusal.stet). `:over_ceiling` and `:breaks_guarantee` say which directory is in the way, and by how many blocks. `:link_across_budgets` refuses a link, a move or a new budget that would leave one file with names in two budgets.
 
 ## Speed
+bench/busy_day.stet plays a vendor's busy day: 20,000,000 calls scattered over 2,000 tenants and 2,000,000 files. It makes the volume in 0.6 s and the calls in about 9 s, which includes the caller's own bookkeeping and is mostly spent waiting for memory. It peaks at 1.3 GB, of which 1 GB is what the day appends to its logs. Time it with `stet build bench/busy_day.stet -o tmp/day && tmp/day`. bench/odd_shapes.stet times tiny and unusual volumes.
+
 A check against the budgets skips from one enclosing budget to the next, and never looks at the files. These are the best times from bench/main.stet, under two nested budgets, with every file in the folder that's moved and ten to a subfolder.
 
 | Files | `available` | `resize` | Checking the folder's move | Making that move |
 |-|-|-|-|-|
-| 1,000 | 11 ns | 35 ns | 40 ns | 0.7 µs |
-| 1,000,000 | 9 ns | 30 ns | 27 ns | 0.7 ms |
-| 10,000,000 | 9 ns | 31 ns | 29 ns | 10 ms |
+| 1,000 | 7 ns | 19 ns | 50 ns | 0.5 µs |
+| 1,000,000 | 7 ns | 19 ns | 47 ns | 0.4 ms |
+| 10,000,000 | 7 ns | 19 ns | 47 ns | 4 ms |
 
-Some work does visit plain directories. An accepted change updates the totals of each directory above it, and a directory's move looks at the destination's parents to rule out a loop. When a plain directory moves to another budget, or gains or loses its own, the directories below it are told their new budget, which is the last column. When one moves within a budget, the hard links that lead out of it are counted again, once for each pair of directories. A file takes about 220 bytes, apart from what's written to it.
+Some work does visit plain directories.
+- An accepted change updates the totals of each directory above it. The budgets are charged at once, and the plain directories may be a few calls later. So reading a plain directory's total, for `used`, `reserved` or the check of a move or a new budget, follows up to two such charges up through that budget's directories, and is still exact.
+- A directory's move looks at the destination's parents within its own budget, to rule out a loop.
+- When a plain directory moves to another budget, or gains or loses its own, the directories below it are told their new budget, which is the last column.
+- When one moves within a budget, the hard links that lead out of it are counted again, once for each pair of directories.
+
+A file takes about 65 bytes and a directory about 90, if their names have at most 19 bytes. What's written is kept in pages of 1 KB, unless it's all within a file's first 512 bytes.
 
 ## What's proved, and what's tested
 **Proved,** for calls that return:
 - A refused call changes nothing, so a move or a write is refused whole.
 - A write or a resize is never refused for lack of room if what it adds fits in the unused guarantee of the file's nearest budget, and `available` is never less than that. Both go by the volume's stored totals and its record of which budget is nearest. That those match the real files and directories is only tested.
-- Charging one directory passes up exactly the change in what it takes from its parent. Growing or shrinking within its guarantee asks for no room, and gives none away. Carrying that along the whole chain is only tested.
+- Charging one budget passes up exactly the change in what it takes from its parent. Growing or shrinking within its guarantee asks for no room, and gives none away. Carrying that along the whole chain is only tested.
 
-**Checked on every change:** no directory's stored total, with the guarantees inside it, is over its ceiling, and the volume's isn't over its capacity. A bug that broke this would panic. Indexes and sums are checked as the code runs too.
+**Checked on every change:** no budget's stored total, with the guarantees inside it, is over its ceiling, and the volume's isn't over its capacity. A bug that broke this would panic. Indexes and sums are checked as the code runs too.
 
 **Only tested:**
 - The totals, that `available` is exact, and which writes, moves, budgets and links are refused. Random histories are compared with a slow model that keeps no totals.
+- That tuning changed no answer. Random histories are compared call by call with the plain version in tests/plain, and the busy day's answers with a digest of what that version gave.
 - That every budget reaches its guarantee and stays under its ceiling when all the folders write until they can't.
-- That the budget checks read only the enclosing budgets, by running them on a tree whose other parts have been wiped.
+- That the budget checks read only the enclosing budgets, once they know how many blocks are to be moved, by running them on a tree whose other parts have been wiped.
 - File contents, names and handles, and volumes with a million files, budgets nested 200,000 deep, or 200,000 names for one file.
