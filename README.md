@@ -58,7 +58,7 @@ A check against the budgets skips from one enclosing budget to the next, and nev
 | 10,000,000 | 7 ns | 19 ns | 47 ns | 4 ms |
 
 Some work does visit plain directories.
-- An accepted change updates the totals of each directory above it. The budgets are charged at once, and the plain directories may be a few calls later. So reading a plain directory's total, for `used`, `reserved` or the check of a move or a new budget, follows up to two such charges up through that budget's directories, and is still exact.
+- An accepted change updates the totals of each directory above it.
 - A directory's move looks at the destination's parents within its own budget, to rule out a loop.
 - When a plain directory moves to another budget, or gains or loses its own, the directories below it are told their new budget, which is the last column.
 - When one moves within a budget, the hard links that lead out of it are counted again, once for each pair of directories.
@@ -78,4 +78,5 @@ A file takes about 65 bytes and a directory about 90, if their names have at mos
 - That tuning changed no answer. Random histories are compared call by call with the plain version in tests/plain, and the busy day's answers with a digest of what that version gave.
 - That every budget reaches its guarantee and stays under its ceiling when all the folders write until they can't.
 - That the budget checks read only the enclosing budgets, once they know how many blocks are to be moved, by running them on a tree whose other parts have been wiped.
+- That a public check takes about as long among thousands of files, links, budgets and deep folders as in a bare volume (test/check_cost.stet).
 - File contents, names and handles, and volumes with a million files, budgets nested 200,000 deep, or 200,000 names for one file.

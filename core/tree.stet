@@ -3,8 +3,6 @@
 // The budgets have a small table of their own, which is all that a check reads, since a plain
 // directory can neither refuse a change nor absorb it. A change that has been accepted is also
 // added to the plain directories above it, so that each knows its totals when it comes to be moved.
-part backlog
-
 import ./account { Account, Budget, Change, Delta, Excess }
 import ./generation { Generation }
 import ./siblings { Siblings }
@@ -19,23 +17,15 @@ pub const root = Id(0)
 // what the root does, so it's the root's ledger too, until that gets a budget of its own.
 const volume = LedgerId(0)
 
-// `used` leaves out what's in the backlog, and means nothing while the directory has a ledger.
+// `used` means nothing while the directory has a ledger.
 type Node { used: Int = 0, parent: Id }
 
 // What nearly every call needs to know of a directory, kept apart so that more of it stays in the
 // cache. `ledger` is the nearest budget's, which may be the directory's own.
 type Head { generation: Generation, ledger: LedgerId }
 
-// A budget, on the directory `top`. `enclosing` is the next one out. `dirs` counts those that it's
-// the nearest budget of, and `behind` its charges in the backlog.
-type Ledger {
-  account: Account,
-  enclosing: LedgerId,
-  top: Id,
-  parent: Id,
-  dirs: u32 = 0,
-  behind: u32 = 0,
-}
+// A budget, on the directory `top`. `enclosing` is the next one out.
+type Ledger { account: Account, enclosing: LedgerId, top: Id, parent: Id }
 
 pub type Tree {
   nodes: List<Node>,
@@ -44,7 +34,6 @@ pub type Tree {
   reserved: SideTable<Id, Size>,
   children: Siblings,
   ledgers: List<Ledger>,
-  backlog: List<Charge> = [],
   vacant: List<Id> = [],
   vacant_ledgers: List<LedgerId> = [],
 }
@@ -65,7 +54,7 @@ pub fn Tree.new(capacity: Size) -> Tree {
     heads: SideTable.with_size(1, head),
     reserved: SideTable.with_size(1, 0),
     children,
-    ledgers: [Ledger { account, enclosing: volume, top: root, parent: root, dirs: 1 }],
+    ledgers: [Ledger { account, enclosing: volume, top: root, parent: root }],
   }
 }
 
@@ -75,8 +64,10 @@ pub fn Tree.has(self, dir: Id, generation: Generation) -> Bool {
   @heads.get(dir) is some(head) and head.generation == generation
 }
 
-// Starts loading a directory's nearest budget. The directory needn't exist any longer.
+// Starts loading a directory's total and its nearest budget. It needn't exist any longer.
 pub inline fn Tree.prefetch_budget(self, dir: Id) {
+  // Directories that were made together are stored together, so its parents are often just before.
+  for back in [0, 4, 8, 12] { @nodes.prefetch(Int(dir) - back) }
   if @heads.get(dir) is some(head) { @ledgers.prefetch(Int(head.ledger)) }
 }
 
@@ -105,8 +96,7 @@ pub fn Tree.budget(self, dir: Id) -> Budget? { (try @own_budget(dir)).account.bu
 pub fn Tree.footprint(self, dir: Id) -> Change {
   ledger = @budget_of(dir)
   if ledger.top == dir { return ledger.account.footprint() }
-  used = dir.used + @backlog_for(dir, ledger)
-  Change { used, committed: used + @reserved[dir] }
+  Change { used: dir.used, committed: dir.used + @reserved[dir] }
 }
 
 // What the nearest budget was guaranteed, less what has been written there or promised to the
@@ -128,7 +118,6 @@ pub fn Tree.add(edit self, parent: Id) -> Id {
   @reserved[dir] = 0
   @heads[dir].generation.begin()
   @heads[dir].ledger = @budget_of(parent)
-  @budget_of(parent).dirs += 1
   @children.join(u32(parent), u32(dir))
   dir
 }
@@ -147,9 +136,7 @@ pub fn Tree.remove(edit self, dir: Id) {
   require dir != root, not @has_children(dir)
 
   @clear_budget(dir)
-  @catch_up(@budget_of(dir))
   if dir.used != 0 { panic("an empty directory holds no blocks") }
-  @budget_of(dir).dirs -= 1
   @children.leave(u32(dir.parent), u32(dir))
   if @heads[dir].generation.end() { @vacant.push(dir) }
 }
@@ -233,7 +220,7 @@ fn Tree.budget_depth(self, ledger: LedgerId) -> Int {
 pub inline fn Tree.charge(edit self, dir: Id, blocks: Delta) {
   ledger = @budget_of(dir)
   @charge_budgets(ledger, Change.of_files(blocks))
-  @charge_plain_soon(dir, ledger, Change.of_files(blocks))
+  @charge_plain(dir, ledger.top, Change.of_files(blocks))
 }
 
 // Charges blocks of files, unless that would break a ceiling or a guarantee. The three nearest
@@ -254,7 +241,7 @@ pub inline fn Tree.charge_if_room(edit self, dir: Id, blocks: Delta) -> Blocked?
     })
   })
 
-  if verdict is none { @charge_plain_soon(dir, nearest, change) }
+  if verdict is none { @charge_plain(dir, @ledgers[nearest].top, change) }
   verdict
 }
 
@@ -318,8 +305,8 @@ pub fn Tree.transfer(edit self, from: Id, to: Id, change: Change) {
     @charge_budgets(target, change)
   }
 
-  @charge_plain_soon(from, source, change.negated())
-  @charge_plain_soon(to, target, change)
+  @charge_plain(from, source.top, change.negated())
+  @charge_plain(to, target.top, change)
 }
 
 // Whether `dir` is `top`, or is somewhere below it.
@@ -345,7 +332,6 @@ fn Tree.passes(self, start: Id, dir: Id, end: Id) -> Bool {
 
 // Gives a directory a parent that isn't inside it. Its footprint must have passed `check_transfer`.
 pub fn Tree.move(edit self, dir: Id, parent: Id) {
-  @catch_up(@budget_of(dir))
   @transfer(dir.parent, parent, @footprint(dir))
   @children.leave(u32(dir.parent), u32(dir))
   @children.join(u32(parent), u32(dir))
@@ -380,7 +366,6 @@ pub fn Tree.set_budget(edit self, dir: Id, budget: Budget) {
 
 // Gives a plain directory a budget with no ceiling and no guarantee.
 fn Tree.open_ledger(edit self, dir: Id) -> LedgerId {
-  @catch_up(@budget_of(dir))
   account = Account.new(@footprint(dir))
   opened = Ledger { account, enclosing: @budget_of(dir), top: dir, parent: dir.parent }
   ledger = @vacant_ledgers.pop() else LedgerId(@ledgers.size)
@@ -392,7 +377,6 @@ fn Tree.open_ledger(edit self, dir: Id) -> LedgerId {
 // Takes away a directory's own budget, if it has one, which always fits.
 pub fn Tree.clear_budget(edit self, dir: Id) {
   ledger = @own_budget(dir) else return
-  @catch_up(ledger)
   @set_budget(dir, Budget {})
   dir.used = ledger.account.used
   @reserved[dir] = ledger.account.committed - ledger.account.used
@@ -408,13 +392,7 @@ fn Tree.repoint(edit self, top: Id, ledger: LedgerId) {
   var next = some(top)
   while next is some(dir) {
     is_plain = @budget_of(dir) == former
-    if is_plain {
-      @heads[dir].ledger = ledger
-      former.dirs -= 1
-      ledger.dirs += 1
-    } else {
-      @budget_of(dir).enclosing = ledger
-    }
+    if is_plain { @heads[dir].ledger = ledger } else { @budget_of(dir).enclosing = ledger }
 
     next = @next_below(top, dir, enter: is_plain)
   }
