@@ -1,6 +1,9 @@
 // Volumes that are too large for the other tests: very many files, very deep budgets, and very many
-// names for one file. Work that grew with the square of any of these wouldn't finish.
-import tenantfs { Budget, Volume }
+// names for one file. Each takes under a second, and work that grew with the square of any of these
+// would take minutes.
+import tenantfs { Budget, Refusal, Volume }
+
+const time_limit = 15s
 
 fn verify(what: Str, holds: Bool) {
   if not holds { panic("wrong answer: {what}") }
@@ -65,8 +68,16 @@ fn many_links() {
   verify("no block without a name", volume.used(volume.root) == 0)
 }
 
+fn in_time(what: Str, work: fn() fails Refusal) {
+  started = Clock.monotonic()
+  work()
+  elapsed = Clock.monotonic() - started
+  Log.line("{what} took {elapsed}")
+  if elapsed > time_limit { panic("a large volume took too long") }
+}
+
 fn main() {
-  many_files()
-  deep_budgets()
-  many_links()
+  in_time("many files", many_files)
+  in_time("deep budgets", deep_budgets)
+  in_time("many links", many_links)
 }
