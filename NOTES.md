@@ -6,6 +6,7 @@ SPEC.md is silent on these. Each has the answer that the package gives today.
 - **May a ceiling be lowered below what a folder holds or has promised?** No. A vendor who downgrades a plan has to have the folder emptied first.
 - **Do folders, names and empty files take room?** No, only a file's blocks do, so nothing limits how many a tenant makes.
 - **Is a budget inside another one "across budgets" for a hard link?** Yes, since the two have different chains. All of a file's names have the same nearest budget.
+- **May the package use Random?** `Volume.new` does, since nothing else can tell the handles of two volumes that were built alike. An importer has to grant it, or call `Volume.stamped`.
 
 ## Rules that must always hold
 1. No folder ever holds more than its ceiling, and the volume never holds more than its capacity.
@@ -14,6 +15,7 @@ SPEC.md is silent on these. Each has the answer that the package gives today.
 4. A move that would break a ceiling or a promise is refused, and whatever is refused changes nothing.
 5. Each block is charged once, along one chain of budgets. No file ever has names in two budgets.
 6. A check visits only the enclosing budgets, however many files there are.
+7. A handle never reads or changes a volume with another stamp.
 
 ## Other rules that a user would notice
 - A file is charged for every block up to its size, even where nothing was written. So overwriting is never refused for lack of room.

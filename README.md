@@ -1,7 +1,7 @@
 # tenantfs
 A simulated volume on which any directory can carry a budget: a **ceiling** that caps its subtree, a **guarantee** that holds room for it, or both. Budgets nest to any depth, so a vendor can promise each customer some storage, and customers can divide theirs among projects. It lives in memory, and only bytes that are written take any.
 
-Add it to a project with `stet add PATH/TO/THIS/FOLDER vendor/tenantfs`.
+Add it to a project with `stet add PATH/TO/THIS/FOLDER vendor/tenantfs`, and write `may use Random` below its entry in package.stet. `Volume.new` draws one number, to tell its handles from other volumes'. To do without that grant, number your volumes yourself, with `Volume.stamped(number, capacity)`.
 
 ```stet
 import vendor/tenantfs { Budget, Volume }
@@ -28,7 +28,9 @@ demo/main.stet is a longer story. Build it with `stet build demo/main.stet -o tm
 An unused guarantee counts as taken for everyone outside it, so a budget takes from its parent the larger of its guarantee and what it holds, including the guarantees inside it. A change is allowed if, counted that way, everything still fits under every ceiling and the volume's capacity. So moving a file *out* of a guarantee needs room, since the guarantee stays behind, while moving it between two projects of a full tenant, with no guarantees of their own, doesn't.
 
 ## Calls
-These are methods of `Volume`. Budgets and totals are in blocks, and file sizes and offsets in bytes. A `Dir` or a `File` is a handle that follows its directory or file through moves.
+These are methods of `Volume`. Budgets and totals are in blocks, and file sizes and offsets in bytes. A `Dir` or a `File` is a handle that follows its directory or file through moves. Another volume refuses it as stale, unless the two drew the same stamp, which is one chance in four billion.
+
+**A copy of a volume has the same stamp,** so that the handles you already have work with both. Use a handle that's made after the copy only with the volume that made it, since in the other it may reach a different file or folder.
 
 | Call | What it does |
 |-|-|

@@ -16,12 +16,15 @@ import ./core/siblings { Siblings }
 import ./core/ties { Ties }
 import ./core/tree { Blocked, Id, Tree }
 
-// Refers to a directory wherever it's moved, until it's removed. Use it only with the volume that
-// it came from, or a later copy of that volume.
-pub type Dir { id: Id, generation: Generation, seed: Seed }
+// Tells a volume's handles from any other's. A copy of the volume has the same one.
+pub type Stamp = u32
+
+// Refers to a directory wherever it's moved, until it's removed. It works with the volume that it
+// came from, and with later copies of that volume.
+pub type Dir { id: Id, generation: Generation, seed: Seed, stamp: Stamp }
 
 // Refers to a file in the same way, under whichever names it has, until the last is removed.
-pub type File { id: FileId, generation: Generation, origin: Id }
+pub type File { id: FileId, generation: Generation, origin: Id, stamp: Stamp }
 
 Dir is Equal
 File is Equal
@@ -51,10 +54,15 @@ pub type Volume {
     if fails { identical(self, old self) }
   }
 
-// Makes an empty volume of `capacity` blocks.
-pub fn Volume.new(capacity: Size, block_size: BlockSize = 4096) -> Volume {
+// Makes an empty volume of `capacity` blocks, with a random stamp.
+pub fn Volume.new(capacity: Size, block_size: BlockSize = 4096) -> Volume uses Random {
+  Volume.stamped(Stamp(Random.below(1 << 32)), capacity, block_size)
+}
+
+// The same, without using Random. Give each volume a different stamp.
+pub fn Volume.stamped(stamp: Stamp, capacity: Size, block_size: BlockSize = 4096) -> Volume {
   accounts = Tree.new(capacity)
-  root = Dir { id: tree.root, generation: accounts.generation(tree.root), seed: 0 }
+  root = Dir { id: tree.root, generation: accounts.generation(tree.root), seed: 0, stamp }
   var files_in = Siblings.new()
   files_in.add_parent(u32(root.id))
   Volume {
@@ -107,11 +115,15 @@ pub fn Volume.list(self, dir: Dir) -> List<Text> fails Refusal {
   found.sorted()
 }
 
+fn Volume.has_dir(self, dir: Dir) -> Bool {
+  dir.stamp == @root.stamp and @tree.has(dir.id, dir.generation)
+}
+
 fn Volume.id_of(self, dir: Dir) -> Id {
-  if not @tree.has(dir.id, dir.generation) { fail Refusal.stale_handle }
+  if not @has_dir(dir) { fail Refusal.stale_handle }
   dir.id
 }
 
 fn Volume.dir_for(self, id: Id) -> Dir {
-  Dir { id, generation: @tree.generation(id), seed: @scopes[id].seed }
+  Dir { id, generation: @tree.generation(id), seed: @scopes[id].seed, stamp: @root.stamp }
 }

@@ -47,7 +47,7 @@ inline fn Volume.prefetch_for_new(self, parent: Dir) {
 }
 
 fn Volume.check_new_name(self, parent: Dir, key: Key) {
-  // Another volume's handle could have the right generation, and would file the name out of reach.
+  // A handle made in a copy could have the right generation, and would file the name out of reach.
   if @scopes[parent.id].seed != parent.seed { fail Refusal.stale_handle }
   if not is_name(key.name) { fail Refusal.bad_name }
   if not @scopes[parent.id].may_have(key) { return }

@@ -94,7 +94,7 @@ fn Volume.drop_name(edit self, entry: FileId, dir: Id, key: Key) {
 
 // Whether the file exists, and what this size adds to it is within its budget's spare guarantee.
 spec fn Volume.is_guaranteed_room(self, file: File, size: Size) -> Bool {
-  if not @files.has(file.id, file.generation) { return false }
+  if not @has_file(file) { return false }
   growth = size.ceil_div(@block_size) - @files.size(file.id).ceil_div(@block_size)
   growth <= @tree.spare_guarantee(@files.home(file.id))
 }
@@ -103,11 +103,15 @@ inline fn Volume.blocks_for(self, size: Size) -> Size { (size + @block_size - 1)
 
 inline fn Volume.blocks_of(self, id: FileId) -> Size { @blocks_for(@files.size(id)) }
 
+fn Volume.has_file(self, file: File) -> Bool {
+  file.stamp == @root.stamp and @files.has(file.id, file.generation)
+}
+
 fn Volume.file_id_of(self, file: File) -> FileId {
-  if not @files.has(file.id, file.generation) { fail Refusal.stale_handle }
+  if not @has_file(file) { fail Refusal.stale_handle }
   file.id
 }
 
 fn Volume.file_for(self, id: FileId) -> File {
-  File { id, generation: @files.generation(id), origin: @files.origin(id) }
+  File { id, generation: @files.generation(id), origin: @files.origin(id), stamp: @root.stamp }
 }

@@ -38,7 +38,7 @@ Refusal is Shown {
       :not_empty => "the directory isn't empty"
       :bad_name => `a name can't be empty, "." or "..", or have a "/"`
       :file_too_large => "a file can't have more than 2^56 bytes"
-      :stale_handle => "the handle refers to something that has been removed"
+      :stale_handle => "the handle refers to something that has been removed, or to another volume"
     }
   }
 }

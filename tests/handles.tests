@@ -1,0 +1,69 @@
+import tenantfs { Budget, Dir, File, Volume }
+import ./helpers { add_budget, volume_of }
+
+// Two of these have the same ids, generations and names.
+fn tenant_with(text: Str) -> (Volume, Dir, File) {
+  var volume = volume_of(100)
+  dir = add_budget(edit volume, volume.root, "acme", Budget { guarantee: 60 })
+  file = volume.create_file(dir, "data")
+  volume.append(file, text)
+  (volume, dir, file)
+}
+
+test "every call refuses another volume's file" {
+  (_, _, foreign) = tenant_with("theirs")
+  var (volume, dir, file) = tenant_with("ours")
+  expect foreign != file
+  expect volume.read(foreign, 0, 9) fails :stale_handle
+  expect volume.size_of(foreign) fails :stale_handle
+  expect volume.write(foreign, 0, "x") fails :stale_handle
+  expect volume.append(foreign, "x") fails :stale_handle
+  expect volume.resize(foreign, 0) fails :stale_handle
+  expect volume.link(foreign, dir, "link") fails :stale_handle
+  expect volume.read(file, 0, 9) == "ours".bytes
+}
+
+test "every call refuses another volume's directory, even its root" {
+  (other, other_dir, _) = tenant_with("theirs")
+  var (volume, dir, file) = tenant_with("ours")
+  (foreign, name) = each((other_dir, "data"), (other.root, "acme"))
+  expect foreign != dir and foreign != volume.root
+  expect volume.clear_budget(foreign) fails :stale_handle
+  expect volume.set_budget(foreign, Budget {}) fails :stale_handle
+  expect volume.budget(foreign) fails :stale_handle
+  expect volume.available(foreign) fails :stale_handle
+  expect volume.used(foreign) fails :stale_handle
+  expect volume.reserved(foreign) fails :stale_handle
+  expect volume.list(foreign) fails :stale_handle
+  expect volume.lookup(foreign, name) fails :stale_handle
+  expect volume.path_of(foreign) fails :stale_handle
+  expect volume.make_dir(foreign, "new") fails :stale_handle
+  expect volume.create_file(foreign, "new") fails :stale_handle
+  expect volume.link(file, foreign, "new") fails :stale_handle
+  expect volume.remove(foreign, name) fails :stale_handle
+  expect volume.move(foreign, name, volume.root, "new") fails :stale_handle
+  expect volume.move(dir, "data", foreign, "new") fails :stale_handle
+  expect volume.check_move(foreign, name, volume.root, "new") fails :stale_handle
+  expect volume.check_move(dir, "data", foreign, "new") fails :stale_handle
+  expect volume.budget(dir) == Budget { guarantee: 60 }
+}
+
+test "a copy of a volume takes the handles from before it was made, and changes alone" {
+  (volume, dir, file) = tenant_with("old")
+  var later = copy volume
+  later.append(file, "er")
+  expect later.used(dir) == 5 and volume.used(dir) == 3
+}
+
+test "a handle that was made in a copy can't add a name that no path would find" {
+  var volume = volume_of(100)
+  var later = copy volume
+  _ = volume.make_dir(volume.root, "acme")
+  expect volume.create_file(later.make_dir(later.root, "bolt"), "a") fails :stale_handle
+}
+
+test "a caller can choose the stamps" {
+  (first, second) = (Volume.stamped(1, 100), Volume.stamped(2, 100))
+  expect first.available(first.root) == 100
+  expect second.available(first.root) fails :stale_handle
+}
