@@ -76,7 +76,7 @@ A file takes about 65 bytes and a directory about 90, if their names have at mos
 **Checked on every change:** no budget's stored total, with the guarantees inside it, is over its ceiling, and the volume's isn't over its capacity. A bug that broke this would panic. Indexes and sums are checked as the code runs too.
 
 **Only tested:**
-- The totals, that `available` is exact, and which writes, moves, budgets and links are refused. Random histories are compared with a slow model that keeps no totals.
+- The totals, that `available` is exact, and which writes, moves, budgets and links are refused. Random histories are compared with a slow model that keeps no totals, down to which folder a refusal names and by how many blocks.
 - That tuning changed no answer. Random histories are compared call by call with the plain version in tests/plain, and the busy day's answers with a digest of what that version gave.
 - That every budget reaches its guarantee and stays under its ceiling when all the folders write until they can't.
 - That the budget checks read only the enclosing budgets, once they know how many blocks are to be moved, by running them on a tree whose other parts have been wiped.

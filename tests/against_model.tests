@@ -1,14 +1,35 @@
 // Runs random histories on both the volume and the model.
 import random { Rng }
-import tenantfs { Budget, Dir, Refusal, Volume }
-import ./helpers { add_file, volume_of }
-import ./model { Action, Limits, Model, Name, Outcome, Route, parent_of }
+import tenantfs { Budget, Dir, Refusal, Shortfall, Volume }
+import ./model { Action, Lack, Limits, Model, Name, Outcome, Route, parent_of }
 
-const capacity = 40
+// A history starts with `first_folders`, most of them with budgets, in lines about half that deep.
+data Style { capacity: Size, first_folders: Int, max_folders: Int, steps: Int }
+
+const small = Style { capacity: 40, first_folders: 0, max_folders: 10, steps: 120 }
+const large = Style { capacity: 150, first_folders: 24, max_folders: 45, steps: 250 }
 
 test "the volume agrees with the model after every call" (seed: u32) {
   set_time_limit(120s)
-  _ = play(seed, (volume, model) => expect_same(volume, model))
+  _ = play(seed, small, (volume, model, _) => expect_same(volume, model))
+}
+
+test "it agrees on a volume with dozens of folders and deeply nested budgets" (seed: u32) {
+  set_time_limit(120s)
+  (volume, model) = play(seed, large, (_, _, _) => {})
+  expect_same(volume, model)
+}
+
+// Without this, a change to the weights could leave a kind of refusal untried.
+test "the histories meet each refusal, for writes, budgets and moves" {
+  set_time_limit(120s)
+  var seen = Set<Text>()
+  for seed in 0..6 { _ = play(seed, large, (_, _, kind) => seen.add(kind)) }
+  for call in ["resize", "set_limits", "move"] {
+    for end in ["done", "over_ceiling", "breaks_guarantee"] { expect seen.has("{call} {end}") }
+  }
+
+  for call in ["link", "set_limits", "move", "replace"] { expect seen.has("{call} split") }
 }
 
 // This one doesn't go by the model's sums. It just writes until nobody can.
@@ -16,7 +37,7 @@ test "however greedy the others are, each folder gets its guarantee and stays un
   seed: u32,
 ) {
   set_time_limit(120s)
-  var (volume, model) = play(seed, (_, _) => {})
+  var (volume, model) = play(seed, small, (_, _, _) => {})
   var writers = model.folders.map(folder => dir_at(volume, folder.route))
   var rng = random.new(seed)
   rng.shuffle(edit writers)
@@ -30,59 +51,93 @@ test "however greedy the others are, each folder gets its guarantee and stays un
     model.sizes.push(volume.size_of(hoard))
   }
 
-  expect model.used([]) <= capacity
+  expect model.used([]) <= small.capacity
   for folder in model.folders {
     limits = folder.limits else continue
-    expect limits.guarantee <= model.used(folder.route) <= (limits.ceiling else capacity)
+    expect limits.guarantee <= model.used(folder.route) <= (limits.ceiling else small.capacity)
   }
 }
 
-// Makes some calls on both, and expects each to end the same way.
-fn play(seed: Int, after_each: fn(Volume, Model) fails Refusal) -> (Volume, Model) {
-  var rng = random.new(seed), volume = volume_of(capacity), model = Model { capacity }
-  for _ in 0..120 {
-    action = random_action(edit rng, model)
-    expect (action, outcome(edit volume, action)) == (action, model.perform(action))
-    after_each(volume, model)
+// Makes some calls on both, and expects each to end the same way. `after_each` is told the kind of
+// call and how it ended, such as "move split".
+fn play(
+  seed: Int,
+  style: Style,
+  after_each: fn(Volume, Model, Str) fails Refusal,
+) -> (Volume, Model) {
+  var rng = random.new(seed)
+  block_size = [1, 3][rng.below(2)]
+  var volume = Volume.new(style.capacity, block_size)
+  var model = Model { capacity: style.capacity, block_size }
+  for step in 0..2 * style.first_folders + style.steps {
+    action = if step < 2 * style.first_folders {
+      deepen(edit rng, model, step)
+    } else {
+      random_action(edit rng, model, style)
+    }
+
+    expected = model.perform(action)
+    expect (action, outcome(edit volume, action)) == (action, expected)
+    after_each(volume, model, "{case_name("{action}")} {case_name("{expected}")}")
   }
 
   (volume, model)
 }
 
-fn random_action(edit rng: Rng, model: Model) -> Action {
+fn case_name(printed: Str) -> Str { printed.trim_prefix(":").cut('(').0 }
+
+// Adds a folder below one of the latest, and at the next step gives it a budget or leaves it plain.
+fn deepen(edit rng: Rng, model: Model, step: Int) -> Action {
+  latest = model.folders.last_items(3)
+  if step % 2 == 0 {
+    return :make_dir(latest[rng.below(latest.size)].route + ["{step}"])
+  }
+
+  limits = Limits { ceiling: model.capacity - rng.below(2 * step), guarantee: rng.below(12) }
+  :set_limits(latest[latest.size - 1].route, if rng.chance(0.6) { some(limits) } else { none })
+}
+
+fn random_action(edit rng: Rng, model: Model, style: Style) -> Action {
   folder = model.folders[rng.below(model.folders.size)].route
   fresh = folder + [["a", "b", "c"][rng.below(3)]]
   existing = rng.choice(model.routes()[1..]) else fresh
   file = rng.choice(model.names)?.route else fresh
-  match rng.below(26) {
-    0..=2 if model.folders.size < 10 => :make_dir(fresh)
+  match rng.below(28) {
+    0..=2 if model.folders.size < style.max_folders => :make_dir(fresh)
     3..=4 => :create_file(fresh)
     5..=6 => :remove(existing)
-    7..=10 => :resize(file, rng.below(14))
-    11..=12 => :set_limits(folder, random_limits(edit rng))
+    7..=10 => :resize(file, rng.below(style.capacity * model.block_size * 14 / 40))
+    11..=12 => :set_limits(folder, random_limits(edit rng, style.capacity))
     13..=14 => :link(file, fresh)
     15 => :set_limits(folder, none)
     16..=17 => :replace(file, rng.choice(model.names)?.route else fresh)
     18 => :replace(existing, fresh)
+    // In a large volume, a link to just anywhere nearly always leaves its budget.
+    19..=20 if file.size >= 2 => :link(file, parent_of(parent_of(file)) + [Text(last_name(fresh))])
     else => :move(existing, fresh)
   }
 }
 
-fn random_limits(edit rng: Rng) -> Limits {
+fn random_limits(edit rng: Rng, capacity: Int) -> Limits {
   ceiling = if rng.chance(0.6) { some(rng.below(capacity)) } else { none }
-  Limits { ceiling, guarantee: if rng.chance(0.7) { rng.below(20) } else { 0 } }
+  Limits { ceiling, guarantee: if rng.chance(0.7) { rng.below(capacity / 2) } else { 0 } }
 }
 
 fn outcome(edit volume: Volume, action: Action) -> Outcome {
   perform(edit volume, action) catch refusal {
     return match refusal {
-      :over_ceiling(_) | :breaks_guarantee(_) => :no_room
+      :over_ceiling(shortfall) => :over_ceiling(lack_for(volume, shortfall))
+      :breaks_guarantee(shortfall) => :breaks_guarantee(lack_for(volume, shortfall))
       :link_across_budgets => :split
       else => :invalid
     }
   }
 
   :done
+}
+
+fn lack_for(volume: Volume, shortfall: Shortfall) -> Lack {
+  Lack { at: shortfall.at.map(dir => route_of(volume, dir)), blocks: shortfall.blocks }
 }
 
 fn perform(edit volume: Volume, action: Action) {

@@ -1,5 +1,5 @@
 // A slow, obvious volume, written from SPEC.md. It keeps no totals. It makes each change on a copy,
-// and then looks over the whole of that copy for a broken rule. Its blocks are single bytes.
+// and then looks over the whole of that copy for a broken rule.
 
 pub type Route = List<Text>
 
@@ -7,11 +7,12 @@ pub data Limits { ceiling: Int?, guarantee: Int }
 
 pub data Folder { route: Route, limits: Limits? = none }
 
-// `file` is a position in `sizes`.
+// `file` is a position in `sizes`, which are in bytes.
 pub data Name { route: Route, file: Int }
 
 pub data Model {
   capacity: Int,
+  block_size: Int,
   folders: List<Folder> = [Folder { route: [] }],
   names: List<Name> = [],
   sizes: List<Int> = [],
@@ -28,7 +29,10 @@ pub type Action =
   | replace(Route, Route)
 
 // `invalid` is any refusal that isn't about budgets.
-pub type Outcome = done | invalid | split | no_room
+pub type Outcome = done | invalid | split | over_ceiling(Lack) | breaks_guarantee(Lack)
+
+// The folder whose ceiling is too low, or none for the volume, and by how many blocks.
+pub data Lack { at: Route?, blocks: Int }
 
 pub fn parent_of(route: [Text]) -> [Text] { route[..route.size - 1] }
 
@@ -38,7 +42,7 @@ pub fn Model.perform(edit self, action: Action) -> Outcome {
   var next = copy self
   if not next.change(action) { return :invalid }
   if next.has_split_file() { return :split }
-  if not next.has_room() { return :no_room }
+  if next.lack_of_room() is some(refusal) { return refusal }
   self = next
   :done
 }
@@ -108,17 +112,19 @@ fn Model.file_at(self, route: [Text]) -> Int? {
   @names.first_where(name => name.route == route)?.file
 }
 
+fn Model.blocks(self, file: Int) -> Int { @sizes[file].ceil_div(@block_size) }
+
 // What the files with a name in this folder take, counting each once.
 pub fn Model.used(self, top: [Text]) -> Int {
   files = Set.of(@names.filter(name => is_under(name.route, top)).map(name => name.file))
-  files.keys().sum(file => @sizes[file])
+  files.keys().sum(file => @blocks(file))
 }
 
 // What the files take that have a name in this folder and another outside it.
 pub fn Model.shared(self, top: [Text]) -> Int {
   inside = Set.of(@names.filter(name => is_under(name.route, top)).map(name => name.file))
   outside = Set.of(@names.filter(name => not is_under(name.route, top)).map(name => name.file))
-  inside.intersection(outside).keys().sum(file => @sizes[file])
+  inside.intersection(outside).keys().sum(file => @blocks(file))
 }
 
 // Whether some budget has one of a file's names, but not all of them.
@@ -144,19 +150,27 @@ pub fn Model.owed(self, top: Folder) -> Int {
   max(total, top.limits?.guarantee else 0)
 }
 
-// Every promise can be kept at once, without breaking a ceiling.
-fn Model.has_room(self) -> Bool {
-  @owed(@folders[0]) <= @capacity and @folders.all(folder => {
-    limits = folder.limits else return true
-    ceiling = limits.ceiling else return true
-    @owed(folder) <= ceiling
-  })
+// Returns none if every promise can be kept at once, and otherwise the innermost ceiling in the
+// way.
+fn Model.lack_of_room(self) -> Outcome? {
+  for folder in @folders.sorted_by(folder => -folder.route.size) {
+    ceiling = folder.limits?.ceiling else continue
+    if @lack_under(folder, ceiling, folder.route) is some(refusal) { return refusal }
+  }
+
+  @lack_under(@folders[0], @capacity, none)
 }
 
-// Whether a new file of this size could be written in this folder.
-pub fn Model.fits(self, route: [Text], size: Int) -> Bool {
+fn Model.lack_under(self, folder: Folder, ceiling: Int, at: Route?) -> Outcome? {
+  lack = Lack { at, blocks: @owed(folder) - ceiling }
+  if lack.blocks <= 0 { return none }
+  if @used(folder.route) > ceiling { :over_ceiling(lack) } else { :breaks_guarantee(lack) }
+}
+
+// Whether a new file of this many blocks could be written in this folder.
+pub fn Model.fits(self, route: [Text], blocks: Int) -> Bool {
   var next = copy self
   next.names.push(Name { route: route + ["new file"], file: @sizes.size })
-  next.sizes.push(size)
-  next.has_room()
+  next.sizes.push(blocks * @block_size)
+  next.lack_of_room() is none
 }
