@@ -6,6 +6,8 @@ pub type Generation = distinct u32
 
 pub const unused = Generation(0)
 
+pub fn Generation.is_in_use(self) -> Bool { u32(self) % 2 == 1 }
+
 // Puts a vacant id to use.
 pub fn Generation.begin(edit self) { self += 1 }
 

@@ -3,9 +3,12 @@
 // The budgets have a small table of their own, which is all that a check reads, since a plain
 // directory can neither refuse a change nor absorb it. A change that has been accepted is also
 // added to the plain directories above it, so that each knows its totals when it comes to be moved.
+part repoint, tree_terms
+
 import ./account { Account, Budget, Change, Delta, Excess }
 import ./generation { Generation }
-import ./siblings { Siblings }
+import ./layout { Layout, Place, Post, nearest_is_above, root_has_all, skip_to_budget }
+import ./siblings { Siblings, no_parent }
 
 pub type Id = index of Tree.nodes
 pub type LedgerId = index of Tree.ledgers
@@ -36,7 +39,26 @@ pub type Tree {
   ledgers: List<Ledger>,
   vacant: List<Id> = [],
   vacant_ledgers: List<LedgerId> = [],
+  ranks: ProofOnly<Ranks> = proof_only(Ranks { by_dir: [0] }),
 }
+  claim @heads.items.size == @nodes.size and @reserved.items.size == @nodes.size
+  claim @ranks.by_dir.size == @nodes.size
+  claim @layout().is_valid()
+  claim @children.is_sound()
+  claim every dir: Int {
+    @children.parent_of(dir)
+      == if dir != 0 and @place(dir).is_live { @place(dir).parent } else { no_parent }
+  }
+  claim every i, dir in @vacant {
+    Int(dir) < @nodes.size
+      and not @place(Int(dir)).is_live
+      and every j in 0..i { @vacant[j] != dir }
+  }
+  claim every i, ledger in @vacant_ledgers {
+    Int(ledger) < @ledgers.size
+      and not @layout().is_open(Int(ledger))
+      and every j in 0..i { @vacant_ledgers[j] != ledger }
+  }
 
 // The innermost budget that a change doesn't fit in. `at` is none for the volume's capacity.
 pub data Blocked { at: Id?, excess: Excess }
@@ -61,7 +83,11 @@ pub fn Tree.new(capacity: Size) -> Tree {
 pub fn Tree.generation(self, dir: Id) -> Generation { @heads[dir].generation }
 
 pub fn Tree.has(self, dir: Id, generation: Generation) -> Bool {
-  @heads.get(dir) is some(head) and head.generation == generation
+  @is_live(dir) and @generation(dir) == generation
+}
+
+pub fn Tree.is_live(self, dir: Id) -> Bool {
+  @heads.get(dir) is some(head) and head.generation.is_in_use()
 }
 
 // Starts loading a directory's total and its nearest budget. It needn't exist any longer.
@@ -113,11 +139,17 @@ spec fn Tree.spare_in(self, ledger: LedgerId) -> Int {
 
 // Adds an empty directory without a budget. It may get the id of one that was removed.
 pub fn Tree.add(edit self, parent: Id) -> Id {
+  require @is_live(parent)
+
+  ledger = @budget_of(parent)
   dir = @vacant.pop() else @new_id()
+  proof nearest_is_above(@layout(), Int(parent))
+  @ranks =
+    proof_only(Ranks { by_dir: @ranks.by_dir.with_item_at(Int(dir), @place(Int(parent)).rank + 1) })
   @nodes[dir] = Node { parent }
   @reserved[dir] = 0
   @heads[dir].generation.begin()
-  @heads[dir].ledger = @budget_of(parent)
+  @heads[dir].ledger = ledger
   @children.join(u32(parent), u32(dir))
   dir
 }
@@ -128,12 +160,13 @@ fn Tree.new_id(edit self) -> Id {
   @heads.push(Head { generation: generation.unused, ledger: volume })
   @reserved.push(0)
   @children.add_parent(u32(dir))
+  @ranks = proof_only(Ranks { by_dir: @ranks.by_dir + [0] })
   dir
 }
 
 // Removes an empty directory, and releases its guarantee.
 pub fn Tree.remove(edit self, dir: Id) {
-  require dir != root, not @has_children(dir)
+  require @is_live(dir), dir != root, not @has_children(dir)
 
   @clear_budget(dir)
   if dir.used != 0 { panic("an empty directory holds no blocks") }
@@ -274,8 +307,12 @@ fn Tree.check_and_charge(edit self, first: LedgerId, change: Change) -> Blocked?
 
 // Charges a budget and everything above it.
 fn Tree.charge_budgets(edit self, first: LedgerId, change: Change) {
+  claim @layout() == (old self).layout()
+
   var at = first, rest = change
   while not rest.is_zero() {
+    invariant @layout() == (old self).layout()
+
     rest = at.account.apply(rest)
     if at == volume { return }
     if at.parent != at.enclosing.top { @charge_plain(at.parent, at.enclosing.top, rest) }
@@ -285,9 +322,13 @@ fn Tree.charge_budgets(edit self, first: LedgerId, change: Change) {
 
 // Charges the directories from this one up to, but not including, the top of its budget.
 fn Tree.charge_plain(edit self, dir: Id, top: Id, change: Change) {
+  claim @layout() == (old self).layout()
+
   if change.is_zero() { return }
   var at = dir
   while at != top {
+    invariant @layout() == (old self).layout()
+
     at.used += change.used
     if change.committed != change.used { @reserved[at] += change.committed - change.used }
     at = at.parent
@@ -296,6 +337,8 @@ fn Tree.charge_plain(edit self, dir: Id, top: Id, change: Change) {
 
 // Makes a transfer that has passed `check_transfer`.
 pub fn Tree.transfer(edit self, from: Id, to: Id, change: Change) {
+  claim @layout() == (old self).layout()
+
   if from == to { return }
 
   // In this order, no budget is over its ceiling in between.
@@ -311,36 +354,88 @@ pub fn Tree.transfer(edit self, from: Id, to: Id, change: Change) {
 
 // Whether `dir` is `top`, or is somewhere below it.
 pub fn Tree.is_inside(self, dir: Id, top: Id) -> Bool {
+  spec layout = @layout()
+  require @is_live(dir), @is_live(top)
+  claim result == layout.is_inside(Int(dir), Int(top))
+  claim terminates
+
   // Skip from budget to budget, as far as the one that `top` is in.
   goal = @budget_of(top)
   var at = dir, ledger = @budget_of(dir)
   while ledger != goal {
-    if ledger == volume { return false }
+    decreases layout.place(Int(at)).rank
+    invariant @is_live(at) and @budget_of(at) == ledger
+    invariant layout.is_inside(Int(at), Int(top)) == layout.is_inside(Int(dir), Int(top))
+
+    proof {
+      nearest_is_above(layout, Int(at))
+      skip_to_budget(layout, Int(at), Int(top))
+    }
+
+    if ledger.top == root { return false }
     at = ledger.parent
     ledger = ledger.enclosing
   }
 
-  top == goal.top or @passes(at, top, goal.top)
-}
+  proof nearest_is_above(layout, Int(at))
+  if top == goal.top { return true }
+  while at != top {
+    decreases layout.place(Int(at)).rank
+    invariant @is_live(at) and @budget_of(at) == goal
+    invariant layout.is_inside(Int(at), Int(top)) == layout.is_inside(Int(dir), Int(top))
 
-// Whether the way up from `start` comes to `dir` before it comes to `end`.
-fn Tree.passes(self, start: Id, dir: Id, end: Id) -> Bool {
-  var at = start
-  while at != dir and at != end { at = at.parent }
-  at != end
+    proof nearest_is_above(layout, Int(top))
+    if at == goal.top { return false }
+    at = at.parent
+  }
+
+  true
 }
 
 // Gives a directory a parent that isn't inside it. Its footprint must have passed `check_transfer`.
 pub fn Tree.move(edit self, dir: Id, parent: Id) {
+  require @is_live(dir), @is_live(parent)
+
+  if @is_inside(parent, dir) { panic("a directory can't be moved inside itself") }
   @transfer(dir.parent, parent, @footprint(dir))
+  @attach(dir, parent)
+}
+
+// Changes a directory's parent, and no totals.
+fn Tree.attach(edit self, dir: Id, parent: Id) {
+  spec before = (old self).layout()
+  proved require @is_live(dir) and @is_live(parent) and not before.is_inside(Int(parent), Int(dir))
+
+  proof {
+    root_has_all(before, Int(parent))
+    nearest_is_above(before, Int(parent))
+  }
+
+  (own, outer) = (@own_budget(dir), @budget_of(parent))
+  @ranks = proof_only(Ranks { by_dir: before.ranks_after_move(Int(dir), Int(parent)) })
   @children.leave(u32(dir.parent), u32(dir))
   @children.join(u32(parent), u32(dir))
   dir.parent = parent
-  if @own_budget(dir) is some(ledger) {
+  if own is some(ledger) {
     ledger.parent = parent
-    ledger.enclosing = @budget_of(parent)
-  } else {
-    @repoint(dir, @budget_of(parent))
+    ledger.enclosing = outer
+  } else if @heads[dir].ledger != outer {
+    @heads[dir].ledger = outer
+    repoint(edit @heads, edit @ledgers, @children, dir)
+  }
+
+  spec after = @layout()
+  prove every other in 0..@nodes.size {
+    if before.place(other).is_live { after.is_in_place(other) }
+  } by {
+    above = before.place(other).parent
+    prove before.is_in_place(other)
+    prove other == 0
+      or other == Int(dir)
+      or before.is_inside(other, Int(dir)) == before.is_inside(above, Int(dir))
+    prove after.place(other).rank >= 0
+    prove other == 0 or after.place(after.place(other).parent).rank < after.place(other).rank
+    prove Pointers { heads: @heads.items, ledgers: @ledgers }.follows(@children, other)
   }
 }
 
@@ -358,6 +453,9 @@ pub fn Tree.check_budget(self, dir: Id, budget: Budget) -> Blocked? {
 
 // Sets a budget that has passed `check_budget`.
 pub fn Tree.set_budget(edit self, dir: Id, budget: Budget) {
+  require @is_live(dir)
+  claim if (old self).own_budget(dir) is not none { @layout() == (old self).layout() }
+
   ledger = @own_budget(dir) else @open_ledger(dir)
   change = ledger.account.set_budget(budget)
   @charge_plain(ledger.parent, ledger.enclosing.top, change)
@@ -366,46 +464,58 @@ pub fn Tree.set_budget(edit self, dir: Id, budget: Budget) {
 
 // Gives a plain directory a budget with no ceiling and no guarantee.
 fn Tree.open_ledger(edit self, dir: Id) -> LedgerId {
+  proved require @is_live(dir) and @own_budget(dir) is none
+  claim @is_live(dir) and @own_budget(dir) == result
+
+  prove every other in 0..@nodes.size {
+    not @place(other).is_live or @layout().is_open(@place(other).budget)
+  } by {
+    nearest_is_above(@layout(), other)
+  }
+
   account = Account.new(@footprint(dir))
   opened = Ledger { account, enclosing: @budget_of(dir), top: dir, parent: dir.parent }
   ledger = @vacant_ledgers.pop() else LedgerId(@ledgers.size)
   if Int(ledger) == @ledgers.size { @ledgers.push(opened) } else { @ledgers[ledger] = opened }
-  @repoint(dir, ledger)
+  @heads[dir].ledger = ledger
+  repoint(edit @heads, edit @ledgers, @children, dir)
   ledger
 }
 
 // Takes away a directory's own budget, if it has one, which always fits.
 pub fn Tree.clear_budget(edit self, dir: Id) {
-  ledger = @own_budget(dir) else return
+  require @is_live(dir)
+  claim @is_live(dir) and @own_budget(dir) is none
+
+  if @own_budget(dir) is none { return }
   @set_budget(dir, Budget {})
+  @close_ledger(dir)
+}
+
+// Makes a directory plain again, once its budget has no ceiling and no guarantee.
+fn Tree.close_ledger(edit self, dir: Id) {
+  proved require @is_live(dir) and @own_budget(dir) is not none
+  claim @is_live(dir) and @own_budget(dir) is none
+
+  spec before = @layout()
+  proof {
+    nearest_is_above(before, Int(dir))
+    nearest_is_above(before, before.place(Int(dir)).parent)
+  }
+
+  ledger = @budget_of(dir)
   dir.used = ledger.account.used
   @reserved[dir] = ledger.account.committed - ledger.account.used
-  @repoint(dir, ledger.enclosing)
+  @heads[dir].ledger = ledger.enclosing
+  repoint(edit @heads, edit @ledgers, @children, dir)
   @vacant_ledgers.push(ledger)
-}
 
-// Gives another nearest budget to a directory and those below it, as far down as the next budgets.
-fn Tree.repoint(edit self, top: Id, ledger: LedgerId) {
-  former = @budget_of(top)
-  if former == ledger { return }
-
-  var next = some(top)
-  while next is some(dir) {
-    is_plain = @budget_of(dir) == former
-    if is_plain { @heads[dir].ledger = ledger } else { @budget_of(dir).enclosing = ledger }
-
-    next = @next_below(top, dir, enter: is_plain)
+  spec after = @layout()
+  prove after.post(0).top == 0
+  prove every other in 0..@nodes.size {
+    if before.place(other).is_live { after.is_in_place(other) }
+  } by {
+    prove before.is_in_place(other)
+    prove Pointers { heads: @heads.items, ledgers: @ledgers }.follows(@children, other)
   }
-}
-
-// What comes after `dir` in a walk over a subtree. Unless `enter`, it skips what's below `dir`.
-fn Tree.next_below(self, top: Id, dir: Id, enter: Bool) -> Id? {
-  if enter and @children.first(u32(dir)) is some(child) { return Id(child) }
-  var at = dir
-  while at != top {
-    if @children.next(u32(at)) is some(sibling) { return Id(sibling) }
-    at = at.parent
-  }
-
-  none
 }
