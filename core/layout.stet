@@ -53,6 +53,16 @@ pub spec fn Layout.is_open(self, budget: Int) -> Bool {
   budget == 0 or (top.is_live and top.budget == budget)
 }
 
+// The next budget out.
+pub spec fn Layout.outer(self, budget: Int) -> Int { @post(budget).enclosing }
+
+// It falls on the way out, and only the volume's is 0.
+pub spec fn Layout.level(self, budget: Int) -> Int {
+  if budget == 0 { 0 } else { max(@place(@post(budget).top).rank, 0) + 1 }
+}
+
+pub spec fn Layout.has_outer(self, budget: Int) -> Bool { @level(@outer(budget)) < @level(budget) }
+
 // A directory's nearest budget is on it or above it.
 pub proof fn nearest_is_above(layout: Layout, dir: Int) {
   require layout.is_valid(), layout.place(dir).is_live
@@ -65,6 +75,20 @@ pub proof fn nearest_is_above(layout: Layout, dir: Int) {
 
   prove layout.is_in_place(dir)
   if top != dir { nearest_is_above(layout, layout.place(dir).parent) }
+}
+
+// Every chain of budgets ends at the volume.
+pub proof fn outer_is_open(layout: Layout, budget: Int) {
+  require layout.is_valid(), layout.is_open(budget)
+  claim 0 <= budget < layout.posts.size
+  claim layout.has_outer(budget) == (budget != 0)
+  claim if budget != 0 { layout.is_open(layout.outer(budget)) }
+
+  nearest_is_above(layout, 0)
+  if budget != 0 {
+    nearest_is_above(layout, layout.post(budget).top)
+    nearest_is_above(layout, layout.post(budget).parent)
+  }
 }
 
 // Being inside a directory of another budget is settled by where one's own budget is.

@@ -7,7 +7,12 @@ part repoint, tree_terms
 
 import ./account { Account, Budget, Change, Delta, Excess }
 import ./generation { Generation }
-import ./layout { Layout, Place, Post, nearest_is_above, root_has_all, skip_to_budget }
+import ./layout {
+  Layout, Place, Post, nearest_is_above, outer_is_open, root_has_all, skip_to_budget,
+}
+import ./loads {
+  Load, Loads, after_by_steps, depth, fits_as_one, fits_by_steps, spare_fits, stays_out_of_deeper,
+}
 import ./siblings { Siblings, no_parent }
 
 pub type Id = index of Tree.nodes
@@ -44,6 +49,7 @@ pub type Tree {
   claim @heads.items.size == @nodes.size and @reserved.items.size == @nodes.size
   claim @ranks.by_dir.size == @nodes.size
   claim @layout().is_valid()
+  claim @ledgers.first() is some(whole) and whole.account.guarantee == 0
   claim @children.is_sound()
   claim every dir: Int {
     @children.parent_of(dir)
@@ -176,18 +182,49 @@ pub fn Tree.remove(edit self, dir: Id) {
 
 // The most blocks that could be written in this directory now.
 pub fn Tree.available(self, dir: Id) -> Int {
+  require @is_live(dir)
+
   // However full the budgets around it are, a budget is offered its spare guarantee.
   claim result >= @spare_guarantee(dir)
+  claim every blocks: Int { @has_room(dir, blocks) == (blocks <= result) }
 
   // Of a write, each budget sees only what the spare guarantees inside it haven't absorbed.
   var at = @budget_of(dir), absorbed = 0, most = Int.max_value()
   spec first = at
   spec spare = @spare_guarantee(dir)
+  spec loads = @loads()
+  proof nearest_is_above(@layout(), Int(dir))
+  prove every blocks: Int {
+    if blocks <= 0 { @has_room(dir, blocks) }
+  } by {
+    fits_by_steps(loads, Int(at), blocks)
+  }
+
   loop {
     invariant most >= spare and absorbed >= 0 and (absorbed >= spare or at == first)
+    invariant @layout().is_open(Int(at))
+    invariant every blocks: Int {
+      blocks < 0
+        or @has_room(dir, blocks)
+          == (blocks <= most and loads.fits(Int(at), max(blocks - absorbed, 0)))
+    }
 
+    proof outer_is_open(@layout(), Int(at))
     account = at.account
     most = min(most, absorbed + account.limit - account.committed)
+    prove every blocks: Int {
+      blocks < 0
+        or @has_room(dir, blocks)
+          == (blocks <= most
+            and (at == volume
+              or loads.fits(
+                Int(@ledgers[at].enclosing),
+                max(blocks - absorbed - account.spare(), 0),
+              )))
+    } by {
+      fits_by_steps(loads, Int(at), max(blocks - absorbed, 0))
+    }
+
     if at == volume { return most }
     absorbed += account.spare()
     at = at.enclosing
@@ -198,11 +235,20 @@ pub fn Tree.available(self, dir: Id) -> Int {
 fn Tree.check_from(self, first: LedgerId, change: Change) -> Blocked? {
   // Nothing stands in the way of a budget's spare guarantee.
   spec is_guaranteed = change.committed <= @spare_in(first)
+  proved require @layout().is_open(Int(first))
   claim if is_guaranteed { result is none }
+  claim (result is none) == @loads().fits(Int(first), change.committed)
 
   var at = first, rest = change
   while rest.committed > 0 {
     invariant if is_guaranteed { rest.committed <= 0 or (at == first and rest == change) }
+    invariant @layout().is_open(Int(at))
+    invariant @loads().fits(Int(at), rest.committed) == @loads().fits(Int(first), change.committed)
+
+    proof {
+      outer_is_open(@layout(), Int(at))
+      fits_by_steps(@loads(), Int(at), rest.committed)
+    }
 
     if at.account.excess(rest) is some(excess) { return @blocked(at, excess) }
     if at == volume { break }
@@ -210,6 +256,7 @@ fn Tree.check_from(self, first: LedgerId, change: Change) -> Blocked? {
     at = at.enclosing
   }
 
+  proof fits_by_steps(@loads(), Int(at), rest.committed)
   none
 }
 
@@ -221,14 +268,48 @@ fn Tree.blocked(self, ledger: LedgerId, excess: Excess) -> Blocked {
 // break nothing. A budget that encloses both sees only the net change, so a move within a full
 // budget fits.
 pub fn Tree.check_transfer(self, from: Id, leaving: Change, to: Id, arriving: Change) -> Blocked? {
+  require @is_live(from), @is_live(to), leaving.committed >= 0
+  claim (result is none) == @has_room_after(from, leaving.committed, to, arriving.committed)
+
+  spec loads = @loads()
+  spec layout = @layout()
+  spec lighter = loads.after(@nearest(from), -leaving.committed)
+  prove lighter.is_valid()
+  proof {
+    nearest_is_above(layout, Int(from))
+    nearest_is_above(layout, Int(to))
+  }
+
   var source = @budget_of(from), source_depth = @budget_depth(source), loss = leaving.negated()
   var target = @budget_of(to), target_depth = @budget_depth(target), gain = arriving
   while source != target {
+    invariant layout.is_open(Int(source)) and source_depth == depth(layout, Int(source))
+    invariant layout.is_open(Int(target)) and target_depth == depth(layout, Int(target))
+    invariant lighter.fits(Int(target), gain.committed)
+      == lighter.fits(@nearest(to), arriving.committed)
+    invariant every budget in 0..@ledgers.size {
+      if budget == Int(target) or depth(layout, budget) < target_depth {
+        lighter.of(budget) == loads.load_after(Int(source), loss.committed, budget)
+      }
+    }
+
+    proof {
+      outer_is_open(layout, Int(source))
+      outer_is_open(layout, Int(target))
+    }
+
     if source_depth >= target_depth {
+      prove source != volume
       loss = source.account.passed_up(loss)
       source = source.enclosing
       source_depth -= 1
     } else {
+      proof {
+        stays_out_of_deeper(loads, Int(source), loss.committed, Int(target))
+        fits_by_steps(lighter, Int(target), gain.committed)
+        prove target != volume and lighter.of(Int(target)) == loads.of(Int(target))
+      }
+
       if target.account.excess(gain) is some(excess) { return @blocked(target, excess) }
       gain = target.account.passed_up(gain)
       target = target.enclosing
@@ -236,46 +317,86 @@ pub fn Tree.check_transfer(self, from: Id, leaving: Change, to: Id, arriving: Ch
     }
   }
 
+  proof fits_as_one(loads, lighter, Int(target), loss.committed, gain.committed)
   @check_from(target, gain.plus(loss))
 }
 
 fn Tree.budget_depth(self, ledger: LedgerId) -> Int {
-  var at = ledger, depth = 0
+  proved require @layout().is_open(Int(ledger))
+  claim result == depth(@layout(), Int(ledger))
+
+  var at = ledger, steps = 0
   while at != volume {
+    invariant @layout().is_open(Int(at))
+    invariant steps + depth(@layout(), Int(at)) == depth(@layout(), Int(ledger))
+
+    proof outer_is_open(@layout(), Int(at))
     at = at.enclosing
-    depth += 1
+    steps += 1
   }
 
-  depth
+  steps
 }
 
 // Adds blocks of files that are known to fit, or takes some away.
 pub inline fn Tree.charge(edit self, dir: Id, blocks: Delta) {
+  require @is_live(dir)
+  claim @loads() == (old self).loads().after((old self).nearest(dir), blocks)
+
+  proof nearest_is_above(@layout(), Int(dir))
   ledger = @budget_of(dir)
   @charge_budgets(ledger, Change.of_files(blocks))
   @charge_plain(dir, ledger.top, Change.of_files(blocks))
 }
 
-// Charges blocks of files, unless that would break a ceiling or a guarantee. The three nearest
-// budgets, which are usually all there are, are checked on the way up and charged on the way back,
-// which is quicker than two loops.
+// Charges blocks of files, unless that would break a ceiling or a guarantee.
 pub inline fn Tree.charge_if_room(edit self, dir: Id, blocks: Delta) -> Blocked? {
+  require @is_live(dir)
+
   // A budget can always use its spare guarantee, and a refusal changes nothing.
   claim if blocks <= (old self).spare_guarantee(dir) { result is none }
   claim if result is not none { identical(self, old self) }
+  claim (result is none) == (old self).has_room(dir, blocks)
+  claim if result is none {
+    @loads() == (old self).loads().after((old self).nearest(dir), blocks)
+  }
+
+  proof {
+    nearest_is_above(@layout(), Int(dir))
+    spare_fits(@loads(), @nearest(dir), blocks)
+  }
 
   nearest = @budget_of(dir)
   change = Change.of_files(blocks)
-  verdict = @charge_last(nearest, change, (edit tree, second, for_second) => {
-    tree.charge_last(second, for_second, (edit same, third, for_third) => {
-      same.charge_last(third, for_third, (edit again, fourth, rest) => {
-        again.check_and_charge(fourth, rest)
-      })
-    })
-  })
-
-  if verdict is none { @charge_plain(dir, @ledgers[nearest].top, change) }
+  verdict = @charge_three(nearest, change)
+  if verdict is none { @charge_plain(dir, nearest.top, change) }
   verdict
+}
+
+// The three nearest budgets, which are usually all there are, are checked on the way up and charged
+// on the way back, which is quicker than two loops. Each is a function, so that it's proved alone.
+inline fn Tree.charge_three(edit self, at: LedgerId, change: Change) -> Blocked? {
+  proved require @layout().is_open(Int(at))
+  claim @is_charged_if_room(old self, at, change, result)
+
+  proof after_by_steps(@loads(), Int(at), change.committed)
+  @charge_last(at, change, (edit tree, outer, rest) => tree.charge_two(outer, rest))
+}
+
+inline fn Tree.charge_two(edit self, at: LedgerId, change: Change) -> Blocked? {
+  proved require @layout().is_open(Int(at))
+  claim @is_charged_if_room(old self, at, change, result)
+
+  proof after_by_steps(@loads(), Int(at), change.committed)
+  @charge_last(at, change, (edit tree, outer, rest) => tree.charge_one(outer, rest))
+}
+
+inline fn Tree.charge_one(edit self, at: LedgerId, change: Change) -> Blocked? {
+  proved require @layout().is_open(Int(at))
+  claim @is_charged_if_room(old self, at, change, result)
+
+  proof after_by_steps(@loads(), Int(at), change.committed)
+  @charge_last(at, change, (edit tree, outer, rest) => tree.check_and_charge(outer, rest))
 }
 
 // Charges one budget if the change fits there, and `outer` has charged those around it.
@@ -285,20 +406,39 @@ inline fn Tree.charge_last(
   change: Change,
   outer: fn(edit Tree, LedgerId, Change) -> Blocked?,
 ) -> Blocked? {
-  if at.account.excess(change) is some(excess) { return @blocked(at, excess) }
+  if @excess_at(at, change) is some(excess) { return @blocked(at, excess) }
   if at != volume {
     (enclosing, rest) = (at.enclosing, at.account.passed_up(change))
     if outer(edit self, enclosing, rest) is some(blocked) { return blocked }
-    if at.parent != enclosing.top { @charge_plain(at.parent, enclosing.top, rest) }
+    @charge_between(at, rest)
   }
 
-  _ = at.account.apply(change)
+  _ = @apply(at, change)
   none
 }
 
+// Returns none if a change fits under one budget's own ceiling.
+inline fn Tree.excess_at(self, at: LedgerId, change: Change) -> Excess? {
+  spec loads = @loads()
+  spec outer = @layout().outer(Int(at))
+  proved require @layout().is_open(Int(at))
+  claim at == volume or (@layout().has_outer(Int(at)) and @layout().is_open(outer))
+  claim loads.fits(Int(at), change.committed)
+    == (result is none
+      and (at == volume or loads.fits(outer, loads.of(Int(at)).passes_on(change.committed))))
+
+  proof {
+    outer_is_open(@layout(), Int(at))
+    fits_by_steps(loads, Int(at), change.committed)
+  }
+
+  at.account.excess(change)
+}
+
 fn Tree.check_and_charge(edit self, first: LedgerId, change: Change) -> Blocked? {
+  proved require @layout().is_open(Int(first))
   claim if change.committed <= 0 { result is none }
-  claim if result is not none { identical(self, old self) }
+  claim @is_charged_if_room(old self, first, change, result)
 
   verdict = @check_from(first, change)
   if verdict is none { @charge_budgets(first, change) }
@@ -307,22 +447,53 @@ fn Tree.check_and_charge(edit self, first: LedgerId, change: Change) -> Blocked?
 
 // Charges a budget and everything above it.
 fn Tree.charge_budgets(edit self, first: LedgerId, change: Change) {
-  claim @layout() == (old self).layout()
+  spec before = (old self).loads()
+  spec layout = (old self).layout()
+  proved require layout.is_open(Int(first))
+  claim @is_charged(old self, first, change)
 
   var at = first, rest = change
   while not rest.is_zero() {
-    invariant @layout() == (old self).layout()
+    invariant @layout() == layout and layout.is_open(Int(at))
+    invariant every budget in 0..@ledgers.size {
+      @loads().of(budget).plus(before.rise(Int(at), rest.committed, budget))
+        == before.load_after(Int(first), change.committed, budget)
+    }
 
-    rest = at.account.apply(rest)
+    invariant every budget in 0..@ledgers.size {
+      layout.level(budget) > layout.level(Int(at)) or @loads().of(budget) == before.of(budget)
+    }
+
+    proof outer_is_open(layout, Int(at))
+    rest = @apply(at, rest)
     if at == volume { return }
-    if at.parent != at.enclosing.top { @charge_plain(at.parent, at.enclosing.top, rest) }
+    @charge_between(at, rest)
     at = at.enclosing
   }
 }
 
+// Charges just one budget, and returns the change for the directory above it.
+inline fn Tree.apply(edit self, at: LedgerId, change: Change) -> Change {
+  spec load = (old self).loads().of(Int(at))
+  proved require @layout().is_open(Int(at))
+  claim @layout() == (old self).layout()
+  claim @loads().all == (old self).loads().all.with_item_at(Int(at), load.plus(change.committed))
+  claim result.used == change.used and result.committed == load.passes_on(change.committed)
+
+  at.account.apply(change)
+}
+
+// Charges the plain directories between a budget and the next one out.
+inline fn Tree.charge_between(edit self, at: LedgerId, change: Change) {
+  proved require at != volume and @layout().is_open(Int(at))
+  claim @loads() == (old self).loads()
+
+  if at.parent != at.enclosing.top { @charge_plain(at.parent, at.enclosing.top, change) }
+}
+
 // Charges the directories from this one up to, but not including, the top of its budget.
 fn Tree.charge_plain(edit self, dir: Id, top: Id, change: Change) {
-  claim @layout() == (old self).layout()
+  claim @loads() == (old self).loads()
 
   if change.is_zero() { return }
   var at = dir
@@ -337,9 +508,22 @@ fn Tree.charge_plain(edit self, dir: Id, top: Id, change: Change) {
 
 // Makes a transfer that has passed `check_transfer`.
 pub fn Tree.transfer(edit self, from: Id, to: Id, change: Change) {
-  claim @layout() == (old self).layout()
+  spec out_of = (old self).nearest(from)
+  spec into = (old self).nearest(to)
+  spec before = (old self).loads()
+  require @is_live(from), @is_live(to)
+  claim @loads()
+    == if out_of == into {
+      before
+    } else {
+      before.after(out_of, -change.committed).after(into, change.committed)
+    }
 
   if from == to { return }
+  proof {
+    nearest_is_above(@layout(), Int(from))
+    nearest_is_above(@layout(), Int(to))
+  }
 
   // In this order, no budget is over its ceiling in between.
   (source, target) = (@budget_of(from), @budget_of(to))
@@ -441,6 +625,14 @@ fn Tree.attach(edit self, dir: Id, parent: Id) {
 
 // Returns none if this directory could have this budget in place of the one that it has.
 pub fn Tree.check_budget(self, dir: Id, budget: Budget) -> Blocked? {
+  require @is_live(dir)
+  claim (result is none) == @has_room_for(dir, budget)
+
+  proof {
+    nearest_is_above(@layout(), Int(dir))
+    outer_is_open(@layout(), @nearest(dir))
+  }
+
   (account, enclosing) = if @own_budget(dir) is some(ledger) {
     (ledger.account, ledger.enclosing)
   } else {
@@ -457,8 +649,9 @@ pub fn Tree.set_budget(edit self, dir: Id, budget: Budget) {
   claim if (old self).own_budget(dir) is not none { @layout() == (old self).layout() }
 
   ledger = @own_budget(dir) else @open_ledger(dir)
+  proof outer_is_open(@layout(), Int(ledger))
   change = ledger.account.set_budget(budget)
-  @charge_plain(ledger.parent, ledger.enclosing.top, change)
+  @charge_between(ledger, change)
   @charge_budgets(ledger.enclosing, change)
 }
 

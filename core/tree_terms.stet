@@ -31,3 +31,76 @@ spec fn Tree.place(self, dir: Int) -> Place {
 spec fn post_of(ledger: Ledger) -> Post {
   Post { top: Int(ledger.top), parent: Int(ledger.parent), enclosing: Int(ledger.enclosing) }
 }
+
+pub spec fn Tree.loads(self) -> Loads {
+  opaque
+
+  claim result.layout == @layout() and result.all.size == @ledgers.size and result.is_valid()
+  claim every budget in 0..@ledgers.size { result.all[budget] == load_of(@ledgers[budget].account) }
+
+  Loads { layout: @layout(), all: @ledgers.map(ledger => load_of(ledger.account)) }
+}
+
+spec fn load_of(account: Account) -> Load {
+  Load { limit: account.limit, guarantee: account.guarantee, committed: account.committed }
+}
+
+pub spec fn Tree.nearest(self, dir: Id) -> Int { @place(Int(dir)).budget }
+
+// Whether every ceiling and guarantee could still be kept with these blocks added in a directory.
+pub spec fn Tree.has_room(self, dir: Id, blocks: Int) -> Bool {
+  @loads().fits(@nearest(dir), blocks)
+}
+
+// The same, once some have been taken out of another directory.
+pub spec fn Tree.has_room_after(self, from: Id, leaving: Int, to: Id, arriving: Int) -> Bool {
+  @loads().after(@nearest(from), -leaving).fits(@nearest(to), arriving)
+}
+
+// The load of a directory's own budget.
+pub spec fn Tree.own_load(self, dir: Int) -> Load? {
+  place = @place(dir)
+  ledger = @ledgers.get(place.budget) else return none
+  if place.is_live and place.budget != 0 and Int(ledger.top) == dir {
+    load_of(ledger.account)
+  } else {
+    none
+  }
+}
+
+// What's in a directory, with the guarantees below it but not its own.
+pub spec fn Tree.committed(self, dir: Int) -> Int {
+  ledger = @ledgers.get(@place(dir).budget) else return 0
+  node = @nodes.get(dir) else return 0
+  if Int(ledger.top) == dir {
+    ledger.account.committed
+  } else {
+    node.used + (@reserved.items.get(dir) else 0)
+  }
+}
+
+// Whether what a directory holds is within this budget's ceiling, and there's room around it for
+// the difference that the guarantee makes.
+pub spec fn Tree.has_room_for(self, dir: Id, budget: Budget) -> Bool {
+  (held, own) = (@committed(Int(dir)), @own_load(Int(dir)))
+  around = if own is none { @nearest(dir) } else { @layout().outer(@nearest(dir)) }
+  held <= (budget.ceiling else held)
+    and @loads().fits(around, max(budget.guarantee, held) - max(own?.guarantee else 0, held))
+}
+
+// Whether this is the tree that comes of charging a budget and everything above it.
+spec fn Tree.is_charged(self, before: Tree, first: LedgerId, change: Change) -> Bool {
+  @loads() == before.loads().after(Int(first), change.committed)
+}
+
+// Whether it was charged if the change fits, and otherwise refused and left as it was.
+spec fn Tree.is_charged_if_room(
+  self,
+  before: Tree,
+  first: LedgerId,
+  change: Change,
+  verdict: Blocked?,
+) -> Bool {
+  (verdict is none) == before.loads().fits(Int(first), change.committed)
+    and if verdict is none { @is_charged(before, first, change) } else { identical(self, before) }
+}
