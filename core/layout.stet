@@ -77,6 +77,37 @@ pub proof fn nearest_is_above(layout: Layout, dir: Int) {
   if top != dir { nearest_is_above(layout, layout.place(dir).parent) }
 }
 
+// Whatever encloses a directory's nearest budget encloses the directory.
+pub proof fn above_nearest(layout: Layout, dir: Int) {
+  require layout.is_valid(), layout.place(dir).is_live
+  decreases max(layout.place(dir).rank, 0)
+
+  spec top = layout.post(layout.place(dir).budget).top
+  claim every other in 0..layout.places.size {
+    if layout.is_inside(top, other) { layout.is_inside(dir, other) }
+  }
+
+  prove layout.is_in_place(dir)
+  if top != dir { above_nearest(layout, layout.place(dir).parent) }
+}
+
+// A budget is inside the directories between it and the next one out, and whatever encloses that.
+pub proof fn above_outer(layout: Layout, budget: Int) {
+  require layout.is_valid(), layout.is_open(budget), budget != 0
+
+  spec post = layout.post(budget)
+  claim every other in 0..layout.places.size {
+    if layout.is_inside(post.parent, other)
+        or layout.is_inside(layout.post(post.enclosing).top, other) {
+      layout.is_inside(post.top, other)
+    }
+  }
+
+  nearest_is_above(layout, 0)
+  nearest_is_above(layout, post.top)
+  above_nearest(layout, post.parent)
+}
+
 // Every chain of budgets ends at the volume.
 pub proof fn outer_is_open(layout: Layout, budget: Int) {
   require layout.is_valid(), layout.is_open(budget)

@@ -8,12 +8,14 @@ part repoint, tree_terms
 import ./account { Account, Budget, Change, Delta, Excess }
 import ./generation { Generation }
 import ./layout {
-  Layout, Place, Post, nearest_is_above, outer_is_open, root_has_all, skip_to_budget,
+  Layout, Place, Post, above_nearest, above_outer, nearest_is_above, outer_is_open, root_has_all,
+  skip_to_budget,
 }
 import ./loads {
   Load, Loads, after_by_steps, depth, fits_as_one, fits_by_steps, spare_fits, stays_out_of_deeper,
 }
 import ./siblings { Siblings, no_parent }
+import ./totals { Amount, Holding, Totals, none_changed, one_changed, outside, whole }
 
 pub type Id = index of Tree.nodes
 pub type LedgerId = index of Tree.ledgers
@@ -49,7 +51,7 @@ pub type Tree {
   claim @heads.items.size == @nodes.size and @reserved.items.size == @nodes.size
   claim @ranks.by_dir.size == @nodes.size
   claim @layout().is_valid()
-  claim @ledgers.first() is some(whole) and whole.account.guarantee == 0
+  claim @ledgers.first() is some(outermost) and outermost.account.guarantee == 0
   claim @children.is_sound()
   claim every dir: Int {
     @children.parent_of(dir)
@@ -126,6 +128,8 @@ pub fn Tree.budget(self, dir: Id) -> Budget? { (try @own_budget(dir)).account.bu
 
 // What a directory adds to its parent's totals.
 pub fn Tree.footprint(self, dir: Id) -> Change {
+  claim if @is_live(dir) { amount_of(result) == @totals().of(Int(dir)).footprint() }
+
   ledger = @budget_of(dir)
   if ledger.top == dir { return ledger.account.footprint() }
   Change { used: dir.used, committed: dir.used + @reserved[dir] }
@@ -341,9 +345,13 @@ fn Tree.budget_depth(self, ledger: LedgerId) -> Int {
 // Adds blocks of files that are known to fit, or takes some away.
 pub inline fn Tree.charge(edit self, dir: Id, blocks: Delta) {
   require @is_live(dir)
-  claim @loads() == (old self).loads().after((old self).nearest(dir), blocks)
+  claim @has_added(old self, dir, blocks)
 
-  proof nearest_is_above(@layout(), Int(dir))
+  proof {
+    nearest_is_above(@layout(), Int(dir))
+    above_nearest(@layout(), Int(dir))
+  }
+
   ledger = @budget_of(dir)
   @charge_budgets(ledger, Change.of_files(blocks))
   @charge_plain(dir, ledger.top, Change.of_files(blocks))
@@ -357,12 +365,11 @@ pub inline fn Tree.charge_if_room(edit self, dir: Id, blocks: Delta) -> Blocked?
   claim if blocks <= (old self).spare_guarantee(dir) { result is none }
   claim if result is not none { identical(self, old self) }
   claim (result is none) == (old self).has_room(dir, blocks)
-  claim if result is none {
-    @loads() == (old self).loads().after((old self).nearest(dir), blocks)
-  }
+  claim if result is none { @has_added(old self, dir, blocks) }
 
   proof {
     nearest_is_above(@layout(), Int(dir))
+    above_nearest(@layout(), Int(dir))
     spare_fits(@loads(), @nearest(dir), blocks)
   }
 
@@ -379,7 +386,11 @@ inline fn Tree.charge_three(edit self, at: LedgerId, change: Change) -> Blocked?
   proved require @layout().is_open(Int(at))
   claim @is_charged_if_room(old self, at, change, result)
 
-  proof after_by_steps(@loads(), Int(at), change.committed)
+  proof {
+    after_by_steps(@loads(), Int(at), change.committed)
+    if at != volume { above_outer(@layout(), Int(at)) }
+  }
+
   @charge_last(at, change, (edit tree, outer, rest) => tree.charge_two(outer, rest))
 }
 
@@ -387,7 +398,11 @@ inline fn Tree.charge_two(edit self, at: LedgerId, change: Change) -> Blocked? {
   proved require @layout().is_open(Int(at))
   claim @is_charged_if_room(old self, at, change, result)
 
-  proof after_by_steps(@loads(), Int(at), change.committed)
+  proof {
+    after_by_steps(@loads(), Int(at), change.committed)
+    if at != volume { above_outer(@layout(), Int(at)) }
+  }
+
   @charge_last(at, change, (edit tree, outer, rest) => tree.charge_one(outer, rest))
 }
 
@@ -395,7 +410,11 @@ inline fn Tree.charge_one(edit self, at: LedgerId, change: Change) -> Blocked? {
   proved require @layout().is_open(Int(at))
   claim @is_charged_if_room(old self, at, change, result)
 
-  proof after_by_steps(@loads(), Int(at), change.committed)
+  proof {
+    after_by_steps(@loads(), Int(at), change.committed)
+    if at != volume { above_outer(@layout(), Int(at)) }
+  }
+
   @charge_last(at, change, (edit tree, outer, rest) => tree.check_and_charge(outer, rest))
 }
 
@@ -449,6 +468,8 @@ fn Tree.check_and_charge(edit self, first: LedgerId, change: Change) -> Blocked?
 fn Tree.charge_budgets(edit self, first: LedgerId, change: Change) {
   spec before = (old self).loads()
   spec layout = (old self).layout()
+  spec totals = (old self).totals()
+  spec top = layout.post(Int(first)).top
   proved require layout.is_open(Int(first))
   claim @is_charged(old self, first, change)
 
@@ -464,7 +485,23 @@ fn Tree.charge_budgets(edit self, first: LedgerId, change: Change) {
       layout.level(budget) > layout.level(Int(at)) or @loads().of(budget) == before.of(budget)
     }
 
-    proof outer_is_open(layout, Int(at))
+    invariant change.committed > 0 or rest.committed <= 0
+    invariant every dir in 0..@nodes.size {
+      if layout.is_inside(layout.post(Int(at)).top, dir) { layout.is_inside(top, dir) }
+    }
+
+    invariant @totals().has_only_changed_above(totals, layout, top, change.committed)
+    invariant every dir: Int {
+      dir == outside
+        or @totals().direct(dir).plus(amount_of(rest).only_if(dir == seat(layout, Int(at))))
+          == totals.direct(dir).plus(amount_of(change).only_if(dir == seat(layout, Int(first))))
+    }
+
+    proof {
+      outer_is_open(layout, Int(at))
+      if at != volume { above_outer(layout, Int(at)) }
+    }
+
     rest = @apply(at, rest)
     if at == volume { return }
     @charge_between(at, rest)
@@ -475,35 +512,97 @@ fn Tree.charge_budgets(edit self, first: LedgerId, change: Change) {
 // Charges just one budget, and returns the change for the directory above it.
 inline fn Tree.apply(edit self, at: LedgerId, change: Change) -> Change {
   spec load = (old self).loads().of(Int(at))
-  proved require @layout().is_open(Int(at))
-  claim @layout() == (old self).layout()
+  spec layout = (old self).layout()
+  spec totals = (old self).totals()
+  spec top = layout.post(Int(at)).top
+  proved require layout.is_open(Int(at))
+  claim @layout() == layout
   claim @loads().all == (old self).loads().all.with_item_at(Int(at), load.plus(change.committed))
   claim result.used == change.used and result.committed == load.passes_on(change.committed)
+  claim @totals().has_only_changed_above(totals, layout, top, change.committed)
+  claim every dir: Int {
+    dir == outside
+      or @totals().direct(dir).plus(amount_of(result).only_if(dir == seat_above(layout, Int(at))))
+        == totals.direct(dir).plus(amount_of(change).only_if(dir == seat(layout, Int(at))))
+  }
 
-  at.account.apply(change)
+  proof {
+    nearest_is_above(layout, 0)
+    nearest_is_above(layout, top)
+  }
+
+  for_parent = at.account.apply(change)
+  prove @layout() == layout
+  proof one_changed(totals, @totals(), top)
+  for_parent
 }
 
 // Charges the plain directories between a budget and the next one out.
 inline fn Tree.charge_between(edit self, at: LedgerId, change: Change) {
-  proved require at != volume and @layout().is_open(Int(at))
+  spec layout = (old self).layout()
+  spec totals = (old self).totals()
+  spec post = layout.post(Int(at))
+  proved require at != volume and layout.is_open(Int(at))
   claim @loads() == (old self).loads()
+  claim @totals().has_shifted(
+    totals,
+    seat(layout, post.enclosing),
+    seat_above(layout, Int(at)),
+    amount_of(change),
+  )
+  claim @totals().has_only_changed_above(totals, layout, post.parent, change.committed)
+
+  proof {
+    nearest_is_above(layout, post.top)
+    nearest_is_above(layout, post.parent)
+  }
 
   if at.parent != at.enclosing.top { @charge_plain(at.parent, at.enclosing.top, change) }
 }
 
 // Charges the directories from this one up to, but not including, the top of its budget.
 fn Tree.charge_plain(edit self, dir: Id, top: Id, change: Change) {
+  spec layout = (old self).layout()
+  spec totals = (old self).totals()
+  proved require layout.place(Int(dir)).is_live
+    and layout.post(layout.place(Int(dir)).budget).top == Int(top)
   claim @loads() == (old self).loads()
+  claim @totals().has_shifted(totals, Int(top), Int(dir), amount_of(change))
+  claim @totals().has_only_changed_above(totals, layout, Int(dir), change.committed)
 
   if change.is_zero() { return }
   var at = dir
   while at != top {
-    invariant @layout() == (old self).layout()
+    invariant @layout() == layout
+    invariant layout.place(Int(at)).is_live
+      and layout.place(Int(at)).budget == layout.place(Int(dir)).budget
+    invariant every other in 0..@nodes.size {
+      if layout.is_inside(Int(at), other) { layout.is_inside(Int(dir), other) }
+    }
 
-    at.used += change.used
-    if change.committed != change.used { @reserved[at] += change.committed - change.used }
+    invariant @totals().has_shifted(totals, Int(at), Int(dir), amount_of(change))
+    invariant @totals().has_only_changed_above(totals, layout, Int(dir), change.committed)
+
+    proof nearest_is_above(layout, Int(at))
+    @add_to_plain(at, change)
     at = at.parent
   }
+}
+
+inline fn Tree.add_to_plain(edit self, dir: Id, change: Change) {
+  spec layout = (old self).layout()
+  spec totals = (old self).totals()
+  spec place = layout.place(Int(dir))
+  proved require place.is_live and layout.post(place.budget).top != Int(dir)
+  claim @layout() == layout
+  claim @totals().has_shifted(totals, place.parent, Int(dir), amount_of(change))
+  claim @totals().has_only_changed_above(totals, layout, Int(dir), change.committed)
+
+  proof nearest_is_above(layout, Int(dir))
+  dir.used += change.used
+  if change.committed != change.used { @reserved[dir] += change.committed - change.used }
+  prove @layout() == layout
+  proof one_changed(totals, @totals(), Int(dir))
 }
 
 // Makes a transfer that has passed `check_transfer`.
@@ -519,8 +618,17 @@ pub fn Tree.transfer(edit self, from: Id, to: Id, change: Change) {
       before.after(out_of, -change.committed).after(into, change.committed)
     }
 
+  claim @totals().has_shifted((old self).totals(), Int(from), Int(to), amount_of(change))
+  claim every dir in 0..@nodes.size {
+    if not before.layout.is_inside(Int(from), dir) and not before.layout.is_inside(Int(to), dir) {
+      @totals().of(dir) == (old self).totals().of(dir)
+    }
+  }
+
   if from == to { return }
   proof {
+    above_nearest(@layout(), Int(from))
+    above_nearest(@layout(), Int(to))
     nearest_is_above(@layout(), Int(from))
     nearest_is_above(@layout(), Int(to))
   }

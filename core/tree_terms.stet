@@ -68,21 +68,10 @@ pub spec fn Tree.own_load(self, dir: Int) -> Load? {
   }
 }
 
-// What's in a directory, with the guarantees below it but not its own.
-pub spec fn Tree.committed(self, dir: Int) -> Int {
-  ledger = @ledgers.get(@place(dir).budget) else return 0
-  node = @nodes.get(dir) else return 0
-  if Int(ledger.top) == dir {
-    ledger.account.committed
-  } else {
-    node.used + (@reserved.items.get(dir) else 0)
-  }
-}
-
 // Whether what a directory holds is within this budget's ceiling, and there's room around it for
 // the difference that the guarantee makes.
 pub spec fn Tree.has_room_for(self, dir: Id, budget: Budget) -> Bool {
-  (held, own) = (@committed(Int(dir)), @own_load(Int(dir)))
+  (held, own) = (@holding(Int(dir)).committed, @own_load(Int(dir)))
   around = if own is none { @nearest(dir) } else { @layout().outer(@nearest(dir)) }
   held <= (budget.ceiling else held)
     and @loads().fits(around, max(budget.guarantee, held) - max(own?.guarantee else 0, held))
@@ -90,7 +79,15 @@ pub spec fn Tree.has_room_for(self, dir: Id, budget: Budget) -> Bool {
 
 // Whether this is the tree that comes of charging a budget and everything above it.
 spec fn Tree.is_charged(self, before: Tree, first: LedgerId, change: Change) -> Bool {
+  layout = before.layout()
   @loads() == before.loads().after(Int(first), change.committed)
+    and @totals().has_shifted(before.totals(), outside, seat(layout, Int(first)), amount_of(change))
+    and @totals().has_only_changed_above(
+      before.totals(),
+      layout,
+      layout.post(Int(first)).top,
+      change.committed,
+    )
 }
 
 // Whether it was charged if the change fits, and otherwise refused and left as it was.
@@ -103,4 +100,54 @@ spec fn Tree.is_charged_if_room(
 ) -> Bool {
   (verdict is none) == before.loads().fits(Int(first), change.committed)
     and if verdict is none { @is_charged(before, first, change) } else { identical(self, before) }
+}
+
+pub spec fn Tree.totals(self) -> Totals {
+  opaque
+
+  claim result.dirs.size == @nodes.size and result.volume == @volume_holding()
+  claim every dir in 0..@nodes.size { result.dirs[dir] == @holding(dir) }
+
+  Totals { dirs: range_list(0, @nodes.size).map(dir => @holding(dir)), volume: @volume_holding() }
+}
+
+pub spec fn Tree.holding(self, dir: Int) -> Holding {
+  place = @place(dir)
+  node = @nodes.get(dir) else return Holding {}
+  ledger = @ledgers.get(place.budget) else return Holding {}
+  parent = if dir == 0 { whole } else { place.parent }
+  if not place.is_live { return Holding {} }
+  if Int(ledger.top) == dir { return holding_of(ledger.account, parent) }
+  Holding { parent, used: node.used, committed: node.used + (@reserved.items.get(dir) else 0) }
+}
+
+spec fn Tree.volume_holding(self) -> Holding {
+  ledger = @ledgers.first() else return Holding {}
+  holding_of(ledger.account, outside)
+}
+
+spec fn holding_of(account: Account, parent: Int) -> Holding {
+  Holding { parent, used: account.used, committed: account.committed, guarantee: account.guarantee }
+}
+
+pub spec fn amount_of(change: Change) -> Amount {
+  Amount { used: change.used, committed: change.committed }
+}
+
+// Whose totals a budget keeps. The volume's are the root's, until that has a budget of its own.
+spec fn seat(layout: Layout, budget: Int) -> Int {
+  if budget == 0 and layout.place(0).budget != 0 { whole } else { layout.post(budget).top }
+}
+
+// Whose totals include a budget's footprint.
+spec fn seat_above(layout: Layout, budget: Int) -> Int {
+  post = layout.post(budget)
+  if budget == 0 { outside } else if post.top == 0 { whole } else { post.parent }
+}
+
+// Whether this is the tree that comes of adding these blocks of files in a directory.
+pub spec fn Tree.has_added(self, before: Tree, dir: Id, blocks: Int) -> Bool {
+  @loads() == before.loads().after(before.nearest(dir), blocks)
+    and @totals().has_shifted(before.totals(), outside, Int(dir), Amount.of_files(blocks))
+    and @totals().has_only_changed_above(before.totals(), before.layout(), Int(dir), blocks)
 }
