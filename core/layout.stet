@@ -158,3 +158,57 @@ pub spec fn Layout.ranks_after_move(self, top: Int, parent: Int) -> List<Int> {
 spec fn Layout.rank_after_move(self, dir: Int, top: Int, parent: Int) -> Int {
   @place(dir).rank + if @is_inside(dir, top) { @place(parent).rank + 1 } else { 0 }
 }
+
+// Opening or closing a budget doesn't change what's inside what.
+pub proof fn same_parents(before: Layout, after: Layout, dir: Int) {
+  require after.places.size == before.places.size and every other in 0..before.places.size {
+    after.place(other).parent == before.place(other).parent
+      and after.place(other).rank == before.place(other).rank
+  }
+
+  require before.is_valid(), before.place(dir).is_live
+  decreases max(before.place(dir).rank, 0)
+  claim every top in 0..before.places.size {
+    after.is_inside(dir, top) == before.is_inside(dir, top)
+  }
+
+  prove before.is_in_place(dir)
+
+  if dir != 0 { same_parents(before, after, before.place(dir).parent) }
+}
+
+pub proof fn leaf_added(before: Layout, after: Layout, dir: Int) {
+  spec place = after.place(dir)
+  spec above = before.place(place.parent)
+
+  require before.is_valid(), 0 <= dir < before.places.size, not before.place(dir).is_live
+  require after.posts == before.posts, after.places == before.places.with_item_at(dir, place)
+  require above.is_live, place.budget == above.budget, place.rank > above.rank
+
+  claim after.is_valid()
+  claim every budget in 0..after.posts.size { after.is_open(budget) == before.is_open(budget) }
+
+  nearest_is_above(before, place.parent)
+  prove every other in 0..after.places.size {
+    if other != dir and after.place(other).is_live { after.is_in_place(other) }
+  } by {
+    prove before.is_in_place(other)
+  }
+}
+
+pub proof fn leaf_removed(before: Layout, after: Layout, dir: Int) {
+  require before.is_valid(), 0 < dir < before.places.size, not after.place(dir).is_live
+  require after.posts == before.posts,
+    after.places == before.places.with_item_at(dir, after.place(dir))
+  require every other in 1..before.places.size {
+    not before.place(other).is_live or before.place(other).parent != dir
+  }
+
+  claim after.is_valid()
+
+  prove every other in 0..after.places.size {
+    if after.place(other).is_live { after.is_in_place(other) }
+  } by {
+    prove before.is_in_place(other)
+  }
+}

@@ -8,14 +8,17 @@ part repoint, tree_terms
 import ./account { Account, Budget, Change, Delta, Excess }
 import ./generation { Generation }
 import ./layout {
-  Layout, Place, Post, above_nearest, above_outer, nearest_is_above, outer_is_open, root_has_all,
-  skip_to_budget,
+  Layout, Place, Post, above_nearest, above_outer, leaf_added, leaf_removed, nearest_is_above,
+  outer_is_open, root_has_all, same_parents, skip_to_budget,
 }
 import ./loads {
   Load, Loads, after_by_steps, depth, fits_as_one, fits_by_steps, spare_fits, stays_out_of_deeper,
 }
 import ./siblings { Siblings, no_parent }
-import ./totals { Amount, Holding, Totals, none_changed, one_changed, outside, whole }
+import ./totals {
+  Amount, Holding, Totals, childless, none_changed, one_changed, only_root_is_in_whole, outside,
+  whole,
+}
 
 pub type Id = index of Tree.nodes
 pub type LedgerId = index of Tree.ledgers
@@ -46,12 +49,15 @@ pub type Tree {
   ledgers: List<Ledger>,
   vacant: List<Id> = [],
   vacant_ledgers: List<LedgerId> = [],
+  pub readonly capacity: ProofOnly<Size>,
   ranks: ProofOnly<Ranks> = proof_only(Ranks { by_dir: [0] }),
 }
   claim @heads.items.size == @nodes.size and @reserved.items.size == @nodes.size
   claim @ranks.by_dir.size == @nodes.size
   claim @layout().is_valid()
-  claim @ledgers.first() is some(outermost) and outermost.account.guarantee == 0
+  claim @ledgers.first() is some(outermost)
+    and outermost.account.guarantee == 0
+    and outermost.account.limit == @capacity
   claim @children.is_sound()
   claim every dir: Int {
     @children.parent_of(dir)
@@ -72,6 +78,10 @@ pub type Tree {
 pub data Blocked { at: Id?, excess: Excess }
 
 pub fn Tree.new(capacity: Size) -> Tree {
+  claim result.capacity == capacity
+  claim result.totals().dirs == [Holding { parent: whole }]
+    and result.totals().volume.own() == Amount {}
+
   var account = Account.new()
   var children = Siblings.new()
   var head = Head { generation: generation.unused, ledger: volume }
@@ -85,6 +95,7 @@ pub fn Tree.new(capacity: Size) -> Tree {
     reserved: SideTable.with_size(1, 0),
     children,
     ledgers: [Ledger { account, enclosing: volume, top: root, parent: root }],
+    capacity: proof_only(capacity),
   }
 }
 
@@ -150,10 +161,15 @@ spec fn Tree.spare_in(self, ledger: LedgerId) -> Int {
 // Adds an empty directory without a budget. It may get the id of one that was removed.
 pub fn Tree.add(edit self, parent: Id) -> Id {
   require @is_live(parent)
+  claim @totals().is_like((old self).totals())
+  claim @keeps_guarantees(old self, outside)
 
   ledger = @budget_of(parent)
   dir = @vacant.pop() else @new_id()
-  proof nearest_is_above(@layout(), Int(parent))
+  spec totals = @totals()
+  proof none_changed((old self).totals(), totals)
+  spec before = @layout()
+  proof nearest_is_above(before, Int(parent))
   @ranks =
     proof_only(Ranks { by_dir: @ranks.by_dir.with_item_at(Int(dir), @place(Int(parent)).rank + 1) })
   @nodes[dir] = Node { parent }
@@ -161,6 +177,12 @@ pub fn Tree.add(edit self, parent: Id) -> Id {
   @heads[dir].generation.begin()
   @heads[dir].ledger = ledger
   @children.join(u32(parent), u32(dir))
+
+  spec after = @layout()
+  prove after.posts == before.posts
+  prove after.places == before.places.with_item_at(Int(dir), after.place(Int(dir)))
+  proof leaf_added(before, after, Int(dir))
+  proof one_changed(totals, @totals(), Int(dir))
   dir
 }
 
@@ -177,11 +199,22 @@ fn Tree.new_id(edit self) -> Id {
 // Removes an empty directory, and releases its guarantee.
 pub fn Tree.remove(edit self, dir: Id) {
   require @is_live(dir), dir != root, not @has_children(dir)
+  claim @totals().is_like((old self).totals())
+  claim @keeps_guarantees(old self, Int(dir))
 
   @clear_budget(dir)
-  if dir.used != 0 { panic("an empty directory holds no blocks") }
+  if dir.used != 0 or @reserved[dir] != 0 { panic("an empty directory holds no blocks") }
+  spec totals = @totals()
+  spec before = @layout()
+  prove every other in 1..@nodes.size { @children.parent_of(other) != Int(dir) }
   @children.leave(u32(dir.parent), u32(dir))
   if @heads[dir].generation.end() { @vacant.push(dir) }
+
+  spec after = @layout()
+  prove after.posts == before.posts
+  prove after.places == before.places.with_item_at(Int(dir), after.place(Int(dir)))
+  proof leaf_removed(before, after, Int(dir))
+  proof one_changed(totals, @totals(), Int(dir))
 }
 
 // The most blocks that could be written in this directory now.
@@ -610,7 +643,7 @@ pub fn Tree.transfer(edit self, from: Id, to: Id, change: Change) {
   spec out_of = (old self).nearest(from)
   spec into = (old self).nearest(to)
   spec before = (old self).loads()
-  require @is_live(from), @is_live(to)
+  require @is_live(from), @is_live(to), change.committed >= 0
   claim @loads()
     == if out_of == into {
       before
@@ -624,6 +657,8 @@ pub fn Tree.transfer(edit self, from: Id, to: Id, change: Change) {
       @totals().of(dir) == (old self).totals().of(dir)
     }
   }
+
+  claim @keeps_guarantees(old self, if out_of == into { outside } else { Int(to) })
 
   if from == to { return }
   proof {
@@ -687,8 +722,16 @@ pub fn Tree.is_inside(self, dir: Id, top: Id) -> Bool {
 // Gives a directory a parent that isn't inside it. Its footprint must have passed `check_transfer`.
 pub fn Tree.move(edit self, dir: Id, parent: Id) {
   require @is_live(dir), @is_live(parent)
+  claim @place(Int(dir)).parent == Int(parent)
+  claim @totals().is_like((old self).totals())
+  claim @keeps_guarantees(old self, Int(parent))
 
   if @is_inside(parent, dir) { panic("a directory can't be moved inside itself") }
+  proof {
+    root_has_all(@layout(), Int(parent))
+    nearest_is_above(@layout(), Int(dir))
+  }
+
   @transfer(dir.parent, parent, @footprint(dir))
   @attach(dir, parent)
 }
@@ -697,6 +740,17 @@ pub fn Tree.move(edit self, dir: Id, parent: Id) {
 fn Tree.attach(edit self, dir: Id, parent: Id) {
   spec before = (old self).layout()
   proved require @is_live(dir) and @is_live(parent) and not before.is_inside(Int(parent), Int(dir))
+  claim @place(Int(dir)).parent == Int(parent)
+  claim every other in 0..@nodes.size {
+    @unused_guarantee(other) == (old self).unused_guarantee(other)
+  }
+
+  claim @totals().has_shifted(
+    (old self).totals(),
+    Int(parent),
+    before.place(Int(dir)).parent,
+    (old self).totals().of(Int(dir)).footprint(),
+  )
 
   proof {
     root_has_all(before, Int(parent))
@@ -729,6 +783,13 @@ fn Tree.attach(edit self, dir: Id, parent: Id) {
     prove other == 0 or after.place(after.place(other).parent).rank < after.place(other).rank
     prove Pointers { heads: @heads.items, ledgers: @ledgers }.follows(@children, other)
   }
+
+  prove every other in 0..@nodes.size {
+    other == Int(dir) or @holding(other) == (old self).holding(other)
+  }
+
+  prove @holding(Int(dir)) == Holding { ..(old self).holding(Int(dir)), parent: Int(parent) }
+  proof one_changed((old self).totals(), @totals(), Int(dir))
 }
 
 // Returns none if this directory could have this budget in place of the one that it has.
@@ -755,18 +816,34 @@ pub fn Tree.check_budget(self, dir: Id, budget: Budget) -> Blocked? {
 pub fn Tree.set_budget(edit self, dir: Id, budget: Budget) {
   require @is_live(dir)
   claim if (old self).own_budget(dir) is not none { @layout() == (old self).layout() }
+  claim @is_live(dir) and @budget(dir) == budget
+  claim @totals().is_like((old self).totals())
+  claim @keeps_guarantees(old self, Int(dir))
 
   ledger = @own_budget(dir) else @open_ledger(dir)
-  proof outer_is_open(@layout(), Int(ledger))
+  spec layout = @layout()
+  spec totals = @totals()
+  proof {
+    same_parents((old self).layout(), layout, Int(dir))
+    outer_is_open(layout, Int(ledger))
+    above_outer(layout, Int(ledger))
+  }
+
   change = ledger.account.set_budget(budget)
+  prove @layout() == layout
+  proof one_changed(totals, @totals(), Int(dir))
+  spec own = @loads().of(Int(ledger))
   @charge_between(ledger, change)
   @charge_budgets(ledger.enclosing, change)
+  prove @loads().of(Int(ledger)) == own
 }
 
 // Gives a plain directory a budget with no ceiling and no guarantee.
 fn Tree.open_ledger(edit self, dir: Id) -> LedgerId {
   proved require @is_live(dir) and @own_budget(dir) is none
   claim @is_live(dir) and @own_budget(dir) == result
+  claim @totals() == (old self).totals()
+  claim @nodes == old @nodes and @ranks == old @ranks
 
   prove every other in 0..@nodes.size {
     not @place(other).is_live or @layout().is_open(@place(other).budget)
@@ -780,6 +857,7 @@ fn Tree.open_ledger(edit self, dir: Id) -> LedgerId {
   if Int(ledger) == @ledgers.size { @ledgers.push(opened) } else { @ledgers[ledger] = opened }
   @heads[dir].ledger = ledger
   repoint(edit @heads, edit @ledgers, @children, dir)
+  prove every other in 0..@nodes.size { @holding(other) == (old self).holding(other) }
   ledger
 }
 
@@ -787,6 +865,8 @@ fn Tree.open_ledger(edit self, dir: Id) -> LedgerId {
 pub fn Tree.clear_budget(edit self, dir: Id) {
   require @is_live(dir)
   claim @is_live(dir) and @own_budget(dir) is none
+  claim if dir != root or (old self).is_all_in_root() { @totals().is_like((old self).totals()) }
+  claim @keeps_guarantees(old self, Int(dir))
 
   if @own_budget(dir) is none { return }
   @set_budget(dir, Budget {})
@@ -795,13 +875,21 @@ pub fn Tree.clear_budget(edit self, dir: Id) {
 
 // Makes a directory plain again, once its budget has no ceiling and no guarantee.
 fn Tree.close_ledger(edit self, dir: Id) {
-  proved require @is_live(dir) and @own_budget(dir) is not none
+  proved require @is_live(dir)
+    and @own_budget(dir) is not none
+    and @holding(Int(dir)).guarantee == 0
   claim @is_live(dir) and @own_budget(dir) is none
+  claim every other in 0..@nodes.size {
+    other == Int(dir) or @holding(other) == (old self).holding(other)
+  }
+
+  claim if dir != root or (old self).is_all_in_root() { @totals() == (old self).totals() }
 
   spec before = @layout()
   proof {
     nearest_is_above(before, Int(dir))
     nearest_is_above(before, before.place(Int(dir)).parent)
+    only_root_is_in_whole(@totals())
   }
 
   ledger = @budget_of(dir)
@@ -813,6 +901,11 @@ fn Tree.close_ledger(edit self, dir: Id) {
 
   spec after = @layout()
   prove after.post(0).top == 0
+  prove not after.is_open(Int(ledger))
+  prove every budget in 0..@ledgers.size {
+    if after.is_open(budget) { before.is_open(budget) }
+  }
+
   prove every other in 0..@nodes.size {
     if before.place(other).is_live { after.is_in_place(other) }
   } by {

@@ -139,7 +139,14 @@ fn Tree.only_budgets_around(self, dirs: [Id]) -> Tree {
     if dirs.any(dir => @descends(dir, ledger.top)) { ledger } else { lost }
   })
 
-  Tree { nodes: [], heads, reserved: SideTable.new(), children: Siblings.new(), ledgers }
+  Tree {
+    nodes: [],
+    heads,
+    reserved: SideTable.new(),
+    children: Siblings.new(),
+    ledgers,
+    capacity: @capacity,
+  }
 }
 
 test "a check visits only the enclosing budgets" (seed: u32) {

@@ -151,3 +151,16 @@ pub spec fn Tree.has_added(self, before: Tree, dir: Id, blocks: Int) -> Bool {
     and @totals().has_shifted(before.totals(), outside, Int(dir), Amount.of_files(blocks))
     and @totals().has_only_changed_above(before.totals(), before.layout(), Int(dir), blocks)
 }
+
+// What a directory's own budget was guaranteed, less what's been written in it or promised onward.
+pub spec fn Tree.unused_guarantee(self, dir: Int) -> Int { @totals().of(dir).unused_guarantee() }
+
+// Whether no unused guarantee has shrunk, except on `actor` and the directories above it.
+pub spec fn Tree.keeps_guarantees(self, before: Tree, actor: Int) -> Bool {
+  every dir in 0..before.nodes.size {
+    before.layout().is_inside(actor, dir) or @unused_guarantee(dir) >= before.unused_guarantee(dir)
+  }
+}
+
+// Whether the volume's totals are just the root's.
+pub spec fn Tree.is_all_in_root(self) -> Bool { @totals().direct(whole) == Amount {} }
