@@ -1,6 +1,7 @@
 // The files, apart from their names. Each has a record of 20 bytes, which is all there is to a file
 // that has one name and was never written to.
 import ./contents { Contents }
+import ./extents { Extent, Extents }
 import ./generation { Generation }
 import ./places { Places }
 import ./ties { Ties }
@@ -31,11 +32,36 @@ pub type Inodes {
   vacant: List<FileId> = [],
   vacant_stored: List<u32> = [],
 }
+  // No two files share their contents, and no id or position is given out while it's in use.
+  claim every i, record in @records {
+    record.kind != :stored
+      or (record.number < @stored.size
+        and every j in 0..i { not @records[j].is_stored_at(record.number) })
+  }
+  claim every record in @records { record.kind != :alias or not record.generation.is_in_use() }
+  claim every i, file in @vacant {
+    Int(file) < @records.size
+      and @records[file].is_vacant()
+      and every j in 0..i { @vacant[j] != file }
+  }
+  claim every i, position in @vacant_stored {
+    position < @stored.size
+      and (every record in @records { not record.is_stored_at(position) })
+      and every j in 0..i { @vacant_stored[j] != position }
+  }
 
-pub fn Inodes.new() -> Inodes { Inodes {} }
+pub fn Inodes.new() -> Inodes {
+  claim result.extents().all == []
+
+  Inodes {}
+}
 
 pub fn Inodes.has(self, file: FileId, generation: Generation) -> Bool {
-  @records.get(Int(file)) is some(record) and record.generation == generation
+  @is_live(file) and file.generation == generation
+}
+
+pub fn Inodes.is_live(self, file: FileId) -> Bool {
+  @records.get(Int(file)) is some(record) and record.generation.is_in_use()
 }
 
 pub inline fn Inodes.prefetch(self, file: FileId) { @records.prefetch(Int(file)) }
@@ -49,11 +75,16 @@ pub fn Inodes.home(self, file: FileId) -> Id { file.home }
 pub fn Inodes.has_several_names(self, file: FileId) -> Bool { file.has_several_names }
 
 pub fn Inodes.size(self, file: FileId) -> Size {
+  claim if @is_live(file) { result == @extent(Int(file)).size }
+
   if file.kind == :stored { @stored[file.number].size } else { file.number }
 }
 
 // Adds an empty file with one name. It may get the id of one that was removed.
 pub fn Inodes.add(edit self, home: Id) -> FileId {
+  claim @is_live(result) and (old self).extent(Int(result)).size == 0
+  claim @has_only_set(old self, result, Extent { home: Int(home), size: 0 })
+
   file = @vacant.pop() else @new_id()
   file.generation.begin()
   file.home = home
@@ -68,6 +99,9 @@ fn Inodes.new_id(edit self) -> FileId {
 
 // Returns an id for another name of a file. Its generation stays vacant, so no handle finds it.
 pub fn Inodes.add_alias(edit self, file: FileId) -> FileId {
+  claim (old self).extent(Int(result)).size == 0 and @extent(Int(result)).size == 0
+  claim @extents().differs_only_at((old self).extents(), Int(result))
+
   alias = @vacant.pop() else @new_id()
   alias.kind = :alias
   alias.number = u32(file)
@@ -75,6 +109,9 @@ pub fn Inodes.add_alias(edit self, file: FileId) -> FileId {
 }
 
 pub fn Inodes.remove_alias(edit self, alias: FileId) {
+  require alias.kind == :alias
+  claim @extents() == (old self).extents()
+
   @make_blank(alias, 0)
   @vacant.push(alias)
 }
@@ -86,12 +123,18 @@ pub fn Inodes.named_by(self, entry: FileId) -> FileId {
 
 // Removes a file that has one name.
 pub fn Inodes.remove(edit self, file: FileId) {
+  require @is_live(file)
+  claim @has_only_set(old self, file, Extent { ..(old self).extent(Int(file)), size: 0 })
+
   @make_blank(file, 0)
   if file.generation.end() { @vacant.push(file) }
 }
 
 pub fn Inodes.resize(edit self, file: FileId, size: Size) {
+  require @is_live(file)
+  claim @is_live(file) and @records[file].generation == (old self).records[file].generation
   claim @size(file) == size
+  claim @has_only_set(old self, file, Extent { ..(old self).extent(Int(file)), size })
 
   if file.kind == :blank and u32.of(size) is some(small) {
     file.number = small
@@ -101,6 +144,8 @@ pub fn Inodes.resize(edit self, file: FileId, size: Size) {
 }
 
 fn Inodes.resize_stored(edit self, file: FileId, size: Size) {
+  proved require @is_live(file)
+
   position = @store(file)
   @stored[position].resize(size)
   if @stored[position].is_blank() and u32.of(size) is some(small) { @make_blank(file, small) }
@@ -108,6 +153,10 @@ fn Inodes.resize_stored(edit self, file: FileId, size: Size) {
 
 // Writes bytes at an offset. The file grows if they reach past its end.
 pub fn Inodes.write(edit self, file: FileId, offset: Size, bytes: [u8]) {
+  spec was = (old self).extent(Int(file))
+  require @is_live(file)
+  claim @has_only_set(old self, file, Extent { ..was, size: max(was.size, offset + bytes.size) })
+
   position = @store(file)
   edit contents = @stored[position]
   contents.resize(max(contents.size, offset + bytes.size))
@@ -122,6 +171,15 @@ pub fn Inodes.read(self, file: FileId, offset: Size, count: Size) -> List<u8> {
 
 // Returns the position of the file's contents, which it's given if it has none.
 fn Inodes.store(edit self, file: FileId) -> u32 {
+  proved require @is_live(file)
+  claim @records == (old @records).with_item_at(Int(file), Record {
+    ..(old self).records[file],
+    kind: :stored,
+    number: result,
+  })
+
+  claim @extents() == (old self).extents()
+
   if file.kind == :stored { return file.number }
   position = @vacant_stored.pop() else u32(@stored.size)
   contents = Contents.new(file.number)
@@ -132,6 +190,15 @@ fn Inodes.store(edit self, file: FileId) -> u32 {
 }
 
 fn Inodes.make_blank(edit self, file: FileId, size: u32) {
+  proved require not @vacant.has(file)
+  claim @records == (old @records).with_item_at(Int(file), Record {
+    ..(old self).records[file],
+    kind: :blank,
+    number: size,
+  })
+
+  claim @has_only_set(old self, file, Extent { ..(old self).extent(Int(file)), size })
+
   if file.kind == :stored {
     @stored[file.number] = Contents.new(0)
     @vacant_stored.push(file.number)
@@ -143,6 +210,8 @@ fn Inodes.make_blank(edit self, file: FileId, size: u32) {
 
 // Counts another name, in a directory of the same budget.
 pub fn Inodes.add_name(edit self, file: FileId, dir: Id, edit ties: Ties, tree: Tree) {
+  claim @extents() == (old self).extents()
+
   home = file.home
   @places.get_or_insert_by(file, () => Places.new(home)).add(dir, edit ties, tree)
   file.has_several_names = true
@@ -150,6 +219,11 @@ pub fn Inodes.add_name(edit self, file: FileId, dir: Id, edit ties: Ties, tree: 
 
 // Removes one of several names. If it was the last in the file's home, another becomes that.
 pub fn Inodes.remove_name(edit self, file: FileId, dir: Id, edit ties: Ties, tree: Tree) {
+  claim @has_only_set(old self, file, Extent {
+    ..(old self).extent(Int(file)),
+    home: Int(@home(file)),
+  })
+
   edit places = @places[file]
   places.remove(dir, edit ties, tree)
   file.home = places.home()
@@ -161,10 +235,52 @@ pub fn Inodes.remove_name(edit self, file: FileId, dir: Id, edit ties: Ties, tre
 
 // Moves one name. Unless it's the only one, it must stay in the same budget.
 pub fn Inodes.move_name(edit self, file: FileId, from: Id, to: Id, edit ties: Ties, tree: Tree) {
+  claim @has_only_set(old self, file, Extent {
+    ..(old self).extent(Int(file)),
+    home: Int(@home(file)),
+  })
+
+  claim (old self).has_several_names(file) or @home(file) == to
+
   if file.has_several_names {
     @add_name(file, to, edit ties, tree)
     @remove_name(file, from, edit ties, tree)
   } else {
     file.home = to
   }
+}
+
+// The claims above are written in these terms, which are never compiled.
+
+pub spec fn Inodes.extents(self) -> Extents {
+  opaque
+
+  claim result.all.size == @records.size
+  claim every file in 0..@records.size { result.all[file] == @extent(file) }
+
+  Extents { all: range_list(0, @records.size).map(file => @extent(file)) }
+}
+
+pub spec fn Inodes.extent(self, file: Int) -> Extent {
+  record = @records.get(file) else return Extent {}
+  size: Int = match record.kind {
+    :blank => record.number
+    :stored => @stored.get(record.number)?.size else 0
+    :alias => 0
+  }
+
+  Extent { home: Int(record.home), size }
+}
+
+// Whether this file has this home and size, and every other has what it had.
+pub spec fn Inodes.has_only_set(self, before: Inodes, file: FileId, extent: Extent) -> Bool {
+  @extent(Int(file)) == extent and @extents().differs_only_at(before.extents(), Int(file))
+}
+
+spec fn Record.is_stored_at(self, position: Int) -> Bool {
+  @kind == :stored and @number == position
+}
+
+spec fn Record.is_vacant(self) -> Bool {
+  @kind == :blank and @number == 0 and not @generation.is_in_use()
 }
