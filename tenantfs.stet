@@ -7,13 +7,15 @@ pub module
 
 part parts/refusal, parts/entries, parts/paths, parts/budgets, parts/files, parts/moves
 
-import ./core/account { Change }
+import ./core/account { Change, Delta }
+import ./core/extents { blocks_in, one_file_changed }
 import ./core/generation { Generation }
 import ./core/inodes { FileId, Inodes }
 import ./core/label
 import ./core/names { Key, Names, Scope, Seed, Slot }
 import ./core/siblings { Siblings }
 import ./core/ties { Ties }
+import ./core/totals { Amount, outside }
 import ./core/tree { Blocked, Id, Tree }
 
 // Tells a volume's handles from any other's. A copy of the volume has the same one.
@@ -49,6 +51,13 @@ pub type Volume {
   departed: Set<Seed> = Set(),
   files_in: Siblings,
 }
+  // Each directory's totals are its own files' blocks plus its children's footprints. So each block
+  // is charged once, to its file's home and the directories above that.
+  claim every dir: Int {
+    dir < 0
+      or @tree.totals().direct(dir) == Amount.of_files(@files.extents().blocks_at(dir, @block_size))
+  }
+  claim @tree.is_all_in_root() and @tree.capacity == @capacity
   // A call that's refused changes nothing at all.
   claim every pub method {
     if fails { identical(self, old self) }

@@ -112,6 +112,11 @@ pub proof fn after_by_steps(loads: Loads, first: Int, blocks: Int) {
   outer_is_open(loads.layout, first)
 }
 
+pub proof fn no_blocks(loads: Loads, first: Int) {
+  require loads.is_valid()
+  claim loads.fits(first, 0) and loads.after(first, 0) == loads
+}
+
 // Nothing stands in the way of a budget's spare guarantee.
 pub proof fn spare_fits(loads: Loads, first: Int, blocks: Int) {
   require loads.is_valid(), loads.layout.is_open(first)

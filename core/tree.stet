@@ -12,7 +12,8 @@ import ./layout {
   outer_is_open, root_has_all, same_parents, skip_to_budget,
 }
 import ./loads {
-  Load, Loads, after_by_steps, depth, fits_as_one, fits_by_steps, spare_fits, stays_out_of_deeper,
+  Load, Loads, after_by_steps, depth, fits_as_one, fits_by_steps, no_blocks, spare_fits,
+  stays_out_of_deeper,
 }
 import ./siblings { Siblings, no_parent }
 import ./totals {
@@ -392,13 +393,18 @@ pub inline fn Tree.charge(edit self, dir: Id, blocks: Delta) {
 
 // Charges blocks of files, unless that would break a ceiling or a guarantee.
 pub inline fn Tree.charge_if_room(edit self, dir: Id, blocks: Delta) -> Blocked? {
-  require @is_live(dir)
+  require blocks == 0 or @is_live(dir)
 
   // A budget can always use its spare guarantee, and a refusal changes nothing.
   claim if blocks <= (old self).spare_guarantee(dir) { result is none }
   claim if result is not none { identical(self, old self) }
   claim (result is none) == (old self).has_room(dir, blocks)
   claim if result is none { @has_added(old self, dir, blocks) }
+
+  if blocks == 0 {
+    proof no_blocks(@loads(), @nearest(dir))
+    return none
+  }
 
   proof {
     nearest_is_above(@layout(), Int(dir))
@@ -677,6 +683,16 @@ pub fn Tree.transfer(edit self, from: Id, to: Id, change: Change) {
 
   @charge_plain(from, source.top, change.negated())
   @charge_plain(to, target.top, change)
+}
+
+// Charges a file's blocks to another directory of the same budget, which always fits.
+pub fn Tree.rehome(edit self, from: Id, to: Id, blocks: Size) {
+  claim @totals().has_shifted((old self).totals(), Int(from), Int(to), Amount.of_files(blocks))
+  claim @loads() == (old self).loads()
+  claim @keeps_guarantees(old self, outside)
+
+  if @budget_of(from) != @budget_of(to) { panic("a file's names are all in one budget") }
+  @transfer(from, to, Change.of_files(blocks))
 }
 
 // Whether `dir` is `top`, or is somewhere below it.

@@ -8,6 +8,7 @@ pub fn Volume.create_file(edit self, parent: Dir, name: Str) -> File fails Refus
   @check_new_name(parent, key)
 
   id = @files.add(home)
+  proof one_file_changed((old self).files.extents(), @files.extents(), Int(id), @block_size)
   @add_file_name(id, home, key)
   @file_for(id)
 }
@@ -22,7 +23,9 @@ pub fn Volume.link(edit self, file: File, parent: Dir, name: Str) fails Refusal 
   if @tree.budget_of(dir) != @tree.budget_of(@files.home(id)) { fail Refusal.link_across_budgets }
 
   @files.add_name(id, dir, edit @ties, @tree)
-  @add_file_name(@files.add_alias(id), dir, key)
+  alias = @files.add_alias(id)
+  proof one_file_changed((old self).files.extents(), @files.extents(), Int(alias), @block_size)
+  @add_file_name(alias, dir, key)
 }
 
 // A file's size in bytes.
@@ -37,8 +40,12 @@ pub fn Volume.resize(edit self, file: File, size: Size) fails Refusal {
 
   @tree.prefetch_budget(file.origin)
   id = @file_id_of(file)
-  @charge_for(id, size)
+  if @tree.charge_if_room(@files.home(id), @growth(id, size)) is some(blocked) {
+    fail @refusal_for(blocked)
+  }
+
   @files.resize(id, size)
+  proof one_file_changed((old self).files.extents(), @files.extents(), Int(id), @block_size)
 }
 
 // Writes all of the bytes at an offset, or none of them. The file grows if they reach past its end.
@@ -52,8 +59,13 @@ pub fn Volume.write(edit self, file: File, offset: Size, bytes: [u8]) fails Refu
   id = @file_id_of(file)
   if bytes.is_empty() { return }
   end = Size.of(offset + bytes.size) else fail Refusal.file_too_large
-  if end > @files.size(id) { @charge_for(id, end) }
+  if end > @files.size(id)
+      and @tree.charge_if_room(@files.home(id), @growth(id, end)) is some(blocked) {
+    fail @refusal_for(blocked)
+  }
+
   @files.write(id, offset, bytes)
+  proof one_file_changed((old self).files.extents(), @files.extents(), Int(id), @block_size)
 }
 
 // Writes all of the bytes at the end of a file, or none of them.
@@ -67,12 +79,9 @@ pub fn Volume.read(self, file: File, offset: Size, count: Size) -> List<u8> fail
   @files.read(@file_id_of(file), offset, count)
 }
 
-// Charges for the blocks that a file gains or loses by having this size, or else fails.
-inline fn Volume.charge_for(edit self, id: FileId, size: Size) {
-  growth = @blocks_for(size) - @blocks_of(id)
-  if growth == 0 { return }
-  verdict = @tree.charge_if_room(@files.home(id), growth)
-  @refuse_if(verdict)
+// The blocks that a file gains by having this size, which is negative if it loses some.
+inline fn Volume.growth(self, id: FileId, size: Size) -> Delta {
+  @blocks_for(size) - @blocks_of(id)
 }
 
 // Removes one of a file's names, and the file if that was its last.
@@ -85,11 +94,13 @@ fn Volume.drop_name(edit self, entry: FileId, dir: Id, key: Key) {
   old_home = @files.home(id)
   if @files.has_several_names(id) {
     @files.remove_name(id, dir, edit @ties, @tree)
-    @tree.transfer(old_home, @files.home(id), Change.of_files(blocks))
+    @tree.rehome(old_home, @files.home(id), blocks)
   } else {
     @tree.charge(old_home, -blocks)
     @files.remove(id)
   }
+
+  proof one_file_changed((old self).files.extents(), @files.extents(), Int(id), @block_size)
 }
 
 // Whether the file exists, and what this size adds to it is within its budget's spare guarantee.
@@ -99,7 +110,11 @@ spec fn Volume.is_guaranteed_room(self, file: File, size: Size) -> Bool {
   growth <= @tree.spare_guarantee(@files.home(file.id))
 }
 
-inline fn Volume.blocks_for(self, size: Size) -> Size { (size + @block_size - 1) / @block_size }
+inline fn Volume.blocks_for(self, size: Size) -> Size {
+  claim result == blocks_in(size, @block_size)
+
+  (size + @block_size - 1) / @block_size
+}
 
 inline fn Volume.blocks_of(self, id: FileId) -> Size { @blocks_for(@files.size(id)) }
 

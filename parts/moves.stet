@@ -24,10 +24,7 @@ pub fn Volume.move(
   if plan.replaced is some(entry) { @drop_name(entry, to.id, new_key) }
   match plan.moved {
     :file(entry) => {
-      id = @files.named_by(entry)
-      old_home = @files.home(id)
-      @files.move_name(id, from.id, to.id, edit @ties, @tree)
-      @tree.transfer(old_home, @files.home(id), Change.of_files(@blocks_of(id)))
+      @move_file(@files.named_by(entry), from.id, to.id)
       @remove_file_name(entry, from.id, old_key)
       @add_file_name(entry, to.id, new_key)
     }
@@ -38,6 +35,19 @@ pub fn Volume.move(
       @note_departure(id, old_key)
     }
   }
+}
+
+// Moves one of a file's names, and charges its blocks to wherever its home is then.
+fn Volume.move_file(edit self, id: FileId, from: Id, to: Id) {
+  (old_home, blocks, is_linked) = (@files.home(id), @blocks_of(id), @files.has_several_names(id))
+  @files.move_name(id, from, to, edit @ties, @tree)
+  if is_linked {
+    @tree.rehome(old_home, @files.home(id), blocks)
+  } else {
+    @tree.transfer(old_home, to, Change.of_files(blocks))
+  }
+
+  proof one_file_changed((old self).files.extents(), @files.extents(), Int(id), @block_size)
 }
 
 // Fails just as `move` would, and moves nothing.

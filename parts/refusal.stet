@@ -49,8 +49,10 @@ fn describe(shortfall: Shortfall) -> Text {
 }
 
 fn Volume.refuse_if(self, verdict: Blocked?) {
-  blocked = verdict else return
+  if verdict is some(blocked) { fail @refusal_for(blocked) }
+}
+
+fn Volume.refusal_for(self, blocked: Blocked) -> Refusal {
   shortfall = Shortfall { at: blocked.at.map(id => @dir_for(id)), blocks: blocked.excess.blocks }
-  if blocked.excess.is_promised { fail Refusal.breaks_guarantee(shortfall) }
-  fail Refusal.over_ceiling(shortfall)
+  if blocked.excess.is_promised { :breaks_guarantee(shortfall) } else { :over_ceiling(shortfall) }
 }
