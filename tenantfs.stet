@@ -62,6 +62,10 @@ pub type Volume {
   claim every pub method {
     if fails { identical(self, old self) }
   }
+  // No call shrinks an unused guarantee, except these, which each claim whose they may draw on.
+  claim every pub method except [resize, write, append, move, set_budget, clear_budget, remove] {
+    @keeps_guarantees(old self, outside)
+  }
 
 // Makes an empty volume of `capacity` blocks, with a random stamp.
 pub fn Volume.new(capacity: Size, block_size: BlockSize = 4096) -> Volume uses Random {
@@ -100,6 +104,11 @@ pub fn Volume.make_dir(edit self, parent: Dir, name: Str) -> Dir fails Refusal {
 // Removes a file's name, and the file along with its last one. Or removes an empty directory, along
 // with its budget.
 pub fn Volume.remove(edit self, parent: Dir, name: Str) fails Refusal {
+  // The only guarantee that's lost is that of a directory that's removed.
+  claim if (old self).target(key_for(parent, name)) returns found {
+    @keeps_guarantees(old self, if found is :dir(id) { Int(id) } else { outside })
+  }
+
   key = key_for(parent, name)
   @file_names.prefetch(key)
   @tree.prefetch_budget(parent.id)
@@ -135,4 +144,9 @@ fn Volume.id_of(self, dir: Dir) -> Id {
 
 fn Volume.dir_for(self, id: Id) -> Dir {
   Dir { id, generation: @tree.generation(id), seed: @scopes[id].seed, stamp: @root.stamp }
+}
+
+// Whether no unused guarantee has shrunk, except on `actor` and the directories above it.
+spec fn Volume.keeps_guarantees(self, before: Volume, actor: Int) -> Bool {
+  @tree.keeps_guarantees(before.tree, actor)
 }

@@ -7,6 +7,8 @@ pub type Budget = account.Budget
 // has promised must fit under the ceiling, and the guarantee must fit in room that's really free.
 // No file may have a name inside it and another outside.
 pub fn Volume.set_budget(edit self, dir: Dir, budget: Budget) fails Refusal {
+  claim @keeps_guarantees(old self, Int(dir.id))
+
   id = @id_of(dir)
   if budget.ceiling is some(ceiling) and budget.guarantee > ceiling {
     fail Refusal.guarantee_over_ceiling
@@ -18,14 +20,22 @@ pub fn Volume.set_budget(edit self, dir: Dir, budget: Budget) fails Refusal {
 }
 
 // Takes away a directory's own budget, if it has one. The budgets inside it stay.
-pub fn Volume.clear_budget(edit self, dir: Dir) fails Refusal { @tree.clear_budget(@id_of(dir)) }
+pub fn Volume.clear_budget(edit self, dir: Dir) fails Refusal {
+  claim @keeps_guarantees(old self, Int(dir.id))
+
+  @tree.clear_budget(@id_of(dir))
+}
 
 // A directory's own budget.
 pub fn Volume.budget(self, dir: Dir) -> Budget? fails Refusal { @tree.budget(@id_of(dir)) }
 
 // The most blocks that can be written directly in a directory now, given every ceiling above it and
 // everyone else's guarantees. Room that's guaranteed to a directory inside it doesn't count.
-pub fn Volume.available(self, dir: Dir) -> Int fails Refusal { @tree.available(@id_of(dir)) }
+pub fn Volume.available(self, dir: Dir) -> Int fails Refusal {
+  claim if succeeds { result >= @tree.unused_guarantee(Int(dir.id)) }
+
+  @tree.available(@id_of(dir))
+}
 
 // The blocks that the files in a directory and below it take. A file with names in several of one
 // budget's directories counts in just one of them.

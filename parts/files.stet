@@ -37,6 +37,7 @@ pub fn Volume.resize(edit self, file: File, size: Size) fails Refusal {
   // A file can always shrink, and can always grow into its budget's spare guarantee.
   claim if (old self).is_guaranteed_room(file, size) { succeeds }
   claim if succeeds { @size_of(file) == size }
+  claim @keeps_guarantees(old self, (old self).home_of(file))
 
   @tree.prefetch_budget(file.origin)
   id = @file_id_of(file)
@@ -55,6 +56,8 @@ pub fn Volume.write(edit self, file: File, offset: Size, bytes: [u8]) fails Refu
     succeeds
   }
 
+  claim @keeps_guarantees(old self, (old self).home_of(file))
+
   @tree.prefetch_budget(file.origin)
   id = @file_id_of(file)
   if bytes.is_empty() { return }
@@ -70,6 +73,8 @@ pub fn Volume.write(edit self, file: File, offset: Size, bytes: [u8]) fails Refu
 
 // Writes all of the bytes at the end of a file, or none of them.
 pub fn Volume.append(edit self, file: File, bytes: [u8]) fails Refusal {
+  claim @keeps_guarantees(old self, (old self).home_of(file))
+
   @tree.prefetch_budget(file.origin)
   @write(file, @size_of(file), bytes)
 }
@@ -86,6 +91,9 @@ inline fn Volume.growth(self, id: FileId, size: Size) -> Delta {
 
 // Removes one of a file's names, and the file if that was its last.
 fn Volume.drop_name(edit self, entry: FileId, dir: Id, key: Key) {
+  claim @tree.layout() == (old self).tree.layout()
+  claim @keeps_guarantees(old self, outside)
+
   id = @files.named_by(entry)
   @remove_file_name(entry, dir, key)
   if entry != id { @files.remove_alias(entry) }
@@ -102,6 +110,9 @@ fn Volume.drop_name(edit self, entry: FileId, dir: Id, key: Key) {
 
   proof one_file_changed((old self).files.extents(), @files.extents(), Int(id), @block_size)
 }
+
+// The directory that a file is charged to.
+spec fn Volume.home_of(self, file: File) -> Int { @files.extent(Int(file.id)).home }
 
 // Whether the file exists, and what this size adds to it is within its budget's spare guarantee.
 spec fn Volume.is_guaranteed_room(self, file: File, size: Size) -> Bool {

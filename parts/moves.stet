@@ -17,6 +17,8 @@ pub fn Volume.move(
   new_name: Str,
   if_taken: IfTaken = :refuse,
 ) fails Refusal {
+  claim @keeps_guarantees(old self, Int(to.id))
+
   (old_key, new_key) = (key_for(from, name), key_for(to, new_name))
   plan = @plan_move(from, old_key, to, new_key, if_taken) else return
 
@@ -39,6 +41,8 @@ pub fn Volume.move(
 
 // Moves one of a file's names, and charges its blocks to wherever its home is then.
 fn Volume.move_file(edit self, id: FileId, from: Id, to: Id) {
+  claim @keeps_guarantees(old self, Int(to))
+
   (old_home, blocks, is_linked) = (@files.home(id), @blocks_of(id), @files.has_several_names(id))
   @files.move_name(id, from, to, edit @ties, @tree)
   if is_linked {
