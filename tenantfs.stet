@@ -8,7 +8,7 @@ pub module
 part parts/refusal, parts/entries, parts/paths, parts/budgets, parts/files, parts/moves
 
 import ./core/account { Change, Delta }
-import ./core/extents { blocks_in, one_file_changed }
+import ./core/extents { Extent, blocks_in, one_file_changed }
 import ./core/generation { Generation }
 import ./core/inodes { FileId, Inodes }
 import ./core/label

@@ -32,6 +32,11 @@ pub fn Volume.budget(self, dir: Dir) -> Budget? fails Refusal { @tree.budget(@id
 // The most blocks that can be written directly in a directory now, given every ceiling above it and
 // everyone else's guarantees. Room that's guaranteed to a directory inside it doesn't count.
 pub fn Volume.available(self, dir: Dir) -> Int fails Refusal {
+  claim succeeds == @has_dir(dir)
+  claim if succeeds {
+    every blocks: Int { @tree.has_room(dir.id, blocks) == (blocks <= result) }
+  }
+
   claim if succeeds { result >= @tree.unused_guarantee(Int(dir.id)) }
 
   @tree.available(@id_of(dir))
@@ -39,10 +44,17 @@ pub fn Volume.available(self, dir: Dir) -> Int fails Refusal {
 
 // The blocks that the files in a directory and below it take. A file with names in several of one
 // budget's directories counts in just one of them.
-pub fn Volume.used(self, dir: Dir) -> Int fails Refusal { @tree.footprint(@id_of(dir)).used }
+pub fn Volume.used(self, dir: Dir) -> Int fails Refusal {
+  claim if @has_dir(dir) { succeeds and result == @tree.totals().of(Int(dir.id)).used }
+
+  @tree.footprint(@id_of(dir)).used
+}
 
 // The blocks that are held, and not yet written, for the guarantees on a directory and below it.
 pub fn Volume.reserved(self, dir: Dir) -> Int fails Refusal {
+  spec held = @tree.totals().of(Int(dir.id)).footprint()
+  claim if @has_dir(dir) { succeeds and result == held.committed - held.used }
+
   footprint = @tree.footprint(@id_of(dir))
   footprint.committed - footprint.used
 }

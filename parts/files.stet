@@ -2,6 +2,11 @@ part of tenantfs
 
 // Makes an empty file, which takes no blocks.
 pub fn Volume.create_file(edit self, parent: Dir, name: Str) -> File fails Refusal {
+  claim identical(@tree, old @tree)
+  claim if succeeds {
+    @has_file(result) and @files.extent(Int(result.id)) == Extent { home: Int(parent.id), size: 0 }
+  }
+
   key = key_for(parent, name)
   @prefetch_for_new(parent)
   home = @id_of(parent)
@@ -36,6 +41,7 @@ pub fn Volume.size_of(self, file: File) -> Size fails Refusal { @files.size(@fil
 pub fn Volume.resize(edit self, file: File, size: Size) fails Refusal {
   // A file can always shrink, and can always grow into its budget's spare guarantee.
   claim if (old self).is_guaranteed_room(file, size) { succeeds }
+  claim succeeds == (old self).may_have_size(file, size)
   claim if succeeds { @size_of(file) == size }
   claim @keeps_guarantees(old self, (old self).home_of(file))
 
@@ -56,6 +62,7 @@ pub fn Volume.write(edit self, file: File, offset: Size, bytes: [u8]) fails Refu
     succeeds
   }
 
+  claim succeeds == (old self).may_write(file, offset, bytes.size)
   claim @keeps_guarantees(old self, (old self).home_of(file))
 
   @tree.prefetch_budget(file.origin)
@@ -73,6 +80,8 @@ pub fn Volume.write(edit self, file: File, offset: Size, bytes: [u8]) fails Refu
 
 // Writes all of the bytes at the end of a file, or none of them.
 pub fn Volume.append(edit self, file: File, bytes: [u8]) fails Refusal {
+  claim succeeds
+    == (old self).may_write(file, (old self).files.extent(Int(file.id)).size, bytes.size)
   claim @keeps_guarantees(old self, (old self).home_of(file))
 
   @tree.prefetch_budget(file.origin)
@@ -113,6 +122,19 @@ fn Volume.drop_name(edit self, entry: FileId, dir: Id, key: Key) {
 
 // The directory that a file is charged to.
 spec fn Volume.home_of(self, file: File) -> Int { @files.extent(Int(file.id)).home }
+
+// Whether the file exists, and there's room in its directory for the blocks that this size adds.
+spec fn Volume.may_have_size(self, file: File, size: Int) -> Bool {
+  growth = blocks_in(size, @block_size) - blocks_in(@files.extent(Int(file.id)).size, @block_size)
+  @has_file(file) and @tree.has_room(@files.home(file.id), growth)
+}
+
+// Only a write that makes the file longer can be refused.
+spec fn Volume.may_write(self, file: File, offset: Int, count: Int) -> Bool {
+  end = offset + count
+  if count == 0 or end <= @files.extent(Int(file.id)).size { return @has_file(file) }
+  end <= 1 << 56 and @may_have_size(file, end)
+}
 
 // Whether the file exists, and what this size adds to it is within its budget's spare guarantee.
 spec fn Volume.is_guaranteed_room(self, file: File, size: Size) -> Bool {
