@@ -75,7 +75,8 @@ pub fn Inodes.home(self, file: FileId) -> Id { file.home }
 pub fn Inodes.has_several_names(self, file: FileId) -> Bool { file.has_several_names }
 
 pub fn Inodes.size(self, file: FileId) -> Size {
-  claim if @is_live(file) { result == @extent(Int(file)).size }
+  require @is_live(file)
+  claim result == @extent(Int(file)).size
 
   if file.kind == :stored { @stored[file.number].size } else { file.number }
 }
@@ -110,6 +111,7 @@ pub fn Inodes.add_alias(edit self, file: FileId) -> FileId {
 
 pub fn Inodes.remove_alias(edit self, alias: FileId) {
   require alias.kind == :alias
+  claim @has_only_lost_names(old self)
   claim @extents() == (old self).extents()
 
   @make_blank(alias, 0)
@@ -124,6 +126,7 @@ pub fn Inodes.named_by(self, entry: FileId) -> FileId {
 // Removes a file that has one name.
 pub fn Inodes.remove(edit self, file: FileId) {
   require @is_live(file)
+  claim @has_only_lost_names(old self)
   claim @has_only_set(old self, file, Extent { ..(old self).extent(Int(file)), size: 0 })
 
   @make_blank(file, 0)
@@ -220,6 +223,7 @@ pub fn Inodes.add_name(edit self, file: FileId, dir: Id, edit ties: Ties, tree: 
 // Removes one of several names. If it was the last in the file's home, another becomes that.
 pub fn Inodes.remove_name(edit self, file: FileId, dir: Id, edit ties: Ties, tree: Tree) {
   require @is_live(file)
+  claim @has_only_lost_names(old self)
   claim @has_only_set(old self, file, Extent {
     ..(old self).extent(Int(file)),
     home: Int(@home(file)),
@@ -285,4 +289,28 @@ spec fn Record.is_stored_at(self, position: Int) -> Bool {
 
 spec fn Record.is_vacant(self) -> Bool {
   @kind == :blank and @number == 0 and not @generation.is_in_use()
+}
+
+// The file that a name's id stands for.
+pub spec fn Inodes.file_for(self, entry: FileId) -> Int {
+  if @records.get(Int(entry)) is some(record) and record.kind == :alias {
+    record.number
+  } else {
+    Int(entry)
+  }
+}
+
+// Whether that file has other names too.
+pub spec fn Inodes.is_linked(self, entry: FileId) -> Bool {
+  @records.get(@file_for(entry)) is some(record) and record.has_several_names
+}
+
+// Whether every file and alias that's left was there before, and no file has gained a name.
+pub spec fn Inodes.has_only_lost_names(self, before: Inodes) -> Bool {
+  @records.size == before.records.size and every i, record in @records {
+    was = before.records[i]
+    (record.kind != :alias or (was.kind == :alias and was.number == record.number))
+      and (was.generation.is_in_use() or not record.generation.is_in_use())
+      and (was.has_several_names or not record.has_several_names)
+  }
 }

@@ -25,6 +25,10 @@ pub fn Ties.untie(edit self, tree: Tree, one: Id, other: Id) { @adjust(tree, one
 // Moves a directory in the tree. The ties that lead out of it then pass other directories, so
 // they're counted again.
 pub fn Ties.move(edit self, edit tree: Tree, dir: Id, parent: Id) {
+  claim tree.layout().place(Int(dir)).parent == Int(parent)
+  claim tree.totals().is_like((old tree).totals())
+  claim tree.keeps_guarantees(old tree, Int(parent))
+
   leaving = @leaving(tree, dir)
   for tie in leaving { @count_crossings(tree, tie.one, tie.other, -tie.count) }
   tree.move(dir, parent)

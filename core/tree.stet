@@ -140,7 +140,8 @@ pub fn Tree.budget(self, dir: Id) -> Budget? { (try @own_budget(dir)).account.bu
 
 // What a directory adds to its parent's totals.
 pub fn Tree.footprint(self, dir: Id) -> Change {
-  claim if @is_live(dir) { amount_of(result) == @totals().of(Int(dir)).footprint() }
+  require @is_live(dir)
+  claim amount_of(result) == @totals().of(Int(dir)).footprint()
 
   ledger = @budget_of(dir)
   if ledger.top == dir { return ledger.account.footprint() }

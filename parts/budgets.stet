@@ -7,6 +7,8 @@ pub type Budget = account.Budget
 // has promised must fit under the ceiling, and the guarantee must fit in room that's really free.
 // No file may have a name inside it and another outside.
 pub fn Volume.set_budget(edit self, dir: Dir, budget: Budget) fails Refusal {
+  claim succeeds == (old self).may_have_budget(dir, budget)
+  claim if succeeds { @tree.budget(dir.id) == budget }
   claim @keeps_guarantees(old self, Int(dir.id))
 
   id = @id_of(dir)
@@ -21,6 +23,7 @@ pub fn Volume.set_budget(edit self, dir: Dir, budget: Budget) fails Refusal {
 
 // Takes away a directory's own budget, if it has one. The budgets inside it stay.
 pub fn Volume.clear_budget(edit self, dir: Dir) fails Refusal {
+  claim if (old self).has_dir(dir) { succeeds and @tree.budget(dir.id) is none } else { fails }
   claim @keeps_guarantees(old self, Int(dir.id))
 
   @tree.clear_budget(@id_of(dir))
@@ -57,4 +60,11 @@ pub fn Volume.reserved(self, dir: Dir) -> Int fails Refusal {
 
   footprint = @tree.footprint(@id_of(dir))
   footprint.committed - footprint.used
+}
+
+spec fn Volume.may_have_budget(self, dir: Dir, budget: Budget) -> Bool {
+  @has_dir(dir)
+    and budget.guarantee <= (budget.ceiling else budget.guarantee)
+    and not @ties.is_crossed(dir.id)
+    and @tree.has_room_for(dir.id, budget)
 }

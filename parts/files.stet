@@ -21,6 +21,20 @@ pub fn Volume.create_file(edit self, parent: Dir, name: Str) -> File fails Refus
 // Gives a file another name, which is a hard link. It costs nothing, and has to have the same
 // nearest budget as the file's other names.
 pub fn Volume.link(edit self, file: File, parent: Dir, name: Str) fails Refusal {
+  spec before = old self
+  spec is_one_budget =
+    before.tree.nearest(parent.id) == before.tree.layout().place(before.home_of(file)).budget
+
+  // A link is made just when it stays in the file's budget, and it's never charged for.
+  claim if succeeds { is_one_budget }
+  claim if before.has_file(file)
+      and before.has_dir(parent)
+      and before.check_new_name(parent, key_for(parent, name)) returns _ {
+    if is_one_budget { succeeds } else { fails :link_across_budgets }
+  }
+
+  claim identical(@tree, before.tree)
+
   id = @file_id_of(file)
   dir = @id_of(parent)
   key = key_for(parent, name)
@@ -101,6 +115,7 @@ inline fn Volume.growth(self, id: FileId, size: Size) -> Delta {
 // Removes one of a file's names, and the file if that was its last.
 fn Volume.drop_name(edit self, entry: FileId, dir: Id, key: Key) {
   claim @tree.layout() == (old self).tree.layout()
+  claim @files.has_only_lost_names(old @files)
   claim @keeps_guarantees(old self, outside)
 
   id = @files.named_by(entry)

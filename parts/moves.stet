@@ -3,7 +3,7 @@ part of tenantfs
 // What a move does when its new name is taken. Only a file can replace, or be replaced.
 pub type IfTaken = refuse | replace
 
-// A move that has passed its checks, and the name of the file that it replaces.
+// What a move's name refers to, and the name of the file that it replaces.
 data Plan { moved: Target, replaced: FileId? }
 
 // Moves or renames a file or a directory. A directory takes its own budget and those inside it
@@ -17,23 +17,45 @@ pub fn Volume.move(
   new_name: Str,
   if_taken: IfTaken = :refuse,
 ) fails Refusal {
-  claim @keeps_guarantees(old self, Int(to.id))
+  spec before = old self
+  claim @keeps_guarantees(before, Int(to.id))
+
+  // It's refused just when `check_move` says so, and otherwise what's moved is at the destination.
+  claim succeeds == (before.check_move(from, name, to, new_name, if_taken) succeeds)
+  claim if succeeds
+      and before.find_move(
+        from,
+        key_for(from, name),
+        to,
+        key_for(to, new_name),
+        if_taken,
+      ) returns some(plan) {
+    @has_arrived(before, plan.moved, to.id)
+  }
 
   (old_key, new_key) = (key_for(from, name), key_for(to, new_name))
-  plan = @plan_move(from, old_key, to, new_key, if_taken) else return
+  plan = @find_move(from, old_key, to, new_key, if_taken) else return
+  @check_budgets(from.id, to.id, plan)
+  @carry_out(plan, from.id, old_key, to.id, new_key)
+}
+
+// Makes a move that has passed its checks.
+inline fn Volume.carry_out(edit self, plan: Plan, from: Id, old_key: Key, to: Id, new_key: Key) {
+  claim @keeps_guarantees(old self, Int(to))
+  claim @has_arrived(old self, plan.moved, to)
 
   // What's replaced goes first, since the move may need its room.
-  if plan.replaced is some(entry) { @drop_name(entry, to.id, new_key) }
+  if plan.replaced is some(entry) { @drop_name(entry, to, new_key) }
   match plan.moved {
     :file(entry) => {
-      @move_file(@files.named_by(entry), from.id, to.id)
-      @remove_file_name(entry, from.id, old_key)
-      @add_file_name(entry, to.id, new_key)
+      @move_file(@files.named_by(entry), from, to)
+      @remove_file_name(entry, from, old_key)
+      @add_file_name(entry, to, new_key)
     }
     :dir(id) => {
-      if from != to { @ties.move(edit @tree, id, to.id) }
+      if @tree.parent(id) != to { @ties.move(edit @tree, id, to) }
       @dir_names.remove(u32(id), old_key)
-      @add_dir_name(id, to.id, new_key)
+      @add_dir_name(id, to, new_key)
       @note_departure(id, old_key)
     }
   }
@@ -42,6 +64,8 @@ pub fn Volume.move(
 // Moves one of a file's names, and charges its blocks to wherever its home is then.
 fn Volume.move_file(edit self, id: FileId, from: Id, to: Id) {
   claim @keeps_guarantees(old self, Int(to))
+  claim (old @files).is_live(id)
+    and ((old @files).has_several_names(id) or @files.extent(Int(id)).home == Int(to))
 
   (old_home, blocks, is_linked) = (@files.home(id), @blocks_of(id), @files.has_several_names(id))
   @files.move_name(id, from, to, edit @ties, @tree)
@@ -63,11 +87,23 @@ pub fn Volume.check_move(
   new_name: Str,
   if_taken: IfTaken = :refuse,
 ) fails Refusal {
-  _ = @plan_move(from, key_for(from, name), to, key_for(to, new_name), if_taken)
+  claim if @find_move(
+    from,
+    key_for(from, name),
+    to,
+    key_for(to, new_name),
+    if_taken,
+  ) returns found {
+    succeeds == (found is not some(plan) or @may_move(from.id, to.id, plan))
+  }
+
+  plan = @find_move(from, key_for(from, name), to, key_for(to, new_name), if_taken) else return
+  @check_budgets(from.id, to.id, plan)
 }
 
-// Returns none if there's nothing to do, and fails if the move is refused.
-fn Volume.plan_move(
+// Returns none if there's nothing to do, and fails if the move makes no sense, whatever the budgets
+// are.
+inline fn Volume.find_move(
   self,
   from: Dir,
   old_key: Key,
@@ -75,6 +111,24 @@ fn Volume.plan_move(
   new_key: Key,
   if_taken: IfTaken,
 ) -> Plan? {
+  // Whatever exists can be given a free name, or a file another's, anywhere but inside itself.
+  claim if @has_dir(from) and @has_dir(to) and @target(old_key) returns moved {
+    if @check_new_name(to, new_key) returns _ and not @is_into_itself(moved, to.id) { succeeds }
+  }
+
+  claim if @has_dir(from) and @has_dir(to) and @target(old_key) returns :file(_) {
+    if if_taken == :replace and @find_file(new_key) returns some(_) { succeeds }
+  }
+
+  claim if succeeds { @has_dir(from) and @has_dir(to) }
+  claim if succeeds {
+    (result is none) == (from.id == to.id and old_key.name == new_key.name)
+  }
+
+  claim if succeeds and result is some(plan) {
+    plan.moved == @target(old_key) and not @is_into_itself(plan.moved, to.id)
+  }
+
   @prefetch(old_key)
   @prefetch_for_new(to)
   @tree.prefetch_budget(from.id)
@@ -87,20 +141,23 @@ fn Volume.plan_move(
   replaced = if if_taken == :replace and moved is :file(_) { @find_file(new_key) } else { none }
   if replaced is none { @check_new_name(to, new_key) }
   if moved is :dir(id) and @tree.is_inside(destination, id) { fail Refusal.into_itself }
+  Plan { moved, replaced }
+}
+
+// Fails if the move would break a ceiling or a guarantee, or split a file between budgets.
+fn Volume.check_budgets(self, from: Id, to: Id, plan: Plan) fails Refusal {
+  claim succeeds == @may_move(from, to, plan)
 
   // Within one budget, no budget's totals grow and no hard link is split.
-  if @tree.budget_of(source) != @tree.budget_of(destination) {
-    if @is_linked_outside(moved) { fail Refusal.link_across_budgets }
-    footprint = match moved {
-      :file(entry) => Change.of_files(@blocks_of(@files.named_by(entry)))
-      :dir(id) => @tree.footprint(id)
-    }
-
-    arriving = footprint.plus(Change.of_files(-@room_freed(replaced)))
-    @refuse_if(@tree.check_transfer(source, footprint, destination, arriving))
+  if @tree.budget_of(from) == @tree.budget_of(to) { return }
+  if @is_linked_outside(plan.moved) { fail Refusal.link_across_budgets }
+  footprint = match plan.moved {
+    :file(entry) => Change.of_files(@blocks_of(@files.named_by(entry)))
+    :dir(id) => @tree.footprint(id)
   }
 
-  Plan { moved, replaced }
+  arriving = footprint.plus(Change.of_files(-@room_freed(plan.replaced)))
+  @refuse_if(@tree.check_transfer(from, footprint, to, arriving))
 }
 
 // The blocks that a move frees by taking a file's name.
@@ -114,5 +171,42 @@ fn Volume.is_linked_outside(self, moved: Target) -> Bool {
   match moved {
     :file(entry) => @files.has_several_names(@files.named_by(entry))
     :dir(id) => @ties.is_crossed(id)
+  }
+}
+
+// The claims above are written in these terms, which are never compiled.
+
+spec fn Volume.is_into_itself(self, moved: Target, to: Id) -> Bool {
+  moved is :dir(id) and @tree.layout().is_inside(Int(to), Int(id))
+}
+
+// A move to another budget is allowed if it leaves no hard link behind, and every ceiling and
+// guarantee can still be kept afterward.
+spec fn Volume.may_move(self, from: Id, to: Id, plan: Plan) -> Bool {
+  if @tree.nearest(from) == @tree.nearest(to) { return true }
+  (leaving, is_linked) = match plan.moved {
+    :file(entry) => (@blocks_named(entry), @files.is_linked(entry))
+    :dir(id) => (@tree.totals().of(Int(id)).footprint().committed, @ties.is_crossed(id))
+  }
+
+  freed = if plan.replaced is some(entry) and not @files.is_linked(entry) {
+    @blocks_named(entry)
+  } else {
+    0
+  }
+
+  not is_linked and @tree.has_room_after(from, leaving, to, leaving - freed)
+}
+
+spec fn Volume.blocks_named(self, entry: FileId) -> Int {
+  blocks_in(@files.extent(@files.file_for(entry)).size, @block_size)
+}
+
+// A file that has several names may stay charged to another of them.
+spec fn Volume.has_arrived(self, before: Volume, moved: Target, to: Id) -> Bool {
+  match moved {
+    :file(entry) =>
+      before.files.is_linked(entry) or @files.extent(before.files.file_for(entry)).home == Int(to)
+    :dir(id) => @tree.layout().place(Int(id)).parent == Int(to)
   }
 }
