@@ -5,11 +5,12 @@
 // added to the plain directories above it, so that each knows its totals when it comes to be moved.
 part repoint, tree_terms
 
+import cost
 import ./account { Account, Budget, Change, Delta, Excess }
 import ./generation { Generation }
 import ./layout {
   Layout, Place, Post, above_nearest, above_outer, leaf_added, leaf_removed, nearest_is_above,
-  outer_is_open, root_has_all, same_parents, skip_to_budget,
+  nearest_is_no_deeper, outer_is_open, root_has_all, same_parents, skip_to_budget,
 }
 import ./loads {
   Load, Loads, after_by_steps, depth, fits_as_one, fits_by_steps, no_blocks, spare_fits,
@@ -142,6 +143,7 @@ pub fn Tree.budget(self, dir: Id) -> Budget? { (try @own_budget(dir)).account.bu
 pub fn Tree.footprint(self, dir: Id) -> Change {
   require @is_live(dir)
   claim amount_of(result) == @totals().of(Int(dir)).footprint()
+  claim cost.steps() <= 0
 
   ledger = @budget_of(dir)
   if ledger.top == dir { return ledger.account.footprint() }
@@ -226,6 +228,7 @@ pub fn Tree.available(self, dir: Id) -> Int {
   // However full the budgets around it are, a budget is offered its spare guarantee.
   claim result >= @spare_guarantee(dir)
   claim every blocks: Int { @has_room(dir, blocks) == (blocks <= result) }
+  claim cost.steps() <= @budgets_around(dir)
 
   // Of a write, each budget sees only what the spare guarantees inside it haven't absorbed.
   var at = @budget_of(dir), absorbed = 0, most = Int.max_value()
@@ -240,6 +243,8 @@ pub fn Tree.available(self, dir: Id) -> Int {
   }
 
   loop {
+    decreases depth(@layout(), Int(at))
+    invariant cost.steps() + depth(@layout(), Int(at)) <= depth(@layout(), Int(first))
     invariant most >= spare and absorbed >= 0 and (absorbed >= spare or at == first)
     invariant @layout().is_open(Int(at))
     invariant every blocks: Int {
@@ -277,9 +282,12 @@ fn Tree.check_from(self, first: LedgerId, change: Change) -> Blocked? {
   proved require @layout().is_open(Int(first))
   claim if is_guaranteed { result is none }
   claim (result is none) == @loads().fits(Int(first), change.committed)
+  claim cost.steps() <= depth(@layout(), Int(first)) + 1
 
   var at = first, rest = change
   while rest.committed > 0 {
+    decreases depth(@layout(), Int(at))
+    invariant cost.steps() + depth(@layout(), Int(at)) <= depth(@layout(), Int(first))
     invariant if is_guaranteed { rest.committed <= 0 or (at == first and rest == change) }
     invariant @layout().is_open(Int(at))
     invariant @loads().fits(Int(at), rest.committed) == @loads().fits(Int(first), change.committed)
@@ -309,6 +317,7 @@ fn Tree.blocked(self, ledger: LedgerId, excess: Excess) -> Blocked {
 pub fn Tree.check_transfer(self, from: Id, leaving: Change, to: Id, arriving: Change) -> Blocked? {
   require @is_live(from), @is_live(to), leaving.committed >= 0
   claim (result is none) == @has_room_after(from, leaving.committed, to, arriving.committed)
+  claim cost.steps() <= 2 * (@budgets_around(from) + @budgets_around(to))
 
   spec loads = @loads()
   spec layout = @layout()
@@ -322,6 +331,9 @@ pub fn Tree.check_transfer(self, from: Id, leaving: Change, to: Id, arriving: Ch
   var source = @budget_of(from), source_depth = @budget_depth(source), loss = leaving.negated()
   var target = @budget_of(to), target_depth = @budget_depth(target), gain = arriving
   while source != target {
+    decreases source_depth + target_depth
+    invariant cost.steps() + source_depth + target_depth + 4
+      <= 2 * (@budgets_around(from) + @budgets_around(to))
     invariant layout.is_open(Int(source)) and source_depth == depth(layout, Int(source))
     invariant layout.is_open(Int(target)) and target_depth == depth(layout, Int(target))
     invariant lighter.fits(Int(target), gain.committed)
@@ -363,9 +375,12 @@ pub fn Tree.check_transfer(self, from: Id, leaving: Change, to: Id, arriving: Ch
 fn Tree.budget_depth(self, ledger: LedgerId) -> Int {
   proved require @layout().is_open(Int(ledger))
   claim result == depth(@layout(), Int(ledger))
+  claim cost.steps() <= result
 
   var at = ledger, steps = 0
   while at != volume {
+    decreases depth(@layout(), Int(at))
+    invariant cost.steps() <= steps
     invariant @layout().is_open(Int(at))
     invariant steps + depth(@layout(), Int(at)) == depth(@layout(), Int(ledger))
 
@@ -401,6 +416,7 @@ pub inline fn Tree.charge_if_room(edit self, dir: Id, blocks: Delta) -> Blocked?
   claim if result is not none { identical(self, old self) }
   claim (result is none) == (old self).has_room(dir, blocks)
   claim if result is none { @has_added(old self, dir, blocks) }
+  claim if result is not none { cost.steps() <= (old self).budgets_around(dir) }
 
   if blocks == 0 {
     proof no_blocks(@loads(), @nearest(dir))
@@ -425,6 +441,7 @@ pub inline fn Tree.charge_if_room(edit self, dir: Id, blocks: Delta) -> Blocked?
 inline fn Tree.charge_three(edit self, at: LedgerId, change: Change) -> Blocked? {
   proved require @layout().is_open(Int(at))
   claim @is_charged_if_room(old self, at, change, result)
+  claim if result is not none { cost.steps() <= depth((old self).layout(), Int(at)) + 1 }
 
   proof {
     after_by_steps(@loads(), Int(at), change.committed)
@@ -437,6 +454,7 @@ inline fn Tree.charge_three(edit self, at: LedgerId, change: Change) -> Blocked?
 inline fn Tree.charge_two(edit self, at: LedgerId, change: Change) -> Blocked? {
   proved require @layout().is_open(Int(at))
   claim @is_charged_if_room(old self, at, change, result)
+  claim if result is not none { cost.steps() <= depth((old self).layout(), Int(at)) + 1 }
 
   proof {
     after_by_steps(@loads(), Int(at), change.committed)
@@ -449,6 +467,7 @@ inline fn Tree.charge_two(edit self, at: LedgerId, change: Change) -> Blocked? {
 inline fn Tree.charge_one(edit self, at: LedgerId, change: Change) -> Blocked? {
   proved require @layout().is_open(Int(at))
   claim @is_charged_if_room(old self, at, change, result)
+  claim if result is not none { cost.steps() <= depth((old self).layout(), Int(at)) + 1 }
 
   proof {
     after_by_steps(@loads(), Int(at), change.committed)
@@ -498,6 +517,7 @@ fn Tree.check_and_charge(edit self, first: LedgerId, change: Change) -> Blocked?
   proved require @layout().is_open(Int(first))
   claim if change.committed <= 0 { result is none }
   claim @is_charged_if_room(old self, first, change, result)
+  claim if result is not none { cost.steps() <= depth((old self).layout(), Int(first)) + 1 }
 
   verdict = @check_from(first, change)
   if verdict is none { @charge_budgets(first, change) }
@@ -701,18 +721,20 @@ pub fn Tree.is_inside(self, dir: Id, top: Id) -> Bool {
   spec layout = @layout()
   require @is_live(dir), @is_live(top)
   claim result == layout.is_inside(Int(dir), Int(top))
-  claim terminates
+  claim cost.steps() <= layout.dirs_above(Int(dir)) + 1
 
   // Skip from budget to budget, as far as the one that `top` is in.
   goal = @budget_of(top)
   var at = dir, ledger = @budget_of(dir)
   while ledger != goal {
     decreases layout.place(Int(at)).rank
+    invariant cost.steps() + layout.dirs_above(Int(at)) <= layout.dirs_above(Int(dir))
     invariant @is_live(at) and @budget_of(at) == ledger
     invariant layout.is_inside(Int(at), Int(top)) == layout.is_inside(Int(dir), Int(top))
 
     proof {
       nearest_is_above(layout, Int(at))
+      nearest_is_no_deeper(layout, Int(at))
       skip_to_budget(layout, Int(at), Int(top))
     }
 
@@ -725,6 +747,7 @@ pub fn Tree.is_inside(self, dir: Id, top: Id) -> Bool {
   if top == goal.top { return true }
   while at != top {
     decreases layout.place(Int(at)).rank
+    invariant cost.steps() + layout.dirs_above(Int(at)) <= layout.dirs_above(Int(dir))
     invariant @is_live(at) and @budget_of(at) == goal
     invariant layout.is_inside(Int(at), Int(top)) == layout.is_inside(Int(dir), Int(top))
 
@@ -813,6 +836,7 @@ fn Tree.attach(edit self, dir: Id, parent: Id) {
 pub fn Tree.check_budget(self, dir: Id, budget: Budget) -> Blocked? {
   require @is_live(dir)
   claim (result is none) == @has_room_for(dir, budget)
+  claim cost.steps() <= @budgets_around(dir)
 
   proof {
     nearest_is_above(@layout(), Int(dir))
@@ -874,6 +898,17 @@ fn Tree.open_ledger(edit self, dir: Id) -> LedgerId {
   if Int(ledger) == @ledgers.size { @ledgers.push(opened) } else { @ledgers[ledger] = opened }
   @heads[dir].ledger = ledger
   repoint(edit @heads, edit @ledgers, @children, dir)
+
+  // These steps keep the proof quick and steady.
+  spec (before, after) = ((old self).layout(), @layout())
+  prove every other in 0..@nodes.size {
+    if before.place(other).is_live { after.is_in_place(other) }
+  } by {
+    prove before.is_in_place(other)
+    prove before.place(other).budget != Int(ledger)
+    prove Pointers { heads: @heads.items, ledgers: @ledgers }.follows(@children, other)
+  }
+
   prove every other in 0..@nodes.size { @holding(other) == (old self).holding(other) }
   ledger
 }

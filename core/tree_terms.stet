@@ -164,3 +164,6 @@ pub spec fn Tree.keeps_guarantees(self, before: Tree, actor: Int) -> Bool {
 
 // Whether the volume's totals are just the root's.
 pub spec fn Tree.is_all_in_root(self) -> Bool { @totals().direct(whole) == Amount {} }
+
+// How many budgets enclose a directory, counting its own and the volume.
+pub spec fn Tree.budgets_around(self, dir: Id) -> Int { depth(@layout(), @nearest(dir)) + 1 }
