@@ -167,3 +167,15 @@ pub spec fn Tree.is_all_in_root(self) -> Bool { @totals().direct(whole) == Amoun
 
 // How many budgets enclose a directory, counting its own and the volume.
 pub spec fn Tree.budgets_around(self, dir: Id) -> Int { depth(@layout(), @nearest(dir)) + 1 }
+
+// What the nearest budget was guaranteed, less what has been written there or promised to the
+// budgets inside it.
+pub spec fn Tree.spare_guarantee(self, dir: Id) -> Int {
+  head = @heads.get(dir) else return 0
+  @spare_in(head.ledger)
+}
+
+spec fn Tree.spare_in(self, ledger: LedgerId) -> Int {
+  nearest = @ledgers.get(Int(ledger)) else return 0
+  max(nearest.account.guarantee - nearest.account.committed, 0)
+}

@@ -1,0 +1,116 @@
+part of tree
+
+// Setting a directory's own budget, and taking it away.
+
+// Sets a budget that has passed `check_budget`.
+pub fn Tree.set_budget(edit self, dir: Id, budget: Budget) {
+  require @is_live(dir)
+  claim if (old self).own_budget(dir) is not none { @layout() == (old self).layout() }
+  claim @is_live(dir) and @budget(dir) == budget
+  claim @totals().is_like((old self).totals())
+  claim @keeps_guarantees(old self, Int(dir))
+
+  ledger = @own_budget(dir) else @open_ledger(dir)
+  spec layout = @layout()
+  spec totals = @totals()
+  proof {
+    same_parents((old self).layout(), layout, Int(dir))
+    outer_is_open(layout, Int(ledger))
+    above_outer(layout, Int(ledger))
+  }
+
+  change = ledger.account.set_budget(budget)
+  prove @layout() == layout
+  proof one_changed(totals, @totals(), Int(dir))
+  spec own = @loads().of(Int(ledger))
+  @charge_between(ledger, change)
+  @charge_budgets(ledger.enclosing, change)
+  prove @loads().of(Int(ledger)) == own
+}
+
+// Gives a plain directory a budget with no ceiling and no guarantee.
+fn Tree.open_ledger(edit self, dir: Id) -> LedgerId {
+  proved require @is_live(dir) and @own_budget(dir) is none
+  claim @is_live(dir) and @own_budget(dir) == result
+  claim @totals() == (old self).totals()
+  claim @nodes == old @nodes and @ranks == old @ranks
+
+  prove every other in 0..@nodes.size {
+    not @place(other).is_live or @layout().is_open(@place(other).budget)
+  } by {
+    nearest_is_above(@layout(), other)
+  }
+
+  account = Account.new(@footprint(dir))
+  opened = Ledger { account, enclosing: @budget_of(dir), top: dir, parent: dir.parent }
+  ledger = @vacant_ledgers.pop() else LedgerId(@ledgers.size)
+  if Int(ledger) == @ledgers.size { @ledgers.push(opened) } else { @ledgers[ledger] = opened }
+  @heads[dir].ledger = ledger
+  repoint(edit @heads, edit @ledgers, @children, dir)
+
+  // These steps keep the proof quick and steady.
+  spec (before, after) = ((old self).layout(), @layout())
+  prove every other in 0..@nodes.size {
+    if before.place(other).is_live { after.is_in_place(other) }
+  } by {
+    prove before.is_in_place(other)
+    prove before.place(other).budget != Int(ledger)
+    prove Pointers { heads: @heads.items, ledgers: @ledgers }.follows(@children, other)
+  }
+
+  prove every other in 0..@nodes.size { @holding(other) == (old self).holding(other) }
+  ledger
+}
+
+// Takes away a directory's own budget, if it has one, which always fits.
+pub fn Tree.clear_budget(edit self, dir: Id) {
+  require @is_live(dir)
+  claim @is_live(dir) and @own_budget(dir) is none
+  claim if dir != root or (old self).is_all_in_root() { @totals().is_like((old self).totals()) }
+  claim @keeps_guarantees(old self, Int(dir))
+
+  if @own_budget(dir) is none { return }
+  @set_budget(dir, Budget {})
+  @close_ledger(dir)
+}
+
+// Makes a directory plain again, once its budget has no ceiling and no guarantee.
+fn Tree.close_ledger(edit self, dir: Id) {
+  proved require @is_live(dir)
+    and @own_budget(dir) is not none
+    and @holding(Int(dir)).guarantee == 0
+  claim @is_live(dir) and @own_budget(dir) is none
+  claim every other in 0..@nodes.size {
+    other == Int(dir) or @holding(other) == (old self).holding(other)
+  }
+
+  claim if dir != root or (old self).is_all_in_root() { @totals() == (old self).totals() }
+
+  spec before = @layout()
+  proof {
+    nearest_is_above(before, Int(dir))
+    nearest_is_above(before, before.place(Int(dir)).parent)
+    only_root_is_in_whole(@totals())
+  }
+
+  ledger = @budget_of(dir)
+  dir.used = ledger.account.used
+  @reserved[dir] = ledger.account.committed - ledger.account.used
+  @heads[dir].ledger = ledger.enclosing
+  repoint(edit @heads, edit @ledgers, @children, dir)
+  @vacant_ledgers.push(ledger)
+
+  spec after = @layout()
+  prove after.post(0).top == 0
+  prove not after.is_open(Int(ledger))
+  prove every budget in 0..@ledgers.size {
+    if after.is_open(budget) { before.is_open(budget) }
+  }
+
+  prove every other in 0..@nodes.size {
+    if before.place(other).is_live { after.is_in_place(other) }
+  } by {
+    prove before.is_in_place(other)
+    prove Pointers { heads: @heads.items, ledgers: @ledgers }.follows(@children, other)
+  }
+}
