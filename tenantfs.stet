@@ -67,6 +67,10 @@ pub type Volume {
   claim every pub method except [resize, write, append, move, set_budget, clear_budget, remove] {
     @keeps_guarantees(old self, outside)
   }
+  // A ceiling or a guarantee stays as it was set. These change just one directory's.
+  claim every pub method except [set_budget, clear_budget, remove] {
+    @tree.keeps_budgets(old @tree, outside)
+  }
 
 // Makes an empty volume of `capacity` blocks, with a random stamp.
 pub fn Volume.new(capacity: Size, block_size: BlockSize = 4096) -> Volume uses Random {
@@ -105,9 +109,9 @@ pub fn Volume.make_dir(edit self, parent: Dir, name: Str) -> Dir fails Refusal {
 // Removes a file's name, and the file along with its last one. Or removes an empty directory, along
 // with its budget.
 pub fn Volume.remove(edit self, parent: Dir, name: Str) fails Refusal {
-  // The only guarantee that's lost is that of a directory that's removed.
+  // The only budget that's lost is that of a directory that's removed.
   claim if (old self).target(key_for(parent, name)) returns found {
-    @keeps_guarantees(old self, if found is :dir(id) { Int(id) } else { outside })
+    @keeps_guarantees(old self, found.as_dir()) and @tree.keeps_budgets(old @tree, found.as_dir())
   }
 
   key = key_for(parent, name)

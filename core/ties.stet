@@ -2,6 +2,7 @@
 //
 // A tie joins two directories of one budget that name the same file. Each directory counts the ties
 // that have exactly one end in its subtree. While it has any, it can't be cut off from its budget.
+import ./totals { outside }
 import ./tree { Id, Tree }
 
 pub data Tie { one: Id, other: Id, count: Int }
@@ -28,6 +29,7 @@ pub fn Ties.move(edit self, edit tree: Tree, dir: Id, parent: Id) {
   claim tree.layout().place(Int(dir)).parent == Int(parent)
   claim tree.totals().is_like((old tree).totals())
   claim tree.keeps_guarantees(old tree, Int(parent))
+  claim tree.keeps_budgets(old tree, outside)
 
   leaving = @leaving(tree, dir)
   for tie in leaving { @count_crossings(tree, tie.one, tie.other, -tie.count) }

@@ -156,6 +156,7 @@ pub fn Tree.add(edit self, parent: Id) -> Id {
   require @is_live(parent)
   claim @totals().is_like((old self).totals())
   claim @keeps_guarantees(old self, outside)
+  claim @keeps_budgets(old self, outside)
 
   ledger = @budget_of(parent)
   dir = @vacant.pop() else @new_id()
@@ -194,6 +195,7 @@ pub fn Tree.remove(edit self, dir: Id) {
   require @is_live(dir), dir != root, not @has_children(dir)
   claim @totals().is_like((old self).totals())
   claim @keeps_guarantees(old self, Int(dir))
+  claim @keeps_budgets(old self, Int(dir))
 
   @clear_budget(dir)
   if dir.used != 0 or @reserved[dir] != 0 { panic("an empty directory holds no blocks") }

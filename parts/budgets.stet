@@ -11,6 +11,7 @@ pub fn Volume.set_budget(edit self, dir: Dir, budget: Budget) fails Refusal {
   claim if succeeds { @tree.budget(dir.id) == budget }
   claim if fails { cost.steps() <= (old self).tree.budgets_around(dir.id) }
   claim @keeps_guarantees(old self, Int(dir.id))
+  claim @tree.keeps_budgets(old @tree, Int(dir.id))
 
   id = @id_of(dir)
   if budget.ceiling is some(ceiling) and budget.guarantee > ceiling {
@@ -26,6 +27,7 @@ pub fn Volume.set_budget(edit self, dir: Dir, budget: Budget) fails Refusal {
 pub fn Volume.clear_budget(edit self, dir: Dir) fails Refusal {
   claim if (old self).has_dir(dir) { succeeds and @tree.budget(dir.id) is none } else { fails }
   claim @keeps_guarantees(old self, Int(dir.id))
+  claim @tree.keeps_budgets(old @tree, Int(dir.id))
 
   @tree.clear_budget(@id_of(dir))
 }

@@ -6,6 +6,10 @@ part of tenantfs
 // A file's name has the file's own id, or an alias if it was added as a hard link.
 type Target = dir(Id) | file(FileId)
 
+spec fn Target.as_dir(self) -> Int {
+  if self is :dir(id) { Int(id) } else { outside }
+}
+
 data FileSlot { entry: FileId }
 data DirSlot { dir: Id, seed: Seed }
 

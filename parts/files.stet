@@ -119,6 +119,7 @@ fn Volume.drop_name(edit self, entry: FileId, dir: Id, key: Key) {
   claim @tree.layout() == (old self).tree.layout()
   claim @files.has_only_lost_names(old @files)
   claim @keeps_guarantees(old self, outside)
+  claim @tree.keeps_budgets(old @tree, outside)
 
   id = @files.named_by(entry)
   @remove_file_name(entry, dir, key)

@@ -43,6 +43,7 @@ pub fn Volume.move(
 inline fn Volume.carry_out(edit self, plan: Plan, from: Id, old_key: Key, to: Id, new_key: Key) {
   claim @keeps_guarantees(old self, Int(to))
   claim @has_arrived(old self, plan.moved, to)
+  claim @tree.keeps_budgets(old @tree, outside)
 
   // What's replaced goes first, since the move may need its room.
   if plan.replaced is some(entry) { @drop_name(entry, to, new_key) }
@@ -66,6 +67,7 @@ fn Volume.move_file(edit self, id: FileId, from: Id, to: Id) {
   claim @keeps_guarantees(old self, Int(to))
   claim (old @files).is_live(id)
     and ((old @files).has_several_names(id) or @files.extent(Int(id)).home == Int(to))
+  claim @tree.keeps_budgets(old @tree, outside)
 
   (old_home, blocks, is_linked) = (@files.home(id), @blocks_of(id), @files.has_several_names(id))
   @files.move_name(id, from, to, edit @ties, @tree)

@@ -9,6 +9,7 @@ pub fn Tree.set_budget(edit self, dir: Id, budget: Budget) {
   claim @is_live(dir) and @budget(dir) == budget
   claim @totals().is_like((old self).totals())
   claim @keeps_guarantees(old self, Int(dir))
+  claim @keeps_budgets(old self, Int(dir))
 
   ledger = @own_budget(dir) else @open_ledger(dir)
   spec layout = @layout()
@@ -34,6 +35,7 @@ fn Tree.open_ledger(edit self, dir: Id) -> LedgerId {
   claim @is_live(dir) and @own_budget(dir) == result
   claim @totals() == (old self).totals()
   claim @nodes == old @nodes and @ranks == old @ranks
+  claim @keeps_budgets(old self, Int(dir))
 
   prove every other in 0..@nodes.size {
     not @place(other).is_live or @layout().is_open(@place(other).budget)
@@ -68,6 +70,7 @@ pub fn Tree.clear_budget(edit self, dir: Id) {
   claim @is_live(dir) and @own_budget(dir) is none
   claim if dir != root or (old self).is_all_in_root() { @totals().is_like((old self).totals()) }
   claim @keeps_guarantees(old self, Int(dir))
+  claim @keeps_budgets(old self, Int(dir))
 
   if @own_budget(dir) is none { return }
   @set_budget(dir, Budget {})
@@ -85,6 +88,7 @@ fn Tree.close_ledger(edit self, dir: Id) {
   }
 
   claim if dir != root or (old self).is_all_in_root() { @totals() == (old self).totals() }
+  claim @keeps_budgets(old self, Int(dir))
 
   spec before = @layout()
   proof {

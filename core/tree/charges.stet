@@ -6,6 +6,7 @@ part of tree
 pub inline fn Tree.charge(edit self, dir: Id, blocks: Delta) {
   require @is_live(dir)
   claim @has_added(old self, dir, blocks)
+  claim @keeps_budgets(old self, outside)
 
   proof {
     nearest_is_above(@layout(), Int(dir))
@@ -27,6 +28,7 @@ pub inline fn Tree.charge_if_room(edit self, dir: Id, blocks: Delta) -> Blocked?
   claim (result is none) == (old self).has_room(dir, blocks)
   claim if result is none { @has_added(old self, dir, blocks) }
   claim if result is not none { cost.steps() <= (old self).budgets_around(dir) }
+  claim @keeps_budgets(old self, outside)
 
   if blocks == 0 {
     proof no_blocks(@loads(), @nearest(dir))
@@ -296,6 +298,7 @@ pub fn Tree.transfer(edit self, from: Id, to: Id, change: Change) {
   }
 
   claim @keeps_guarantees(old self, if out_of == into { outside } else { Int(to) })
+  claim @keeps_budgets(old self, outside)
 
   if from == to { return }
   proof {
@@ -321,6 +324,7 @@ pub fn Tree.rehome(edit self, from: Id, to: Id, blocks: Size) {
   claim @totals().has_shifted((old self).totals(), Int(from), Int(to), Amount.of_files(blocks))
   claim @loads() == (old self).loads()
   claim @keeps_guarantees(old self, outside)
+  claim @keeps_budgets(old self, outside)
 
   if @budget_of(from) != @budget_of(to) { panic("a file's names are all in one budget") }
   @transfer(from, to, Change.of_files(blocks))

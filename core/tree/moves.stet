@@ -51,6 +51,7 @@ pub fn Tree.move(edit self, dir: Id, parent: Id) {
   claim @place(Int(dir)).parent == Int(parent)
   claim @totals().is_like((old self).totals())
   claim @keeps_guarantees(old self, Int(parent))
+  claim @keeps_budgets(old self, outside)
 
   if @is_inside(parent, dir) { panic("a directory can't be moved inside itself") }
   proof {
@@ -77,6 +78,7 @@ fn Tree.attach(edit self, dir: Id, parent: Id) {
     before.place(Int(dir)).parent,
     (old self).totals().of(Int(dir)).footprint(),
   )
+  claim @keeps_budgets(old self, outside)
 
   proof {
     root_has_all(before, Int(parent))

@@ -162,6 +162,17 @@ pub spec fn Tree.keeps_guarantees(self, before: Tree, actor: Int) -> Bool {
   }
 }
 
+// The ceiling and the guarantee of a directory's own budget.
+spec fn Tree.terms(self, dir: Int) -> (Int, Int)? {
+  load = @own_load(dir) else return none
+  (load.limit, load.guarantee)
+}
+
+// Whether every directory but this one has the budget that it had, or still has none.
+pub spec fn Tree.keeps_budgets(self, before: Tree, changed: Int) -> Bool {
+  every dir: Int { dir == changed or @terms(dir) == before.terms(dir) }
+}
+
 // Whether the volume's totals are just the root's.
 pub spec fn Tree.is_all_in_root(self) -> Bool { @totals().direct(whole) == Amount {} }
 
