@@ -55,7 +55,7 @@ fn repoint(
         ledgers[its].enclosing = ledger
       } else {
         heads[Id(child)].ledger = ledger
-        waiting.push(Id(child))
+        if children.first(child) is not none { waiting.push(Id(child)) }
       }
 
       next = children.next(child)
