@@ -39,8 +39,5 @@ pub proof fn one_file_changed(before: Extents, after: Extents, file: Int, block_
   claim every dir: Int {
     after.blocks_at(dir, block_size) - after.of(file).blocks_at(dir, block_size)
       == before.blocks_at(dir, block_size) - before.of(file).blocks_at(dir, block_size)
-  } by {
-    unfold after.blocks_at(dir, block_size)
-    unfold before.blocks_at(dir, block_size)
   }
 }

@@ -82,7 +82,6 @@ pub proof fn nearest_is_above(layout: Layout, dir: Int) {
   claim layout.place(top).is_live and layout.place(top).budget == budget
   claim layout.is_in_place(dir) and layout.is_inside(dir, top)
 
-  prove layout.is_in_place(dir)
   if top != dir { nearest_is_above(layout, layout.place(dir).parent) }
 }
 
@@ -96,7 +95,6 @@ pub proof fn above_nearest(layout: Layout, dir: Int) {
     if layout.is_inside(top, other) { layout.is_inside(dir, other) }
   }
 
-  prove layout.is_in_place(dir)
   if top != dir { above_nearest(layout, layout.place(dir).parent) }
 }
 
@@ -112,8 +110,6 @@ pub proof fn above_outer(layout: Layout, budget: Int) {
     }
   }
 
-  nearest_is_above(layout, 0)
-  nearest_is_above(layout, post.top)
   above_nearest(layout, post.parent)
 }
 
@@ -124,11 +120,7 @@ pub proof fn outer_is_open(layout: Layout, budget: Int) {
   claim layout.has_outer(budget) == (budget != 0)
   claim if budget != 0 { layout.is_open(layout.outer(budget)) }
 
-  nearest_is_above(layout, 0)
-  if budget != 0 {
-    nearest_is_above(layout, layout.post(budget).top)
-    nearest_is_above(layout, layout.post(budget).parent)
-  }
+  if budget != 0 { nearest_is_above(layout, layout.post(budget).parent) }
 }
 
 // Being inside a directory of another budget is settled by where one's own budget is.
@@ -140,7 +132,6 @@ pub proof fn skip_to_budget(layout: Layout, dir: Int, top: Int) {
   spec post = layout.post(layout.place(dir).budget)
   claim layout.is_inside(dir, top) == (post.top != 0 and layout.is_inside(post.parent, top))
 
-  prove layout.is_in_place(dir)
   if post.top != dir { skip_to_budget(layout, layout.place(dir).parent, top) }
 }
 
@@ -148,8 +139,6 @@ pub proof fn root_has_all(layout: Layout, dir: Int) {
   require layout.is_valid(), layout.place(dir).is_live
   decreases max(layout.place(dir).rank, 0)
   claim layout.is_inside(dir, 0)
-
-  prove layout.is_in_place(dir)
 
   if dir != 0 { root_has_all(layout, layout.place(dir).parent) }
 }
@@ -181,8 +170,6 @@ pub proof fn same_parents(before: Layout, after: Layout, dir: Int) {
     after.is_inside(dir, top) == before.is_inside(dir, top)
   }
 
-  prove before.is_in_place(dir)
-
   if dir != 0 { same_parents(before, after, before.place(dir).parent) }
 }
 
@@ -198,11 +185,6 @@ pub proof fn leaf_added(before: Layout, after: Layout, dir: Int) {
   claim every budget in 0..after.posts.size { after.is_open(budget) == before.is_open(budget) }
 
   nearest_is_above(before, place.parent)
-  prove every other in 0..after.places.size {
-    if other != dir and after.place(other).is_live { after.is_in_place(other) }
-  } by {
-    prove before.is_in_place(other)
-  }
 }
 
 pub proof fn leaf_removed(before: Layout, after: Layout, dir: Int) {
@@ -214,12 +196,6 @@ pub proof fn leaf_removed(before: Layout, after: Layout, dir: Int) {
   }
 
   claim after.is_valid()
-
-  prove every other in 0..after.places.size {
-    if after.place(other).is_live { after.is_in_place(other) }
-  } by {
-    prove before.is_in_place(other)
-  }
 }
 
 pub proof fn nearest_is_no_deeper(layout: Layout, dir: Int) {
@@ -229,6 +205,5 @@ pub proof fn nearest_is_no_deeper(layout: Layout, dir: Int) {
   spec top = layout.post(layout.place(dir).budget).top
   claim layout.dirs_above(top) <= layout.dirs_above(dir)
 
-  prove layout.is_in_place(dir)
   if top != dir { nearest_is_no_deeper(layout, layout.place(dir).parent) }
 }

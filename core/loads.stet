@@ -78,20 +78,6 @@ pub proof fn fits_by_steps(loads: Loads, first: Int, blocks: Int) {
   claim if blocks <= 0 { loads.fits(first, blocks) }
 
   outer_is_open(loads.layout, first)
-  prove loads.load_after(first, blocks, first).committed == load.committed + blocks
-  prove every budget in 0..loads.all.size {
-    if budget != first {
-      loads.load_after(first, blocks, budget)
-        == if first == 0 {
-          loads.of(budget)
-        } else {
-          loads.load_after(outer, load.passes_on(blocks), budget)
-        }
-    }
-  }
-
-  unfold loads.fits(first, blocks)
-  unfold loads.fits(outer, load.passes_on(blocks))
 }
 
 // A charge can be made from the outside in.
@@ -112,22 +98,11 @@ pub proof fn after_by_steps(loads: Loads, first: Int, blocks: Int) {
   outer_is_open(loads.layout, first)
 }
 
-pub proof fn no_blocks(loads: Loads, first: Int) {
-  require loads.is_valid()
-  claim loads.fits(first, 0) and loads.after(first, 0) == loads
-}
-
 // Nothing stands in the way of a budget's spare guarantee.
 pub proof fn spare_fits(loads: Loads, first: Int, blocks: Int) {
   require loads.is_valid(), loads.layout.is_open(first)
   claim if blocks <= max(loads.of(first).guarantee - loads.of(first).committed, 0) {
     loads.fits(first, blocks)
-  }
-
-  outer_is_open(loads.layout, first)
-  fits_by_steps(loads, first, blocks)
-  if first != 0 {
-    fits_by_steps(loads, loads.layout.outer(first), loads.of(first).passes_on(blocks))
   }
 }
 
@@ -161,9 +136,7 @@ pub proof fn fits_as_one(loads: Loads, lighter: Loads, first: Int, loss: Int, ga
   outer_is_open(layout, first)
   fits_by_steps(loads, first, loss + gain)
   fits_by_steps(lighter, first, gain)
-  prove lighter.of(first) == loads.load_after(first, loss, first)
   if first != 0 {
-    prove depth(layout, first) == depth(layout, layout.outer(first)) + 1
     fits_as_one(
       loads,
       lighter,

@@ -104,33 +104,16 @@ pub proof fn one_changed(before: Totals, after: Totals, changed: Int) {
     after.below(dir) == before.below(dir)
       .minus(was.footprint().only_if(was.parent == dir))
       .plus(now.footprint().only_if(now.parent == dir))
-  } by {
-    unfold after.below(dir)
-    unfold before.below(dir)
   }
 }
 
 pub proof fn none_changed(before: Totals, after: Totals) {
   require after.dirs == before.dirs or after.dirs == before.dirs + [Holding {}]
-  claim every dir: Int { after.below(dir) == before.below(dir) } by {
-    unfold after.below(dir)
-    unfold before.below(dir)
-  }
-}
-
-pub proof fn childless(totals: Totals, dir: Int) {
-  require every child in totals.dirs { child.parent != dir }
-  claim totals.below(dir) == Amount {}
-
-  unfold totals.below(dir)
+  claim every dir: Int { after.below(dir) == before.below(dir) }
 }
 
 pub proof fn only_root_is_in_whole(totals: Totals) {
   require totals.dirs.size >= 1,
     every dir, holding in totals.dirs { (holding.parent == whole) == (dir == 0) }
   claim totals.below(whole) == totals.of(0).footprint()
-
-  rootless = Totals { ..totals, dirs: totals.dirs.with_item_at(0, Holding {}) }
-  childless(rootless, whole)
-  one_changed(totals, rootless, 0)
 }

@@ -13,13 +13,11 @@ import ./layout {
   nearest_is_no_deeper, outer_is_open, root_has_all, same_parents, skip_to_budget,
 }
 import ./loads {
-  Load, Loads, after_by_steps, depth, fits_as_one, fits_by_steps, no_blocks, spare_fits,
-  stays_out_of_deeper,
+  Load, Loads, after_by_steps, depth, fits_as_one, fits_by_steps, spare_fits, stays_out_of_deeper,
 }
 import ./siblings { Siblings, no_parent }
 import ./totals {
-  Amount, Holding, Totals, childless, none_changed, one_changed, only_root_is_in_whole, outside,
-  whole,
+  Amount, Holding, Totals, none_changed, one_changed, only_root_is_in_whole, outside, whole,
 }
 
 pub type Id = index of Tree.nodes
@@ -201,13 +199,10 @@ pub fn Tree.remove(edit self, dir: Id) {
   if dir.used != 0 or @reserved[dir] != 0 { panic("an empty directory holds no blocks") }
   spec totals = @totals()
   spec before = @layout()
-  prove every other in 1..@nodes.size { @children.parent_of(other) != Int(dir) }
   @children.leave(u32(dir.parent), u32(dir))
   if @heads[dir].generation.end() { @vacant.push(dir) }
 
   spec after = @layout()
-  prove after.posts == before.posts
-  prove after.places == before.places.with_item_at(Int(dir), after.place(Int(dir)))
   proof leaf_removed(before, after, Int(dir))
   proof one_changed(totals, @totals(), Int(dir))
 }

@@ -30,10 +30,7 @@ pub inline fn Tree.charge_if_room(edit self, dir: Id, blocks: Delta) -> Blocked?
   claim if result is not none { cost.steps() <= (old self).budgets_around(dir) }
   claim @keeps_budgets(old self, outside)
 
-  if blocks == 0 {
-    proof no_blocks(@loads(), @nearest(dir))
-    return none
-  }
+  if blocks == 0 { return none }
 
   proof {
     nearest_is_above(@layout(), Int(dir))
@@ -117,10 +114,7 @@ inline fn Tree.excess_at(self, at: LedgerId, change: Change) -> Excess? {
     == (result is none
       and (at == volume or loads.fits(outer, loads.of(Int(at)).passes_on(change.committed))))
 
-  proof {
-    outer_is_open(@layout(), Int(at))
-    fits_by_steps(loads, Int(at), change.committed)
-  }
+  proof { outer_is_open(@layout(), Int(at)) }
 
   at.account.excess(change)
 }
@@ -253,7 +247,6 @@ fn Tree.charge_plain(edit self, dir: Id, top: Id, change: Change) {
     }
 
     invariant @totals().has_shifted(totals, Int(at), Int(dir), amount_of(change))
-    invariant @totals().has_only_changed_above(totals, layout, Int(dir), change.committed)
 
     proof nearest_is_above(layout, Int(at))
     @add_to_plain(at, change)

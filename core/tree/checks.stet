@@ -19,15 +19,12 @@ pub fn Tree.available(self, dir: Id) -> Int {
   proof nearest_is_above(@layout(), Int(dir))
   prove every blocks: Int {
     if blocks <= 0 { @has_room(dir, blocks) }
-  } by {
-    fits_by_steps(loads, Int(at), blocks)
   }
 
   loop {
     decreases depth(@layout(), Int(at))
     invariant cost.steps() + depth(@layout(), Int(at)) <= depth(@layout(), Int(first))
     invariant most >= spare and absorbed >= 0 and (absorbed >= spare or at == first)
-    invariant @layout().is_open(Int(at))
     invariant every blocks: Int {
       blocks < 0
         or @has_room(dir, blocks)
@@ -69,8 +66,6 @@ fn Tree.check_from(self, first: LedgerId, change: Change) -> Blocked? {
   while rest.committed > 0 {
     decreases depth(@layout(), Int(at))
     invariant cost.steps() + depth(@layout(), Int(at)) <= depth(@layout(), Int(first))
-    invariant if is_guaranteed { rest.committed <= 0 or (at == first and rest == change) }
-    invariant @layout().is_open(Int(at))
     invariant @loads().fits(Int(at), rest.committed) == @loads().fits(Int(first), change.committed)
 
     proof {
@@ -84,7 +79,6 @@ fn Tree.check_from(self, first: LedgerId, change: Change) -> Blocked? {
     at = at.enclosing
   }
 
-  proof fits_by_steps(@loads(), Int(at), rest.committed)
   none
 }
 
@@ -103,7 +97,6 @@ pub fn Tree.check_transfer(self, from: Id, leaving: Change, to: Id, arriving: Ch
   spec loads = @loads()
   spec layout = @layout()
   spec lighter = loads.after(@nearest(from), -leaving.committed)
-  prove lighter.is_valid()
   proof {
     nearest_is_above(layout, Int(from))
     nearest_is_above(layout, Int(to))
@@ -113,6 +106,8 @@ pub fn Tree.check_transfer(self, from: Id, leaving: Change, to: Id, arriving: Ch
   var target = @budget_of(to), target_depth = @budget_depth(target), gain = arriving
   while source != target {
     decreases source_depth + target_depth
+
+    // Each chain is walked twice: once for its depth, and once here.
     invariant cost.steps() + source_depth + target_depth + 4
       <= 2 * (@budgets_around(from) + @budgets_around(to))
     invariant layout.is_open(Int(source)) and source_depth == depth(layout, Int(source))
@@ -161,8 +156,6 @@ fn Tree.budget_depth(self, ledger: LedgerId) -> Int {
   var at = ledger, steps = 0
   while at != volume {
     decreases depth(@layout(), Int(at))
-    invariant cost.steps() <= steps
-    invariant @layout().is_open(Int(at))
     invariant steps + depth(@layout(), Int(at)) == depth(@layout(), Int(ledger))
 
     proof outer_is_open(@layout(), Int(at))

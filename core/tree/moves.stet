@@ -99,6 +99,13 @@ fn Tree.attach(edit self, dir: Id, parent: Id) {
   }
 
   spec after = @layout()
+
+  // A move opens no budget, so the vacant ones stay vacant.
+  prove every budget in 0..@ledgers.size {
+    if after.is_open(budget) { before.is_open(budget) }
+  }
+
+  // Only the moved directory's rank could have been out of order with its parent's.
   prove every other in 0..@nodes.size {
     if before.place(other).is_live { after.is_in_place(other) }
   } by {
