@@ -7,7 +7,6 @@ pub module
 
 part parts/refusal, parts/entries, parts/paths, parts/budgets, parts/files, parts/moves
 
-import cost
 import ./core/account { Change, Delta }
 import ./core/extents { Extent, blocks_in, one_file_changed }
 import ./core/generation { Generation }

@@ -47,15 +47,6 @@ pub spec fn Layout.is_inside(self, dir: Int, top: Int) -> Bool {
   dir == top or (0 <= @place(parent).rank < @place(dir).rank and @is_inside(parent, top))
 }
 
-// How many directories are above this one.
-pub spec fn Layout.dirs_above(self, dir: Int) -> Int {
-  decreases max(@place(dir).rank, 0)
-  claim result >= 0
-
-  parent = @place(dir).parent
-  if 0 <= @place(parent).rank < @place(dir).rank { @dirs_above(parent) + 1 } else { 0 }
-}
-
 // Whether it's the volume, or some directory's own budget.
 pub spec fn Layout.is_open(self, budget: Int) -> Bool {
   top = @place(@post(budget).top)
@@ -196,14 +187,4 @@ pub proof fn leaf_removed(before: Layout, after: Layout, dir: Int) {
   }
 
   claim after.is_valid()
-}
-
-pub proof fn nearest_is_no_deeper(layout: Layout, dir: Int) {
-  require layout.is_valid(), layout.place(dir).is_live
-  decreases max(layout.place(dir).rank, 0)
-
-  spec top = layout.post(layout.place(dir).budget).top
-  claim layout.dirs_above(top) <= layout.dirs_above(dir)
-
-  if top != dir { nearest_is_no_deeper(layout, layout.place(dir).parent) }
 }

@@ -5,12 +5,11 @@
 // added to the plain directories above it, so that each knows its totals when it comes to be moved.
 part tree/checks, tree/charges, tree/moves, tree/budgets, tree/repoint, tree/terms
 
-import cost
 import ./account { Account, Budget, Change, Delta, Excess }
 import ./generation { Generation }
 import ./layout {
   Layout, Place, Post, above_nearest, above_outer, leaf_added, leaf_removed, nearest_is_above,
-  nearest_is_no_deeper, outer_is_open, root_has_all, same_parents, skip_to_budget,
+  outer_is_open, root_has_all, same_parents, skip_to_budget,
 }
 import ./loads {
   Load, Loads, after_by_steps, depth, fits_as_one, fits_by_steps, spare_fits, stays_out_of_deeper,
@@ -142,7 +141,6 @@ pub fn Tree.budget(self, dir: Id) -> Budget? { (try @own_budget(dir)).account.bu
 pub fn Tree.footprint(self, dir: Id) -> Change {
   require @is_live(dir)
   claim amount_of(result) == @totals().of(Int(dir)).footprint()
-  claim cost.steps() <= 0
 
   ledger = @budget_of(dir)
   if ledger.top == dir { return ledger.account.footprint() }

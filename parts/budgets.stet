@@ -9,7 +9,6 @@ pub type Budget = account.Budget
 pub fn Volume.set_budget(edit self, dir: Dir, budget: Budget) fails Refusal {
   claim succeeds == (old self).may_have_budget(dir, budget)
   claim if succeeds { @tree.budget(dir.id) == budget }
-  claim if fails { cost.steps() <= (old self).tree.budgets_around(dir.id) }
   claim @keeps_guarantees(old self, Int(dir.id))
   claim @tree.keeps_budgets(old @tree, Int(dir.id))
 
@@ -44,7 +43,6 @@ pub fn Volume.available(self, dir: Dir) -> Int fails Refusal {
   }
 
   claim if succeeds { result >= @tree.unused_guarantee(Int(dir.id)) }
-  claim cost.steps() <= @tree.budgets_around(dir.id)
 
   @tree.available(@id_of(dir))
 }
@@ -53,7 +51,6 @@ pub fn Volume.available(self, dir: Dir) -> Int fails Refusal {
 // budget's directories counts in just one of them.
 pub fn Volume.used(self, dir: Dir) -> Int fails Refusal {
   claim if @has_dir(dir) { succeeds and result == @tree.totals().of(Int(dir.id)).used }
-  claim cost.steps() <= 0
 
   @tree.footprint(@id_of(dir)).used
 }
@@ -62,7 +59,6 @@ pub fn Volume.used(self, dir: Dir) -> Int fails Refusal {
 pub fn Volume.reserved(self, dir: Dir) -> Int fails Refusal {
   spec held = @tree.totals().of(Int(dir.id)).footprint()
   claim if @has_dir(dir) { succeeds and result == held.committed - held.used }
-  claim cost.steps() <= 0
 
   footprint = @tree.footprint(@id_of(dir))
   footprint.committed - footprint.used

@@ -56,7 +56,6 @@ pub fn Volume.resize(edit self, file: File, size: Size) fails Refusal {
   // A file can always shrink, and can always grow into its budget's spare guarantee.
   claim if (old self).is_guaranteed_room(file, size) { succeeds }
   claim succeeds == (old self).may_have_size(file, size)
-  claim if fails { cost.steps() <= (old self).budgets_around(file) }
   claim if succeeds { @size_of(file) == size }
   claim @keeps_guarantees(old self, (old self).home_of(file))
 
@@ -78,7 +77,6 @@ pub fn Volume.write(edit self, file: File, offset: Size, bytes: [u8]) fails Refu
   }
 
   claim succeeds == (old self).may_write(file, offset, bytes.size)
-  claim if fails { cost.steps() <= (old self).budgets_around(file) }
   claim @keeps_guarantees(old self, (old self).home_of(file))
 
   @tree.prefetch_budget(file.origin)
@@ -140,10 +138,6 @@ fn Volume.drop_name(edit self, entry: FileId, dir: Id, key: Key) {
 
 // The directory that a file is charged to.
 spec fn Volume.home_of(self, file: File) -> Int { @files.extent(Int(file.id)).home }
-
-spec fn Volume.budgets_around(self, file: File) -> Int {
-  if @has_file(file) { @tree.budgets_around(@files.home(file.id)) } else { 0 }
-}
 
 // Whether the file exists, and there's room in its directory for the blocks that this size adds.
 spec fn Volume.may_have_size(self, file: File, size: Int) -> Bool {

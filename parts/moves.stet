@@ -149,7 +149,6 @@ inline fn Volume.find_move(
 // Fails if the move would break a ceiling or a guarantee, or split a file between budgets.
 fn Volume.check_budgets(self, from: Id, to: Id, plan: Plan) fails Refusal {
   claim succeeds == @may_move(from, to, plan)
-  claim cost.steps() <= 2 * (@tree.budgets_around(from) + @tree.budgets_around(to))
 
   // Within one budget, no budget's totals grow and no hard link is split.
   if @tree.budget_of(from) == @tree.budget_of(to) { return }

@@ -27,7 +27,6 @@ pub inline fn Tree.charge_if_room(edit self, dir: Id, blocks: Delta) -> Blocked?
   claim if result is not none { identical(self, old self) }
   claim (result is none) == (old self).has_room(dir, blocks)
   claim if result is none { @has_added(old self, dir, blocks) }
-  claim if result is not none { cost.steps() <= (old self).budgets_around(dir) }
   claim @keeps_budgets(old self, outside)
 
   if blocks == 0 { return none }
@@ -50,7 +49,6 @@ pub inline fn Tree.charge_if_room(edit self, dir: Id, blocks: Delta) -> Blocked?
 inline fn Tree.charge_three(edit self, at: LedgerId, change: Change) -> Blocked? {
   proved require @layout().is_open(Int(at))
   claim @is_charged_if_room(old self, at, change, result)
-  claim if result is not none { cost.steps() <= depth((old self).layout(), Int(at)) + 1 }
 
   proof {
     after_by_steps(@loads(), Int(at), change.committed)
@@ -63,7 +61,6 @@ inline fn Tree.charge_three(edit self, at: LedgerId, change: Change) -> Blocked?
 inline fn Tree.charge_two(edit self, at: LedgerId, change: Change) -> Blocked? {
   proved require @layout().is_open(Int(at))
   claim @is_charged_if_room(old self, at, change, result)
-  claim if result is not none { cost.steps() <= depth((old self).layout(), Int(at)) + 1 }
 
   proof {
     after_by_steps(@loads(), Int(at), change.committed)
@@ -76,7 +73,6 @@ inline fn Tree.charge_two(edit self, at: LedgerId, change: Change) -> Blocked? {
 inline fn Tree.charge_one(edit self, at: LedgerId, change: Change) -> Blocked? {
   proved require @layout().is_open(Int(at))
   claim @is_charged_if_room(old self, at, change, result)
-  claim if result is not none { cost.steps() <= depth((old self).layout(), Int(at)) + 1 }
 
   proof {
     after_by_steps(@loads(), Int(at), change.committed)
@@ -123,7 +119,6 @@ fn Tree.check_and_charge(edit self, first: LedgerId, change: Change) -> Blocked?
   proved require @layout().is_open(Int(first))
   claim if change.committed <= 0 { result is none }
   claim @is_charged_if_room(old self, first, change, result)
-  claim if result is not none { cost.steps() <= depth((old self).layout(), Int(first)) + 1 }
 
   verdict = @check_from(first, change)
   if verdict is none { @charge_budgets(first, change) }

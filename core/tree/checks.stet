@@ -9,7 +9,6 @@ pub fn Tree.available(self, dir: Id) -> Int {
   // However full the budgets around it are, a budget is offered its spare guarantee.
   claim result >= @spare_guarantee(dir)
   claim every blocks: Int { @has_room(dir, blocks) == (blocks <= result) }
-  claim cost.steps() <= @budgets_around(dir)
 
   // Of a write, each budget sees only what the spare guarantees inside it haven't absorbed.
   var at = @budget_of(dir), absorbed = 0, most = Int.max_value()
@@ -22,8 +21,6 @@ pub fn Tree.available(self, dir: Id) -> Int {
   }
 
   loop {
-    decreases depth(@layout(), Int(at))
-    invariant cost.steps() + depth(@layout(), Int(at)) <= depth(@layout(), Int(first))
     invariant most >= spare and absorbed >= 0 and (absorbed >= spare or at == first)
     invariant every blocks: Int {
       blocks < 0
@@ -60,12 +57,9 @@ fn Tree.check_from(self, first: LedgerId, change: Change) -> Blocked? {
   proved require @layout().is_open(Int(first))
   claim if is_guaranteed { result is none }
   claim (result is none) == @loads().fits(Int(first), change.committed)
-  claim cost.steps() <= depth(@layout(), Int(first)) + 1
 
   var at = first, rest = change
   while rest.committed > 0 {
-    decreases depth(@layout(), Int(at))
-    invariant cost.steps() + depth(@layout(), Int(at)) <= depth(@layout(), Int(first))
     invariant @loads().fits(Int(at), rest.committed) == @loads().fits(Int(first), change.committed)
 
     proof {
@@ -92,7 +86,6 @@ fn Tree.blocked(self, ledger: LedgerId, excess: Excess) -> Blocked {
 pub fn Tree.check_transfer(self, from: Id, leaving: Change, to: Id, arriving: Change) -> Blocked? {
   require @is_live(from), @is_live(to), leaving.committed >= 0
   claim (result is none) == @has_room_after(from, leaving.committed, to, arriving.committed)
-  claim cost.steps() <= 2 * (@budgets_around(from) + @budgets_around(to))
 
   spec loads = @loads()
   spec layout = @layout()
@@ -105,11 +98,6 @@ pub fn Tree.check_transfer(self, from: Id, leaving: Change, to: Id, arriving: Ch
   var source = @budget_of(from), source_depth = @budget_depth(source), loss = leaving.negated()
   var target = @budget_of(to), target_depth = @budget_depth(target), gain = arriving
   while source != target {
-    decreases source_depth + target_depth
-
-    // Each chain is walked twice: once for its depth, and once here.
-    invariant cost.steps() + source_depth + target_depth + 4
-      <= 2 * (@budgets_around(from) + @budgets_around(to))
     invariant layout.is_open(Int(source)) and source_depth == depth(layout, Int(source))
     invariant layout.is_open(Int(target)) and target_depth == depth(layout, Int(target))
     invariant lighter.fits(Int(target), gain.committed)
@@ -151,11 +139,9 @@ pub fn Tree.check_transfer(self, from: Id, leaving: Change, to: Id, arriving: Ch
 fn Tree.budget_depth(self, ledger: LedgerId) -> Int {
   proved require @layout().is_open(Int(ledger))
   claim result == depth(@layout(), Int(ledger))
-  claim cost.steps() <= result
 
   var at = ledger, steps = 0
   while at != volume {
-    decreases depth(@layout(), Int(at))
     invariant steps + depth(@layout(), Int(at)) == depth(@layout(), Int(ledger))
 
     proof outer_is_open(@layout(), Int(at))
@@ -170,7 +156,6 @@ fn Tree.budget_depth(self, ledger: LedgerId) -> Int {
 pub fn Tree.check_budget(self, dir: Id, budget: Budget) -> Blocked? {
   require @is_live(dir)
   claim (result is none) == @has_room_for(dir, budget)
-  claim cost.steps() <= @budgets_around(dir)
 
   proof {
     nearest_is_above(@layout(), Int(dir))

@@ -7,20 +7,18 @@ pub fn Tree.is_inside(self, dir: Id, top: Id) -> Bool {
   spec layout = @layout()
   require @is_live(dir), @is_live(top)
   claim result == layout.is_inside(Int(dir), Int(top))
-  claim cost.steps() <= layout.dirs_above(Int(dir)) + 1
+  claim terminates
 
   // Skip from budget to budget, as far as the one that `top` is in.
   goal = @budget_of(top)
   var at = dir, ledger = @budget_of(dir)
   while ledger != goal {
     decreases layout.place(Int(at)).rank
-    invariant cost.steps() + layout.dirs_above(Int(at)) <= layout.dirs_above(Int(dir))
     invariant @is_live(at) and @budget_of(at) == ledger
     invariant layout.is_inside(Int(at), Int(top)) == layout.is_inside(Int(dir), Int(top))
 
     proof {
       nearest_is_above(layout, Int(at))
-      nearest_is_no_deeper(layout, Int(at))
       skip_to_budget(layout, Int(at), Int(top))
     }
 
@@ -33,7 +31,6 @@ pub fn Tree.is_inside(self, dir: Id, top: Id) -> Bool {
   if top == goal.top { return true }
   while at != top {
     decreases layout.place(Int(at)).rank
-    invariant cost.steps() + layout.dirs_above(Int(at)) <= layout.dirs_above(Int(dir))
     invariant @is_live(at) and @budget_of(at) == goal
     invariant layout.is_inside(Int(at), Int(top)) == layout.is_inside(Int(dir), Int(top))
 

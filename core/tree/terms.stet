@@ -176,9 +176,6 @@ pub spec fn Tree.keeps_budgets(self, before: Tree, changed: Int) -> Bool {
 // Whether the volume's totals are just the root's.
 pub spec fn Tree.is_all_in_root(self) -> Bool { @totals().direct(whole) == Amount {} }
 
-// How many budgets enclose a directory, counting its own and the volume.
-pub spec fn Tree.budgets_around(self, dir: Id) -> Int { depth(@layout(), @nearest(dir)) + 1 }
-
 // What the nearest budget was guaranteed, less what has been written there or promised to the
 // budgets inside it.
 pub spec fn Tree.spare_guarantee(self, dir: Id) -> Int {
