@@ -6,6 +6,7 @@ SPEC.md is silent on these. Each has the answer that the package gives today.
 - **May a ceiling be lowered below what a folder holds or has promised?** No. A vendor who downgrades a plan has to have the folder emptied first.
 - **Do folders, names and empty files take room?** No, only a file's blocks do, so nothing limits how many a tenant makes.
 - **Is a budget inside another one "across budgets" for a hard link?** Yes, since the two have different chains. All of a file's names have the same nearest budget.
+- **Does "only the enclosing budgets" cover the test for a move into itself?** No. A folder's move also looks at the plain folders above its destination, within the moved folder's own budget. It looks at no others.
 - **May the package use Random?** `Volume.new` does, since nothing else can tell the handles of two volumes that were built alike. An importer has to grant it, or call `Volume.stamped`.
 
 ## Rules that must always hold

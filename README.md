@@ -49,7 +49,7 @@ These are methods of `Volume`. Budgets and totals are in blocks, and file sizes 
 A call that can't be done fails with a `Refusal` (parts/refusal.stet). `:over_ceiling` and `:breaks_guarantee` say which directory is in the way, and by how many blocks. `:link_across_budgets` refuses a link, a move or a new budget that would leave one file with names in two budgets.
 
 ## Speed
-bench/busy_day.stet plays a vendor's busy day: 20,000,000 calls scattered over 2,000 tenants and 2,000,000 files. It makes the volume in 0.6 s and the calls in about 9 s, which includes the caller's own bookkeeping and is mostly spent waiting for memory. It peaks at 1.3 GB, of which 1 GB is what the day appends to its logs. Time it with `stet build bench/busy_day.stet -o tmp/day && tmp/day`. bench/odd_shapes.stet times tiny and unusual volumes.
+bench/busy_day.stet plays a vendor's busy day: 20,000,000 calls scattered over 2,000 tenants and 2,000,000 files. When it was tuned, it made the volume in 0.6 s and the calls in about 9 s, which includes the caller's own bookkeeping and is mostly spent waiting for memory. The calls have since become about 6% slower, mainly to keep checks out of plain folders and to stamp the handles. It peaks at 1.3 GB, of which 1 GB is what the day appends to its logs. Time it with `stet build bench/busy_day.stet -o tmp/day && tmp/day`. bench/odd_shapes.stet times tiny and unusual volumes.
 
 A check against the budgets skips from one enclosing budget to the next, and never looks at the files. These are the best times from bench/main.stet, under two nested budgets, with every file in the folder that's moved and ten to a subfolder.
 
@@ -68,17 +68,28 @@ Some work does visit plain directories.
 A file takes about 65 bytes and a directory about 90, if their names have at most 19 bytes. What's written is kept in pages of 1 KB, unless it's all within a file's first 512 bytes.
 
 ## What's proved, and what's tested
-**Proved,** for calls that return:
+**Proved,** for calls that return. A file's *home* is the directory that it's charged to, and a budget's *unused guarantee* is what's neither written in it nor promised to the budgets inside it.
+- **The totals match the files.** After any call, each directory's `used` is the blocks of the files whose home it is, plus its subdirectories' `used`, and guarantees add up in the same way. The directories always form a tree, and each knows its nearest budget. So each block is charged once, along one chain.
+- **Nobody else shrinks my unused guarantee.** It shrinks only by a write, a move or a change of budget that lands in my folder or below it, or when my folder is removed. No call changes a ceiling or a guarantee but the one that it's asked to set, clear or remove.
+- **It's there when I want it.** `available` is never less than the nearest budget's unused guarantee, and a write or a resize that fits in it is never refused for lack of room.
+- **`available` is exact.** A new file there can have any size that takes at most that many blocks, and none that takes more. A write, an append or a resize is refused for lack of room just when some budget, with its guarantees, would be over its ceiling, or the volume over its capacity.
+- **A move** of something that exists, to a free name or over a file that it may replace, is refused just when it would put a folder inside itself, or it changes budgets and would leave a hard link behind or break a ceiling or a guarantee. `check_move` refuses the same moves. After an accepted one, a folder has its new parent, and a file with one name has its new home.
+- **A link** under a free name is made just when it has the same nearest budget as the file's home, and changes no total. **A new budget** is accepted just when its guarantee and what the folder holds are within its ceiling, there's room for the guarantee, and no hard link leads out of the folder.
 - A refused call changes nothing, so a move or a write is refused whole.
-- A write or a resize is never refused for lack of room if what it adds fits in the unused guarantee of the file's nearest budget, and `available` is never less than that. Both go by the volume's stored totals and its record of which budget is nearest. That those match the real files and directories is only tested.
-- Charging one budget passes up exactly the change in what it takes from its parent. Growing or shrinking within its guarantee asks for no room, and gives none away. Carrying that along the whole chain is only tested.
 
-**Checked on every change:** no budget's stored total, with the guarantees inside it, is over its ceiling, and the volume's isn't over its capacity. A bug that broke this would panic. Indexes and sums are checked as the code runs too.
+**Where the proofs stop.** They take these as they find them, so they're only tested:
+- What a name refers to and whether it's free, and that a file's home is a directory that names it.
+- Whether a file has several names, and whether a hard link leads out of a folder. So that no file ever has names in two budgets is only tested, though the refusals that go by those records are proved.
+- That no call panics or runs forever, such as an accepted move on its way through the budgets.
 
-**Only tested:**
-- The totals, that `available` is exact, and which writes, moves, budgets and links are refused. Random histories are compared with a slow model that keeps no totals, down to which folder a refusal names and by how many blocks.
+The claims are on the public calls and on `Volume`, and proved.stet has the one about `available` and a new file. The terms that they use are in core/tree/terms.stet, and in core's layout, loads, totals and extents, none of which is compiled.
+
+**Checked on every change:** no budget's total, with the guarantees inside it, is over its ceiling, and the volume's isn't over its capacity. A file with several names keeps its budget when its home changes. A bug that broke either would panic. Indexes, sums and that an id is in use are checked as the code runs too.
+
+**Only tested,** besides those:
+- Which refusal a call gets, which folder it names, and by how many blocks. Random histories, with up to 45 folders, are compared with a slow model that keeps no totals.
+- That a check visits only the enclosing budgets. The public checks give the same answers on a volume whose other folders and budgets have been wiped, and take about as long among thousands of files, links, budgets and deep folders as in a bare volume (test/check_cost.stet).
 - That tuning changed no answer. Random histories are compared call by call with the plain version in tests/plain, and the busy day's answers with a digest of what that version gave.
 - That every budget reaches its guarantee and stays under its ceiling when all the folders write until they can't.
-- That the budget checks read only the enclosing budgets, once they know how many blocks are to be moved, by running them on a tree whose other parts have been wiped.
-- That a public check takes about as long among thousands of files, links, budgets and deep folders as in a bare volume (test/check_cost.stet).
-- File contents, names and handles, and volumes with a million files, budgets nested 200,000 deep, or 200,000 names for one file.
+- File contents, names and handles, including that every call refuses another volume's.
+- Volumes with a million files, budgets nested 200,000 deep, or 200,000 names for one file, each within a time limit.
