@@ -116,6 +116,12 @@ fn Tree.attach(edit self, dir: Id, parent: Id) {
     prove Pointers { heads: @heads.items, ledgers: @ledgers }.follows(@children, other)
   }
 
+  // The root and the volume stay as they were.
+  prove after.place(0).is_live and after.place(0).parent == 0 and after.post(0).top == 0
+  prove after.post(after.place(0).budget).top == 0
+  prove every other in 0..@nodes.size { after.place(other).is_live == before.place(other).is_live }
+  prove after.is_valid()
+
   prove every other in 0..@nodes.size {
     other == Int(dir) or @holding(other) == (old self).holding(other)
   }
