@@ -104,3 +104,14 @@ test "a directory neither replaces nor is replaced" {
   expect volume.move(volume.root, "dir", volume.root, "file", :replace) fails :already_exists
   expect volume.move(volume.root, "file", volume.root, "dir", :replace) fails :already_exists
 }
+
+test "a guarantee of more than half the largest volume moves into the budget beside it" {
+  most = 1 << 56
+  promised = most / 2 + 1
+  var volume = volume_of(most)
+  plain = volume.make_dir(volume.root, "plain")
+  _ = add_budget(edit volume, plain, "acme", Budget { guarantee: promised })
+  bolt = add_budget(edit volume, plain, "bolt", Budget {})
+  volume.move(plain, "acme", bolt, "acme")
+  expect volume.reserved(plain) == promised and volume.reserved(bolt) == promised
+}
