@@ -4,10 +4,20 @@ import tenantfs { Budget, Dir, Refusal, Shortfall, Volume }
 import ./model { Action, Lack, Limits, Model, Name, Outcome, Route, parent_of }
 
 // A history starts with `first_folders`, most of them with budgets, in lines about half that deep.
-data Style { capacity: Size, first_folders: Int, max_folders: Int, steps: Int }
+// A guarantee that's asked for is less than `guarantees`.
+data Style { capacity: Size, guarantees: Int, first_folders: Int, max_folders: Int, steps: Int }
 
-const small = Style { capacity: 40, first_folders: 0, max_folders: 10, steps: 120 }
-const large = Style { capacity: 150, first_folders: 24, max_folders: 45, steps: 250 }
+const small = Style { capacity: 40, guarantees: 20, first_folders: 0, max_folders: 10, steps: 120 }
+
+const large = Style {
+  capacity: 150,
+  guarantees: 75,
+  first_folders: 24,
+  max_folders: 45,
+  steps: 250,
+}
+
+const huge = Style { ..small, capacity: 1 << 56, guarantees: 1 << 56 }
 
 test "the volume agrees with the model after every call" (seed: u32) {
   set_time_limit(120s)
@@ -18,6 +28,12 @@ test "it agrees on a volume with dozens of folders and deeply nested budgets" (s
   set_time_limit(120s)
   (volume, model) = play(seed, large, (_, _, _) => {})
   expect_same(volume, model)
+}
+
+// Here a total that counted something twice, even for a moment, wouldn't fit in a Size.
+test "it agrees on the largest volume, with guarantees of any part of it" {
+  set_time_limit(120s)
+  _ = play(each(0..400), huge, (volume, model, _) => expect_same(volume, model))
 }
 
 // Without this, a change to the weights could leave a kind of refusal untried.
@@ -106,8 +122,8 @@ fn random_action(edit rng: Rng, model: Model, style: Style) -> Action {
     0..=2 if model.folders.size < style.max_folders => :make_dir(fresh)
     3..=4 => :create_file(fresh)
     5..=6 => :remove(existing)
-    7..=10 => :resize(file, rng.below(style.capacity * model.block_size * 14 / 40))
-    11..=12 => :set_limits(folder, random_limits(edit rng, style.capacity))
+    7..=10 => :resize(file, rng.below(min(style.capacity * model.block_size * 14 / 40, 1 << 56)))
+    11..=12 => :set_limits(folder, random_limits(edit rng, style))
     13..=14 => :link(file, fresh)
     15 => :set_limits(folder, none)
     16..=17 => :replace(file, rng.choice(model.names)?.route else fresh)
@@ -118,9 +134,9 @@ fn random_action(edit rng: Rng, model: Model, style: Style) -> Action {
   }
 }
 
-fn random_limits(edit rng: Rng, capacity: Int) -> Limits {
-  ceiling = if rng.chance(0.6) { some(rng.below(capacity)) } else { none }
-  Limits { ceiling, guarantee: if rng.chance(0.7) { rng.below(capacity / 2) } else { 0 } }
+fn random_limits(edit rng: Rng, style: Style) -> Limits {
+  ceiling = if rng.chance(0.6) { some(rng.below(style.capacity)) } else { none }
+  Limits { ceiling, guarantee: if rng.chance(0.7) { rng.below(style.guarantees) } else { 0 } }
 }
 
 fn outcome(edit volume: Volume, action: Action) -> Outcome {
