@@ -296,14 +296,14 @@ pub fn Tree.transfer(edit self, from: Id, to: Id, change: Change) {
     nearest_is_above(@layout(), Int(to))
   }
 
-  // In this order, no budget is over its ceiling in between.
+  // It leaves every total before it's added to any, so none counts it twice in between.
   (source, target) = (@budget_of(from), @budget_of(to))
+  @charge_plain(from, source.top, change.negated())
   if source != target {
     @charge_budgets(source, change.negated())
     @charge_budgets(target, change)
   }
 
-  @charge_plain(from, source.top, change.negated())
   @charge_plain(to, target.top, change)
 }
 
