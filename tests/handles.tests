@@ -67,3 +67,29 @@ test "a caller can choose the stamps" {
   expect first.available(first.root) == 100
   expect second.available(first.root) fails :stale_handle
 }
+
+test "after a rollback, a tenant's handle doesn't write in another tenant's file" {
+  var volume = volume_of(100)
+  acme = add_budget(edit volume, volume.root, "acme", Budget { guarantee: 50 })
+  bolt = add_budget(edit volume, volume.root, "bolt", Budget { guarantee: 50 })
+  saved = copy volume
+  dump = volume.create_file(bolt, "data")
+  volume = saved
+  _ = volume.create_file(acme, "data")
+  expect volume.resize(dump, 50) fails :stale_handle
+  expect volume.available(acme) == 50
+}
+
+// A lookup under the wrong seed finds about one name in 255.
+test "a handle that was made in a copy can't replace a file with one that no path would find" {
+  var volume = volume_of(100)
+  var later = copy volume
+  (acme, bolt) = (volume.make_dir(volume.root, "acme"), later.make_dir(later.root, "bolt"))
+  for number in 0..2000 {
+    _ = volume.create_file(acme, "{number}")
+    _ = volume.create_file(volume.root, "new")
+    expect volume.move(volume.root, "new", bolt, "{number}", :replace) fails :stale_handle
+    volume.remove(acme, "{number}")
+    volume.remove(volume.root, "new")
+  }
+}
