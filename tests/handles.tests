@@ -1,4 +1,5 @@
-import tenantfs { Budget, Dir, File, Volume }
+import random { Rng }
+import tenantfs { Budget, Dir, Entry, File, Volume }
 import ./helpers { add_budget, volume_of }
 
 // Two of these have the same ids, generations and names.
@@ -10,24 +11,17 @@ fn tenant_with(text: Str) -> (Volume, Dir, File) {
   (volume, dir, file)
 }
 
-test "every call refuses another volume's file" {
-  (_, _, foreign) = tenant_with("theirs")
-  var (volume, dir, file) = tenant_with("ours")
-  expect foreign != file
+fn expect_refuses_file(edit volume: Volume, foreign: File, dir: Dir) {
   expect volume.read(foreign, 0, 9) fails :stale_handle
   expect volume.size_of(foreign) fails :stale_handle
   expect volume.write(foreign, 0, "x") fails :stale_handle
   expect volume.append(foreign, "x") fails :stale_handle
   expect volume.resize(foreign, 0) fails :stale_handle
   expect volume.link(foreign, dir, "link") fails :stale_handle
-  expect volume.read(file, 0, 9) == "ours".bytes
 }
 
-test "every call refuses another volume's directory, even its root" {
-  (other, other_dir, _) = tenant_with("theirs")
-  var (volume, dir, file) = tenant_with("ours")
-  (foreign, name) = each((other_dir, "data"), (other.root, "acme"))
-  expect foreign != dir and foreign != volume.root
+// `file` is the volume's own, and is named "data" in `dir`.
+fn expect_refuses_dir(edit volume: Volume, foreign: Dir, name: Str, dir: Dir, file: File) {
   expect volume.clear_budget(foreign) fails :stale_handle
   expect volume.set_budget(foreign, Budget {}) fails :stale_handle
   expect volume.budget(foreign) fails :stale_handle
@@ -43,8 +37,25 @@ test "every call refuses another volume's directory, even its root" {
   expect volume.remove(foreign, name) fails :stale_handle
   expect volume.move(foreign, name, volume.root, "new") fails :stale_handle
   expect volume.move(dir, "data", foreign, "new") fails :stale_handle
+  expect volume.move(dir, "data", foreign, name, :replace) fails :stale_handle
   expect volume.check_move(foreign, name, volume.root, "new") fails :stale_handle
   expect volume.check_move(dir, "data", foreign, "new") fails :stale_handle
+}
+
+test "every call refuses another volume's file" {
+  (_, _, foreign) = tenant_with("theirs")
+  var (volume, dir, file) = tenant_with("ours")
+  expect foreign != file
+  expect_refuses_file(edit volume, foreign, dir)
+  expect volume.read(file, 0, 9) == "ours".bytes
+}
+
+test "every call refuses another volume's directory, even its root" {
+  (other, other_dir, _) = tenant_with("theirs")
+  var (volume, dir, file) = tenant_with("ours")
+  (foreign, name) = each((other_dir, "data"), (other.root, "acme"))
+  expect foreign != dir and foreign != volume.root
+  expect_refuses_dir(edit volume, foreign, name, dir, file)
   expect volume.budget(dir) == Budget { guarantee: 60 }
 }
 
@@ -60,6 +71,45 @@ test "a handle that was made in a copy can't add a name that no path would find"
   var later = copy volume
   _ = volume.make_dir(volume.root, "acme")
   expect volume.create_file(later.make_dir(later.root, "bolt"), "a") fails :stale_handle
+}
+
+// What was made in a volume, and the path that it was made under.
+data Made { path: Text, entry: Entry }
+
+// Makes folders and files, under few enough names that two histories often share some. It removes
+// some of the files again, so that ids are reused.
+fn grow(edit volume: Volume, edit rng: Rng, start: Dir) -> List<Made> {
+  var dirs: List<Dir> = [volume.root, start], made = List<Made>()
+  for _ in 0..30 {
+    (parent, name) = (dirs[rng.below(dirs.size)], ["a", "b", "c"][rng.below(3)])
+    path = "{volume.path_of(parent)}/{name}"
+    if volume.list(parent).has(name) {
+      if volume.lookup(parent, name) is :file(_) { volume.remove(parent, name) }
+    } else if rng.chance(0.4) {
+      dirs.push(volume.make_dir(parent, name))
+      made.push(Made { path, entry: :dir(dirs[dirs.size - 1]) })
+    } else {
+      made.push(Made { path, entry: :file(volume.create_file(parent, name)) })
+    }
+  }
+
+  made
+}
+
+test "every call refuses a copy's handle, unless both made it under the same path" (seed: u32) {
+  var rng = random.new(seed)
+  var (volume, dir, file) = tenant_with("ours")
+  var other = copy volume
+  ours = grow(edit volume, edit rng, dir)
+  for theirs in grow(edit other, edit rng, dir) {
+    if ours.any(made => made.path == theirs.path) { continue }
+    match theirs.entry {
+      :file(foreign) => expect_refuses_file(edit volume, foreign, dir)
+      :dir(foreign) => expect_refuses_dir(edit volume, foreign, "a", dir, file)
+    }
+  }
+
+  expect volume.read(file, 0, 9) == "ours".bytes and other.read(file, 0, 9) == "ours".bytes
 }
 
 test "a caller can choose the stamps" {
