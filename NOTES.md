@@ -8,6 +8,7 @@ SPEC.md is silent on these. Each has the answer that the package gives today.
 - **Is a budget inside another one "across budgets" for a hard link?** Yes, since the two have different chains. All of a file's names have the same nearest budget.
 - **Does "only the enclosing budgets" cover the test for a move into itself?** No. A folder's move also looks at the plain folders above its destination, within the moved folder's own budget. It looks at no others.
 - **May the package use Random?** `Volume.new` does, since nothing else can tell the handles of two volumes that were built alike. An importer has to grant it, or call `Volume.stamped`.
+- **May a volume be copied?** Yes, which gives snapshots and rollback. But if both copies then make something under the same name in the same folder, one's handle may reach the other's. Making `Volume` a `unique type` would rule that out, and every snapshot with it.
 
 ## Rules that must always hold
 1. No folder ever holds more than its ceiling, and the volume never holds more than its capacity.
@@ -16,7 +17,7 @@ SPEC.md is silent on these. Each has the answer that the package gives today.
 4. A move that would break a ceiling or a promise is refused, and whatever is refused changes nothing.
 5. Each block is charged once, along one chain of budgets. No file ever has names in two budgets.
 6. A check visits only the enclosing budgets, however many files there are.
-7. A handle never reads or changes a volume with another stamp.
+7. A handle never reads or changes a volume with another stamp, or anything that was made under another name or in another folder.
 
 ## Other rules that a user would notice
 - A file is charged for every block up to its size, even where nothing was written. So overwriting is never refused for lack of room.

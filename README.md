@@ -30,7 +30,7 @@ An unused guarantee counts as taken for everyone outside it, so a budget takes f
 ## Calls
 These are methods of `Volume`. Budgets and totals are in blocks, and file sizes and offsets in bytes. A `Dir` or a `File` is a handle that follows its directory or file through moves. Another volume refuses it as stale, unless the two drew the same stamp, which is one chance in four billion.
 
-**A copy of a volume has the same stamp,** so that the handles you already have work with both. Use a handle that's made after the copy only with the volume that made it, since in the other it may reach a different file or folder.
+**A copy of a volume has the same stamp,** so that the handles you already have work with both. Use a handle that's made after the copy only with the volume that made it. The other refuses it as stale, unless that too has made something under the same name in the same folder. Then the handle may reach that, wherever it has been moved since. The two are told apart by a hash, so there's the same one chance in four billion.
 
 | Call | What it does |
 |-|-|
@@ -65,7 +65,7 @@ Some work does visit plain directories.
 - When a plain directory moves to another budget, or gains or loses its own, the directories below it are told their new budget, which is the last column.
 - When one moves within a budget, the hard links that lead out of it are counted again, once for each pair of directories.
 
-A file takes about 65 bytes and a directory about 90, if their names have at most 19 bytes. What's written is kept in pages of 1 KB, unless it's all within a file's first 512 bytes.
+A file takes about 70 bytes and a directory about 90, if their names have at most 19 bytes. What's written is kept in pages of 1 KB, unless it's all within a file's first 512 bytes.
 
 ## What's proved, and what's tested
 **Proved,** for calls that return. A file's *home* is the directory that it's charged to, and a budget's *unused guarantee* is what's neither written in it nor promised to the budgets inside it.
@@ -91,5 +91,5 @@ The claims are on the public calls and on `Volume`, and proved.stet has the one 
 - That a check visits only the enclosing budgets. The public checks give the same answers on a volume whose other folders and budgets have been wiped, and take about as long among thousands of files, links, budgets and deep folders as in a bare volume (test/check_cost.stet).
 - That tuning changed no answer. Random histories are compared call by call with the plain version in tests/plain, and the busy day's answers with a digest of what that version gave.
 - That every budget reaches its guarantee and stays under its ceiling when all the folders write until they can't.
-- File contents, names and handles, including that every call refuses another volume's.
+- File contents, names and handles, including that every call refuses another volume's, or one that a copy made under another name or in another folder.
 - Volumes with a million files, budgets nested 200,000 deep, or 200,000 names for one file, each within a time limit.

@@ -22,11 +22,12 @@ import ./core/tree { Blocked, Id, Tree }
 pub type Stamp = u32
 
 // Refers to a directory wherever it's moved, until it's removed. It works with the volume that it
-// came from, and with later copies of that volume.
+// came from, and with later copies of that volume. `seed` is a hash of the name and the directory
+// that it was made under, which tells it from whatever an earlier copy has since given the same id.
 pub type Dir { id: Id, generation: Generation, seed: Seed, stamp: Stamp }
 
 // Refers to a file in the same way, under whichever names it has, until the last is removed.
-pub type File { id: FileId, generation: Generation, origin: Id, stamp: Stamp }
+pub type File { id: FileId, generation: Generation, origin: Id, seed: Seed, stamp: Stamp }
 
 Dir is Equal
 File is Equal
@@ -137,9 +138,8 @@ pub fn Volume.list(self, dir: Dir) -> List<Text> fails Refusal {
   found.sorted()
 }
 
-fn Volume.has_dir(self, dir: Dir) -> Bool {
-  dir.stamp == @root.stamp and @tree.has(dir.id, dir.generation)
-}
+// Whether this is just the handle that the volume would give out now.
+fn Volume.has_dir(self, dir: Dir) -> Bool { @tree.is_live(dir.id) and dir == @dir_for(dir.id) }
 
 fn Volume.id_of(self, dir: Dir) -> Id {
   if not @has_dir(dir) { fail Refusal.stale_handle }

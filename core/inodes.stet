@@ -1,8 +1,9 @@
-// The files, apart from their names. Each has a record of 20 bytes, which is all there is to a file
+// The files, apart from their names. Each has a record of 24 bytes, which is all there is to a file
 // that has one name and was never written to.
 import ./contents { Contents }
 import ./extents { Extent, Extents }
 import ./generation { Generation }
+import ./names { Seed }
 import ./places { Places }
 import ./ties { Ties }
 import ./tree { Id, Tree }
@@ -14,11 +15,13 @@ pub type FileId = index of Inodes.records
 type Kind = blank | stored | alias
 
 // `home` is the directory that the file's blocks are charged to, and `origin` the one that it was
-// made in. That never changes, so a handle can carry it, as a guess at the home.
+// made in. That never changes, so a handle can carry it, as a guess at the home. `seed` is a
+// hash of the name and the directory that it was made under.
 type Record {
   generation: Generation = generation.unused,
   home: Id = tree.root,
   origin: Id = tree.root,
+  seed: Seed = 0,
   number: u32 = 0,
   kind: Kind = :blank,
   has_several_names: Bool = false,
@@ -56,10 +59,6 @@ pub fn Inodes.new() -> Inodes {
   Inodes {}
 }
 
-pub fn Inodes.has(self, file: FileId, generation: Generation) -> Bool {
-  @is_live(file) and file.generation == generation
-}
-
 pub fn Inodes.is_live(self, file: FileId) -> Bool {
   @records.get(Int(file)) is some(record) and record.generation.is_in_use()
 }
@@ -69,6 +68,8 @@ pub inline fn Inodes.prefetch(self, file: FileId) { @records.prefetch(Int(file))
 pub fn Inodes.generation(self, file: FileId) -> Generation { file.generation }
 
 pub fn Inodes.origin(self, file: FileId) -> Id { file.origin }
+
+pub fn Inodes.seed(self, file: FileId) -> Seed { file.seed }
 
 pub fn Inodes.home(self, file: FileId) -> Id { file.home }
 
@@ -82,7 +83,7 @@ pub fn Inodes.size(self, file: FileId) -> Size {
 }
 
 // Adds an empty file with one name. It may get the id of one that was removed.
-pub fn Inodes.add(edit self, home: Id) -> FileId {
+pub fn Inodes.add(edit self, home: Id, seed: Seed) -> FileId {
   claim @is_live(result) and (old self).extent(Int(result)).size == 0
   claim @has_only_set(old self, result, Extent { home: Int(home), size: 0 })
 
@@ -90,6 +91,7 @@ pub fn Inodes.add(edit self, home: Id) -> FileId {
   file.generation.begin()
   file.home = home
   file.origin = home
+  file.seed = seed
   file
 }
 

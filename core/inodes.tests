@@ -1,6 +1,6 @@
 test "a file needs more than its record only while it's huge or has bytes" {
   var inodes = Inodes.new()
-  file = inodes.add(tree.root)
+  file = inodes.add(tree.root, 0)
   for (size, kind) in [((1 << 32) - 1, Kind.blank), (1 << 32, :stored), (7, :blank)] {
     inodes.resize(file, size)
     expect inodes.size(file) == size and inodes.records[file].kind == kind

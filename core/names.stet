@@ -59,7 +59,7 @@ pub inline fn Key.reseed(edit self, seed: Seed) { @hash = mix(@digest, seed) }
 
 pub inline fn Key.set_parent(edit self, parent: u32) { @label.parent = parent }
 
-// The seed for a directory that's made under this name.
+// The seed for a directory or a file that's made under this name.
 pub inline fn Key.child_seed(self) -> Seed { Seed.wrap(@hash >> 24) }
 
 inline fn Key.marks(self) -> u32 {

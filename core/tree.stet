@@ -101,10 +101,6 @@ pub fn Tree.new(capacity: Size) -> Tree {
 
 pub fn Tree.generation(self, dir: Id) -> Generation { @heads[dir].generation }
 
-pub fn Tree.has(self, dir: Id, generation: Generation) -> Bool {
-  @is_live(dir) and @generation(dir) == generation
-}
-
 pub fn Tree.is_live(self, dir: Id) -> Bool {
   @heads.get(dir) is some(head) and head.generation.is_in_use()
 }

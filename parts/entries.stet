@@ -51,8 +51,6 @@ inline fn Volume.prefetch_for_new(self, parent: Dir) {
 }
 
 fn Volume.check_new_name(self, parent: Dir, key: Key) {
-  // A handle made in a copy could have the right generation, and would file the name out of reach.
-  if @scopes[parent.id].seed != parent.seed { fail Refusal.stale_handle }
   if not is_name(key.name) { fail Refusal.bad_name }
   if not @scopes[parent.id].may_have(key) { return }
   if @find_file(key) is not none or @find_dir(key) is not none { fail Refusal.already_exists }

@@ -12,7 +12,7 @@ pub fn Volume.create_file(edit self, parent: Dir, name: Str) -> File fails Refus
   home = @id_of(parent)
   @check_new_name(parent, key)
 
-  id = @files.add(home)
+  id = @files.add(home, key.child_seed())
   proof one_file_changed((old self).files.extents(), @files.extents(), Int(id), @block_size)
   @add_file_name(id, home, key)
   @file_for(id)
@@ -167,8 +167,9 @@ inline fn Volume.blocks_for(self, size: Size) -> Size {
 
 inline fn Volume.blocks_of(self, id: FileId) -> Size { @blocks_for(@files.size(id)) }
 
+// Whether this is just the handle that the volume would give out now.
 fn Volume.has_file(self, file: File) -> Bool {
-  file.stamp == @root.stamp and @files.has(file.id, file.generation)
+  @files.is_live(file.id) and file == @file_for(file.id)
 }
 
 fn Volume.file_id_of(self, file: File) -> FileId {
@@ -177,5 +178,11 @@ fn Volume.file_id_of(self, file: File) -> FileId {
 }
 
 fn Volume.file_for(self, id: FileId) -> File {
-  File { id, generation: @files.generation(id), origin: @files.origin(id), stamp: @root.stamp }
+  File {
+    id,
+    generation: @files.generation(id),
+    origin: @files.origin(id),
+    seed: @files.seed(id),
+    stamp: @root.stamp,
+  }
 }
