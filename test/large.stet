@@ -1,6 +1,6 @@
-// Volumes that are too large for the other tests: very many files, very deep budgets, and very many
-// names for one file. Each takes under a second, and work that grew with the square of any of these
-// would take minutes.
+// Volumes that are too large for the other tests: very many files, very deep budgets, very many
+// names for one file, and very many links out of a folder that moves far down. Each takes under a
+// second, and work that grew with the square of any of these would take minutes.
 import tenantfs { Budget, Refusal, Volume }
 
 const time_limit = 15s
@@ -68,6 +68,21 @@ fn many_links() {
   verify("no block without a name", volume.used(volume.root) == 0)
 }
 
+fn linked_folder_moved_deep() {
+  count = 150_000
+  var volume = Volume.new(1), bottom = volume.root
+  work = volume.make_dir(volume.root, "work")
+  for number in 0..count {
+    file = volume.create_file(volume.make_dir(work, "{number}"), "file")
+    volume.link(file, volume.root, "{number}")
+    bottom = volume.make_dir(bottom, "d")
+  }
+
+  volume.move(volume.root, "work", bottom, "work")
+  volume.set_budget(bottom, Budget {}) catch :link_across_budgets { return }
+  panic("a budget split a file's names")
+}
+
 fn in_time(what: Str, work: fn() fails Refusal) {
   started = Clock.monotonic()
   work()
@@ -80,4 +95,5 @@ fn main() {
   in_time("many files", many_files)
   in_time("deep budgets", deep_budgets)
   in_time("many links", many_links)
+  in_time("a linked folder moved deep", linked_folder_moved_deep)
 }
