@@ -63,7 +63,8 @@ Some work does visit plain directories.
 - An accepted change updates the totals of each directory above it.
 - A directory's move looks at the destination's parents within its own budget, to rule out a loop.
 - When a plain directory moves to another budget, or gains or loses its own, the directories below it are told their new budget, which is the last column.
-- When one moves within a budget, the hard links that lead out of it are counted again, once for each pair of directories.
+- A hard link that's made, moved or removed visits the directories above its ends, within their budget.
+- When a directory with hard links that lead out of it moves, they're counted again. That visits its subdirectories on the way to those links, and the directories above their other ends, once each.
 
 A file takes about 70 bytes and a directory about 90, if their names have at most 19 bytes. What's written is kept in pages of 1 KB, unless it's all within a file's first 512 bytes.
 
@@ -92,4 +93,4 @@ The claims are on the public calls and on `Volume`, and proved.stet has the one 
 - That tuning changed no answer. Random histories are compared call by call with the plain version in tests/plain, and the busy day's answers with a digest of what that version gave.
 - That every budget reaches its guarantee and stays under its ceiling when all the folders write until they can't.
 - File contents, names and handles, including that every call refuses another volume's, or one that a copy made under another name or in another folder.
-- Volumes with a million files, budgets nested 200,000 deep, or 200,000 names for one file, each within a time limit.
+- Volumes with a million files, budgets nested 200,000 deep, 200,000 names for one file, or 150,000 links out of a folder that moves as many levels down, each within a time limit. So is each of 600 calls on a volume that's wide, deep and linked at once (test/call_cost.stet).

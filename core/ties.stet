@@ -5,8 +5,6 @@
 import ./totals { outside }
 import ./tree { Id, Tree }
 
-pub data Tie { one: Id, other: Id, count: Int }
-
 // A directory that's missing from either table has no ties, so a volume without hard links pays
 // nothing. `partners` has each tie under both of its ends.
 pub type Ties {
@@ -31,15 +29,33 @@ pub fn Ties.move(edit self, edit tree: Tree, dir: Id, parent: Id) {
   claim tree.keeps_guarantees(old tree, Int(parent))
   claim tree.keeps_budgets(old tree, outside)
 
-  leaving = @leaving(tree, dir)
-  for tie in leaving { @count_crossings(tree, tie.one, tie.other, -tie.count) }
+  if @is_crossed(dir) { @recount(tree, dir, parent) }
   tree.move(dir, parent)
-  for tie in leaving { @count_crossings(tree, tie.one, tie.other, tie.count) }
 }
 
-fn Ties.leaving(self, tree: Tree, top: Id) -> List<Tie> {
-  if not @is_crossed(top) { return [] }
+// Counts the ties that leave `dir` as they'll be once it has this parent. It takes them all
+// together, since a walk for each would cost their number times the depth.
+fn Ties.recount(edit self, tree: Tree, dir: Id, parent: Id) {
+  require tree.budget_of(dir) == tree.budget_of(parent)
 
+  top = tree.top_of(dir)
+  far_ends = sum_by_subtree(tree, top, @far_ends(tree, dir))
+
+  // While a directory has `dir` in it, the ties that end outside it cross it. Otherwise, those that
+  // end inside it do.
+  for (start, sign) in [(tree.parent(dir), -1), (parent, 1)] {
+    var at = start
+    while at != top {
+      inside = far_ends.get(at) else 0
+      outside_it = far_ends[top] - inside
+      @add_crossings(at, sign * (outside_it - inside))
+      at = tree.parent(at)
+    }
+  }
+}
+
+// Where the ties that leave a subtree end, and how many end there.
+fn Ties.far_ends(self, tree: Tree, top: Id) -> List<(Id, Int)> {
   // A tie that leaves `top` crosses every directory on its way up, so the search can skip the rest.
   // If it finds one end of a tie that stays inside, it finds the other, for the same reason.
   var inside = Set.of([top]), waiting: List<Id> = [top]
@@ -51,15 +67,38 @@ fn Ties.leaving(self, tree: Tree, top: Id) -> List<Tie> {
     })
   }
 
-  var leaving = List<Tie>()
+  var ends = List<(Id, Int)>()
   for one in inside {
     partners = @partners.get(one) else continue
     for other, count in partners {
-      if not inside.has(other) { leaving.push(Tie { one, other, count }) }
+      if not inside.has(other) { ends.push((other, count)) }
     }
   }
 
-  leaving
+  ends
+}
+
+// Adds each count to its directory and those above it, as far as `top`, and visits none twice.
+fn sum_by_subtree(tree: Tree, top: Id, counts: [(Id, Int)]) -> Map<Id, Int> {
+  // Each directory comes after its parent.
+  var sums = Map.of_pairs([(top, 0)]), route = List<Id>()
+  for (dir, count) in counts {
+    var at = dir
+    while not sums.has(at) {
+      route.push(at)
+      at = tree.parent(at)
+    }
+
+    while route.pop() is some(step) { sums[step] = 0 }
+    sums[dir] += count
+  }
+
+  for position in reverse 1..sums.size {
+    (dir, sum) = (sums.key_at(position), sums.value_at(position))
+    sums[tree.parent(dir)] += sum
+  }
+
+  sums
 }
 
 fn Ties.adjust(edit self, tree: Tree, one: Id, other: Id, count: Int) {
@@ -83,10 +122,14 @@ fn Ties.count_crossings(edit self, tree: Tree, one: Id, other: Id, count: Int) {
   while deeper != higher {
     if deeper.0 < higher.0 { swap(edit deeper, edit higher) }
     (depth, dir) = deeper
-    @crossings.items.grow_to(Int(dir) + 1, 0)
-    @crossings[dir] += count
+    @add_crossings(dir, count)
     deeper = (depth - 1, tree.parent(dir))
   }
+}
+
+fn Ties.add_crossings(edit self, dir: Id, count: Int) {
+  @crossings.items.grow_to(Int(dir) + 1, 0)
+  @crossings[dir] += count
 }
 
 fn depth_in_budget(tree: Tree, dir: Id) -> Int {
