@@ -1,0 +1,63 @@
+// Room that a tenant gives back is memory that's given back. However its files were written and
+// however they're cut, what's left takes little, though together they once took gigabytes.
+import tasks
+import tenantfs { File, Volume }
+
+const memory_limit = 12 << 20
+const file_count = 800
+const writes = 4096
+
+// `stride` is the bytes from one write to the next.
+table Shape | stride: Size {
+  dense     | 1 << 10
+  gappy     | 1 << 15
+  scattered | 1 << 20
+  backward  | 1 << 10
+}
+
+type Cut = at_once | gradually | removed
+
+fn fill(edit volume: Volume, file: File, shape: Shape) {
+  for step in 0..writes {
+    volume.write(
+      file,
+      shape.stride * if shape == :backward { writes - 1 - step } else { step },
+      "x",
+    )
+  }
+}
+
+fn fill_and_cut(shape: Shape, cut: Cut) {
+  var volume = Volume.stamped(1, 1 << 30)
+  for number in 0..file_count {
+    file = volume.create_file(volume.root, "{number}")
+    fill(edit volume, file, shape)
+
+    // Two of the writes are kept.
+    match cut {
+      :at_once => volume.resize(file, shape.stride + 1)
+      :gradually => for step in reverse 1..writes by 64 {
+        volume.resize(file, step * shape.stride + 1)
+      }
+      :removed => volume.remove(volume.root, "{number}")
+    }
+  }
+}
+
+fn main() -> u8 {
+  var failures: u8 = 0
+  for shape in Shape.all {
+    for cut in Cut.all {
+      limits = tasks.Limits { memory: memory_limit }
+      tasks.isolated(
+        limits: limits,
+        () => fill_and_cut(shape, cut),
+      ) catch tasks.StopReport(report) {
+        Log.line("{shape.name} files, {cut.name}: {report}")
+        failures += 1
+      }
+    }
+  }
+
+  failures
+}
