@@ -92,5 +92,6 @@ The claims are on the public calls and on `Volume`, and proved.stet has the one 
 - That a check visits only the enclosing budgets. The public checks give the same answers on a volume whose other folders and budgets have been wiped, and take about as long among thousands of files, links, budgets and deep folders as in a bare volume (test/check_cost.stet).
 - That tuning changed no answer. Random histories are compared call by call with the plain version in tests/plain, and the busy day's answers with a digest of what that version gave.
 - That every budget reaches its guarantee and stays under its ceiling when all the folders write until they can't.
+- That a file which is cut short or removed gives back its pages' memory (test/memory.stet).
 - File contents, names and handles, including that every call refuses another volume's, or one that a copy made under another name or in another folder.
 - Volumes with a million files, budgets nested 200,000 deep, 200,000 names for one file, or 150,000 links out of a folder that moves as many levels down, each within a time limit. So is each of 600 calls on a volume that's wide, deep and linked at once (test/call_cost.stet).

@@ -11,7 +11,13 @@ const max_gap = 256
 
 // Most files are written from one place onward, so `run` has the pages from `first` on, and any
 // others are in `scattered`. The run only grows while there are none of those, so they never meet.
-pub type Pages { first: Size = 0, run: List<Page?> = [], scattered: Box<Map<Int, Page>>? = none }
+pub type Pages {
+  first: Size = 0,
+  run: List<Page?> = [],
+  scattered: Box<Map<Int, Page>>? = none,
+  // The most slots that there were before a drop, since their spare room was last freed.
+  most_slots: Int = 0,
+}
 
 pub fn Pages.new() -> Pages { Pages {} }
 
@@ -43,7 +49,21 @@ fn blank_page() -> Page { Box.of([u8(0); page_size]) }
 
 // Drops the pages from `first` on. There are none from `end` on.
 pub fn Pages.drop_from(edit self, first: Size, end: Size) {
+  @most_slots = max(@most_slots, @slot_count())
   @run.truncate(max(first - @first, 0))
+  @drop_scattered(first, end)
+
+  // This copies the slots that are left, so it waits until most have gone.
+  if @slot_count() < @most_slots / 4 {
+    @run.shrink_to_fit()
+    if edit @scattered is some(scattered) { scattered.shrink_to_fit() }
+    @most_slots = 0
+  }
+}
+
+fn Pages.slot_count(self) -> Int { @run.size + (@scattered?.size else 0) }
+
+fn Pages.drop_scattered(edit self, first: Size, end: Size) {
   edit scattered = @scattered else return
 
   // A huge file may have few pages, and a full one may lose few, so go through whichever is less.
