@@ -74,13 +74,15 @@ A file takes about 70 bytes and a directory about 90, if their names have at mos
 - **Nobody else shrinks my unused guarantee.** It shrinks only by a write, a move or a change of budget that lands in my folder or below it, or when my folder is removed. No call changes a ceiling or a guarantee but the one that it's asked to set, clear or remove.
 - **It's there when I want it.** `available` is never less than the nearest budget's unused guarantee, and a write or a resize that fits in it is never refused for lack of room.
 - **`available` is exact.** A new file there can have any size that takes at most that many blocks, and none that takes more. A write, an append or a resize is refused for lack of room just when some budget, with its guarantees, would be over its ceiling, or the volume over its capacity.
-- **A move** of something that exists, to a free name or over a file that it may replace, is refused just when it would put a folder inside itself, or it changes budgets and would leave a hard link behind or break a ceiling or a guarantee. `check_move` refuses the same moves. After an accepted one, a folder has its new parent, and a file with one name has its new home.
+- **A move** of something that exists, to a free name or over a file that it may replace, is refused just when it would put a folder inside itself, or it changes budgets and would leave a hard link behind or break a ceiling or a guarantee. No other move is accepted, except onto its own name, and `check_move` refuses the same moves. After an accepted one, a folder has its new parent, and a file with one name has its new home.
 - **A link** under a free name is made just when it has the same nearest budget as the file's home, and changes no total. **A new budget** is accepted just when its guarantee and what the folder holds are within its ceiling, there's room for the guarantee, and no hard link leads out of the folder.
+- **Removing** a file's only name frees its blocks.
 - A refused call changes nothing, so a move or a write is refused whole.
 
 **Where the proofs stop.** They take these as they find them, so they're only tested:
-- What a name refers to and whether it's free, and that a file's home is a directory that names it.
+- Whether a handle is stale, what a name refers to and whether it's free, and that a file's home is a directory that names it.
 - Whether a file has several names, and whether a hard link leads out of a folder. So that no file ever has names in two budgets is only tested, though the refusals that go by those records are proved.
+- That an accepted write makes the file as long as it should, that a replaced file's blocks are freed, and that a removed folder is gone, with its guarantee. The totals are proved to match whatever is there.
 - That no call panics or runs forever, such as an accepted move on its way through the budgets.
 
 The claims are on the public calls and on `Volume`, and proved.stet has the one about `available` and a new file. The terms that they use are in core/tree/terms.stet, and in core's layout, loads, totals and extents, none of which is compiled.

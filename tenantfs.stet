@@ -114,6 +114,11 @@ pub fn Volume.remove(edit self, parent: Dir, name: Str) fails Refusal {
     @keeps_guarantees(old self, found.as_dir()) and @tree.keeps_budgets(old @tree, found.as_dir())
   }
 
+  // A file's blocks go with its last name.
+  claim if succeeds and (old self).target(key_for(parent, name)) returns :file(entry) {
+    @has_freed(old self, entry)
+  }
+
   key = key_for(parent, name)
   @file_names.prefetch(key)
   @tree.prefetch_budget(parent.id)

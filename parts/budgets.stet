@@ -32,7 +32,11 @@ pub fn Volume.clear_budget(edit self, dir: Dir) fails Refusal {
 }
 
 // A directory's own budget.
-pub fn Volume.budget(self, dir: Dir) -> Budget? fails Refusal { @tree.budget(@id_of(dir)) }
+pub fn Volume.budget(self, dir: Dir) -> Budget? fails Refusal {
+  claim if @has_dir(dir) { succeeds and result == @tree.budget(dir.id) }
+
+  @tree.budget(@id_of(dir))
+}
 
 // The most blocks that can be written directly in a directory now, given every ceiling above it and
 // everyone else's guarantees. Room that's guaranteed to a directory inside it doesn't count.
@@ -43,6 +47,7 @@ pub fn Volume.available(self, dir: Dir) -> Int fails Refusal {
   }
 
   claim if succeeds { result >= @tree.unused_guarantee(Int(dir.id)) }
+  claim if succeeds { result >= @tree.spare_guarantee(dir.id) }
 
   @tree.available(@id_of(dir))
 }

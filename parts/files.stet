@@ -114,6 +114,7 @@ inline fn Volume.growth(self, id: FileId, size: Size) -> Delta {
 
 // Removes one of a file's names, and the file if that was its last.
 fn Volume.drop_name(edit self, entry: FileId, dir: Id, key: Key) {
+  claim @has_freed(old self, entry)
   claim @tree.layout() == (old self).tree.layout()
   claim @files.has_only_lost_names(old @files)
   claim @keeps_guarantees(old self, outside)
@@ -134,6 +135,11 @@ fn Volume.drop_name(edit self, entry: FileId, dir: Id, key: Key) {
   }
 
   proof one_file_changed((old self).files.extents(), @files.extents(), Int(id), @block_size)
+}
+
+// Whether the file with this name takes no blocks now, unless it had other names too.
+spec fn Volume.has_freed(self, before: Volume, entry: FileId) -> Bool {
+  before.files.is_linked(entry) or @files.extent(before.files.file_for(entry)).size == 0
 }
 
 // The directory that a file is charged to.

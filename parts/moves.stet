@@ -97,6 +97,8 @@ pub fn Volume.check_move(
     if_taken,
   ) returns found {
     succeeds == (found is not some(plan) or @may_move(from.id, to.id, plan))
+  } else {
+    fails
   }
 
   plan = @find_move(from, key_for(from, name), to, key_for(to, new_name), if_taken) else return
@@ -129,6 +131,15 @@ inline fn Volume.find_move(
 
   claim if succeeds and result is some(plan) {
     plan.moved == @target(old_key) and not @is_into_itself(plan.moved, to.id)
+  }
+
+  // Either the new name is free, or the caller asked to replace the file that has it.
+  claim if succeeds and result is some(plan) {
+    if plan.replaced is none {
+      @check_new_name(to, new_key) succeeds
+    } else {
+      if_taken == :replace and plan.moved is :file(_) and plan.replaced == @find_file(new_key)
+    }
   }
 
   @prefetch(old_key)
