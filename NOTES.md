@@ -6,7 +6,8 @@ SPEC.md is silent on these. Each has the answer that the package gives today.
 - **May a ceiling be lowered below what a folder holds or has promised?** No. A vendor who downgrades a plan has to have the folder emptied first.
 - **Do folders, names and empty files take room?** No, only a file's blocks do, so nothing limits how many a tenant makes.
 - **Is a budget inside another one "across budgets" for a hard link?** Yes, since the two have different chains. All of a file's names have the same nearest budget.
-- **Does "only the enclosing budgets" cover the test for a move into itself?** No. A folder's move also looks at the plain folders above its destination, within the moved folder's own budget. It looks at no others.
+- **Does "only the enclosing budgets" cover the test for a move into itself?** No. A folder's move also looks at the plain folders above its destination, within the moved folder's own budget. It looks at no others. That takes about 8 ms under a million of them, and doing without would need a limit on depth, or more work in every move.
+- **Is there a limit on one `read`?** No. It returns all that was asked for, so reading the whole of a sparse file that's larger than memory stops the program. The caller has to bound `count`. The alternative is a limit, and a refusal for it.
 - **May the package use Random?** `Volume.new` does, since nothing else can tell the handles of two volumes that were built alike. An importer has to grant it, or call `Volume.stamped`.
 - **May a volume be copied?** Yes, which gives snapshots and rollback. But if both copies then make something under the same name in the same folder, one's handle may reach the other's. Making `Volume` a `unique type` would rule that out, and every snapshot with it.
 

@@ -39,7 +39,7 @@ These are methods of `Volume`. Budgets and totals are in blocks, and file sizes 
 | `used(dir)`, `reserved(dir)` | What its subtree's files take, and what's held for the subtree's unused guarantees. |
 | `make_dir(dir, name)`, `create_file(dir, name)` | Makes an empty one, and returns its handle. |
 | `write(file, offset, bytes)`, `append(file, bytes)`, `resize(file, size)` | Changes a file, and charges for the blocks that it gains. |
-| `read(file, offset, count)`, `size_of(file)` | Reads a file. |
+| `read(file, offset, count)`, `size_of(file)` | Reads a file. What's returned takes memory even where nothing was written, so keep `count` modest. |
 | `move(from, name, to, new_name)` | Moves or renames a file or a directory, with its budgets. With `:replace` as a fifth argument, a file may replace another. |
 | `check_move(from, name, to, new_name)` | Fails just as `move` would, and moves nothing. |
 | `link(file, dir, name)` | Adds a hard link, within the file's own budget. |
@@ -49,7 +49,7 @@ These are methods of `Volume`. Budgets and totals are in blocks, and file sizes 
 A call that can't be done fails with a `Refusal` (parts/refusal.stet). `:over_ceiling` and `:breaks_guarantee` say which directory is in the way, and by how many blocks. `:link_across_budgets` refuses a link, a move or a new budget that would leave one file with names in two budgets.
 
 ## Speed
-bench/busy_day.stet plays a vendor's busy day: 20,000,000 calls scattered over 2,000 tenants and 2,000,000 files. When it was tuned, it made the volume in 0.6 s and the calls in about 9 s, which includes the caller's own bookkeeping and is mostly spent waiting for memory. The calls have since become about 6% slower, mainly to keep checks out of plain folders and to stamp the handles. It peaks at 1.3 GB, of which 1 GB is what the day appends to its logs. Time it with `stet build bench/busy_day.stet -o tmp/day && tmp/day`. bench/odd_shapes.stet times tiny and unusual volumes.
+bench/busy_day.stet plays a vendor's busy day: 20,000,000 calls scattered over 2,000 tenants and 2,000,000 files. When it was tuned, it made the volume in 0.6 s and the calls in about 9 s, which includes the caller's own bookkeeping and is mostly spent waiting for memory. The calls have since become about 8% slower, mainly to keep checks out of plain folders and to stamp the handles. It peaks at 1.3 GB, of which 1 GB is what the day appends to its logs. Time it with `stet build bench/busy_day.stet -o tmp/day && tmp/day`. bench/odd_shapes.stet times tiny and unusual volumes.
 
 A check against the budgets skips from one enclosing budget to the next, and never looks at the files. These are the best times from bench/main.stet, under two nested budgets, with every file in the folder that's moved and ten to a subfolder.
 
@@ -90,10 +90,10 @@ The claims are on the public calls and on `Volume`, and proved.stet has the one 
 **Checked on every change:** no budget's total, with the guarantees inside it, is over its ceiling, and the volume's isn't over its capacity. A file with several names keeps its budget when its home changes. A bug that broke either would panic. Indexes, sums and that an id is in use are checked as the code runs too.
 
 **Only tested,** besides those:
-- Which refusal a call gets, which folder it names, and by how many blocks. Random histories, with up to 45 folders, are compared with a slow model that keeps no totals.
+- Which refusal a call gets, which folder it names, and by how many blocks. Random histories, with up to 45 folders or up to 2^56 blocks, are compared with a slow model that keeps no totals.
 - That a check visits only the enclosing budgets. The public checks give the same answers on a volume whose other folders and budgets have been wiped, and take about as long among thousands of files, links, budgets and deep folders as in a bare volume (test/check_cost.stet).
 - That tuning changed no answer. Random histories are compared call by call with the plain version in tests/plain, and the busy day's answers with a digest of what that version gave.
 - That every budget reaches its guarantee and stays under its ceiling when all the folders write until they can't.
 - That a file which is cut short or removed gives back its pages' memory (test/memory.stet).
 - File contents, names and handles, including that every call refuses another volume's, or one that a copy made under another name or in another folder.
-- Volumes with a million files, budgets nested 200,000 deep, 200,000 names for one file, or 150,000 links out of a folder that moves as many levels down, each within a time limit. So is each of 600 calls on a volume that's wide, deep and linked at once (test/call_cost.stet).
+- Volumes with a million files, budgets nested 200,000 deep, 200,000 names for one file, or 150,000 links out of a folder that moves as many levels down, each within a time limit. On a volume that's wide, deep and linked at once, each of 600 calls has its own limit (test/call_cost.stet).
