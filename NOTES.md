@@ -18,7 +18,7 @@ SPEC.md is silent on these. Each has the answer that the package gives today.
 4. A move that would break a ceiling or a promise is refused, and whatever is refused changes nothing.
 5. Each block is charged once, along one chain of budgets. No file ever has names in two budgets.
 6. A check visits only the enclosing budgets, however many files there are.
-7. A handle never reads or changes a volume with another stamp, or anything that was made under another name or in another folder.
+7. A handle never reads or changes a volume with another stamp. Nor, unless their hashes collide, does it reach anything that was made under another name or in another folder.
 
 ## Other rules that a user would notice
 - A file is charged for every block up to its size, even where nothing was written. So overwriting is never refused for lack of room.

@@ -30,7 +30,7 @@ An unused guarantee counts as taken for everyone outside it, so a budget takes f
 ## Calls
 These are methods of `Volume`. Budgets and totals are in blocks, and file sizes and offsets in bytes. A `Dir` or a `File` is a handle that follows its directory or file through moves. Another volume refuses it as stale, unless the two drew the same stamp, which is one chance in four billion.
 
-**A copy of a volume has the same stamp,** so that the handles you already have work with both. Use a handle that's made after the copy only with the volume that made it. The other refuses it as stale, unless that too has made something under the same name in the same folder. Then the handle may reach that, wherever it has been moved since. The two are told apart by a hash, so there's the same one chance in four billion.
+**A copy of a volume has the same stamp,** so that the handles you already have work with both. Use a handle that's made after the copy only with the volume that made it. The other refuses it as stale, unless that too has made something under the same name in the same folder. Then the handle may reach that, wherever it has been moved since. The two are told apart by a 32-bit hash, which catches mistakes, but not names that were chosen to collide.
 
 | Call | What it does |
 |-|-|
