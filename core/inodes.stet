@@ -1,6 +1,6 @@
 // The files, apart from their names. Each has a record of 24 bytes, which is all there is to a file
 // that has one name and was never written to.
-import ./contents { Contents }
+import ./contents { Contents, max_read_size }
 import ./extents { Extent, Extents }
 import ./generation { Generation }
 import ./names { Seed }
@@ -170,6 +170,10 @@ pub fn Inodes.write(edit self, file: FileId, offset: Size, bytes: [u8]) {
 
 // Returns up to `count` bytes, and fewer if the file ends first.
 pub fn Inodes.read(self, file: FileId, offset: Size, count: Size) -> List<u8> {
+  spec size = @extent(Int(file)).size
+  proved require @is_live(file) and min(count, size - offset) <= max_read_size
+  claim result.size == min(count, max(size - offset, 0))
+
   if file.kind == :stored { return @stored[file.number].read(offset, count) }
   Contents.new(file.number).read(offset, count)
 }

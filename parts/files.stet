@@ -104,6 +104,15 @@ pub fn Volume.append(edit self, file: File, bytes: [u8]) fails Refusal {
 
 // Returns up to `count` bytes from an offset, and fewer if the file ends first.
 pub fn Volume.read(self, file: File, offset: Size, count: Size) -> List<u8> fails Refusal {
+  spec wanted = min(count, max(@files.extent(Int(file.id)).size - offset, 0))
+
+  // No read is huge, and none is cut short, or refused for bytes that it wouldn't have returned.
+  claim if succeeds { result.size <= 1 << 30 }
+  claim if not @has_file(file) { fails :stale_handle }
+  claim if @has_file(file) {
+    if wanted <= 1 << 30 { succeeds and result.size == wanted } else { fails :read_too_large }
+  }
+
   @files.read(@file_id_of(file), offset, count)
 }
 

@@ -17,6 +17,7 @@ pub type Refusal =
   | not_empty
   | bad_name
   | file_too_large
+  | read_too_large
   | stale_handle
 
 // `at` is the innermost directory whose ceiling is in the way, or none for the volume's capacity.
@@ -38,6 +39,7 @@ Refusal is Shown {
       :not_empty => "the directory isn't empty"
       :bad_name => `a name can't be empty, "." or "..", or have a "/"`
       :file_too_large => "a file can't have more than 2^56 bytes"
+      :read_too_large => "a read can't return more than 2^30 bytes"
       :stale_handle => "the handle refers to something that has been removed, or to another volume"
     }
   }
