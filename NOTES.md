@@ -7,7 +7,6 @@ SPEC.md is silent on these. Each has the answer that the package gives today.
 - **Do folders, names and empty files take room?** No, only a file's blocks do, so nothing limits how many a tenant makes.
 - **Is a budget inside another one "across budgets" for a hard link?** Yes, since the two have different chains. All of a file's names have the same nearest budget.
 - **Does "only the enclosing budgets" cover the test for a move into itself?** No. A folder's move also looks at the plain folders above its destination, within the moved folder's own budget. It looks at no others. That takes about 8 ms under a million of them, and doing without would need a limit on depth, or more work in every move.
-- **Is there a limit on one `read`?** No. It returns all that was asked for, so reading the whole of a sparse file that's larger than memory stops the program. The caller has to bound `count`. The alternative is a limit, and a refusal for it.
 - **May the package use Random?** `Volume.new` does, since nothing else can tell the handles of two volumes that were built alike. An importer has to grant it, or call `Volume.stamped`.
 - **May a volume be copied?** Yes, which gives snapshots and rollback. But if both copies then make something under the same name in the same folder, one's handle may reach the other's. Making `Volume` a `unique type` would rule that out, and every snapshot with it.
 
@@ -19,6 +18,7 @@ SPEC.md is silent on these. Each has the answer that the package gives today.
 5. Each block is charged once, along one chain of budgets. No file ever has names in two budgets.
 6. A check visits only the enclosing budgets, however many files there are.
 7. A handle never reads or changes a volume with another stamp. Nor, unless their hashes collide, does it reach anything that was made under another name or in another folder.
+8. No read returns more than 2^30 bytes, and any other read of a file that exists returns just what's there.
 
 ## Other rules that a user would notice
 - A file is charged for every block up to its size, even where nothing was written. So overwriting is never refused for lack of room.

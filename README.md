@@ -39,14 +39,14 @@ These are methods of `Volume`. Budgets and totals are in blocks, and file sizes 
 | `used(dir)`, `reserved(dir)` | What its subtree's files take, and what's held for the subtree's unused guarantees. |
 | `make_dir(dir, name)`, `create_file(dir, name)` | Makes an empty one, and returns its handle. |
 | `write(file, offset, bytes)`, `append(file, bytes)`, `resize(file, size)` | Changes a file, and charges for the blocks that it gains. |
-| `read(file, offset, count)`, `size_of(file)` | Reads a file. What's returned takes memory even where nothing was written, so keep `count` modest. |
+| `read(file, offset, count)`, `size_of(file)` | Reads a file. One read returns at most `max_read_size` bytes, which is 2^30, so read a larger file in pieces. |
 | `move(from, name, to, new_name)` | Moves or renames a file or a directory, with its budgets. With `:replace` as a fifth argument, a file may replace another. |
 | `check_move(from, name, to, new_name)` | Fails just as `move` would, and moves nothing. |
 | `link(file, dir, name)` | Adds a hard link, within the file's own budget. |
 | `remove(dir, name)` | Removes a file's name, or an empty directory. |
 | `open_dir(path)`, `open_file(path)`, `lookup(dir, path)`, `list(dir)`, `path_of(dir)` | Finds things by name. |
 
-A call that can't be done fails with a `Refusal` (parts/refusal.stet). `:over_ceiling` and `:breaks_guarantee` say which directory is in the way, and by how many blocks. `:link_across_budgets` refuses a link, a move or a new budget that would leave one file with names in two budgets.
+A call that can't be done fails with a `Refusal` (parts/refusal.stet). `:over_ceiling` and `:breaks_guarantee` say which directory is in the way, and by how many blocks. `:link_across_budgets` refuses a link, a move or a new budget that would leave one file with names in two budgets. `:read_too_large` refuses a read that would return more than `max_read_size` bytes, and a read is never cut short to fit. A huge `count` is fine on a small file, or near the end of a large one.
 
 ## Speed
 bench/busy_day.stet plays a vendor's busy day: 20,000,000 calls scattered over 2,000 tenants and 2,000,000 files. When it was tuned, it made the volume in 0.6 s and the calls in about 9 s, which includes the caller's own bookkeeping and is mostly spent waiting for memory. The calls have since become about 8% slower, mainly to keep checks out of plain folders and to stamp the handles. It peaks at 1.3 GB, of which 1 GB is what the day appends to its logs. Time it with `stet build bench/busy_day.stet -o tmp/day && tmp/day`. bench/odd_shapes.stet times tiny and unusual volumes.
@@ -77,6 +77,7 @@ A file takes about 70 bytes and a directory about 90, if their names have at mos
 - **A move** of something that exists, to a free name or over a file that it may replace, is refused just when it would put a folder inside itself, or it changes budgets and would leave a hard link behind or break a ceiling or a guarantee. No other move is accepted, except onto its own name, and `check_move` refuses the same moves. After an accepted one, a folder has its new parent, and a file with one name has its new home.
 - **A link** under a free name is made just when it has the same nearest budget as the file's home, and changes no total. **A new budget** is accepted just when its guarantee and what the folder holds are within its ceiling, there's room for the guarantee, and no hard link leads out of the folder.
 - **Removing** a file's only name frees its blocks.
+- **A read** of a file that exists is refused just when it would return more than 2^30 bytes. Any other returns `count` bytes, or as many as there are before the file ends.
 - A refused call changes nothing, so a move or a write is refused whole.
 
 **Where the proofs stop.** They take these as they find them, so they're only tested:

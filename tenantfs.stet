@@ -8,6 +8,7 @@ pub module
 part parts/refusal, parts/entries, parts/paths, parts/budgets, parts/files, parts/moves
 
 import ./core/account { Change, Delta }
+import ./core/contents
 import ./core/extents { Extent, blocks_in, one_file_changed }
 import ./core/generation { Generation }
 import ./core/inodes { FileId, Inodes }

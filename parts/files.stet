@@ -102,7 +102,11 @@ pub fn Volume.append(edit self, file: File, bytes: [u8]) fails Refusal {
   @write(file, @size_of(file), bytes)
 }
 
-// Returns up to `count` bytes from an offset, and fewer if the file ends first.
+// The most bytes that one `read` returns, which is 2^30. Read a larger file in pieces.
+pub const max_read_size = contents.max_read_size
+
+// Returns up to `count` bytes from an offset, and fewer if the file ends first. If that would be
+// more than `max_read_size`, it's refused.
 pub fn Volume.read(self, file: File, offset: Size, count: Size) -> List<u8> fails Refusal {
   spec wanted = min(count, max(@files.extent(Int(file.id)).size - offset, 0))
 
@@ -113,7 +117,9 @@ pub fn Volume.read(self, file: File, offset: Size, count: Size) -> List<u8> fail
     if wanted <= 1 << 30 { succeeds and result.size == wanted } else { fails :read_too_large }
   }
 
-  @files.read(@file_id_of(file), offset, count)
+  id = @file_id_of(file)
+  if min(count, @files.size(id) - offset) > max_read_size { fail Refusal.read_too_large }
+  @files.read(id, offset, count)
 }
 
 // The blocks that a file gains by having this size, which is negative if it loses some.

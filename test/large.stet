@@ -1,7 +1,8 @@
 // Volumes that are too large for the other tests: very many files, very deep budgets, very many
-// names for one file, and very many links out of a folder that moves far down. Each takes under a
-// second, and work that grew with the square of any of these would take minutes.
-import tenantfs { Budget, Refusal, Volume }
+// names for one file, very many links out of a folder that moves far down, and the largest read.
+// Each takes a second or two at most, and work that grew with the square of any of these would take
+// minutes.
+import tenantfs { Budget, Refusal, Volume, max_read_size }
 
 const time_limit = 15s
 
@@ -83,6 +84,24 @@ fn linked_folder_moved_deep() {
   panic("a budget split a file's names")
 }
 
+fn largest_read() {
+  size = 107_374_182_400
+  var volume = Volume.new(1 << 33)
+  acme = volume.make_dir(volume.root, "acme")
+  volume.set_budget(acme, Budget { ceiling: 26_214_400 })
+  image = volume.create_file(acme, "disk.img")
+  volume.resize(image, size)
+  verify("a blank file's first 2^30 bytes", is_zeros(volume.read(image, 0, 1 << 30), 1 << 30))
+
+  volume.write(image, size - max_read_size, "a")
+  volume.write(image, size - 1, "z")
+  tail = volume.read(image, size - max_read_size, 1 << 56)
+  verify("the ends of its last 2^30 bytes", tail.first() == 'a' and tail.last() == 'z')
+  verify("the gap between them", is_zeros(tail[1..tail.size - 1], (1 << 30) - 2))
+}
+
+fn is_zeros(bytes: [u8], count: Size) -> Bool { bytes.size == count and bytes.all(b => b == 0) }
+
 fn in_time(what: Str, work: fn() fails Refusal) {
   started = Clock.monotonic()
   work()
@@ -96,4 +115,5 @@ fn main() {
   in_time("deep budgets", deep_budgets)
   in_time("many links", many_links)
   in_time("a linked folder moved deep", linked_folder_moved_deep)
+  in_time("the largest read", largest_read)
 }

@@ -221,6 +221,7 @@ fn Pair.translated(self, slow: plain.Refusal) -> Refusal {
     :not_empty => :not_empty
     :bad_name => :bad_name
     :file_too_large => :file_too_large
+    :read_too_large => :read_too_large
     :stale_handle => :stale_handle
   }
 }

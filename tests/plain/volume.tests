@@ -172,6 +172,7 @@ pub type Refusal =
   | not_empty
   | bad_name
   | file_too_large
+  | read_too_large
   | stale_handle
 
 // `at` is the innermost directory whose ceiling is in the way, or none for the volume's capacity.
@@ -288,6 +289,8 @@ pub fn Volume.append(edit self, file: File, bytes: [u8]) fails Refusal {
 
 // Returns up to `count` bytes from an offset, and fewer if the file ends first.
 pub fn Volume.read(self, file: File, offset: Size, count: Size) -> List<u8> fails Refusal {
+  end = min(offset + count, @size_of(file))
+  if end - offset > 1 << 30 { fail Refusal.read_too_large }
   @files[@file_id_of(file)].contents.read(offset, count)
 }
 
