@@ -44,11 +44,26 @@ fn fill_and_cut(shape: Shape, cut: Cut) {
   }
 }
 
+// The files all have bytes before any is removed, so none takes over what a removed one had.
+fn fill_and_remove_old_files() {
+  var volume = Volume.stamped(1, 1 << 30)
+  for number in 0..file_count {
+    volume.append(volume.create_file(volume.root, "{number}"), "x")
+  }
+
+  for name in volume.list(volume.root) {
+    fill(edit volume, volume.open_file(name), :dense)
+    volume.remove(volume.root, name)
+  }
+}
+
 fn main() -> u8 {
+  limits = tasks.Limits { memory: memory_limit }
+  tasks.isolated(limits: limits, fill_and_remove_old_files)
+
   var failures: u8 = 0
   for shape in Shape.all {
     for cut in Cut.all {
-      limits = tasks.Limits { memory: memory_limit }
       tasks.isolated(
         limits: limits,
         () => fill_and_cut(shape, cut),
