@@ -19,7 +19,8 @@ SPEC.md is silent on these. Each has the answer that the package gives today.
 6. A check visits only the enclosing budgets, however many files there are.
 7. A handle never reads or changes a volume with another stamp. Nor, unless their hashes collide, does it reach anything that was made under another name or in another folder.
 8. No read returns more than 2^30 bytes, and any other read of a file that exists returns just what's there.
-9. Making and removing things, over and over, takes no more memory as it goes on.
+9. Bytes that were cut off read as zeros if the file grows again.
+10. Making and removing things, over and over, takes no more memory as it goes on.
 
 ## Other rules that a user would notice
 - A file is charged for every block up to its size, even where nothing was written. So overwriting is never refused for lack of room.

@@ -97,5 +97,6 @@ The claims are on the public calls and on `Volume`, and proved.stet has the one 
 - That every budget reaches its guarantee and stays under its ceiling when all the folders write until they can't.
 - That a file which is cut short or removed gives back its pages' memory (test/memory.stet).
 - That making and removing things takes no more memory as it goes on. Millions of temporary files, links and folders, and random calls that are then undone, each run within 256 KB (test/churn.stet).
-- File contents, names and handles, including that every call refuses another volume's, or one that a copy made under another name or in another folder.
+- File contents. Writes, cuts and reads at offsets of every size up to 2^56 are compared with a map of single bytes (tests/offsets.tests).
+- Names and handles, including that every call refuses another volume's, or one that a copy made under another name or in another folder.
 - Volumes with a million files, budgets nested 200,000 deep, 200,000 names for one file, or 150,000 links out of a folder that moves as many levels down, each within a time limit. On a volume that's wide, deep and linked at once, each of 600 calls has its own limit (test/call_cost.stet).
