@@ -77,16 +77,18 @@ A file takes about 70 bytes and a directory about 90, if their names have at mos
 - **A move** of something that exists, to a free name or over a file that it may replace, is refused just when it would put a folder inside itself, or it changes budgets and would leave a hard link behind or break a ceiling or a guarantee. No other move is accepted, except onto its own name, and `check_move` refuses the same moves. After an accepted one, a folder has its new parent, and a file with one name has its new home.
 - **A link** under a free name is made just when it has the same nearest budget as the file's home, and changes no total. **A new budget** is accepted just when its guarantee and what the folder holds are within its ceiling, there's room for the guarantee, and no hard link leads out of the folder.
 - **Removing** a file's only name frees its blocks.
-- **A read** of a file that exists is refused just when it would return more than 2^30 bytes. Any other returns `count` bytes, or as many as there are before the file ends.
+- **A read** of a file that exists is refused just when it would return more than 2^30 bytes. Any other returns `count` bytes, or as many as there are before the file ends, and they're the ones that the file has there.
+- **Bytes that were cut off never come back,** at any offset. A resize keeps a file's bytes up to the smaller of its two sizes, and the rest are zeros. A write or an append puts its bytes in place and keeps the file's others. It makes the file just long enough, and any gap is zeros.
 - A refused call changes nothing, so a move or a write is refused whole.
 
 **Where the proofs stop.** They take these as they find them, so they're only tested:
 - Whether a handle is stale, what a name refers to and whether it's free, and that a file's home is a directory that names it.
 - Whether a file has several names, and whether a hard link leads out of a folder. So that no file ever has names in two budgets is only tested, though the refusals that go by those records are proved.
-- That an accepted write makes the file as long as it should, that a replaced file's blocks are freed, and that a removed folder is gone, with its guarantee. The totals are proved to match whatever is there.
+- That a file's bytes are left alone by moves, links and calls on other files.
+- That a replaced file's blocks are freed, and that a removed folder is gone, with its guarantee. The totals are proved to match whatever is there.
 - That no call panics or runs forever, such as an accepted move on its way through the budgets.
 
-The claims are on the public calls and on `Volume`, and proved.stet has the one about `available` and a new file. The terms that they use are in core/tree/terms.stet, and in core's layout, loads, totals and extents, none of which is compiled.
+The claims are on the public calls and on `Volume`, and proved.stet has the one about `available` and a new file. The terms that they use are in core/tree/terms.stet, in core's layout, loads, totals and extents, and at the ends of its inodes, contents and pages. None of them is compiled.
 
 **Checked on every change:** no budget's total, with the guarantees inside it, is over its ceiling, and the volume's isn't over its capacity. A file with several names keeps its budget when its home changes. A bug that broke either would panic. Indexes, sums and that an id is in use are checked as the code runs too.
 
@@ -97,6 +99,6 @@ The claims are on the public calls and on `Volume`, and proved.stet has the one 
 - That every budget reaches its guarantee and stays under its ceiling when all the folders write until they can't.
 - That a file which is cut short or removed gives back its pages' memory (test/memory.stet).
 - That making and removing things takes no more memory as it goes on. Millions of temporary files, links and folders, and random calls that are then undone, each run within 256 KB (test/churn.stet).
-- File contents. Writes, cuts and reads at offsets of every size up to 2^56 are compared with a map of single bytes (tests/offsets.tests).
+- That writes, cuts and reads don't panic at offsets of any size up to 2^56, where they're also compared with a map of single bytes (tests/offsets.tests). test/large.stet makes the largest read.
 - Names and handles, including that every call refuses another volume's, or one that a copy made under another name or in another folder.
 - Volumes with a million files, budgets nested 200,000 deep, 200,000 names for one file, or 150,000 links out of a folder that moves as many levels down, each within a time limit. On a volume that's wide, deep and linked at once, each of 600 calls has its own limit (test/call_cost.stet).

@@ -8,16 +8,22 @@ pub const max_read_size = 1 << 30
 // A file that has only been written this close to its start doesn't take a whole page.
 const max_short_size = 512
 
-// What isn't stored reads as zeros, and nothing but zeros is stored past the size.
+// What isn't stored reads as zeros.
 type Store = short(List<u8>) | paged(Pages)
 
 pub type Contents { pub readonly size: Size, store: Store = :short([]) }
+  // Nothing but zeros is stored past the size, so a file that grows has nothing to bring back.
+  claim every at: Int { at < @size or @byte_at(at) == 0 }
 
 // This many zeros.
 pub fn Contents.new(size: Size) -> Contents { Contents { size } }
 
 // Whether no bytes are stored, so that its size is all there is to it.
 pub fn Contents.is_blank(self) -> Bool {
+  claim if result {
+    every at: Int { @byte_at(at) == 0 }
+  }
+
   match @store {
     :short(stored) => stored.is_empty()
     :paged(pages) => pages.is_empty()
@@ -28,6 +34,7 @@ pub fn Contents.is_blank(self) -> Bool {
 pub fn Contents.read(self, offset: Size, count: Size) -> List<u8> {
   proved require min(count, @size - offset) <= max_read_size
   claim result.size == min(count, max(@size - offset, 0))
+  claim every i, byte in result { byte == @byte_at(offset + i) }
 
   total = min(count, max(@size - offset, 0))
   var bytes = List<u8>()
@@ -50,6 +57,10 @@ pub fn Contents.read(self, offset: Size, count: Size) -> List<u8> {
 // Overwrites bytes that are within the size.
 pub fn Contents.write(edit self, offset: Size, bytes: [u8]) {
   require offset + bytes.size <= @size
+  claim @size == old @size
+  claim every at: Int {
+    @byte_at(at) == (bytes.get(at - offset) else (old self).byte_at(at))
+  }
 
   if edit @store is :short(stored) {
     if offset + bytes.size <= max_short_size {
@@ -71,6 +82,9 @@ pub fn Contents.write(edit self, offset: Size, bytes: [u8]) {
 
 pub fn Contents.resize(edit self, size: Size) {
   claim @size == size
+  claim every at: Int {
+    @byte_at(at) == if at < size { (old self).byte_at(at) } else { 0 }
+  }
 
   if size < @size { forget(edit @store, size, @size) }
   @size = size
@@ -79,6 +93,11 @@ pub fn Contents.resize(edit self, size: Size) {
 const zeros = [u8(0); page_size]
 
 fn forget(edit store: Store, from: Size, end: Size) {
+  proved require every at: Int { at < end or store.byte_at(at) == 0 }
+  claim every at: Int {
+    store.byte_at(at) == if at < from { (old store).byte_at(at) } else { 0 }
+  }
+
   match edit store {
     :short(stored) => stored.truncate(from)
     :paged(pages) => {
@@ -97,5 +116,16 @@ inline fn each_piece(offset: Size, count: Size, visit: fn(Size, Size, Size)) {
     size = min(page_size - at % page_size, offset + count - at)
     visit(at / page_size, at % page_size, size)
     at += size
+  }
+}
+
+// The claims above are written in these terms, which are never compiled.
+
+pub spec fn Contents.byte_at(self, at: Int) -> u8 { @store.byte_at(at) }
+
+spec fn Store.byte_at(self, at: Int) -> u8 {
+  match self {
+    :short(stored) => stored.get(at) else 0
+    :paged(pages) => pages.byte_at(at)
   }
 }

@@ -139,6 +139,7 @@ pub fn Inodes.resize(edit self, file: FileId, size: Size) {
   require @is_live(file)
   claim @is_live(file) and @records[file].generation == (old self).records[file].generation
   claim @size(file) == size
+  claim @has_resized(old self, file, size)
   claim @has_only_set(old self, file, Extent { ..(old self).extent(Int(file)), size })
 
   if file.kind == :blank and u32.of(size) is some(small) {
@@ -161,6 +162,7 @@ pub fn Inodes.write(edit self, file: FileId, offset: Size, bytes: [u8]) {
   spec was = (old self).extent(Int(file))
   require @is_live(file)
   claim @has_only_set(old self, file, Extent { ..was, size: max(was.size, offset + bytes.size) })
+  claim @has_written(old self, file, offset, bytes)
 
   position = @store(file)
   edit contents = @stored[position]
@@ -173,6 +175,7 @@ pub fn Inodes.read(self, file: FileId, offset: Size, count: Size) -> List<u8> {
   spec size = @extent(Int(file)).size
   proved require @is_live(file) and min(count, size - offset) <= max_read_size
   claim result.size == min(count, max(size - offset, 0))
+  claim every i, byte in result { byte == @byte_at(file, offset + i) }
 
   if file.kind == :stored { return @stored[file.number].read(offset, count) }
   Contents.new(file.number).read(offset, count)
@@ -188,6 +191,7 @@ fn Inodes.store(edit self, file: FileId) -> u32 {
   })
 
   claim @extents() == (old self).extents()
+  claim every at: Int { @byte_at(file, at) == (old self).byte_at(file, at) }
 
   if file.kind == :stored { return file.number }
   position = @vacant_stored.pop() else u32(@stored.size)
@@ -287,6 +291,39 @@ pub spec fn Inodes.extent(self, file: Int) -> Extent {
 // Whether this file has this home and size, and every other has what it had.
 pub spec fn Inodes.has_only_set(self, before: Inodes, file: FileId, extent: Extent) -> Bool {
   @extent(Int(file)) == extent and @extents().differs_only_at(before.extents(), Int(file))
+}
+
+pub spec fn Inodes.byte_at(self, file: FileId, at: Int) -> u8 {
+  record = @records.get(Int(file)) else return 0
+  if record.kind == :stored and @stored.get(record.number) is some(contents) {
+    contents.byte_at(at)
+  } else {
+    0
+  }
+}
+
+// Whether the file has what it had, up to the smaller of its two sizes, and then zeros.
+pub spec fn Inodes.has_resized(self, before: Inodes, file: FileId, size: Int) -> Bool {
+  kept = min(size, before.extent(Int(file)).size)
+  every at: Int {
+    @byte_at(file, at) == if at < kept { before.byte_at(file, at) } else { 0 }
+  }
+}
+
+// Whether the file has these bytes at this offset. Elsewhere it has what it had, and zeros past its
+// old end.
+pub spec fn Inodes.has_written(
+  self,
+  before: Inodes,
+  file: FileId,
+  offset: Int,
+  bytes: [u8],
+) -> Bool {
+  kept = before.extent(Int(file)).size
+  every at: Int {
+    @byte_at(file, at)
+      == (bytes.get(at - offset) else if at < kept { before.byte_at(file, at) } else { 0 })
+  }
 }
 
 spec fn Record.is_stored_at(self, position: Int) -> Bool {

@@ -18,6 +18,9 @@ pub type Pages {
   // The most slots that there were before a drop, since their spare room was last freed.
   most_slots: Int = 0,
 }
+  claim if @scattered is some(scattered) {
+    every number, _ in scattered.value { not @first <= number < @first + @run.size }
+  }
 
 pub fn Pages.new() -> Pages { Pages {} }
 
@@ -30,6 +33,11 @@ pub fn Pages.get(self, number: Size) -> [u8]? {
 
 // Copies bytes into one page, which is added if it's missing.
 pub fn Pages.write(edit self, number: Size, start: Size, bytes: [u8]) {
+  spec offset = number * page_size + start
+  claim every at: Int {
+    @byte_at(at) == (bytes.get(at - offset) else (old self).byte_at(at))
+  }
+
   if @is_empty() { @first = number }
   position = number - @first
   if @scattered is none and position <= @run.size + max_gap { @run.grow_to(position + 1, none) }
@@ -49,6 +57,11 @@ fn blank_page() -> Page { Box.of([u8(0); page_size]) }
 
 // Drops the pages from `first` on. There are none from `end` on.
 pub fn Pages.drop_from(edit self, first: Size, end: Size) {
+  proved require every at: Int { at < end * page_size or @byte_at(at) == 0 }
+  claim every at: Int {
+    @byte_at(at) == if at < first * page_size { (old self).byte_at(at) } else { 0 }
+  }
+
   @most_slots = max(@most_slots, @slot_count())
   @run.truncate(max(first - @first, 0))
   @drop_scattered(first, end)
@@ -64,6 +77,12 @@ pub fn Pages.drop_from(edit self, first: Size, end: Size) {
 fn Pages.slot_count(self) -> Int { @run.size + (@scattered?.size else 0) }
 
 fn Pages.drop_scattered(edit self, first: Size, end: Size) {
+  claim @first == old @first and @run == old @run
+  claim every number: Int {
+    (page, was) = (@scattered_page(number), (old self).scattered_page(number))
+    if number < first { page == was } else { page is none or (number >= end and page == was) }
+  }
+
   edit scattered = @scattered else return
 
   // A huge file may have few pages, and a full one may lose few, so go through whichever is less.
@@ -75,3 +94,19 @@ fn Pages.drop_scattered(edit self, first: Size, end: Size) {
 
   if scattered.is_empty() { @scattered = none }
 }
+
+// The claims above are written in these terms, which are never compiled.
+
+// The byte at an offset from the start of page 0. A missing page is all zeros.
+pub spec fn Pages.byte_at(self, at: Int) -> u8 {
+  if at < 0 { return 0 }
+  page = @page(at / page_size) else return 0
+  page.value[at % page_size]
+}
+
+spec fn Pages.page(self, number: Int) -> Page? {
+  if @run.get(number - @first) is some(slot) { return slot }
+  @scattered_page(number)
+}
+
+spec fn Pages.scattered_page(self, number: Int) -> Page? { (try @scattered).value.get(number) }

@@ -57,6 +57,7 @@ pub fn Volume.resize(edit self, file: File, size: Size) fails Refusal {
   claim if (old self).is_guaranteed_room(file, size) { succeeds }
   claim succeeds == (old self).may_have_size(file, size)
   claim if succeeds { @size_of(file) == size }
+  claim if succeeds { @files.has_resized(old @files, file.id, size) }
   claim @keeps_guarantees(old self, (old self).home_of(file))
 
   @tree.prefetch_budget(file.origin)
@@ -77,6 +78,7 @@ pub fn Volume.write(edit self, file: File, offset: Size, bytes: [u8]) fails Refu
   }
 
   claim succeeds == (old self).may_write(file, offset, bytes.size)
+  claim if succeeds { @has_written(old self, file, offset, bytes) }
   claim @keeps_guarantees(old self, (old self).home_of(file))
 
   @tree.prefetch_budget(file.origin)
@@ -96,6 +98,10 @@ pub fn Volume.write(edit self, file: File, offset: Size, bytes: [u8]) fails Refu
 pub fn Volume.append(edit self, file: File, bytes: [u8]) fails Refusal {
   claim succeeds
     == (old self).may_write(file, (old self).files.extent(Int(file.id)).size, bytes.size)
+  claim if succeeds {
+    @has_written(old self, file, (old self).files.extent(Int(file.id)).size, bytes)
+  }
+
   claim @keeps_guarantees(old self, (old self).home_of(file))
 
   @tree.prefetch_budget(file.origin)
@@ -115,6 +121,10 @@ pub fn Volume.read(self, file: File, offset: Size, count: Size) -> List<u8> fail
   claim if not @has_file(file) { fails :stale_handle }
   claim if @has_file(file) {
     if wanted <= 1 << 30 { succeeds and result.size == wanted } else { fails :read_too_large }
+  }
+
+  claim if succeeds {
+    every i, byte in result { byte == @files.byte_at(file.id, offset + i) }
   }
 
   id = @file_id_of(file)
@@ -155,6 +165,13 @@ fn Volume.drop_name(edit self, entry: FileId, dir: Id, key: Key) {
 // Whether the file with this name takes no blocks now, unless it had other names too.
 spec fn Volume.has_freed(self, before: Volume, entry: FileId) -> Bool {
   before.files.is_linked(entry) or @files.extent(before.files.file_for(entry)).size == 0
+}
+
+// Whether the file has these bytes at this offset, and has grown just enough to hold them.
+spec fn Volume.has_written(self, before: Volume, file: File, offset: Int, bytes: [u8]) -> Bool {
+  end = if bytes.size == 0 { 0 } else { offset + bytes.size }
+  @files.extent(Int(file.id)).size == max(before.files.extent(Int(file.id)).size, end)
+    and @files.has_written(before.files, file.id, offset, bytes)
 }
 
 // The directory that a file is charged to.
