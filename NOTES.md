@@ -1,15 +1,5 @@
 # Notes
 
-## Open questions
-SPEC.md is silent on these. Each has the answer that the package gives today.
-- **May a tenant guarantee its projects more than it's guaranteed itself?** Yes, if there's room that nobody else was promised. The extra is then held for it, like the rest.
-- **May a ceiling be lowered below what a folder holds or has promised?** No. A vendor who downgrades a plan has to have the folder emptied first.
-- **Do folders, names and empty files take room?** No, only a file's blocks do, so nothing limits how many a tenant makes.
-- **Is a budget inside another one "across budgets" for a hard link?** Yes, since the two have different chains. All of a file's names have the same nearest budget.
-- **Does "only the enclosing budgets" cover the test for a move into itself?** No. A folder's move also looks at the plain folders above its destination, within the moved folder's own budget. It looks at no others. That takes about 8 ms under a million of them, and doing without would need a limit on depth, or more work in every move.
-- **May the package use Random?** `Volume.new` does, since nothing else can tell the handles of two volumes that were built alike. An importer has to grant it, or call `Volume.stamped`.
-- **May a volume be copied?** Yes, which gives snapshots and rollback. But if both copies then make something under the same name in the same folder, one's handle may reach the other's. Making `Volume` a `unique type` would rule that out, and every snapshot with it.
-
 ## Rules that must always hold
 1. No folder ever holds more than its ceiling, and the volume never holds more than its capacity.
 2. My unused guarantee is there when I want it, whatever anyone else writes, moves or is promised.
@@ -23,6 +13,13 @@ SPEC.md is silent on these. Each has the answer that the package gives today.
 10. Making and removing things, over and over, takes no more memory as it goes on.
 
 ## Other rules that a user would notice
+- A tenant may guarantee its projects more than it's guaranteed itself, out of room that nobody else was promised. The extra is then held for it, like the rest.
+- `set_budget` refuses a ceiling below what a folder holds or has promised.
+- Folders, names and empty files take no blocks, so nothing limits how many a tenant makes.
+- A budget inside another is a boundary for hard links. All of a file's names have the same nearest budget.
+- Despite rule 6, a folder's move may look at the plain folders above its destination, to rule out a loop.
+- `Volume.new` may use Random. Nothing else may, so `Volume.stamped` needs no grant.
+- A volume may be copied, with the limit on handles that README.md gives.
 - A file is charged for every block up to its size, even where nothing was written. So overwriting is never refused for lack of room.
 - Writing no bytes doesn't extend a file.
 - Whatever is written or moved into a budget, or promised to a budget inside it, draws on that budget's guarantee.

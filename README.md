@@ -92,6 +92,8 @@ The claims are on the public calls and on `Volume`, and proved.stet has the one 
 
 **Checked on every change:** no budget's total, with the guarantees inside it, is over its ceiling, and the volume's isn't over its capacity. A file with several names keeps its budget when its home changes. A bug that broke either would panic. Indexes, sums and that an id is in use are checked as the code runs too.
 
+**Checked by the compiler:** nothing but `Volume.new` uses Random.
+
 **Only tested,** besides those:
 - Which refusal a call gets, which folder it names, and by how many blocks. Random histories, with up to 45 folders or up to 2^56 blocks, are compared with a slow model that keeps no totals.
 - That a check visits only the enclosing budgets. The public checks give the same answers on a volume whose other folders and budgets have been wiped, and take about as long among thousands of files, links, budgets and deep folders as in a bare volume (test/check_cost.stet).

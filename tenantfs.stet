@@ -73,6 +73,9 @@ pub type Volume {
     @tree.keeps_budgets(old @tree, outside)
   }
 
+// An importer that stamps its own volumes needn't grant Random.
+claim never uses Random except [Volume.new]
+
 // Makes an empty volume of `capacity` blocks, with a random stamp.
 pub fn Volume.new(capacity: Size, block_size: BlockSize = 4096) -> Volume uses Random {
   Volume.stamped(Stamp(Random.below(1 << 32)), capacity, block_size)
