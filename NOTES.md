@@ -10,7 +10,7 @@
 7. A handle never reads or changes a volume with another stamp. Nor, unless their hashes collide, does it reach anything that was made under another name or in another folder.
 8. No read returns more than 2^30 bytes, and any other read of a file that exists returns just what's there.
 9. Bytes that were cut off read as zeros if the file grows again.
-10. Making and removing things, over and over, takes no more memory as it goes on.
+10. Making and removing things, over and over, takes no more memory as it goes on. The one exception keeps old handles stale: an id is retired after 2^31 uses, which costs as much as one more file or folder.
 
 ## Other rules that a user would notice
 - A tenant may guarantee its projects more than it's guaranteed itself, out of room that nobody else was promised. The extra is then held for it, like the rest.

@@ -66,7 +66,7 @@ Some work does visit plain directories.
 - A hard link that's made, moved or removed visits the directories above its ends, within their budget.
 - When a directory with hard links that lead out of it moves, they're counted again. That visits its subdirectories on the way to those links, and the directories above their other ends, once each.
 
-A file takes about 70 bytes and a directory about 90, if their names have at most 19 bytes. What's written is kept in pages of 1 KB, unless it's all within a file's first 512 bytes.
+A file takes about 70 bytes and a directory about 90, if their names have at most 19 bytes. What's written is kept in pages of 1 KB, unless it's all within a file's first 512 bytes. A removed file's pages are freed, and the memory for its record and its name goes to the next one that's made, as a directory's does.
 
 ## What's proved, and what's tested
 **Proved,** for calls that return. A file's *home* is the directory that it's charged to, and a budget's *unused guarantee* is what's neither written in it nor promised to the budgets inside it.
