@@ -17,7 +17,7 @@ import ./core/names { Key, Names, Scope, Seed, Slot }
 import ./core/siblings { Siblings }
 import ./core/ties { Ties }
 import ./core/totals { Amount, outside }
-import ./core/tree { Blocked, Id, Tree }
+import ./core/tree { Blocked, Id, IfOver, Tree }
 
 // Tells a volume's handles from any other's. A copy of the volume has the same one.
 pub type Stamp = u32
@@ -65,11 +65,18 @@ pub type Volume {
     if fails { identical(self, old self) }
   }
   // No call shrinks an unused guarantee, except these, which each claim whose they may draw on.
-  claim every pub method except [resize, write, append, move, set_budget, clear_budget, remove] {
-    @keeps_guarantees(old self, outside)
-  }
+  claim every pub method except [
+    resize,
+    write,
+    append,
+    move,
+    set_budget,
+    downgrade,
+    clear_budget,
+    remove,
+  ] { @keeps_guarantees(old self, outside) }
   // A ceiling or a guarantee stays as it was set. These change just one directory's.
-  claim every pub method except [set_budget, clear_budget, remove] {
+  claim every pub method except [set_budget, downgrade, clear_budget, remove] {
     @tree.keeps_budgets(old @tree, outside)
   }
 

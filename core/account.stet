@@ -19,13 +19,14 @@ const unlimited = 1 << 58
 type Limit = Int where 0 <= it <= unlimited
 
 // `used` is what the files in the subtree take. `committed` adds the unused guarantees of the
-// budgets below this directory, so an outsider's write finds that room already taken.
+// budgets below this directory, so an outsider's write finds that room already taken. After a
+// downgrade, it may be over `limit`.
 pub type Account {
   pub readonly limit: Limit = unlimited,
   pub readonly guarantee: Size = 0,
   pub readonly used: Int = 0,
   pub readonly committed: Int = 0,
-} where 0 <= used <= committed <= limit and guarantee <= limit
+} where 0 <= used <= committed <= unlimited and guarantee <= limit
 
 // The change that adding this many blocks of files makes, or removing them if it's negative.
 pub fn Change.of_files(blocks: Delta) -> Change { Change { used: blocks, committed: blocks } }
@@ -53,6 +54,12 @@ pub fn Account.budget(self) -> Budget {
 // The part of the guarantee that's neither written nor promised onward to a budget below.
 pub fn Account.spare(self) -> Size { max(@guarantee - @committed, 0) }
 
+// How much more fits under this directory's own ceiling.
+pub fn Account.room(self) -> Int { max(@limit - @committed, 0) }
+
+// By how much it's over that ceiling.
+pub fn Account.overage(self) -> Int { max(@committed - @limit, 0) }
+
 // What this directory adds to its parent's totals. A guarantee counts in full, used or not.
 pub fn Account.footprint(self) -> Change {
   claim result.used == @used
@@ -70,10 +77,11 @@ pub fn Account.passed_up(self, change: Change) -> Change {
   Change { used: change.used, committed: after - max(@guarantee, @committed) }
 }
 
-// Returns none if the change fits under this directory's own ceiling.
+// Returns none if the change leaves this directory within its own ceiling, or no further over it.
 pub fn Account.excess(self, change: Change) -> Excess? {
-  claim (result is not none) == (@committed + change.committed > @limit)
+  claim (result is not none) == (change.committed > @room())
 
+  if change.committed <= 0 { return none }
   excess_over(@limit, @used + change.used, @committed + change.committed)
 }
 

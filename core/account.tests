@@ -38,3 +38,13 @@ test "a new guarantee costs the parent only what isn't written yet" {
   expect account.set_budget(Budget { guarantee: 10 }) == Change { committed: 4 }
   expect account.set_budget(Budget {}) == Change { committed: -4 }
 }
+
+test "an account that's over its ceiling refuses just what would put it further over" {
+  var account = Account.new(Change { used: 20, committed: 90 })
+  _ = account.set_budget(Budget { ceiling: 30 })
+  expect account.overage() == 60 and account.room() == 0
+  expect account.excess(Change.of_files(-1)) is none
+  expect account.excess(Change { used: 70, committed: 0 }) is none
+  expect account.excess(Change.of_files(1)) == Excess { blocks: 61, is_promised: true }
+  expect account.excess(Change.of_files(11)) == Excess { blocks: 71, is_promised: false }
+}

@@ -77,6 +77,9 @@ pub type Tree {
 // The innermost budget that a change doesn't fit in. `at` is none for the volume's capacity.
 pub data Blocked { at: Id?, excess: Excess }
 
+// What becomes of a new budget whose ceiling is below the directory's total.
+pub type IfOver = refuse | allow
+
 pub fn Tree.new(capacity: Size) -> Tree {
   claim result.capacity == capacity
   claim result.totals().dirs == [Holding { parent: whole }]
@@ -132,6 +135,9 @@ fn Tree.own_budget(self, dir: Id) -> LedgerId? {
 }
 
 pub fn Tree.budget(self, dir: Id) -> Budget? { (try @own_budget(dir)).account.budget() }
+
+// By how much a directory's total is over its own ceiling.
+pub fn Tree.overage(self, dir: Id) -> Int { @own_budget(dir)?.account.overage() else 0 }
 
 // What a directory adds to its parent's totals.
 pub fn Tree.footprint(self, dir: Id) -> Change {

@@ -7,18 +7,33 @@ pub type Budget = account.Budget
 // has promised must fit under the ceiling, and the guarantee must fit in room that's really free.
 // No file may have a name inside it and another outside.
 pub fn Volume.set_budget(edit self, dir: Dir, budget: Budget) fails Refusal {
-  claim succeeds == (old self).may_have_budget(dir, budget)
+  claim succeeds == (old self).may_have_budget(dir, budget, :refuse)
   claim if succeeds { @tree.budget(dir.id) == budget }
   claim @keeps_guarantees(old self, Int(dir.id))
   claim @tree.keeps_budgets(old @tree, Int(dir.id))
 
+  @change_budget(dir, budget, :refuse)
+}
+
+// Does what `set_budget` does, even if the directory's total is over the new ceiling. It loses
+// nothing, but until its total is down to that ceiling, any call that would raise it is refused.
+pub fn Volume.downgrade(edit self, dir: Dir, budget: Budget) fails Refusal {
+  claim succeeds == (old self).may_have_budget(dir, budget, :allow)
+  claim if succeeds { @tree.budget(dir.id) == budget }
+  claim @keeps_guarantees(old self, Int(dir.id))
+  claim @tree.keeps_budgets(old @tree, Int(dir.id))
+
+  @change_budget(dir, budget, :allow)
+}
+
+fn Volume.change_budget(edit self, dir: Dir, budget: Budget, if_over: IfOver) {
   id = @id_of(dir)
   if budget.ceiling is some(ceiling) and budget.guarantee > ceiling {
     fail Refusal.guarantee_over_ceiling
   }
 
   if @ties.is_crossed(id) { fail Refusal.link_across_budgets }
-  @refuse_if(@tree.check_budget(id, budget))
+  @refuse_if(@tree.check_budget(id, budget, if_over))
   @tree.set_budget(id, budget)
 }
 
@@ -69,9 +84,13 @@ pub fn Volume.reserved(self, dir: Dir) -> Int fails Refusal {
   footprint.committed - footprint.used
 }
 
-spec fn Volume.may_have_budget(self, dir: Dir, budget: Budget) -> Bool {
+// By how many blocks a directory's total, which is its files and the unused guarantees inside it,
+// is over its own ceiling. That's 0 if it's within its ceiling, or has none.
+pub fn Volume.overage(self, dir: Dir) -> Int fails Refusal { @tree.overage(@id_of(dir)) }
+
+spec fn Volume.may_have_budget(self, dir: Dir, budget: Budget, if_over: IfOver) -> Bool {
   @has_dir(dir)
     and budget.guarantee <= (budget.ceiling else budget.guarantee)
     and not @ties.is_crossed(dir.id)
-    and @tree.has_room_for(dir.id, budget)
+    and @tree.has_room_for(dir.id, budget, if_over)
 }

@@ -21,7 +21,8 @@ pub type Refusal =
   | stale_handle
 
 // `at` is the innermost directory whose ceiling is in the way, or none for the volume's capacity.
-// `blocks` is how much higher that would have to be. One that's further out may be in the way too.
+// `blocks` is how much higher that would have to be, which includes what the directory was already
+// over by. One that's further out may be in the way too.
 pub data Shortfall { at: Dir?, blocks: Int }
 
 Refusal is Shown {

@@ -24,6 +24,8 @@ fn expect_refuses_file(edit volume: Volume, foreign: File, dir: Dir) {
 fn expect_refuses_dir(edit volume: Volume, foreign: Dir, name: Str, dir: Dir, file: File) {
   expect volume.clear_budget(foreign) fails :stale_handle
   expect volume.set_budget(foreign, Budget {}) fails :stale_handle
+  expect volume.downgrade(foreign, Budget {}) fails :stale_handle
+  expect volume.overage(foreign) fails :stale_handle
   expect volume.budget(foreign) fails :stale_handle
   expect volume.available(foreign) fails :stale_handle
   expect volume.used(foreign) fails :stale_handle

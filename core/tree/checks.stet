@@ -30,7 +30,7 @@ pub fn Tree.available(self, dir: Id) -> Int {
 
     proof outer_is_open(@layout(), Int(at))
     account = at.account
-    most = min(most, absorbed + account.limit - account.committed)
+    most = min(most, absorbed + account.room())
     prove every blocks: Int {
       blocks < 0
         or @has_room(dir, blocks)
@@ -153,9 +153,9 @@ fn Tree.budget_depth(self, ledger: LedgerId) -> Int {
 }
 
 // Returns none if this directory could have this budget in place of the one that it has.
-pub fn Tree.check_budget(self, dir: Id, budget: Budget) -> Blocked? {
+pub fn Tree.check_budget(self, dir: Id, budget: Budget, if_over: IfOver = :refuse) -> Blocked? {
   require @is_live(dir)
-  claim (result is none) == @has_room_for(dir, budget)
+  claim (result is none) == @has_room_for(dir, budget, if_over)
 
   proof {
     nearest_is_above(@layout(), Int(dir))
@@ -168,6 +168,9 @@ pub fn Tree.check_budget(self, dir: Id, budget: Budget) -> Blocked? {
     (Account.new(@footprint(dir)), @budget_of(dir))
   }
 
-  if account.excess_under(budget) is some(excess) { return Blocked { at: dir, excess } }
+  if if_over == :refuse and account.excess_under(budget) is some(excess) {
+    return Blocked { at: dir, excess }
+  }
+
   @check_from(enclosing, account.change_for(budget))
 }

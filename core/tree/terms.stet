@@ -68,12 +68,12 @@ pub spec fn Tree.own_load(self, dir: Int) -> Load? {
   }
 }
 
-// Whether what a directory holds is within this budget's ceiling, and there's room around it for
-// the difference that the guarantee makes.
-pub spec fn Tree.has_room_for(self, dir: Id, budget: Budget) -> Bool {
+// Whether what a directory holds is within this budget's ceiling, or is allowed not to be, and
+// there's room around it for the difference that the guarantee makes.
+pub spec fn Tree.has_room_for(self, dir: Id, budget: Budget, if_over: IfOver) -> Bool {
   (held, own) = (@holding(Int(dir)).committed, @own_load(Int(dir)))
   around = if own is none { @nearest(dir) } else { @layout().outer(@nearest(dir)) }
-  held <= (budget.ceiling else held)
+  (if_over == :allow or held <= (budget.ceiling else held))
     and @loads().fits(around, max(budget.guarantee, held) - max(own?.guarantee else 0, held))
 }
 
