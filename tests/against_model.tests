@@ -1,11 +1,18 @@
 // Runs random histories on both the volume and the model.
 import random { Rng }
 import tenantfs { Budget, Dir, Refusal, Shortfall, Volume }
-import ./model { Action, Lack, Limits, Model, Name, Outcome, Route, parent_of }
+import ./model { Action, Lack, Limits, Model, Name, Outcome, Route, is_under, parent_of }
 
 // A history starts with `first_folders`, most of them with budgets, in lines about half that deep.
 // A guarantee that's asked for is less than `guarantees`.
-data Style { capacity: Size, guarantees: Int, first_folders: Int, max_folders: Int, steps: Int }
+data Style {
+  capacity: Size,
+  guarantees: Int,
+  first_folders: Int,
+  max_folders: Int,
+  steps: Int,
+  has_downgrades: Bool = false,
+}
 
 const small = Style { capacity: 40, guarantees: 20, first_folders: 0, max_folders: 10, steps: 120 }
 
@@ -18,6 +25,8 @@ const large = Style {
 }
 
 const huge = Style { ..small, capacity: 1 << 56, guarantees: 1 << 56 }
+
+fn with_downgrades(style: Style) -> Style { Style { ..style, has_downgrades: true } }
 
 test "the volume agrees with the model after every call" (seed: u32) {
   set_time_limit(120s)
@@ -36,6 +45,22 @@ test "it agrees on the largest volume, with guarantees of any part of it" {
   _ = play(each(0..400), huge, (volume, model, _) => expect_same(volume, model))
 }
 
+test "it agrees after every call when folders are downgraded" (seed: u32) {
+  set_time_limit(120s)
+  _ = play(seed, with_downgrades(small), (volume, model, _) => expect_same(volume, model))
+}
+
+test "it agrees when dozens of nested folders are downgraded" (seed: u32) {
+  set_time_limit(120s)
+  (volume, model) = play(seed, with_downgrades(large), (_, _, _) => {})
+  expect_same(volume, model)
+}
+
+test "it agrees when folders are downgraded on the largest volume" {
+  set_time_limit(120s)
+  _ = play(each(0..100), with_downgrades(huge), (volume, model, _) => expect_same(volume, model))
+}
+
 // Without this, a change to the weights could leave a kind of refusal untried.
 test "the histories meet each refusal, for writes, budgets and moves" {
   set_time_limit(120s)
@@ -48,12 +73,54 @@ test "the histories meet each refusal, for writes, budgets and moves" {
   for call in ["link", "set_limits", "move", "replace"] { expect seen.has("{call} split") }
 }
 
+test "the histories meet each refusal while one folder that's over is inside another" {
+  set_time_limit(120s)
+  var seen = Set<Text>()
+  for seed in 0..12 {
+    _ = play(seed, with_downgrades(large), (_, model, kind) => {
+      over = model.folders.filter(folder => model.over_by(folder) > 0).map(folder => folder.route)
+      if over.any(outer => over.count(inner => is_under(inner, outer)) > 1) { seen.add(kind) }
+    })
+  }
+
+  for call in ["resize", "set_limits", "downgrade", "move"] {
+    for end in ["done", "over_ceiling", "breaks_guarantee"] { expect seen.has("{call} {end}") }
+  }
+
+  expect seen.has("replace done") and seen.has("downgrade split")
+}
+
 // This one doesn't go by the model's sums. It just writes until nobody can.
 test "however greedy the others are, each folder gets its guarantee and stays under its ceiling" (
   seed: u32,
 ) {
   set_time_limit(120s)
   var (volume, model) = play(seed, small, (_, _, _) => {})
+  write_until_full(edit volume, edit model, seed)
+  expect model.used([]) <= small.capacity
+  for folder in model.folders {
+    limits = folder.limits else continue
+    expect limits.guarantee <= model.used(folder.route) <= (limits.ceiling else small.capacity)
+  }
+}
+
+test "after downgrades, each folder still gets its guarantee, and none gets further over" (
+  seed: u32,
+) {
+  set_time_limit(120s)
+  var (volume, model) = play(seed, with_downgrades(small), (_, _, _) => {})
+  overages = model.folders.map(folder => volume.overage(dir_at(volume, folder.route)))
+  write_until_full(edit volume, edit model, seed)
+  expect model.used([]) <= small.capacity
+  for i, folder in model.folders {
+    limits = folder.limits else continue
+    most = (limits.ceiling else small.capacity) + overages[i]
+    expect limits.guarantee <= model.used(folder.route) <= most
+  }
+}
+
+// Each folder in turn writes until it's refused, and the model is told what it wrote.
+fn write_until_full(edit volume: Volume, edit model: Model, seed: Int) {
   var writers = model.folders.map(folder => dir_at(volume, folder.route))
   var rng = random.new(seed)
   rng.shuffle(edit writers)
@@ -65,12 +132,6 @@ test "however greedy the others are, each folder gets its guarantee and stays un
 
     model.names.push(Name { route: route_of(volume, dir) + ["hoard"], file: model.sizes.size })
     model.sizes.push(volume.size_of(hoard))
-  }
-
-  expect model.used([]) <= small.capacity
-  for folder in model.folders {
-    limits = folder.limits else continue
-    expect limits.guarantee <= model.used(folder.route) <= (limits.ceiling else small.capacity)
   }
 }
 
@@ -88,6 +149,8 @@ fn play(
   for step in 0..2 * style.first_folders + style.steps {
     action = if step < 2 * style.first_folders {
       deepen(edit rng, model, step)
+    } else if style.has_downgrades and rng.chance(0.08) {
+      random_downgrade(edit rng, model, style)
     } else {
       random_action(edit rng, model, style)
     }
@@ -134,6 +197,17 @@ fn random_action(edit rng: Rng, model: Model, style: Style) -> Action {
   }
 }
 
+// Its ceiling is usually below the folder's total.
+fn random_downgrade(edit rng: Rng, model: Model, style: Style) -> Action {
+  folder = model.folders[rng.below(model.folders.size)]
+  if rng.chance(0.3) {
+    return :downgrade(folder.route, random_limits(edit rng, style))
+  }
+
+  ceiling = rng.below(model.owed(folder) + 1)
+  :downgrade(folder.route, Limits { ceiling, guarantee: rng.below(ceiling + 1) })
+}
+
 fn random_limits(edit rng: Rng, style: Style) -> Limits {
   ceiling = if rng.chance(0.6) { some(rng.below(style.capacity)) } else { none }
   Limits { ceiling, guarantee: if rng.chance(0.7) { rng.below(style.guarantees) } else { 0 } }
@@ -166,6 +240,7 @@ fn perform(edit volume: Volume, action: Action) {
     :resize(route, size) => volume.resize(volume.open_file(route.join("/")), size)
     :set_limits(route, some(limits)) => volume.set_budget(dir_at(volume, route), budget_for(limits))
     :set_limits(route, none) => volume.clear_budget(dir_at(volume, route))
+    :downgrade(route, limits) => volume.downgrade(dir_at(volume, route), budget_for(limits))
     :move(from, to) => {
       volume.move(holder(volume, from), last_name(from), holder(volume, to), last_name(to))
     }
@@ -189,12 +264,14 @@ fn expect_same(volume: Volume, model: Model) {
     expect volume.list(dir) == inside.map(route => Text(last_name(route))).sorted()
     expect route_of(volume, dir) == folder.route
     expect volume.budget(dir) == folder.limits.map(budget_for)
+    expect volume.overage(dir) == model.over_by(folder)
     expect volume.reserved(dir) == model.owed(folder) - model.used(folder.route)
 
     // A file that's also named outside a plain folder may be counted there instead.
     expect 0 <= model.used(folder.route) - volume.used(dir) <= model.shared(folder.route)
 
     available = volume.available(dir)
+    expect available >= 0
     expect model.fits(folder.route, available) and not model.fits(folder.route, available + 1)
   }
 

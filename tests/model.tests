@@ -1,11 +1,12 @@
-// A slow, obvious volume, written from SPEC.md. It keeps no totals. It makes each change on a copy,
-// and then looks over the whole of that copy for a broken rule.
+// A slow, obvious volume, written from the spec. It keeps no totals. It makes each change on a
+// copy, and then looks over the whole of that copy for a broken rule.
 
 pub type Route = List<Text>
 
 pub data Limits { ceiling: Int?, guarantee: Int }
 
-pub data Folder { route: Route, limits: Limits? = none }
+// `may_be_over_by` is how far over its ceiling the change that's being judged may leave it.
+pub data Folder { route: Route, limits: Limits? = none, may_be_over_by: Int = 0 }
 
 // `file` is a position in `sizes`, which are in bytes.
 pub data Name { route: Route, file: Int }
@@ -25,6 +26,7 @@ pub type Action =
   | remove(Route)
   | resize(Route, Size)
   | set_limits(Route, Limits?)
+  | downgrade(Route, Limits)
   | move(Route, Route)
   | replace(Route, Route)
 
@@ -39,12 +41,20 @@ pub fn parent_of(route: [Text]) -> [Text] { route[..route.size - 1] }
 pub fn is_under(route: [Text], top: [Text]) -> Bool { route.first_items(top.size) == top }
 
 pub fn Model.perform(edit self, action: Action) -> Outcome {
-  var next = copy self
+  var next = @draft()
   if not next.change(action) { return :invalid }
   if next.has_split_file() { return :split }
   if next.lack_of_room() is some(refusal) { return refusal }
   self = next
   :done
+}
+
+// A copy to try a change on, in which each folder may be as far over as it is now.
+fn Model.draft(self) -> Model {
+  Model {
+    ..self,
+    folders: @folders.map(folder => Folder { ..folder, may_be_over_by: @over_by(folder) }),
+  }
 }
 
 // Makes the change whatever the budgets say. Returns false if it makes no sense.
@@ -79,7 +89,13 @@ fn Model.change(edit self, action: Action) -> Bool {
       }
 
       for edit folder in @folders {
-        if folder.route == route { folder.limits = limits }
+        if folder.route == route { folder = Folder { route, limits } }
+      }
+    }
+    :downgrade(route, limits) => {
+      if not @change(:set_limits(route, limits)) { return false }
+      for edit folder in @folders {
+        if folder.route == route { folder.may_be_over_by = Int.max_value() }
       }
     }
     :move(from, to) => {
@@ -150,12 +166,20 @@ pub fn Model.owed(self, top: Folder) -> Int {
   max(total, top.limits?.guarantee else 0)
 }
 
+// A folder's own guarantee is within its ceiling, so it makes no difference here.
+pub fn Model.over_by(self, folder: Folder) -> Int {
+  ceiling = folder.limits?.ceiling else return 0
+  max(@owed(folder) - ceiling, 0)
+}
+
 // Returns none if every promise can be kept at once, and otherwise the innermost ceiling in the
 // way.
 fn Model.lack_of_room(self) -> Outcome? {
   for folder in @folders.sorted_by(folder => -folder.route.size) {
     ceiling = folder.limits?.ceiling else continue
-    if @lack_under(folder, ceiling, folder.route) is some(refusal) { return refusal }
+    if @over_by(folder) > folder.may_be_over_by {
+      return @lack_under(folder, ceiling, folder.route)
+    }
   }
 
   @lack_under(@folders[0], @capacity, none)
@@ -169,7 +193,7 @@ fn Model.lack_under(self, folder: Folder, ceiling: Int, at: Route?) -> Outcome? 
 
 // Whether a new file of this many blocks could be written in this folder.
 pub fn Model.fits(self, route: [Text], blocks: Int) -> Bool {
-  var next = copy self
+  var next = @draft()
   next.names.push(Name { route: route + ["new file"], file: @sizes.size })
   next.sizes.push(blocks * @block_size)
   next.lack_of_room() is none
