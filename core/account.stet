@@ -57,7 +57,9 @@ pub fn Account.spare(self) -> Size { max(@guarantee - @committed, 0) }
 // How much more fits under this directory's own ceiling.
 pub fn Account.room(self) -> Int { max(@limit - @committed, 0) }
 
-// By how much it's over that ceiling.
+pub fn Account.is_over(self) -> Bool { @committed > @limit }
+
+// By how much it's over its ceiling.
 pub fn Account.overage(self) -> Int { max(@committed - @limit, 0) }
 
 // What this directory adds to its parent's totals. A guarantee counts in full, used or not.

@@ -3,7 +3,7 @@
 // The budgets have a small table of their own, which is all that a check reads, since a plain
 // directory can neither refuse a change nor absorb it. A change that has been accepted is also
 // added to the plain directories above it, so that each knows its totals when it comes to be moved.
-part tree/checks, tree/charges, tree/moves, tree/budgets, tree/repoint, tree/terms
+part tree/checks, tree/charges, tree/moves, tree/budgets, tree/over, tree/repoint, tree/terms
 
 import ./account { Account, Budget, Change, Delta, Excess }
 import ./generation { Generation }
@@ -48,6 +48,8 @@ pub type Tree {
   ledgers: List<Ledger>,
   vacant: List<Id> = [],
   vacant_ledgers: List<LedgerId> = [],
+  // The directories that are over their own ceilings.
+  over: Set<Id> = Set(),
   pub readonly capacity: ProofOnly<Size>,
   ranks: ProofOnly<Ranks> = proof_only(Ranks { by_dir: [0] }),
 }

@@ -3,6 +3,9 @@ part of tenantfs
 // `Budget { ceiling: 100, guarantee: 40 }`, in blocks. Either can be left out.
 pub type Budget = account.Budget
 
+// A directory that's over its ceiling, and by how many blocks.
+pub data Overage { dir: Dir, blocks: Int }
+
 // Gives a directory a budget, or replaces the one that it has. What the directory already holds and
 // has promised must fit under the ceiling, and the guarantee must fit in room that's really free.
 // No file may have a name inside it and another outside.
@@ -87,6 +90,17 @@ pub fn Volume.reserved(self, dir: Dir) -> Int fails Refusal {
 // By how many blocks a directory's total, which is its files and the unused guarantees inside it,
 // is over its own ceiling. That's 0 if it's within its ceiling, or has none.
 pub fn Volume.overage(self, dir: Dir) -> Int fails Refusal { @tree.overage(@id_of(dir)) }
+
+// The directories at or below this one that are over their ceilings. The furthest over comes first,
+// and ties are in the byte order of their paths. It visits only the volume's directories that are
+// over, and those above them.
+pub fn Volume.overages(self, dir: Dir) -> List<Overage> fails Refusal {
+  over = @tree.over_inside(@id_of(dir))
+  ranks = @path_ranks(over)
+  over
+    .map(id => Overage { dir: @dir_for(id), blocks: @tree.overage(id) })
+    .sorted_by(found => (-found.blocks, ranks[found.dir.id]))
+}
 
 spec fn Volume.may_have_budget(self, dir: Dir, budget: Budget, if_over: IfOver) -> Bool {
   @has_dir(dir)

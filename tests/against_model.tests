@@ -1,6 +1,7 @@
 // Runs random histories on both the volume and the model.
 import random { Rng }
 import tenantfs { Budget, Dir, Refusal, Shortfall, Volume }
+import ./helpers { who_is_over }
 import ./model { Action, Lack, Limits, Model, Name, Outcome, Route, is_under, parent_of }
 
 // A history starts with `first_folders`, most of them with budgets, in lines about half that deep.
@@ -265,6 +266,7 @@ fn expect_same(volume: Volume, model: Model) {
     expect route_of(volume, dir) == folder.route
     expect volume.budget(dir) == folder.limits.map(budget_for)
     expect volume.overage(dir) == model.over_by(folder)
+    expect who_is_over(volume, dir) == model.who_is_over(folder.route)
     expect volume.reserved(dir) == model.owed(folder) - model.used(folder.route)
 
     // A file that's also named outside a plain folder may be counted there instead.

@@ -1,5 +1,6 @@
+import random
 import tenantfs { Budget, Dir, File, IfTaken, Refusal, Shortfall, Volume }
-import ./helpers { add_budget, add_file, volume_of }
+import ./helpers { add_budget, add_file, volume_of, who_is_over }
 
 const small_plan = Budget { ceiling: 100, guarantee: 50 }
 
@@ -89,6 +90,7 @@ test "freed room can't be used again until the total is down to the ceiling" {
 
   volume.resize(big, 20)
   expect volume.overage(acme) == 0 and volume.available(acme) == 10
+  expect volume.overages(volume.root).is_empty()
   volume.resize(big, 30)
   expect volume.resize(big, 31) fails :breaks_guarantee(shortfall)
     and shortfall == Shortfall { at: acme, blocks: 1 }
@@ -132,6 +134,7 @@ test "a folder that's over moves only where there's room for its whole total" {
   volume.set_budget(free, Budget { ceiling: 360 })
   expect checked_move(edit volume, volume.root, "acme", free, "acme") is none
   expect volume.overage(acme) == 230
+  expect who_is_over(volume, volume.root) == [("/free/acme", 230)]
 }
 
 test "a budget inside a folder that's over may come down, but not go up" {
@@ -166,7 +169,7 @@ test "a folder is no longer over once its ceiling is high enough, or gone" {
     else => volume.clear_budget(acme)
   }
 
-  expect volume.overage(acme) == 0
+  expect volume.overage(acme) == 0 and volume.overages(volume.root).is_empty()
 }
 
 test "every other refusal applies to a downgrade" {
@@ -181,4 +184,59 @@ test "every other refusal applies to a downgrade" {
   volume.link(big, inner, "big")
   expect volume.downgrade(inner, Budget { ceiling: 0 }) fails :link_across_budgets
   expect volume.budget(acme) == small_plan and volume.budget(free) is none
+}
+
+test "the list has the furthest over first, and only what's at or below the folder" {
+  var (volume, made) = downgraded()
+  Tenants { acme, web, bolt, free, .. } = made
+  volume.downgrade(free, Budget { ceiling: 0 })
+  volume.downgrade(web, Budget { ceiling: 10 })
+  expect who_is_over(volume, volume.root) == [("/acme", 200), ("/acme/web", 30), ("/free", 30)]
+  expect who_is_over(volume, acme) == [("/acme", 200), ("/acme/web", 30)]
+  expect who_is_over(volume, bolt).is_empty()
+}
+
+// On its way, each of these moves takes Acme's total below its ceiling.
+test "a folder stays in the list through a move that takes out blocks and puts them back" {
+  var (volume, made) = tenants()
+  Tenants { acme, web, free, .. } = made
+  volume.downgrade(acme, Budget { ceiling: 290 })
+  volume.move(free, "memo", acme, "old", :replace)
+  expect who_is_over(volume, volume.root) == [("/acme", 10)]
+
+  volume.set_budget(web, Budget {})
+  volume.downgrade(acme, Budget { ceiling: 269 })
+  volume.move(acme, "big", web, "big")
+  expect who_is_over(volume, volume.root) == [("/acme", 1)]
+}
+
+// Some of these sort before a "/" and some after, so going name by name gives the wrong order.
+const names: List<Text> = [
+  "a",
+  "a b",
+  "a-",
+  "a.b",
+  "a0",
+  "ab",
+  "B",
+  "é",
+  "a name that is kept apart",
+]
+
+test "ties are in the byte order of their paths" (seed: u32) {
+  var rng = random.new(seed), volume = volume_of(100), dirs: List<Dir> = [volume.root]
+  for _ in 0..40 {
+    (parent, name) = (dirs[rng.below(dirs.size)], names[rng.below(names.size)])
+    dirs.push(volume.make_dir(parent, name) catch :already_exists { continue })
+  }
+
+  rng.shuffle(edit dirs)
+  for dir in dirs { _ = add_file(edit volume, dir, "file", 1) }
+  over = dirs.filter(_ => rng.chance(0.7))
+  for dir in over {
+    volume.downgrade(dir, Budget { ceiling: volume.used(dir) - 1 })
+  }
+
+  paths = over.map(dir => volume.path_of(dir)).sorted_by(path => copy path.bytes)
+  expect who_is_over(volume, volume.root) == paths.map(path => (path, 1))
 }

@@ -26,6 +26,7 @@ fn expect_refuses_dir(edit volume: Volume, foreign: Dir, name: Str, dir: Dir, fi
   expect volume.set_budget(foreign, Budget {}) fails :stale_handle
   expect volume.downgrade(foreign, Budget {}) fails :stale_handle
   expect volume.overage(foreign) fails :stale_handle
+  expect volume.overages(foreign) fails :stale_handle
   expect volume.budget(foreign) fails :stale_handle
   expect volume.available(foreign) fails :stale_handle
   expect volume.used(foreign) fails :stale_handle

@@ -14,3 +14,8 @@ pub fn add_file(edit volume: Volume, parent: Dir, name: Str, size: Size) -> File
   volume.resize(file, size)
   file
 }
+
+// The list of who is over, with each folder as its path.
+pub fn who_is_over(volume: Volume, dir: Dir) -> List<(Text, Int)> {
+  volume.overages(dir).map(found => (volume.path_of(found.dir), found.blocks))
+}

@@ -172,6 +172,14 @@ pub fn Model.over_by(self, folder: Folder) -> Int {
   max(@owed(folder) - ceiling, 0)
 }
 
+// The folders at or below this one that are over, as paths: the furthest over first, then by path.
+pub fn Model.who_is_over(self, top: [Text]) -> List<(Text, Int)> {
+  @folders
+    .filter(folder => is_under(folder.route, top) and @over_by(folder) > 0)
+    .map(folder => ("/" + folder.route.join("/"), @over_by(folder)))
+    .sorted_by(((path, blocks)) => (-blocks, path))
+}
+
 // Returns none if every promise can be kept at once, and otherwise the innermost ceiling in the
 // way.
 fn Model.lack_of_room(self) -> Outcome? {

@@ -20,7 +20,9 @@ pub fn Tree.set_budget(edit self, dir: Id, budget: Budget) {
     above_outer(layout, Int(ledger))
   }
 
+  was_over = ledger.account.is_over()
   change = ledger.account.set_budget(budget)
+  relist(edit @over, @ledgers[ledger], was_over)
   prove @layout() == layout
   proof one_changed(totals, @totals(), Int(dir))
   spec own = @loads().of(Int(ledger))

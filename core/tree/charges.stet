@@ -192,7 +192,10 @@ inline fn Tree.apply(edit self, at: LedgerId, change: Change) -> Change {
     nearest_is_above(layout, top)
   }
 
+  was_over = at.account.is_over()
   for_parent = at.account.apply(change)
+  if at.account.is_over() and at == volume { panic("the volume is never over its capacity") }
+  relist(edit @over, @ledgers[at], was_over)
   prove @layout() == layout
   proof one_changed(totals, @totals(), top)
   for_parent
