@@ -59,6 +59,11 @@ pub fn Account.room(self) -> Int { max(@limit - @committed, 0) }
 
 pub fn Account.is_over(self) -> Bool { @committed > @limit }
 
+// Whether it's within its ceiling both before and after this change.
+pub fn Account.stays_within(self, change: Change) -> Bool {
+  @committed + max(change.committed, 0) <= @limit
+}
+
 // By how much it's over its ceiling.
 pub fn Account.overage(self) -> Int { max(@committed - @limit, 0) }
 

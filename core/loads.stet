@@ -11,6 +11,9 @@ pub spec fn Loads.of(self, budget: Int) -> Load { @all.get(budget) else Load {} 
 
 pub spec fn Load.plus(self, blocks: Int) -> Load { Load { ..self, committed: @committed + blocks } }
 
+// Whether it's within its ceiling both with these blocks and without them.
+pub spec fn Load.stays_within(self, blocks: Int) -> Bool { @committed + max(blocks, 0) <= @limit }
+
 // A budget takes from the next one out the larger of its guarantee and what it holds.
 pub spec fn Load.passes_on(self, blocks: Int) -> Int {
   max(@guarantee, @committed + blocks) - max(@guarantee, @committed)

@@ -22,7 +22,7 @@ pub fn Tree.set_budget(edit self, dir: Id, budget: Budget) {
 
   was_over = ledger.account.is_over()
   change = ledger.account.set_budget(budget)
-  relist(edit @over, @ledgers[ledger], was_over)
+  if was_over or ledger.account.is_over() { relist(edit @over, ledger, @ledgers[ledger]) }
   prove @layout() == layout
   proof one_changed(totals, @totals(), Int(dir))
   spec own = @loads().of(Int(ledger))

@@ -82,37 +82,44 @@ inline fn Tree.charge_one(edit self, at: LedgerId, change: Change) -> Blocked? {
   @charge_last(at, change, (edit tree, outer, rest) => tree.check_and_charge(outer, rest))
 }
 
-// Charges one budget if the change fits there, and `outer` has charged those around it.
+// Charges one budget if the change fits there, and `outer` has charged those around it. A budget
+// that's over its ceiling, or would be, is left to the two loops.
 inline fn Tree.charge_last(
   edit self,
   at: LedgerId,
   change: Change,
   outer: fn(edit Tree, LedgerId, Change) -> Blocked?,
 ) -> Blocked? {
-  if @excess_at(at, change) is some(excess) { return @blocked(at, excess) }
+  if not @stays_within(at, change) {
+    hint.cold_path()
+    return @check_and_charge(at, change)
+  }
+
   if at != volume {
     (enclosing, rest) = (at.enclosing, at.account.passed_up(change))
     if outer(edit self, enclosing, rest) is some(blocked) { return blocked }
     @charge_between(at, rest)
   }
 
-  _ = @apply(at, change)
+  _ = @apply(at, change, stays_within: true)
   none
 }
 
-// Returns none if a change fits under one budget's own ceiling.
-inline fn Tree.excess_at(self, at: LedgerId, change: Change) -> Excess? {
+// Whether one budget is within its own ceiling both before and after a change.
+inline fn Tree.stays_within(self, at: LedgerId, change: Change) -> Bool {
   spec loads = @loads()
   spec outer = @layout().outer(Int(at))
   proved require @layout().is_open(Int(at))
   claim at == volume or (@layout().has_outer(Int(at)) and @layout().is_open(outer))
-  claim loads.fits(Int(at), change.committed)
-    == (result is none
-      and (at == volume or loads.fits(outer, loads.of(Int(at)).passes_on(change.committed))))
+  claim result == loads.of(Int(at)).stays_within(change.committed)
+  claim if result {
+    loads.fits(Int(at), change.committed)
+      == (at == volume or loads.fits(outer, loads.of(Int(at)).passes_on(change.committed)))
+  }
 
   proof { outer_is_open(@layout(), Int(at)) }
 
-  at.account.excess(change)
+  at.account.stays_within(change)
 }
 
 fn Tree.check_and_charge(edit self, first: LedgerId, change: Change) -> Blocked? {
@@ -163,7 +170,7 @@ fn Tree.charge_budgets(edit self, first: LedgerId, change: Change) {
       if at != volume { above_outer(layout, Int(at)) }
     }
 
-    rest = @apply(at, rest)
+    rest = @apply(at, rest, at.account.stays_within(rest))
     if at == volume { return }
     @charge_between(at, rest)
     at = at.enclosing
@@ -171,12 +178,12 @@ fn Tree.charge_budgets(edit self, first: LedgerId, change: Change) {
 }
 
 // Charges just one budget, and returns the change for the directory above it.
-inline fn Tree.apply(edit self, at: LedgerId, change: Change) -> Change {
+inline fn Tree.apply(edit self, at: LedgerId, change: Change, stays_within: Bool) -> Change {
   spec load = (old self).loads().of(Int(at))
   spec layout = (old self).layout()
   spec totals = (old self).totals()
   spec top = layout.post(Int(at)).top
-  proved require layout.is_open(Int(at))
+  proved require layout.is_open(Int(at)) and stays_within == load.stays_within(change.committed)
   claim @layout() == layout
   claim @loads().all == (old self).loads().all.with_item_at(Int(at), load.plus(change.committed))
   claim result.used == change.used and result.committed == load.passes_on(change.committed)
@@ -192,10 +199,8 @@ inline fn Tree.apply(edit self, at: LedgerId, change: Change) -> Change {
     nearest_is_above(layout, top)
   }
 
-  was_over = at.account.is_over()
   for_parent = at.account.apply(change)
-  if at.account.is_over() and at == volume { panic("the volume is never over its capacity") }
-  relist(edit @over, @ledgers[at], was_over)
+  if not stays_within { relist(edit @over, at, @ledgers[at]) }
   prove @layout() == layout
   proof one_changed(totals, @totals(), top)
   for_parent

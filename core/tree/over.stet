@@ -4,10 +4,15 @@ part of tree
 
 // Keeps `over` right, once a budget's account has changed. The tree is halfway through that
 // change, so this takes just the field that it needs.
-inline fn relist(edit over: Set<Id>, ledger: Ledger, was_over: Bool) {
-  is_over = ledger.account.is_over()
-  if is_over == was_over { return }
-  if is_over { over.add(ledger.top) } else { over.swap_remove(ledger.top) }
+fn relist(edit over: Set<Id>, at: LedgerId, ledger: Ledger) {
+  hint.no_inline()
+  if not ledger.account.is_over() {
+    over.swap_remove(ledger.top)
+  } else if at == volume {
+    panic("the volume is never over its capacity")
+  } else {
+    over.add(ledger.top)
+  }
 }
 
 // The directories at or below `top` that are over their ceilings, in no particular order.
