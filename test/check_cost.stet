@@ -11,8 +11,10 @@ type Check =
   | available
   | used
   | reserved
+  | overage
   | refused_write
   | refused_budget
+  | refused_downgrade
   | file_move
   | folder_move
   | refused_folder_move
@@ -61,8 +63,10 @@ fn Scene.check(edit self, check: Check) -> Int fails Refusal {
     :available => return @volume.available(@work)
     :used => return @volume.used(@work)
     :reserved => return @volume.reserved(@work)
+    :overage => return @volume.overage(@project)
     :refused_write => @volume.resize(@file, 1 << 40)
     :refused_budget => @volume.set_budget(@work, Budget { guarantee: 1 << 25 })
+    :refused_downgrade => @volume.downgrade(@work, Budget { guarantee: 1 << 25 })
     :file_move => @volume.check_move(@work, "file", @roomy, "moved")
     :folder_move => @volume.check_move(@project, "work", @roomy, "moved")
     :refused_folder_move => @volume.move(@project, "work", @full, "moved")

@@ -10,6 +10,7 @@ table Habit | rounds: Int {
   files     | 5_000_000
   links     | 5_000_000
   folders   | 5_000_000
+  overages  | 1_000_000
   anything  | 300_000
 }
 
@@ -22,6 +23,7 @@ type Call =
   | move
   | remove
   | set_budget
+  | downgrade
   | clear_budget
 
 fn repeat(habit: Habit) {
@@ -44,6 +46,13 @@ fn repeat(habit: Habit) {
         _ = volume.make_dir(tenant, "t{round}")
         volume.move(tenant, "t{round}", tenant, "done")
         volume.remove(tenant, "done")
+      }
+      :overages => {
+        dir = volume.make_dir(tenant, "tmp")
+        volume.resize(volume.create_file(dir, "file"), 1)
+        volume.downgrade(dir, Budget { ceiling: 0 })
+        volume.remove(dir, "file")
+        volume.remove(tenant, "tmp")
       }
       :anything => {
         make_a_mess(edit volume, scratch, edit rng, edit made)
@@ -84,6 +93,7 @@ fn make(call: Call, edit volume: Volume, edit dirs: List<Dir>, edit rng: Rng) fa
     }
     :remove => volume.remove(dir, existing)
     :set_budget => volume.set_budget(dir, Budget { guarantee: rng.below(10) })
+    :downgrade => volume.downgrade(dir, Budget { ceiling: rng.below(10) })
     :clear_budget => volume.clear_budget(dir)
   }
 }

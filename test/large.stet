@@ -1,8 +1,8 @@
 // Volumes that are too large for the other tests: very many files, very deep budgets, very many
-// names for one file, very many links out of a folder that moves far down, and the largest read.
-// Each takes a second or two at most, and work that grew with the square of any of these would take
-// minutes.
-import tenantfs { Budget, Refusal, Volume, max_read_size }
+// folders that are over, very many names for one file, very many links out of a folder that moves
+// far down, and the largest read. Each takes a second or two at most, and work that grew with the
+// square of any of these would take minutes.
+import tenantfs { Budget, Dir, Overage, Refusal, Volume, max_read_size }
 
 const time_limit = 15s
 
@@ -51,6 +51,33 @@ fn deep_budgets() {
   }
 
   panic("a file moved into room that was guaranteed to others")
+}
+
+// A line of folders and a row at the bottom of it, all tied. Their paths would take 120 GB.
+fn many_over() {
+  count = 200_000
+  var volume = Volume.new(count), line = List<Dir>(), bottom = volume.root
+  for _ in 0..count {
+    bottom = volume.make_dir(bottom, "d")
+    line.push(bottom)
+  }
+
+  // Filling the row before it's moved into place spares each file a climb up the line.
+  shelf = volume.make_dir(volume.root, "shelf")
+  row = List.filled_by(count, number => volume.make_dir(shelf, number.zero_pad(6)))
+  for dir in reverse row {
+    volume.resize(volume.create_file(dir, "file"), 1)
+    volume.downgrade(dir, Budget { ceiling: 0 })
+  }
+
+  volume.move(volume.root, "shelf", bottom, "shelf")
+  for dir in reverse line { volume.downgrade(dir, Budget { ceiling: count - 1 }) }
+  expected = (line + row).map(dir => Overage { dir, blocks: 1 })
+  verify("all that are over", volume.overages(volume.root) == expected)
+  verify("those below the line", volume.overages(shelf) == expected[count..])
+
+  volume.remove(row[0], "file")
+  verify("those that are still over", volume.overages(volume.root) == expected[count + 1..])
 }
 
 fn many_links() {
@@ -113,6 +140,7 @@ fn in_time(what: Str, work: fn() fails Refusal) {
 fn main() {
   in_time("many files", many_files)
   in_time("deep budgets", deep_budgets)
+  in_time("many folders over", many_over)
   in_time("many links", many_links)
   in_time("a linked folder moved deep", linked_folder_moved_deep)
   in_time("the largest read", largest_read)
