@@ -11,6 +11,9 @@ pub spec fn Loads.of(self, budget: Int) -> Load { @all.get(budget) else Load {} 
 
 pub spec fn Load.plus(self, blocks: Int) -> Load { Load { ..self, committed: @committed + blocks } }
 
+// The most that a call may leave in it: its ceiling, or what it holds now if that's more.
+pub spec fn Load.most(self) -> Int { max(@limit, @committed) }
+
 // Whether it's within its ceiling both with these blocks and without them.
 pub spec fn Load.stays_within(self, blocks: Int) -> Bool { @committed + max(blocks, 0) <= @limit }
 
@@ -47,18 +50,32 @@ pub spec fn Loads.load_after(self, first: Int, blocks: Int, budget: Int) -> Load
   @of(budget).plus(@rise(first, blocks, budget))
 }
 
-// Whether every budget, anywhere, would be within its ceiling with these blocks added in `first`.
+// Whether every budget, anywhere, would be within its ceiling, or no further over it than it is,
+// with these blocks added in `first`.
 pub spec fn Loads.fits(self, first: Int, blocks: Int) -> Bool {
   opaque
   every budget in 0..@all.size {
-    @load_after(first, blocks, budget).committed <= @of(budget).limit
+    @load_after(first, blocks, budget).committed <= @of(budget).most()
   }
+}
+
+// The same, partway through a move. What counts is how far over each was before it began.
+pub spec fn Loads.fits_since(self, before: Loads, first: Int, blocks: Int) -> Bool {
+  opaque
+  every budget in 0..@all.size {
+    @load_after(first, blocks, budget).committed <= before.of(budget).most()
+  }
+}
+
+// Whether every budget is within its ceiling, or no further over it than it was.
+pub spec fn Loads.is_no_worse(self, before: Loads) -> Bool {
+  every budget in 0..@all.size { @of(budget).committed <= before.of(budget).most() }
 }
 
 pub spec fn Loads.is_valid(self) -> Bool {
   @layout.is_valid()
     and @all.size == @layout.posts.size
-    and every load in @all { max(load.committed, load.guarantee) <= load.limit }
+    and every load in @all { load.guarantee <= load.limit }
 }
 
 // How many budgets enclose this one.
@@ -76,11 +93,24 @@ pub proof fn fits_by_steps(loads: Loads, first: Int, blocks: Int) {
   spec load = loads.of(first)
   spec outer = loads.layout.outer(first)
   claim loads.fits(first, blocks)
-    == (load.committed + blocks <= load.limit
+    == (load.committed + blocks <= load.most()
       and (first == 0 or loads.fits(outer, load.passes_on(blocks))))
   claim if blocks <= 0 { loads.fits(first, blocks) }
 
   outer_is_open(loads.layout, first)
+}
+
+// The same goes for the second half of a move.
+pub proof fn fits_since_by_steps(lighter: Loads, before: Loads, first: Int, blocks: Int) {
+  require lighter.is_valid(), lighter.layout.is_open(first), lighter.is_no_worse(before)
+
+  spec load = lighter.of(first)
+  spec outer = lighter.layout.outer(first)
+  claim lighter.fits_since(before, first, blocks)
+    == (load.committed + blocks <= before.of(first).most()
+      and (first == 0 or lighter.fits_since(before, outer, load.passes_on(blocks))))
+
+  outer_is_open(lighter.layout, first)
 }
 
 // A charge can be made from the outside in.
@@ -126,6 +156,7 @@ pub proof fn fits_as_one(loads: Loads, lighter: Loads, first: Int, loss: Int, ga
   spec layout = loads.layout
 
   require loads.is_valid(), lighter.is_valid(), lighter.layout == layout, layout.is_open(first)
+  require lighter.is_no_worse(loads)
   require every budget in 0..loads.all.size {
     if budget == first or depth(layout, budget) < depth(layout, first) {
       lighter.of(budget) == loads.load_after(first, loss, budget)
@@ -134,11 +165,11 @@ pub proof fn fits_as_one(loads: Loads, lighter: Loads, first: Int, loss: Int, ga
 
   decreases layout.level(first)
 
-  claim lighter.fits(first, gain) == loads.fits(first, loss + gain)
+  claim lighter.fits_since(loads, first, gain) == loads.fits(first, loss + gain)
 
   outer_is_open(layout, first)
   fits_by_steps(loads, first, loss + gain)
-  fits_by_steps(lighter, first, gain)
+  fits_since_by_steps(lighter, loads, first, gain)
   if first != 0 {
     fits_as_one(
       loads,

@@ -93,6 +93,7 @@ pub fn Tree.check_transfer(self, from: Id, leaving: Change, to: Id, arriving: Ch
   proof {
     nearest_is_above(layout, Int(from))
     nearest_is_above(layout, Int(to))
+    prove lighter.is_no_worse(loads)
   }
 
   var source = @budget_of(from), source_depth = @budget_depth(source), loss = leaving.negated()
@@ -100,8 +101,8 @@ pub fn Tree.check_transfer(self, from: Id, leaving: Change, to: Id, arriving: Ch
   while source != target {
     invariant layout.is_open(Int(source)) and source_depth == depth(layout, Int(source))
     invariant layout.is_open(Int(target)) and target_depth == depth(layout, Int(target))
-    invariant lighter.fits(Int(target), gain.committed)
-      == lighter.fits(@nearest(to), arriving.committed)
+    invariant lighter.fits_since(loads, Int(target), gain.committed)
+      == lighter.fits_since(loads, @nearest(to), arriving.committed)
     invariant every budget in 0..@ledgers.size {
       if budget == Int(target) or depth(layout, budget) < target_depth {
         lighter.of(budget) == loads.load_after(Int(source), loss.committed, budget)
@@ -121,7 +122,7 @@ pub fn Tree.check_transfer(self, from: Id, leaving: Change, to: Id, arriving: Ch
     } else {
       proof {
         stays_out_of_deeper(loads, Int(source), loss.committed, Int(target))
-        fits_by_steps(lighter, Int(target), gain.committed)
+        fits_since_by_steps(lighter, loads, Int(target), gain.committed)
         prove target != volume and lighter.of(Int(target)) == loads.of(Int(target))
       }
 

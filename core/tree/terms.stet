@@ -47,14 +47,15 @@ spec fn load_of(account: Account) -> Load {
 
 pub spec fn Tree.nearest(self, dir: Id) -> Int { @place(Int(dir)).budget }
 
-// Whether every ceiling and guarantee could still be kept with these blocks added in a directory.
+// Whether every guarantee could still be kept with these blocks added in a directory, and no budget
+// would be over its ceiling by more than it is.
 pub spec fn Tree.has_room(self, dir: Id, blocks: Int) -> Bool {
   @loads().fits(@nearest(dir), blocks)
 }
 
 // The same, once some have been taken out of another directory.
 pub spec fn Tree.has_room_after(self, from: Id, leaving: Int, to: Id, arriving: Int) -> Bool {
-  @loads().after(@nearest(from), -leaving).fits(@nearest(to), arriving)
+  @loads().after(@nearest(from), -leaving).fits_since(@loads(), @nearest(to), arriving)
 }
 
 // The load of a directory's own budget.
