@@ -27,6 +27,7 @@ pub type Account {
   pub readonly used: Int = 0,
   pub readonly committed: Int = 0,
 } where 0 <= used <= committed <= unlimited and guarantee <= limit
+  claim @limit <= 1 << 56 or @limit == unlimited
 
 // The change that adding this many blocks of files makes, or removing them if it's negative.
 pub fn Change.of_files(blocks: Delta) -> Change { Change { used: blocks, committed: blocks } }

@@ -62,6 +62,8 @@ pub type Tree {
   claim @ledgers.first() is some(outermost)
     and outermost.account.guarantee == 0
     and outermost.account.limit == @capacity
+    and outermost.account.committed <= @capacity
+  claim every dir: Id { @over.has(dir) == (@over_by(Int(dir)) > 0) }
   claim @children.is_sound()
   claim every dir: Int {
     @children.parent_of(dir)
@@ -141,7 +143,14 @@ fn Tree.own_budget(self, dir: Id) -> LedgerId? {
 pub fn Tree.budget(self, dir: Id) -> Budget? { (try @own_budget(dir)).account.budget() }
 
 // By how much a directory's total is over its own ceiling.
-pub fn Tree.overage(self, dir: Id) -> Int { @own_budget(dir)?.account.overage() else 0 }
+pub fn Tree.overage(self, dir: Id) -> Int {
+  spec total = @totals().of(Int(dir)).committed
+  require @is_live(dir)
+  claim result == @over_by(Int(dir))
+  claim result == max(total - (@budget(dir)?.ceiling else total), 0)
+
+  @own_budget(dir)?.account.overage() else 0
+}
 
 // What a directory adds to its parent's totals.
 pub fn Tree.footprint(self, dir: Id) -> Change {

@@ -84,6 +84,7 @@ fn Tree.close_ledger(edit self, dir: Id) {
   proved require @is_live(dir)
     and @own_budget(dir) is not none
     and @holding(Int(dir)).guarantee == 0
+    and @over_by(Int(dir)) == 0
   claim @is_live(dir) and @own_budget(dir) is none
   claim every other in 0..@nodes.size {
     other == Int(dir) or @holding(other) == (old self).holding(other)

@@ -69,6 +69,12 @@ pub spec fn Tree.own_load(self, dir: Int) -> Load? {
   }
 }
 
+// By how much a directory's total is over its own ceiling.
+pub spec fn Tree.over_by(self, dir: Int) -> Int {
+  load = @own_load(dir) else return 0
+  max(load.committed - load.limit, 0)
+}
+
 // Whether what a directory holds is within this budget's ceiling, or is allowed not to be, and
 // there's room around it for the difference that the guarantee makes.
 pub spec fn Tree.has_room_for(self, dir: Id, budget: Budget, if_over: IfOver) -> Bool {
