@@ -13,11 +13,13 @@ import ./core/extents { Extent, blocks_in, one_file_changed }
 import ./core/generation { Generation }
 import ./core/inodes { FileId, Inodes }
 import ./core/label
+import ./core/layout { nearest_is_above }
+import ./core/loads { replacing_fits }
 import ./core/names { Key, Names, Scope, Seed, Slot }
 import ./core/siblings { Siblings }
 import ./core/ties { Ties }
 import ./core/totals { Amount, outside }
-import ./core/tree { Blocked, Id, IfOver, Tree }
+import ./core/tree { Blocked, Id, IfOver, LedgerId, Tree, no_worse_keeps_ceilings }
 
 // Tells a volume's handles from any other's. A copy of the volume has the same one.
 pub type Stamp = u32
@@ -75,6 +77,8 @@ pub type Volume {
     clear_budget,
     remove,
   ] { @keeps_guarantees(old self, outside) }
+  // Nothing but its own downgrade puts a directory over its ceiling, or further over.
+  claim every pub method except [downgrade] { @tree.keeps_ceilings(old @tree, outside) }
   // A ceiling or a guarantee stays as it was set. These change just one directory's.
   claim every pub method except [set_budget, downgrade, clear_budget, remove] {
     @tree.keeps_budgets(old @tree, outside)

@@ -67,9 +67,12 @@ pub spec fn Loads.fits_since(self, before: Loads, first: Int, blocks: Int) -> Bo
   }
 }
 
-// Whether every budget is within its ceiling, or no further over it than it was.
+// Whether every budget has the ceiling that it had, and is within that, or no further over it.
 pub spec fn Loads.is_no_worse(self, before: Loads) -> Bool {
-  every budget in 0..@all.size { @of(budget).committed <= before.of(budget).most() }
+  every budget in 0..@all.size {
+    @of(budget).limit == before.of(budget).limit
+      and @of(budget).committed <= before.of(budget).most()
+  }
 }
 
 pub spec fn Loads.is_valid(self) -> Bool {
@@ -178,5 +181,92 @@ pub proof fn fits_as_one(loads: Loads, lighter: Loads, first: Int, loss: Int, ga
       loads.of(first).passes_on(loss),
       lighter.of(first).passes_on(gain),
     )
+  }
+}
+
+// Two charges in one budget come to the same as their sum. `later` has had the first already.
+proof fn rises_add(loads: Loads, later: Loads, first: Int, one: Int, other: Int, budget: Int) {
+  spec layout = loads.layout
+
+  require later.is_valid(), later.layout == layout, layout.is_open(first)
+  require later.has_had(loads, first, one, first)
+  decreases layout.level(first)
+
+  claim loads.rise(first, one, budget) + later.rise(first, other, budget)
+    == loads.rise(first, one + other, budget)
+
+  outer_is_open(layout, first)
+  if first != 0 {
+    (one_passed, other_passed) = (loads.of(first).passes_on(one), later.of(first).passes_on(other))
+    rises_add(loads, later, layout.outer(first), one_passed, other_passed, budget)
+  }
+}
+
+// Charges in two budgets come to the same in either order.
+proof fn rises_commute(
+  loads: Loads,
+  after_a: Loads,
+  after_b: Loads,
+  a: Int,
+  in_a: Int,
+  b: Int,
+  in_b: Int,
+  budget: Int,
+) {
+  spec layout = loads.layout
+
+  require after_a.is_valid(), after_b.is_valid(), layout.is_open(a), layout.is_open(b)
+  require after_a.layout == layout, after_a.has_had(loads, a, in_a, b)
+  require after_b.layout == layout, after_b.has_had(loads, b, in_b, a)
+  decreases layout.level(a) + layout.level(b)
+
+  claim loads.rise(a, in_a, budget) + after_a.rise(b, in_b, budget)
+    == loads.rise(b, in_b, budget) + after_b.rise(a, in_a, budget)
+
+  outer_is_open(layout, a)
+  outer_is_open(layout, b)
+  if a == b {
+    rises_add(loads, after_a, a, in_a, in_b, budget)
+    rises_add(loads, after_b, a, in_b, in_a, budget)
+  } else if layout.level(a) >= layout.level(b) {
+    passed = loads.of(a).passes_on(in_a)
+    rises_commute(loads, after_a, after_b, layout.outer(a), passed, b, in_b, budget)
+  } else {
+    passed = loads.of(b).passes_on(in_b)
+    rises_commute(loads, after_a, after_b, a, in_a, layout.outer(b), passed, budget)
+  }
+}
+
+// Whether `start`, and every budget that could be around it, has had this charge and no other.
+spec fn Loads.has_had(self, before: Loads, first: Int, blocks: Int, start: Int) -> Bool {
+  every budget in 0..@all.size {
+    if budget == start or @layout.level(budget) < @layout.level(start) {
+      @of(budget) == before.load_after(first, blocks, budget)
+    }
+  }
+}
+
+// A move that replaces a file frees it first, but it's judged as if that came last.
+pub proof fn replacing_fits(loads: Loads, source: Int, leaving: Int, target: Int, freed: Int) {
+  spec lighter = loads.after(source, -leaving)
+  spec emptied = loads.after(target, -freed)
+  spec both = emptied.after(source, -leaving)
+
+  require loads.is_valid(), loads.layout.is_open(source), loads.layout.is_open(target)
+
+  claim if lighter.fits_since(loads, target, leaving - freed) {
+    both.after(target, leaving).is_no_worse(loads)
+  }
+
+  prove every budget in 0..loads.all.size {
+    both.of(budget) == lighter.load_after(target, -freed, budget)
+  } by {
+    rises_commute(loads, lighter, emptied, source, -leaving, target, -freed, budget)
+  }
+
+  prove every budget in 0..loads.all.size {
+    both.load_after(target, leaving, budget) == lighter.load_after(target, leaving - freed, budget)
+  } by {
+    rises_add(lighter, both, target, -freed, leaving, budget)
   }
 }

@@ -28,6 +28,7 @@ pub fn Ties.move(edit self, edit tree: Tree, dir: Id, parent: Id) {
   claim tree.totals().is_like((old tree).totals())
   claim tree.keeps_guarantees(old tree, Int(parent))
   claim tree.keeps_budgets(old tree, outside)
+  claim if (old tree).has_room_to_move(dir, parent) { tree.keeps_ceilings(old tree, outside) }
 
   if @is_crossed(dir) { @recount(tree, dir, parent) }
   tree.move(dir, parent)

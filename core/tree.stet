@@ -168,6 +168,7 @@ pub fn Tree.add(edit self, parent: Id) -> Id {
   claim @totals().is_like((old self).totals())
   claim @keeps_guarantees(old self, outside)
   claim @keeps_budgets(old self, outside)
+  claim @keeps_ceilings(old self, outside)
 
   ledger = @budget_of(parent)
   dir = @vacant.pop() else @new_id()
@@ -207,6 +208,7 @@ pub fn Tree.remove(edit self, dir: Id) {
   claim @totals().is_like((old self).totals())
   claim @keeps_guarantees(old self, Int(dir))
   claim @keeps_budgets(old self, Int(dir))
+  claim @keeps_ceilings(old self, outside)
 
   @clear_budget(dir)
   if dir.used != 0 or @reserved[dir] != 0 { panic("an empty directory holds no blocks") }

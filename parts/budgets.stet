@@ -25,6 +25,7 @@ pub fn Volume.downgrade(edit self, dir: Dir, budget: Budget) fails Refusal {
   claim if succeeds { @tree.budget(dir.id) == budget }
   claim @keeps_guarantees(old self, Int(dir.id))
   claim @tree.keeps_budgets(old @tree, Int(dir.id))
+  claim @tree.keeps_ceilings(old @tree, Int(dir.id))
 
   @change_budget(dir, budget, :allow)
 }

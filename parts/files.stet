@@ -139,11 +139,23 @@ inline fn Volume.growth(self, id: FileId, size: Size) -> Delta {
 
 // Removes one of a file's names, and the file if that was its last.
 fn Volume.drop_name(edit self, entry: FileId, dir: Id, key: Key) {
+  spec before = (old self).tree.loads()
   claim @has_freed(old self, entry)
+  claim @files.extents().differs_only_at((old @files).extents(), (old @files).file_for(entry))
+  claim before.layout.place(@files.extent((old @files).file_for(entry)).home).budget
+    == (old self).budget_charged(entry)
+  claim @tree.loads()
+    == if (old @files).is_linked(entry) {
+      before
+    } else {
+      before.after((old self).budget_charged(entry), -(old self).blocks_named(entry))
+    }
+
   claim @tree.layout() == (old self).tree.layout()
   claim @files.has_only_lost_names(old @files)
   claim @keeps_guarantees(old self, outside)
   claim @tree.keeps_budgets(old @tree, outside)
+  claim @tree.keeps_ceilings(old @tree, outside)
 
   id = @files.named_by(entry)
   @remove_file_name(entry, dir, key)

@@ -41,15 +41,20 @@ pub fn Volume.move(
 
 // Makes a move that has passed its checks.
 inline fn Volume.carry_out(edit self, plan: Plan, from: Id, old_key: Key, to: Id, new_key: Key) {
+  proved require @tree.is_live(from) and @tree.is_live(to) and @may_move(from, to, plan)
+  proved require plan.moved is :file(_) or plan.replaced is none
   claim @keeps_guarantees(old self, Int(to))
   claim @has_arrived(old self, plan.moved, to)
   claim @tree.keeps_budgets(old @tree, outside)
+  claim @tree.keeps_ceilings(old @tree, outside)
 
-  // What's replaced goes first, since the move may need its room.
-  if plan.replaced is some(entry) { @drop_name(entry, to, new_key) }
+  if not @is_charged_as_judged(plan, from, to) {
+    panic("what's named in a budget is charged to it")
+  }
+
   match plan.moved {
     :file(entry) => {
-      @move_file(@files.named_by(entry), from, to)
+      @move_over(entry, from, to, plan.replaced, new_key)
       @remove_file_name(entry, from, old_key)
       @add_file_name(entry, to, new_key)
     }
@@ -62,8 +67,83 @@ inline fn Volume.carry_out(edit self, plan: Plan, from: Id, old_key: Key, to: Id
   }
 }
 
+// Whether the budgets of a move's two names, which it's judged by, are the ones that it will
+// charge.
+inline fn Volume.is_charged_as_judged(self, plan: Plan, from: Id, to: Id) -> Bool {
+  @budget_of(plan.moved) == @tree.budget_of(from)
+    and (plan.replaced is not some(entry) or @budget_of(:file(entry)) == @tree.budget_of(to))
+}
+
+// The nearest budget that's charged for a file, or for all of a directory.
+inline fn Volume.budget_of(self, target: Target) -> LedgerId {
+  match target {
+    :file(entry) => @tree.budget_of(@files.home(@files.named_by(entry)))
+    :dir(id) => @tree.budget_of(@tree.parent(id))
+  }
+}
+
+// Drops the name that a file's move replaces, if there is one, and then moves the file.
+inline fn Volume.move_over(
+  edit self,
+  entry: FileId,
+  from: Id,
+  to: Id,
+  replaced: FileId?,
+  key: Key,
+) {
+  spec before = old self
+  spec loads = before.tree.loads()
+  spec source = before.tree.nearest(from)
+  spec target = before.tree.nearest(to)
+  proved require @tree.is_live(from) and @tree.is_live(to)
+  proved require @may_move(from, to, Plan { moved: :file(entry), replaced })
+  proved require @budget_charged(entry) == source
+  proved require replaced is not some(other) or @budget_charged(other) == target
+  claim @keeps_guarantees(before, Int(to))
+  claim @has_arrived(before, :file(entry), to)
+  claim @tree.keeps_budgets(before.tree, outside)
+  claim @tree.keeps_ceilings(before.tree, outside)
+
+  proof {
+    nearest_is_above(loads.layout, Int(from))
+    nearest_is_above(loads.layout, Int(to))
+  }
+
+  // What's replaced goes first, since the move may need its room.
+  if replaced is some(other) {
+    proof replacing_fits(loads, source, @blocks_named(entry), target, @blocks_named(other))
+    @drop_name(other, to, key)
+  }
+
+  prove @tree.loads().is_no_worse(loads)
+  spec file = before.files.file_for(entry)
+  prove if @files.is_live(@files.named_by(entry)) {
+    @files.file_for(entry) == file and @budget_charged(entry) == source
+  }
+
+  prove if @files.is_live(@files.named_by(entry)) and source != target {
+    @blocks_named(entry) == before.blocks_named(entry) and not @files.is_linked(entry)
+  }
+
+  @move_file(@files.named_by(entry), from, to)
+  prove @tree.loads().is_no_worse(loads)
+  proof no_worse_keeps_ceilings(before.tree, @tree)
+}
+
 // Moves one of a file's names, and charges its blocks to wherever its home is then.
 fn Volume.move_file(edit self, id: FileId, from: Id, to: Id) {
+  spec before = (old @tree).loads()
+  spec extent = (old @files).extent(Int(id))
+  spec source = before.layout.place(extent.home).budget
+  spec target = (old @tree).nearest(to)
+  spec taken = blocks_in(extent.size, old @block_size)
+  claim @tree.loads()
+    == if (old @files).has_several_names(id) or source == target {
+      before
+    } else {
+      before.after(source, -taken).after(target, taken)
+    }
+
   claim @keeps_guarantees(old self, Int(to))
   claim (old @files).is_live(id)
     and ((old @files).has_several_names(id) or @files.extent(Int(id)).home == Int(to))
@@ -193,8 +273,8 @@ spec fn Volume.is_into_itself(self, moved: Target, to: Id) -> Bool {
   moved is :dir(id) and @tree.layout().is_inside(Int(to), Int(id))
 }
 
-// A move to another budget is allowed if it leaves no hard link behind, and every ceiling and
-// guarantee can still be kept afterward.
+// A move to another budget is allowed if it leaves no hard link behind, every guarantee can still
+// be kept afterward, and no budget is over its ceiling by more than before.
 spec fn Volume.may_move(self, from: Id, to: Id, plan: Plan) -> Bool {
   if @tree.nearest(from) == @tree.nearest(to) { return true }
   (leaving, is_linked) = match plan.moved {
@@ -209,6 +289,10 @@ spec fn Volume.may_move(self, from: Id, to: Id, plan: Plan) -> Bool {
   }
 
   not is_linked and @tree.has_room_after(from, leaving, to, leaving - freed)
+}
+
+spec fn Volume.budget_charged(self, entry: FileId) -> Int {
+  @tree.layout().place(@files.extent(@files.file_for(entry)).home).budget
 }
 
 spec fn Volume.blocks_named(self, entry: FileId) -> Int {

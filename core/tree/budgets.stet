@@ -4,12 +4,15 @@ part of tree
 
 // Sets a budget that has passed `check_budget`.
 pub fn Tree.set_budget(edit self, dir: Id, budget: Budget) {
+  spec held = (old self).holding(Int(dir)).committed
   require @is_live(dir)
   claim if (old self).own_budget(dir) is not none { @layout() == (old self).layout() }
   claim @is_live(dir) and @budget(dir) == budget
   claim @totals().is_like((old self).totals())
   claim @keeps_guarantees(old self, Int(dir))
   claim @keeps_budgets(old self, Int(dir))
+  claim @keeps_ceilings(old self, Int(dir))
+  claim @over_by(Int(dir)) == max(held - (budget.ceiling else held), 0)
 
   ledger = @own_budget(dir) else @open_ledger(dir)
   spec layout = @layout()
@@ -20,14 +23,22 @@ pub fn Tree.set_budget(edit self, dir: Id, budget: Budget) {
     above_outer(layout, Int(ledger))
   }
 
+  spec opened = self
   was_over = ledger.account.is_over()
   change = ledger.account.set_budget(budget)
   if was_over or ledger.account.is_over() { relist(edit @over, ledger, @ledgers[ledger]) }
   prove @layout() == layout
   proof one_changed(totals, @totals(), Int(dir))
   spec own = @loads().of(Int(ledger))
+  prove own.committed == held and own.limit == (budget.ceiling else max(own.limit, held))
+  prove @keeps_ceilings(opened, Int(dir))
+  spec budgeted = self
   @charge_between(ledger, change)
-  @charge_budgets(ledger.enclosing, change)
+  proof no_worse_keeps_ceilings(budgeted, self)
+  if @check_and_charge(ledger.enclosing, change) is not none {
+    panic("a budget that was checked fits")
+  }
+
   prove @loads().of(Int(ledger)) == own
 }
 
@@ -38,6 +49,7 @@ fn Tree.open_ledger(edit self, dir: Id) -> LedgerId {
   claim @totals() == (old self).totals()
   claim @nodes == old @nodes and @ranks == old @ranks
   claim @keeps_budgets(old self, Int(dir))
+  claim @keeps_ceilings(old self, outside)
 
   prove every other in 0..@nodes.size {
     not @place(other).is_live or @layout().is_open(@place(other).budget)
@@ -73,6 +85,7 @@ pub fn Tree.clear_budget(edit self, dir: Id) {
   claim if dir != root or (old self).is_all_in_root() { @totals().is_like((old self).totals()) }
   claim @keeps_guarantees(old self, Int(dir))
   claim @keeps_budgets(old self, Int(dir))
+  claim @keeps_ceilings(old self, outside)
 
   if @own_budget(dir) is none { return }
   @set_budget(dir, Budget {})

@@ -7,6 +7,7 @@ pub inline fn Tree.charge(edit self, dir: Id, blocks: Delta) {
   require @is_live(dir)
   claim @has_added(old self, dir, blocks)
   claim @keeps_budgets(old self, outside)
+  claim if blocks <= 0 { @keeps_ceilings(old self, outside) }
 
   proof {
     nearest_is_above(@layout(), Int(dir))
@@ -28,6 +29,7 @@ pub inline fn Tree.charge_if_room(edit self, dir: Id, blocks: Delta) -> Blocked?
   claim (result is none) == (old self).has_room(dir, blocks)
   claim if result is none { @has_added(old self, dir, blocks) }
   claim @keeps_budgets(old self, outside)
+  claim @keeps_ceilings(old self, outside)
 
   if blocks == 0 { return none }
 
@@ -126,9 +128,11 @@ fn Tree.check_and_charge(edit self, first: LedgerId, change: Change) -> Blocked?
   proved require @layout().is_open(Int(first))
   claim if change.committed <= 0 { result is none }
   claim @is_charged_if_room(old self, first, change, result)
+  claim @keeps_ceilings(old self, outside)
 
   verdict = @check_from(first, change)
   if verdict is none { @charge_budgets(first, change) }
+  proof no_worse_keeps_ceilings(old self, self)
   verdict
 }
 
@@ -318,7 +322,7 @@ pub fn Tree.transfer(edit self, from: Id, to: Id, change: Change) {
 // Charges a file's blocks to another directory of the same budget, which always fits.
 pub fn Tree.rehome(edit self, from: Id, to: Id, blocks: Size) {
   claim @totals().has_shifted((old self).totals(), Int(from), Int(to), Amount.of_files(blocks))
-  claim @loads() == (old self).loads()
+  claim @loads() == (old self).loads() and @nearest(from) == @nearest(to)
   claim @keeps_guarantees(old self, outside)
   claim @keeps_budgets(old self, outside)
 

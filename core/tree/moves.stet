@@ -49,6 +49,7 @@ pub fn Tree.move(edit self, dir: Id, parent: Id) {
   claim @totals().is_like((old self).totals())
   claim @keeps_guarantees(old self, Int(parent))
   claim @keeps_budgets(old self, outside)
+  claim if (old self).has_room_to_move(dir, parent) { @keeps_ceilings(old self, outside) }
 
   if @is_inside(parent, dir) { panic("a directory can't be moved inside itself") }
   proof {
@@ -76,6 +77,7 @@ fn Tree.attach(edit self, dir: Id, parent: Id) {
     (old self).totals().of(Int(dir)).footprint(),
   )
   claim @keeps_budgets(old self, outside)
+  claim @keeps_ceilings(old self, outside)
 
   proof {
     root_has_all(before, Int(parent))

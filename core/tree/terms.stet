@@ -58,6 +58,12 @@ pub spec fn Tree.has_room_after(self, from: Id, leaving: Int, to: Id, arriving: 
   @loads().after(@nearest(from), -leaving).fits_since(@loads(), @nearest(to), arriving)
 }
 
+// Whether a directory's whole footprint could go to another parent.
+pub spec fn Tree.has_room_to_move(self, dir: Id, parent: Id) -> Bool {
+  (from, blocks) = (@nodes[dir].parent, @totals().of(Int(dir)).footprint().committed)
+  @nearest(from) == @nearest(parent) or @has_room_after(from, blocks, parent, blocks)
+}
+
 // The load of a directory's own budget.
 pub spec fn Tree.own_load(self, dir: Int) -> Load? {
   place = @place(dir)
@@ -178,6 +184,17 @@ spec fn Tree.terms(self, dir: Int) -> (Int, Int)? {
 // Whether every directory but this one has the budget that it had, or still has none.
 pub spec fn Tree.keeps_budgets(self, before: Tree, changed: Int) -> Bool {
   every dir: Int { dir == changed or @terms(dir) == before.terms(dir) }
+}
+
+// Whether no directory but this one has gone over its ceiling, or further over.
+pub spec fn Tree.keeps_ceilings(self, before: Tree, changed: Int) -> Bool {
+  every dir: Int { dir == changed or @over_by(dir) <= before.over_by(dir) }
+}
+
+// What holds of the budgets' loads holds of the directories that have them.
+pub proof fn no_worse_keeps_ceilings(before: Tree, after: Tree) {
+  require after.layout() == before.layout(), after.loads().is_no_worse(before.loads())
+  claim after.keeps_ceilings(before, outside)
 }
 
 // Whether the volume's totals are just the root's.
