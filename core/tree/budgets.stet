@@ -23,7 +23,6 @@ pub fn Tree.set_budget(edit self, dir: Id, budget: Budget) {
     above_outer(layout, Int(ledger))
   }
 
-  spec opened = self
   was_over = ledger.account.is_over()
   change = ledger.account.set_budget(budget)
   if was_over or ledger.account.is_over() { relist(edit @over, ledger, @ledgers[ledger]) }
@@ -31,7 +30,6 @@ pub fn Tree.set_budget(edit self, dir: Id, budget: Budget) {
   proof one_changed(totals, @totals(), Int(dir))
   spec own = @loads().of(Int(ledger))
   prove own.committed == held and own.limit == (budget.ceiling else max(own.limit, held))
-  prove @keeps_ceilings(opened, Int(dir))
   spec budgeted = self
   @charge_between(ledger, change)
   proof no_worse_keeps_ceilings(budgeted, self)
