@@ -25,7 +25,38 @@ fn main() {
 demo/main.stet is a longer story. Build it with `stet build demo/main.stet -o tmp/demo`, and run `tmp/demo`.
 
 ## How room is counted
-An unused guarantee counts as taken for everyone outside it, so a budget takes from its parent the larger of its guarantee and what it holds, including the guarantees inside it. A change is allowed if, counted that way, everything still fits under every ceiling and the volume's capacity. So moving a file *out* of a guarantee needs room, since the guarantee stays behind, while moving it between two projects of a full tenant, with no guarantees of their own, doesn't.
+An unused guarantee counts as taken for everyone outside it, so a budget takes from its parent the larger of its guarantee and what it holds, including the guarantees inside it. A change is allowed if, counted that way, everything still fits under every ceiling and the volume's capacity, apart from what a downgrade left over. So moving a file *out* of a guarantee needs room, since the guarantee stays behind, while moving it between two projects of a full tenant, with no guarantees of their own, doesn't.
+
+## Downgrades
+A folder's *total* is its files' blocks plus the unused guarantees inside it. `set_budget` refuses a ceiling below that, and `downgrade` accepts one. The folder is then *over* by the difference. It loses nothing, and can only come down.
+
+```stet
+import vendor/tenantfs { Budget, Volume }
+
+fn main() {
+  var volume = Volume.new(1000, block_size: 1)
+  acme = volume.make_dir(volume.root, "acme")
+  photos = volume.create_file(acme, "photos")
+  volume.resize(photos, 300)
+
+  volume.downgrade(acme, Budget { ceiling: 100 })
+  volume.resize(photos, 250)
+  for over in volume.overages(volume.root) {
+    Console.print("{volume.path_of(over.dir)} is over by {over.blocks}")  // /acme is over by 150
+  }
+
+  volume.resize(photos, 251) catch refusal {
+    Console.print("{refusal}")  // there's no room: a directory's ceiling is 151 blocks short
+  }
+
+  volume.resize(photos, 90)
+  Console.print("{volume.overage(acme)} over, {volume.available(acme)} free")  // 0 over, 10 free
+}
+```
+- A ceiling refuses a call just when the call would leave its folder over, and by more than before. A move is judged by its net effect, counting any file that it replaces. So room that's freed can't be used again until the total is down to the ceiling, and then it's an ordinary folder.
+- Guarantees inside it stand, since writing one doesn't raise the total.
+- The budgets above it are charged for its whole total, and it moves only where there's room for all of that.
+- A refusal's shortfall includes what the folder was already over by. Folders that are over may be inside one another, and each is judged by itself.
 
 ## Calls
 These are methods of `Volume`. Budgets and totals are in blocks, and file sizes and offsets in bytes. A `Dir` or a `File` is a handle that follows its directory or file through moves. Another volume refuses it as stale, unless the two drew the same stamp, which is one chance in four billion.
@@ -35,6 +66,9 @@ These are methods of `Volume`. Budgets and totals are in blocks, and file sizes 
 | Call | What it does |
 |-|-|
 | `set_budget(dir, budget)`, `clear_budget(dir)`, `budget(dir)` | Sets, removes or reads a directory's own budget. |
+| `downgrade(dir, budget)` | Sets a budget even if the directory's total is over its ceiling. Every other refusal still applies. |
+| `overage(dir)` | By how many blocks it's over its own ceiling, which is 0 if it's within it or has none. |
+| `overages(dir)` | The directories at or below it that are over, each as an `Overage { dir, blocks }`. The furthest over comes first, and ties are in the byte order of their paths. |
 | `available(dir)` | The most blocks that can really be written directly in it now. |
 | `used(dir)`, `reserved(dir)` | What its subtree's files take, and what's held for the subtree's unused guarantees. |
 | `make_dir(dir, name)`, `create_file(dir, name)` | Makes an empty one, and returns its handle. |
@@ -63,6 +97,7 @@ Some work does visit plain directories.
 - An accepted change updates the totals of each directory above it.
 - A directory's move looks at the destination's parents within its own budget, to rule out a loop.
 - When a plain directory moves to another budget, or gains or loses its own, the directories below it are told their new budget, which is the last column.
+- `overages` visits the volume's directories that are over, and those above them, and no others. With three over it takes under 1 µs, however many tenants there are.
 - A hard link that's made, moved or removed visits the directories above its ends, within their budget.
 - When a directory with hard links that lead out of it moves, they're counted again. That visits its subdirectories on the way to those links, and the directories above their other ends, once each.
 
@@ -71,11 +106,13 @@ A file takes about 70 bytes and a directory about 90, if their names have at mos
 ## What's proved, and what's tested
 **Proved,** for calls that return. A file's *home* is the directory that it's charged to, and a budget's *unused guarantee* is what's neither written in it nor promised to the budgets inside it.
 - **The totals match the files.** After any call, each directory's `used` is the blocks of the files whose home it is, plus its subdirectories' `used`, and guarantees add up in the same way. The directories always form a tree, and each knows its nearest budget. So each block is charged once, along one chain.
-- **Nobody else shrinks my unused guarantee.** It shrinks only by a write, a move or a change of budget that lands in my folder or below it, or when my folder is removed. No call changes a ceiling or a guarantee but the one that it's asked to set, clear or remove.
-- **It's there when I want it.** `available` is never less than the nearest budget's unused guarantee, and a write or a resize that fits in it is never refused for lack of room.
-- **`available` is exact.** A new file there can have any size that takes at most that many blocks, and none that takes more. A write, an append or a resize is refused for lack of room just when some budget, with its guarantees, would be over its ceiling, or the volume over its capacity.
-- **A move** of something that exists, to a free name or over a file that it may replace, is refused just when it would put a folder inside itself, or it changes budgets and would leave a hard link behind or break a ceiling or a guarantee. No other move is accepted, except onto its own name, and `check_move` refuses the same moves. After an accepted one, a folder has its new parent, and a file with one name has its new home.
-- **A link** under a free name is made just when it has the same nearest budget as the file's home, and changes no total. **A new budget** is accepted just when its guarantee and what the folder holds are within its ceiling, there's room for the guarantee, and no hard link leads out of the folder.
+- **Nothing but its own downgrade puts a folder over its ceiling,** or further over. Part of this rests on the checks that are listed below.
+- **The list of who is over** has just the folders at or below the one that's asked about whose totals are over their ceilings now. Each is there once, with how far over it is, and the furthest over comes first. `overage` gives the same number, or 0.
+- **Nobody else shrinks my unused guarantee.** It shrinks only by a write, a move or a change of budget that lands in my folder or below it, or when my folder is removed. So a downgrade above it or beside it leaves it whole. No call changes a ceiling or a guarantee but the one that it's asked to set, downgrade, clear or remove.
+- **It's there when I want it.** `available` is never negative, or less than the nearest budget's unused guarantee, and a write or a resize that fits in it is never refused for lack of room.
+- **`available` is exact.** A new file there can have any size that takes at most that many blocks, and none that takes more. A write, an append or a resize is refused for lack of room just when some budget, with its guarantees, would be over its ceiling by more than before, or the volume over its capacity.
+- **A move** of something that exists, to a free name or over a file that it may replace, is refused just when it would put a folder inside itself, or it changes budgets and would leave a hard link behind, a budget's total over its ceiling by more than before, or the volume over its capacity. No other move is accepted, except onto its own name, and `check_move` refuses the same moves. After an accepted one, a folder has its new parent, and a file with one name has its new home.
+- **A link** under a free name is made just when it has the same nearest budget as the file's home, and changes no total. **A new budget** is accepted just when its guarantee and what the folder holds are within its ceiling, there's room for the guarantee, and no hard link leads out of the folder. **A downgrade** is accepted on the same terms, except that what the folder holds needn't be within the ceiling.
 - **Removing** a file's only name frees its blocks.
 - **A read** of a file that exists is refused just when it would return more than 2^30 bytes. Any other returns `count` bytes, or as many as there are before the file ends, and they're the ones that the file has there.
 - **Bytes that were cut off never come back,** at any offset. A resize keeps a file's bytes up to the smaller of its two sizes, and the rest are zeros. A write or an append puts its bytes in place and keeps the file's others. It makes the file just long enough, and any gap is zeros.
@@ -90,17 +127,18 @@ A file takes about 70 bytes and a directory about 90, if their names have at mos
 
 The claims are on the public calls and on `Volume`, and proved.stet has the one about `available` and a new file. The terms that they use are in core/tree/terms.stet, in core's layout, loads, totals and extents, and at the ends of its inodes, contents and pages. None of them is compiled.
 
-**Checked on every change:** no budget's total, with the guarantees inside it, is over its ceiling, and the volume's isn't over its capacity. A file with several names keeps its budget when its home changes. A bug that broke either would panic. Indexes, sums and that an id is in use are checked as the code runs too.
+**Checked on every change:** the volume's total isn't over its capacity. A new budget's guarantee fits under the ceilings around it as it's charged. What a move takes or replaces is charged to the budget that its name is in. A file with several names keeps its budget when its home changes. A bug that broke any of these would panic. Indexes, sums and that an id is in use are checked as the code runs too.
 
 **Checked by the compiler:** nothing but `Volume.new` uses Random.
 
 **Only tested,** besides those:
-- Which refusal a call gets, which folder it names, and by how many blocks. Random histories, with up to 45 folders or up to 2^56 blocks, are compared with a slow model that keeps no totals.
+- Which refusal a call gets, which folder it names, and by how many blocks. Random histories, with and without downgrades, and with up to 45 folders or up to 2^56 blocks, are compared with a slow model that keeps no totals.
+- That ties in the list of who is over are in the byte order of their paths, and that the list takes as long among 2,000 tenants as among three, even after all of them have been over (test/list_cost.stet).
 - That a check visits only the enclosing budgets. The public checks give the same answers on a volume whose other folders and budgets have been wiped, and take about as long among thousands of files, links, budgets and deep folders as in a bare volume (test/check_cost.stet).
-- That tuning changed no answer. Random histories are compared call by call with the plain version in tests/plain, and the busy day's answers with a digest of what that version gave.
-- That every budget reaches its guarantee and stays under its ceiling when all the folders write until they can't.
+- That tuning changed no answer. Random histories are compared call by call with the plain version in tests/plain, which has no downgrades, and the busy day's answers with a digest of what that version gave.
+- That every budget reaches its guarantee and stays under its ceiling, or gets no further over, when all the folders write until they can't.
 - That a file which is cut short or removed gives back its pages' memory (test/memory.stet).
 - That making and removing things takes no more memory as it goes on. Millions of temporary files, links and folders, and random calls that are then undone, each run within 256 KB (test/churn.stet).
 - That writes, cuts and reads don't panic at offsets of any size up to 2^56, where they're also compared with a map of single bytes (tests/offsets.tests). test/large.stet makes the largest read.
 - Names and handles, including that every call refuses another volume's, or one that a copy made under another name or in another folder.
-- Volumes with a million files, budgets nested 200,000 deep, 200,000 names for one file, or 150,000 links out of a folder that moves as many levels down, each within a time limit. On a volume that's wide, deep and linked at once, each of 600 calls has its own limit (test/call_cost.stet).
+- Volumes with a million files, budgets nested 200,000 deep, 400,000 folders that are over, 200,000 names for one file, or 150,000 links out of a folder that moves as many levels down, each within a time limit. On a volume that's wide, deep and linked at once, each of 600 calls has its own limit (test/call_cost.stet).

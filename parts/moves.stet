@@ -7,8 +7,8 @@ pub type IfTaken = refuse | replace
 data Plan { moved: Target, replaced: FileId? }
 
 // Moves or renames a file or a directory. A directory takes its own budget and those inside it
-// along. If the result would break any ceiling or guarantee, or leave a file with names in two
-// budgets, nothing moves.
+// along. If the result would break a guarantee, leave a directory over its ceiling by more than
+// before, or leave a file with names in two budgets, nothing moves.
 pub fn Volume.move(
   edit self,
   from: Dir,
