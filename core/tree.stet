@@ -5,7 +5,6 @@
 // added to the plain directories above it, so that each knows its totals when it comes to be moved.
 part tree/checks, tree/charges, tree/moves, tree/budgets, tree/over, tree/repoint, tree/terms
 
-import hint
 import ./account { Account, Budget, Change, Delta, Excess }
 import ./generation { Generation }
 import ./layout {

@@ -92,11 +92,7 @@ inline fn Tree.charge_last(
   change: Change,
   outer: fn(edit Tree, LedgerId, Change) -> Blocked?,
 ) -> Blocked? {
-  if not @stays_within(at, change) {
-    hint.cold_path()
-    return @check_and_charge(at, change)
-  }
-
+  if not @stays_within(at, change) { return @check_and_charge(at, change) }
   if at != volume {
     (enclosing, rest) = (at.enclosing, at.account.passed_up(change))
     if outer(edit self, enclosing, rest) is some(blocked) { return blocked }
@@ -234,7 +230,7 @@ inline fn Tree.charge_between(edit self, at: LedgerId, change: Change) {
 }
 
 // Charges the directories from this one up to, but not including, the top of its budget.
-fn Tree.charge_plain(edit self, dir: Id, top: Id, change: Change) {
+inline fn Tree.charge_plain(edit self, dir: Id, top: Id, change: Change) {
   spec layout = (old self).layout()
   spec totals = (old self).totals()
   proved require layout.place(Int(dir)).is_live

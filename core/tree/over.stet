@@ -5,7 +5,6 @@ part of tree
 // Keeps `over` right, once a budget's account has changed. The tree is halfway through that
 // change, so this takes just the field that it needs.
 fn relist(edit over: Set<Id>, at: LedgerId, ledger: Ledger) {
-  hint.no_inline()
   if not ledger.account.is_over() {
     over.swap_remove(ledger.top)
   } else if at == volume {
