@@ -1,8 +1,13 @@
 # Notes
 
+## Open question
+**May a handover be refused for lack of room?** The ticket says that it works for a customer that's full, or over its ceiling. That's so while the blocks come out of the giver's unused guarantee. But blocks that the giver has filled, or promised to the budgets inside it, stay taken when their guarantee goes, and the taker's new guarantee may need room of its own. With the ticket's /acme over by 180, and api's ceiling lifted, handing 60 from web to api would leave /acme over by 190. In its case 3, had /bolt written its 300, the volume would owe 1,300 of its 1,000 blocks.
+
+Rules 1 and 2 outrank the ticket. So after its four checks, just the handovers that would break those rules are refused, as `:breaks_guarantee` or `:over_ceiling`. Where there's room, a guarantee that's in use can be handed over.
+
 ## Rules that must always hold
 1. Nothing but a downgrade of a folder puts it over its ceiling, or further over, and the volume is never over its capacity.
-2. My unused guarantee is there when I want it, whatever anyone else writes, moves or is promised, and even if another tenant, or a folder above mine, is downgraded.
+2. My unused guarantee is there when I want it, whatever anyone else writes, moves or is promised, and even if another tenant, or a folder above mine, is downgraded. A handover takes guarantee from its giver alone.
 3. What a folder is told that it can still write is exact: that much fits, and one more block doesn't. It's never negative.
 4. A move that would break a promise, or leave a folder over its ceiling by more than before, is refused, and whatever is refused changes nothing.
 5. Each block is charged once, along one chain of budgets. No file ever has names in two budgets.
@@ -12,6 +17,7 @@
 9. Bytes that were cut off read as zeros if the file grows again.
 10. Making and removing things, over and over, takes no more memory as it goes on. The one exception keeps old handles stale: an id is retired after 2^31 uses, which costs as much as one more file or folder.
 11. The list of who is over has just the folders that are over now. Its time depends only on how many of the volume's folders are over, and how deep they lie.
+12. A handover happens whole or not at all. The two guarantees add up to the same before and after, and no ceiling and no other budget changes.
 
 ## Other rules that a user would notice
 - A tenant may guarantee its projects more than it's guaranteed itself, out of room that nobody else was promised. The extra is then held for it, like the rest.
@@ -19,6 +25,9 @@
 - A downgrade to a ceiling that the folder fits under, or to no ceiling, just sets that budget.
 - A refusal at a folder that's over is `:breaks_guarantee` if its files alone would fit under the ceiling, and otherwise `:over_ceiling`.
 - Ties in the list of who is over go by the bytes of the whole path, so /a-b comes between /a and /a/b.
+- A handover is judged by its net effect on the budgets around the two. If it raises their totals, that draws on their guarantees, as any promise inside them does. If it lowers them, the room is freed.
+- A giver or a taker may itself be over its ceiling, and stays just as far over.
+- A budget on the root is around every other, so the root can neither give nor take.
 - Folders, names and empty files take no blocks, so nothing limits how many a tenant makes.
 - A budget inside another is a boundary for hard links. All of a file's names have the same nearest budget.
 - Despite rule 6, a folder's move may look at the plain folders above its destination, to rule out a loop.
