@@ -3,7 +3,8 @@
 // The budgets have a small table of their own, which is all that a check reads, since a plain
 // directory can neither refuse a change nor absorb it. A change that has been accepted is also
 // added to the plain directories above it, so that each knows its totals when it comes to be moved.
-part tree/checks, tree/charges, tree/moves, tree/budgets, tree/over, tree/repoint, tree/terms
+part tree/checks, tree/charges, tree/moves, tree/budgets, tree/handovers, tree/over, tree/repoint
+part tree/terms
 
 import ./account { Account, Budget, Change, Delta, Excess }
 import ./generation { Generation }

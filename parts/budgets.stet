@@ -50,6 +50,21 @@ pub fn Volume.clear_budget(edit self, dir: Dir) fails Refusal {
   @tree.clear_budget(@id_of(dir))
 }
 
+// Lowers one directory's guarantee by `blocks`, and raises another's by as much, in one step. Each
+// must have a budget of its own, with the same nearest budget around them, or none. Handing over
+// unused guarantee needs no room. What the giver has filled stays taken, so handing that over may.
+pub fn Volume.hand_over(edit self, giver: Dir, taker: Dir, blocks: Size) fails Refusal {
+  (from, to) = (@id_of(giver), @id_of(taker))
+  (giving, taking) = @tree.peer_budgets(from, to) else fail Refusal.not_peers
+  if blocks > giving.guarantee { fail Refusal.more_than_guaranteed }
+  if taking.ceiling is some(ceiling) and taking.guarantee + blocks > ceiling {
+    fail Refusal.guarantee_over_ceiling
+  }
+
+  verdict = @tree.hand_over_if_room(from, to, blocks)
+  @refuse_if(verdict)
+}
+
 // A directory's own budget.
 pub fn Volume.budget(self, dir: Dir) -> Budget? fails Refusal {
   claim if @has_dir(dir) { succeeds and result == @tree.budget(dir.id) }

@@ -9,6 +9,10 @@ pub type Refusal =
   // A file would have names in two budgets.
   | link_across_budgets
   | guarantee_over_ceiling
+  // A handover needs two different budgets, with the same nearest budget around them, or none.
+  | not_peers
+  // A handover asks for more than the giver's guarantee.
+  | more_than_guaranteed
   | into_itself
   | not_found
   | already_exists
@@ -32,6 +36,8 @@ Refusal is Shown {
       :breaks_guarantee(shortfall) => "a guarantee couldn't be kept: {describe(shortfall)}"
       :link_across_budgets => "a file can't have names in two budgets"
       :guarantee_over_ceiling => "a budget's guarantee can't be more than its ceiling"
+      :not_peers => "a handover needs two budgets with the same nearest budget around them, or none"
+      :more_than_guaranteed => "a budget can't hand over more than its guarantee"
       :into_itself => "a directory can't be moved inside itself"
       :not_found => "nothing has that name"
       :already_exists => "that name is taken"

@@ -25,6 +25,8 @@ fn expect_refuses_dir(edit volume: Volume, foreign: Dir, name: Str, dir: Dir, fi
   expect volume.clear_budget(foreign) fails :stale_handle
   expect volume.set_budget(foreign, Budget {}) fails :stale_handle
   expect volume.downgrade(foreign, Budget {}) fails :stale_handle
+  expect volume.hand_over(foreign, dir, 0) fails :stale_handle
+  expect volume.hand_over(dir, foreign, 0) fails :stale_handle
   expect volume.overage(foreign) fails :stale_handle
   expect volume.overages(foreign) fails :stale_handle
   expect volume.budget(foreign) fails :stale_handle
