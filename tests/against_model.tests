@@ -13,6 +13,7 @@ data Style {
   max_folders: Int,
   steps: Int,
   has_downgrades: Bool = false,
+  has_handovers: Bool = false,
 }
 
 const small = Style { capacity: 40, guarantees: 20, first_folders: 0, max_folders: 10, steps: 120 }
@@ -28,6 +29,8 @@ const large = Style {
 const huge = Style { ..small, capacity: 1 << 56, guarantees: 1 << 56 }
 
 fn with_downgrades(style: Style) -> Style { Style { ..style, has_downgrades: true } }
+
+fn with_handovers(style: Style) -> Style { Style { ..with_downgrades(style), has_handovers: true } }
 
 test "the volume agrees with the model after every call" (seed: u32) {
   set_time_limit(120s)
@@ -62,6 +65,22 @@ test "it agrees when folders are downgraded on the largest volume" {
   _ = play(each(0..100), with_downgrades(huge), (volume, model, _) => expect_same(volume, model))
 }
 
+test "it agrees after every call when guarantees are handed over" (seed: u32) {
+  set_time_limit(120s)
+  _ = play(seed, with_handovers(small), (volume, model, _) => expect_same(volume, model))
+}
+
+test "it agrees when guarantees are handed over among dozens of nested folders" {
+  set_time_limit(120s)
+  (volume, model) = play(each(0..60), with_handovers(large), (_, _, _) => {})
+  expect_same(volume, model)
+}
+
+test "it agrees when guarantees are handed over on the largest volume" {
+  set_time_limit(120s)
+  _ = play(each(0..100), with_handovers(huge), (volume, model, _) => expect_same(volume, model))
+}
+
 // Without this, a change to the weights could leave a kind of refusal untried.
 test "the histories meet each refusal, for writes, budgets and moves" {
   set_time_limit(120s)
@@ -91,6 +110,20 @@ test "the histories meet each refusal while one folder that's over is inside ano
   expect seen.has("replace done") and seen.has("downgrade split")
 }
 
+test "the histories meet each way that a handover can end" {
+  set_time_limit(120s)
+  var seen = Set<Text>()
+  for seed in 0..12 {
+    _ = play(seed, with_handovers(large), (_, _, kind) => seen.add(kind))
+  }
+
+  for end in ["done", "not_peers", "more_than_guaranteed", "invalid"] {
+    expect seen.has("hand_over {end}")
+  }
+
+  expect seen.has("hand_over over_ceiling") and seen.has("hand_over breaks_guarantee")
+}
+
 // This one doesn't go by the model's sums. It just writes until nobody can.
 test "however greedy the others are, each folder gets its guarantee and stays under its ceiling" (
   seed: u32,
@@ -109,13 +142,22 @@ test "after downgrades, each folder still gets its guarantee, and none gets furt
   seed: u32,
 ) {
   set_time_limit(120s)
-  var (volume, model) = play(seed, with_downgrades(small), (_, _, _) => {})
+  expect_promises_kept(seed, with_downgrades(small))
+}
+
+test "the same holds after handovers" (seed: u32) {
+  set_time_limit(120s)
+  expect_promises_kept(seed, with_handovers(small))
+}
+
+fn expect_promises_kept(seed: Int, style: Style) {
+  var (volume, model) = play(seed, style, (_, _, _) => {})
   overages = model.folders.map(folder => volume.overage(dir_at(volume, folder.route)))
   write_until_full(edit volume, edit model, seed)
-  expect model.used([]) <= small.capacity
+  expect model.used([]) <= style.capacity
   for i, folder in model.folders {
     limits = folder.limits else continue
-    most = (limits.ceiling else small.capacity) + overages[i]
+    most = (limits.ceiling else style.capacity) + overages[i]
     expect limits.guarantee <= model.used(folder.route) <= most
   }
 }
@@ -152,6 +194,8 @@ fn play(
       deepen(edit rng, model, step)
     } else if style.has_downgrades and rng.chance(0.08) {
       random_downgrade(edit rng, model, style)
+    } else if style.has_handovers and rng.chance(0.2) {
+      random_handover(edit rng, model)
     } else {
       random_action(edit rng, model, style)
     }
@@ -209,6 +253,16 @@ fn random_downgrade(edit rng: Rng, model: Model, style: Style) -> Action {
   :downgrade(folder.route, Limits { ceiling, guarantee: rng.below(ceiling + 1) })
 }
 
+// It's usually between peers, if there are any, and for no more than the giver has.
+fn random_handover(edit rng: Rng, model: Model) -> Action {
+  routes = model.folders.map(folder => folder.route)
+  pairs = routes.flat_map(one => routes.map(other => (one, other)))
+  any_pair = pairs[rng.below(pairs.size)]
+  peers = pairs.filter(((one, other)) => model.are_peers(one, other))
+  (giver, taker) = if rng.chance(0.8) { rng.choice(peers) else any_pair } else { any_pair }
+  :hand_over(giver, taker, rng.below(model.guarantee_at(giver) + 2))
+}
+
 fn random_limits(edit rng: Rng, style: Style) -> Limits {
   ceiling = if rng.chance(0.6) { some(rng.below(style.capacity)) } else { none }
   Limits { ceiling, guarantee: if rng.chance(0.7) { rng.below(style.guarantees) } else { 0 } }
@@ -220,6 +274,8 @@ fn outcome(edit volume: Volume, action: Action) -> Outcome {
       :over_ceiling(shortfall) => :over_ceiling(lack_for(volume, shortfall))
       :breaks_guarantee(shortfall) => :breaks_guarantee(lack_for(volume, shortfall))
       :link_across_budgets => :split
+      :not_peers => :not_peers
+      :more_than_guaranteed => :more_than_guaranteed
       else => :invalid
     }
   }
@@ -242,6 +298,8 @@ fn perform(edit volume: Volume, action: Action) {
     :set_limits(route, some(limits)) => volume.set_budget(dir_at(volume, route), budget_for(limits))
     :set_limits(route, none) => volume.clear_budget(dir_at(volume, route))
     :downgrade(route, limits) => volume.downgrade(dir_at(volume, route), budget_for(limits))
+    :hand_over(giver, taker, blocks) =>
+      volume.hand_over(dir_at(volume, giver), dir_at(volume, taker), blocks)
     :move(from, to) => {
       volume.move(holder(volume, from), last_name(from), holder(volume, to), last_name(to))
     }

@@ -27,11 +27,19 @@ pub type Action =
   | resize(Route, Size)
   | set_limits(Route, Limits?)
   | downgrade(Route, Limits)
+  | hand_over(Route, Route, Size)
   | move(Route, Route)
   | replace(Route, Route)
 
 // `invalid` is any refusal that isn't about budgets.
-pub type Outcome = done | invalid | split | over_ceiling(Lack) | breaks_guarantee(Lack)
+pub type Outcome =
+  | done
+  | invalid
+  | split
+  | not_peers
+  | more_than_guaranteed
+  | over_ceiling(Lack)
+  | breaks_guarantee(Lack)
 
 // The folder whose ceiling is too low, or none for the volume, and by how many blocks.
 pub data Lack { at: Route?, blocks: Int }
@@ -41,6 +49,11 @@ pub fn parent_of(route: [Text]) -> [Text] { route[..route.size - 1] }
 pub fn is_under(route: [Text], top: [Text]) -> Bool { route.first_items(top.size) == top }
 
 pub fn Model.perform(edit self, action: Action) -> Outcome {
+  if action is :hand_over(giver, taker, blocks) {
+    if not @are_peers(giver, taker) { return :not_peers }
+    if blocks > @guarantee_at(giver) { return :more_than_guaranteed }
+  }
+
   var next = @draft()
   if not next.change(action) { return :invalid }
   if next.has_split_file() { return :split }
@@ -98,6 +111,15 @@ fn Model.change(edit self, action: Action) -> Bool {
         if folder.route == route { folder.may_be_over_by = Int.max_value() }
       }
     }
+    :hand_over(giver, taker, blocks) => {
+      for edit folder in @folders {
+        if edit folder.limits is some(limits) {
+          if folder.route == giver { limits.guarantee -= blocks }
+          if folder.route == taker { limits.guarantee += blocks }
+          if limits.guarantee > (limits.ceiling else limits.guarantee) { return false }
+        }
+      }
+    }
     :move(from, to) => {
       if not @has(from) { return false }
       if from == to { return true }
@@ -126,6 +148,28 @@ fn Model.has(self, route: [Text]) -> Bool { @routes().any(other => other == rout
 
 fn Model.file_at(self, route: [Text]) -> Int? {
   @names.first_where(name => name.route == route)?.file
+}
+
+fn Model.limits_at(self, route: [Text]) -> Limits? {
+  (try @folders.first_where(folder => folder.route == route)).limits
+}
+
+pub fn Model.guarantee_at(self, route: [Text]) -> Int { @limits_at(route)?.guarantee else 0 }
+
+// The nearest folder above this one that has a budget.
+fn Model.budget_around(self, route: [Text]) -> Route? {
+  for size in reverse 0..route.size {
+    if @limits_at(route[..size]) is not none { return copy route[..size] }
+  }
+
+  none
+}
+
+pub fn Model.are_peers(self, one: [Text], other: [Text]) -> Bool {
+  one != other
+    and @limits_at(one) is not none
+    and @limits_at(other) is not none
+    and @budget_around(one) == @budget_around(other)
 }
 
 fn Model.blocks(self, file: Int) -> Int { @sizes[file].ceil_div(@block_size) }
