@@ -74,3 +74,21 @@ test "a move is judged by the budgets around its two ends alone" (seed: u32) {
       == refusal_of(() => volume.check_move(from, "{number}", to, "new"))
   }
 }
+
+test "a handover is judged by the two budgets and those around them alone" (seed: u32) {
+  set_time_limit(120s)
+  var rng = random.new(seed)
+  var (volume, dirs) = crowded(edit rng)
+  budgeted = dirs.filter(dir => volume.tree.budget(dir.id) is not none)
+  for giver in budgeted {
+    for taker in budgeted {
+      var bare = volume.wiped_except([giver, taker])
+      blocks = volume.budget(giver)?.guarantee else 0
+
+      // Only a handover that's accepted goes on to the plain directories.
+      if refusal_of(() => volume.hand_over(giver, taker, blocks)) is some(refusal) {
+        expect refusal_of(() => bare.hand_over(giver, taker, blocks)) == refusal
+      }
+    }
+  }
+}

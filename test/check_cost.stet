@@ -15,12 +15,24 @@ type Check =
   | refused_write
   | refused_budget
   | refused_downgrade
+  | handover
+  | refused_handover
   | file_move
   | folder_move
   | refused_folder_move
 
-// `work` is a plain folder in `project`, and has `file`. `full` has a ceiling of 0.
-data Scene { volume: Volume, project: Dir, work: Dir, file: File, roomy: Dir, full: Dir }
+// `work` is a plain folder in `project`, and has `file`. `full` has a ceiling of 0. `giver` and
+// `taker` are budgets in `project` too, and `giver` has filled all but one block of its guarantee.
+data Scene {
+  volume: Volume,
+  project: Dir,
+  work: Dir,
+  file: File,
+  roomy: Dir,
+  full: Dir,
+  giver: Dir,
+  taker: Dir,
+}
 
 fn bare() -> Scene {
   var volume = Volume.new(1 << 30)
@@ -33,7 +45,12 @@ fn bare() -> Scene {
   work = volume.make_dir(project, "work")
   file = volume.create_file(work, "file")
   volume.resize(file, 1)
-  Scene { volume, project, work, file, roomy, full }
+
+  (giver, taker) = (volume.make_dir(project, "giver"), volume.make_dir(project, "taker"))
+  volume.set_budget(giver, Budget { guarantee: 600_001 })
+  volume.set_budget(taker, Budget {})
+  volume.resize(volume.create_file(giver, "file"), 600_000 * volume.block_size)
+  Scene { volume, project, work, file, roomy, full, giver, taker }
 }
 
 // Makes a line of plain folders, and writes at the bottom of it.
@@ -67,6 +84,11 @@ fn Scene.check(edit self, check: Check) -> Int fails Refusal {
     :refused_write => @volume.resize(@file, 1 << 40)
     :refused_budget => @volume.set_budget(@work, Budget { guarantee: 1 << 25 })
     :refused_downgrade => @volume.downgrade(@work, Budget { guarantee: 1 << 25 })
+    :handover => {
+      @volume.hand_over(@giver, @taker, 1)
+      @volume.hand_over(@taker, @giver, 1)
+    }
+    :refused_handover => @volume.hand_over(@giver, @taker, 600_000)
     :file_move => @volume.check_move(@work, "file", @roomy, "moved")
     :folder_move => @volume.check_move(@project, "work", @roomy, "moved")
     :refused_folder_move => @volume.move(@project, "work", @full, "moved")
@@ -120,5 +142,6 @@ fn main() {
   compare("a crowd inside the folder", (edit scene) => fill(edit scene.volume, scene.work))
   compare("a crowd beside the folder", (edit scene) => fill(edit scene.volume, scene.project))
   compare("a crowd at the destination", (edit scene) => fill(edit scene.volume, scene.roomy))
+  compare("a crowd in the giver", (edit scene) => fill(edit scene.volume, scene.giver))
   compare("a crowd in the root", (edit scene) => fill(edit scene.volume, scene.volume.root))
 }

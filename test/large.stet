@@ -1,7 +1,7 @@
-// Volumes that are too large for the other tests: very many files, very deep budgets, very many
-// folders that are over, very many names for one file, very many links out of a folder that moves
-// far down, and the largest read. Each takes a second or two at most, and work that grew with the
-// square of any of these would take minutes.
+// Volumes that are too large for the other tests: very many files, very deep budgets, handovers
+// far down, very many folders that are over, very many names for one file, very many links out of a
+// folder that moves far down, and the largest read. Each takes a second or two at most, and work
+// that grew with the square of any of these would take minutes.
 import tenantfs { Budget, Dir, Overage, Refusal, Volume, max_read_size }
 
 const time_limit = 15s
@@ -51,6 +51,35 @@ fn deep_budgets() {
   }
 
   panic("a file moved into room that was guaranteed to others")
+}
+
+// The giver and the taker are each far below the budget around them, which is as far down itself.
+fn deep_handovers() {
+  (depth, half) = (200_000, 1 << 55)
+  var volume = Volume.new(2 * half, block_size: 1), around = volume.root
+  for _ in 0..depth {
+    around = volume.make_dir(around, "d")
+    volume.set_budget(around, Budget {})
+  }
+
+  var giver = around, taker = around
+  for _ in 0..depth {
+    giver = volume.make_dir(giver, "giver")
+    taker = volume.make_dir(taker, "taker")
+  }
+
+  volume.set_budget(giver, Budget { guarantee: half + 1 })
+  volume.set_budget(taker, Budget {})
+  volume.resize(volume.create_file(giver, "file"), half + 1)
+  volume.hand_over(giver, taker, half - 1)
+  verify("the room that a handover took", volume.available(volume.root) == 0)
+  verify("what's held for the taker", volume.reserved(volume.open_dir("/d")) == half - 1)
+  volume.hand_over(giver, taker, 1) catch :breaks_guarantee(_) {
+    volume.hand_over(taker, giver, half - 1)
+    return verify("the room that it gave back", volume.available(volume.root) == half - 1)
+  }
+
+  panic("a handover promised more than the volume has")
 }
 
 // A line of folders and a row at the bottom of it, all tied. Their paths would take 120 GB.
@@ -140,6 +169,7 @@ fn in_time(what: Str, work: fn() fails Refusal) {
 fn main() {
   in_time("many files", many_files)
   in_time("deep budgets", deep_budgets)
+  in_time("deep handovers", deep_handovers)
   in_time("many folders over", many_over)
   in_time("many links", many_links)
   in_time("a linked folder moved deep", linked_folder_moved_deep)
