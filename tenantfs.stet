@@ -74,13 +74,14 @@ pub type Volume {
     move,
     set_budget,
     downgrade,
+    hand_over,
     clear_budget,
     remove,
   ] { @keeps_guarantees(old self, outside) }
   // Nothing but its own downgrade puts a directory over its ceiling, or further over.
   claim every pub method except [downgrade] { @tree.keeps_ceilings(old @tree, outside) }
-  // A ceiling or a guarantee stays as it was set. These change just one directory's.
-  claim every pub method except [set_budget, downgrade, clear_budget, remove] {
+  // A ceiling or a guarantee stays as it was set. These each claim whose they change.
+  claim every pub method except [set_budget, downgrade, hand_over, clear_budget, remove] {
     @tree.keeps_budgets(old @tree, outside)
   }
 

@@ -22,6 +22,11 @@ pub spec fn Load.passes_on(self, blocks: Int) -> Int {
   max(@guarantee, @committed + blocks) - max(@guarantee, @committed)
 }
 
+// How much more it would take from the next one out if its guarantee were this much larger.
+pub spec fn Load.passes_on_guarantee(self, blocks: Int) -> Int {
+  max(@guarantee + blocks, @committed) - max(@guarantee, @committed)
+}
+
 // How much more `budget` would hold if these blocks were added in `first`.
 pub spec fn Loads.rise(self, first: Int, blocks: Int, budget: Int) -> Int {
   decreases @layout.level(first)

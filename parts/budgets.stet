@@ -54,6 +54,15 @@ pub fn Volume.clear_budget(edit self, dir: Dir) fails Refusal {
 // must have a budget of its own, with the same nearest budget around them, or none. Handing over
 // unused guarantee needs no room. What the giver has filled stays taken, so handing that over may.
 pub fn Volume.hand_over(edit self, giver: Dir, taker: Dir, blocks: Size) fails Refusal {
+  spec before = old @tree
+  spec is_allowed = (old self).may_hand_over(giver, taker, blocks)
+  claim succeeds == (is_allowed and before.has_room_to_hand_over(giver.id, taker.id, blocks))
+  claim if succeeds { @tree.has_handed_over(before, giver.id, taker.id, blocks) }
+  claim @tree.spares_others(before, giver.id, taker.id, blocks)
+
+  // Unused guarantee can be handed over however full, or far over, the budgets around it are.
+  claim if is_allowed and blocks <= before.unused_guarantee(Int(giver.id)) { succeeds }
+
   (from, to) = (@id_of(giver), @id_of(taker))
   (giving, taking) = @tree.peer_budgets(from, to) else fail Refusal.not_peers
   if blocks > giving.guarantee { fail Refusal.more_than_guaranteed }
@@ -156,4 +165,9 @@ spec fn Volume.may_have_budget(self, dir: Dir, budget: Budget, if_over: IfOver) 
     and budget.guarantee <= (budget.ceiling else budget.guarantee)
     and not @ties.is_crossed(dir.id)
     and @tree.has_room_for(dir.id, budget, if_over)
+}
+
+// Whether a handover passes every check but the one for room.
+spec fn Volume.may_hand_over(self, giver: Dir, taker: Dir, blocks: Int) -> Bool {
+  @has_dir(giver) and @has_dir(taker) and @tree.may_hand_over(giver.id, taker.id, blocks)
 }

@@ -12,13 +12,36 @@ pub fn Tree.peer_budgets(self, one: Id, other: Id) -> (Budget, Budget)? {
 // Hands guarantee from a directory to its peer, unless that would break a ceiling or a guarantee
 // around them. The giver must have that much, and it must fit under the taker's ceiling.
 pub fn Tree.hand_over_if_room(edit self, giver: Id, taker: Id, blocks: Size) -> Blocked? {
+  proved require @may_hand_over(giver, taker, blocks)
+  claim (result is none) == (old self).has_room_to_hand_over(giver, taker, blocks)
+  claim if blocks <= (old self).unused_guarantee(Int(giver)) { result is none }
+  claim if result is not none { identical(self, old self) }
+  claim if result is none { @has_handed_over(old self, giver, taker, blocks) }
+  claim @totals().is_like((old self).totals())
+  claim @spares_others(old self, giver, taker, blocks)
+  claim @keeps_ceilings(old self, outside)
+
   (from, to) = (@budget_of(giver), @budget_of(taker))
+  proof {
+    outer_is_open(@layout(), Int(from))
+    outer_is_open(@layout(), Int(to))
+    above_outer(@layout(), Int(to))
+  }
+
   lowered = Budget { ..from.account.budget(), guarantee: from.account.guarantee - blocks }
   raised = Budget { ..to.account.budget(), guarantee: to.account.guarantee + blocks }
 
   // The budgets around them see only the net change, so one that's full or over needn't refuse it.
   net = from.account.change_for(lowered).plus(to.account.change_for(raised))
   if @check_and_charge(from.enclosing, net) is some(blocked) { return blocked }
+  prove net.committed <= 0 or blocks > (old self).unused_guarantee(Int(giver))
+  prove every dir in 0..@nodes.size {
+    @unused_guarantee(dir) >= (old self).unused_guarantee(dir)
+      or (net.committed > 0 and (old self).layout().is_inside(Int(taker), dir))
+  }
+
+  prove @loads().of(Int(from)) == (old self).loads().of(Int(from))
+  prove @loads().of(Int(to)) == (old self).loads().of(Int(to))
 
   // The giver comes first, so that no plain directory above both counts the blocks twice.
   @set_guarantee(from, lowered)
@@ -28,6 +51,30 @@ pub fn Tree.hand_over_if_room(edit self, giver: Id, taker: Id, blocks: Size) -> 
 
 // Replaces a budget by one with the same ceiling, and charges as far as the next budget out.
 fn Tree.set_guarantee(edit self, at: LedgerId, budget: Budget) {
+  spec layout = (old self).layout()
+  spec totals = (old self).totals()
+  spec load = (old self).loads().of(Int(at))
+  spec post = layout.post(Int(at))
+  spec passed = Amount { committed: load.passes_on_guarantee(budget.guarantee - load.guarantee) }
+  proved require at != volume and layout.is_open(Int(at))
+  proved require budget.ceiling == @ledgers[at].account.budget().ceiling
+  claim @layout() == layout
+  claim @loads().all
+    == (old self).loads().all.with_item_at(Int(at), Load { ..load, guarantee: budget.guarantee })
+  claim @totals().has_shifted(totals, seat(layout, post.enclosing), outside, passed)
+  claim @keeps_ceilings(old self, outside)
+  claim every dir in 0..@nodes.size {
+    @unused_guarantee(dir)
+      == if dir == post.top {
+        max(budget.guarantee - load.committed, 0)
+      } else {
+        (old self).unused_guarantee(dir)
+      }
+  }
+
+  proof nearest_is_above(layout, post.top)
   change = at.account.set_budget(budget)
+  prove @layout() == layout
+  proof one_changed(totals, @totals(), post.top)
   @charge_between(at, change)
 }

@@ -90,6 +90,26 @@ pub spec fn Tree.has_room_for(self, dir: Id, budget: Budget, if_over: IfOver) ->
     and @loads().fits(around, max(budget.guarantee, held) - max(own?.guarantee else 0, held))
 }
 
+// Whether two directories have budgets of their own, with the same one next out from both, and
+// these blocks are within the giver's guarantee and can be added to the taker's under its ceiling.
+pub spec fn Tree.may_hand_over(self, giver: Id, taker: Id, blocks: Int) -> Bool {
+  giving = @own_load(Int(giver)) else return false
+  taking = @own_load(Int(taker)) else return false
+  giver != taker
+    and @layout().outer(@nearest(giver)) == @layout().outer(@nearest(taker))
+    and blocks <= giving.guarantee
+    and taking.guarantee + blocks <= taking.limit
+}
+
+// Whether there's room around them for the difference that the two new guarantees make together.
+pub spec fn Tree.has_room_to_hand_over(self, giver: Id, taker: Id, blocks: Int) -> Bool {
+  (giving, taking) = (@loads().of(@nearest(giver)), @loads().of(@nearest(taker)))
+  @loads().fits(
+    @layout().outer(@nearest(giver)),
+    giving.passes_on_guarantee(-blocks) + taking.passes_on_guarantee(blocks),
+  )
+}
+
 // Whether this is the tree that comes of charging a budget and everything above it.
 spec fn Tree.is_charged(self, before: Tree, first: LedgerId, change: Change) -> Bool {
   layout = before.layout()
@@ -184,6 +204,28 @@ spec fn Tree.terms(self, dir: Int) -> (Int, Int)? {
 // Whether every directory but this one has the budget that it had, or still has none.
 pub spec fn Tree.keeps_budgets(self, before: Tree, changed: Int) -> Bool {
   every dir: Int { dir == changed or @terms(dir) == before.terms(dir) }
+}
+
+// Whether the giver's guarantee has fallen by these blocks and the taker's has risen by them, and
+// every other guarantee and every ceiling is as it was.
+pub spec fn Tree.has_handed_over(self, before: Tree, giver: Id, taker: Id, blocks: Int) -> Bool {
+  every dir: Int {
+    gain = if dir == Int(giver) { -blocks } else if dir == Int(taker) { blocks } else { 0 }
+    @terms(dir) == before.terms(dir).map(((limit, guarantee)) => (limit, guarantee + gain))
+  }
+}
+
+// Whether no unused guarantee has shrunk but the giver's, by at most these blocks. Only if they're
+// more than it had unused may they draw on the directories above the taker.
+pub spec fn Tree.spares_others(self, before: Tree, giver: Id, taker: Id, blocks: Int) -> Bool {
+  every dir in 0..before.nodes.size {
+    lost = before.unused_guarantee(dir) - @unused_guarantee(dir)
+    lost <= (if dir == Int(giver) { blocks } else { 0 })
+      or (blocks > before.unused_guarantee(Int(giver))
+        and dir != Int(giver)
+        and dir != Int(taker)
+        and before.layout().is_inside(Int(taker), dir))
+  }
 }
 
 // Whether no directory but this one has gone over its ceiling, or further over.
