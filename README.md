@@ -58,6 +58,39 @@ fn main() {
 - The budgets above it are charged for its whole total, and it moves only where there's room for all of that.
 - A refusal's shortfall includes what the folder was already over by. Folders that are over may be inside one another, and each is judged by itself.
 
+## Handovers
+`hand_over` shifts blocks of guarantee from one folder, the *giver*, to another, the *taker*, in one step. No ceiling changes, no file moves, and a giver that's left with no guarantee keeps its budget.
+
+```stet
+import vendor/tenantfs { Budget, Volume }
+
+fn main() {
+  var volume = Volume.new(1000, block_size: 1)
+  acme = volume.make_dir(volume.root, "acme")
+  (web, api) = (volume.make_dir(acme, "web"), volume.make_dir(acme, "api"))
+  volume.set_budget(web, Budget { guarantee: 70 })
+  volume.set_budget(api, Budget { guarantee: 10 })
+  volume.resize(volume.create_file(web, "site"), 20)
+  volume.downgrade(acme, Budget { ceiling: 50 })  // It's over by 30.
+
+  volume.hand_over(web, api, 50)
+  Console.print("{volume.available(web)} and {volume.available(api)}")  // 0 and 60
+
+  // Web has filled the 20 that it has left.
+  volume.hand_over(web, api, 1) catch refusal {
+    Console.print("{refusal}")  // a guarantee couldn't be kept: a directory's ceiling is 31 blocks short
+  }
+}
+```
+It's refused for the first of these that applies. Handing over 0 blocks gets the same checks, and changes nothing.
+1. `:stale_handle`, if either handle is stale.
+2. `:not_peers`, unless they're different folders, each with a budget of its own, and the nearest budget around them is the same one, or neither has any. They needn't have the same parent.
+3. `:more_than_guaranteed`, if the blocks are more than the giver's guarantee.
+4. `:guarantee_over_ceiling`, if the taker's guarantee would be more than its ceiling.
+5. `:breaks_guarantee` or `:over_ceiling`, if it would raise the total around them, and there's no room for that.
+
+Handing over *unused* guarantee never raises that total, so it works in a customer that's full or over, and on a volume that's all promised. But blocks that the giver has filled, or promised to the budgets inside it, stay taken when their guarantee goes. Handing those over needs room, unless the taker already holds as much beyond its own guarantee.
+
 ## Calls
 These are methods of `Volume`. Budgets and totals are in blocks, and file sizes and offsets in bytes. A `Dir` or a `File` is a handle that follows its directory or file through moves. Another volume refuses it as stale, unless the two drew the same stamp, which is one chance in four billion.
 
@@ -67,6 +100,7 @@ These are methods of `Volume`. Budgets and totals are in blocks, and file sizes 
 |-|-|
 | `set_budget(dir, budget)`, `clear_budget(dir)`, `budget(dir)` | Sets, removes or reads a directory's own budget. |
 | `downgrade(dir, budget)` | Sets a budget even if the directory's total is over its ceiling. Every other refusal still applies. |
+| `hand_over(giver, taker, blocks)` | Lowers one directory's guarantee and raises another's by as much, in one step. |
 | `overage(dir)` | By how many blocks it's over its own ceiling, which is 0 if it's within it or has none. |
 | `overages(dir)` | The directories at or below it that are over, each as an `Overage { dir, blocks }`. The furthest over comes first, and ties are in the byte order of their paths. |
 | `available(dir)` | The most blocks that can really be written directly in it now. |
@@ -108,15 +142,16 @@ A file takes about 70 bytes and a directory about 90, if their names have at mos
 - **The totals match the files.** After any call, each directory's `used` is the blocks of the files whose home it is, plus its subdirectories' `used`, and guarantees add up in the same way. The directories always form a tree, and each knows its nearest budget. So each block is charged once, along one chain.
 - **Nothing but its own downgrade puts a folder over its ceiling,** or further over. Part of this rests on the checks that are listed below.
 - **The list of who is over** has just the folders at or below the one that's asked about whose totals are over their ceilings now. Each is there once, with how far over it is, and the furthest over comes first. `overage` gives the same number, or 0.
-- **Nobody else shrinks my unused guarantee.** It shrinks only by a write, a move or a change of budget that lands in my folder or below it, or when my folder is removed. So a downgrade above it or beside it leaves it whole. No call changes a ceiling or a guarantee but the one that it's asked to set, downgrade, clear or remove.
+- **Nobody else shrinks my unused guarantee.** It shrinks only by a write, a move or a change of budget that lands in my folder or below it, or when my folder is removed. So a downgrade above it or beside it leaves it whole. A handover shrinks it only if I'm the giver, and then by no more than is handed over, or if the taker is below me and gets more than the giver had unused. No call changes a ceiling or a guarantee but those that it's asked to set, downgrade, hand over, clear or remove.
 - **It's there when I want it.** `available` is never negative, or less than the nearest budget's unused guarantee, and a write or a resize that fits in it is never refused for lack of room.
 - **`available` is exact.** A new file there can have any size that takes at most that many blocks, and none that takes more. A write, an append or a resize is refused for lack of room just when some budget, with its guarantees, would be over its ceiling by more than before, or the volume over its capacity.
 - **A move** of something that exists, to a free name or over a file that it may replace, is refused just when it would put a folder inside itself, or it changes budgets and would leave a hard link behind, a budget's total over its ceiling by more than before, or the volume over its capacity. No other move is accepted, except onto its own name, and `check_move` refuses the same moves. After an accepted one, a folder has its new parent, and a file with one name has its new home.
 - **A link** under a free name is made just when it has the same nearest budget as the file's home, and changes no total. **A new budget** is accepted just when its guarantee and what the folder holds are within its ceiling, there's room for the guarantee, and no hard link leads out of the folder. **A downgrade** is accepted on the same terms, except that what the folder holds needn't be within the ceiling.
+- **A handover** is accepted just when it passes the first four checks under Handovers, and the budgets around the two have room for its net effect. One that passes those four is always accepted if the giver has that much unused. The giver's guarantee then falls by just that many blocks, and the taker's rises by as many, so they add up to the same. Both keep their budgets and their ceilings, and no other budget changes.
 - **Removing** a file's only name frees its blocks.
 - **A read** of a file that exists is refused just when it would return more than 2^30 bytes. Any other returns `count` bytes, or as many as there are before the file ends, and they're the ones that the file has there.
 - **Bytes that were cut off never come back,** at any offset. A resize keeps a file's bytes up to the smaller of its two sizes, and the rest are zeros. A write or an append puts its bytes in place and keeps the file's others. It makes the file just long enough, and any gap is zeros.
-- A refused call changes nothing, so a move or a write is refused whole.
+- A refused call changes nothing, so a move, a write or a handover is refused whole.
 
 **Where the proofs stop.** They take these as they find them, so they're only tested:
 - Whether a handle is stale, what a name refers to and whether it's free, and that a file's home is a directory that names it.
@@ -132,13 +167,14 @@ The claims are on the public calls and on `Volume`, and proved.stet has the one 
 **Checked by the compiler:** nothing but `Volume.new` uses Random.
 
 **Only tested,** besides those:
-- Which refusal a call gets, which folder it names, and by how many blocks. Random histories, with and without downgrades, and with up to 45 folders or up to 2^56 blocks, are compared with a slow model that keeps no totals.
+- Which refusal a call gets, which folder it names, and by how many blocks. Random histories, with and without downgrades and handovers, and with up to 45 folders or up to 2^56 blocks, are compared with a slow model that keeps no totals.
+- That handing over 0 blocks changes nothing. Only that it leaves the budgets as they were is proved.
 - That ties in the list of who is over are in the byte order of their paths, and that the list takes as long among 2,000 tenants as among three, even after all of them have been over (test/list_cost.stet).
 - That a check visits only the enclosing budgets. The public checks give the same answers on a volume whose other folders and budgets have been wiped, and take about as long among thousands of files, links, budgets and deep folders as in a bare volume (test/check_cost.stet).
-- That tuning changed no answer. Random histories are compared call by call with the plain version in tests/plain, which has no downgrades, and the busy day's answers with a digest of what that version gave.
+- That tuning changed no answer. Random histories are compared call by call with the plain version in tests/plain, which has no downgrades or handovers, and the busy day's answers with a digest of what that version gave.
 - That every budget reaches its guarantee and stays under its ceiling, or gets no further over, when all the folders write until they can't.
 - That a file which is cut short or removed gives back its pages' memory (test/memory.stet).
 - That making and removing things takes no more memory as it goes on. Millions of temporary files, links and folders, and random calls that are then undone, each run within 256 KB (test/churn.stet).
 - That writes, cuts and reads don't panic at offsets of any size up to 2^56, where they're also compared with a map of single bytes (tests/offsets.tests). test/large.stet makes the largest read.
 - Names and handles, including that every call refuses another volume's, or one that a copy made under another name or in another folder.
-- Volumes with a million files, budgets nested 200,000 deep, 400,000 folders that are over, 200,000 names for one file, or 150,000 links out of a folder that moves as many levels down, each within a time limit. On a volume that's wide, deep and linked at once, each of 600 calls has its own limit (test/call_cost.stet).
+- Volumes with a million files, budgets nested 200,000 deep, handovers 400,000 folders down, 400,000 folders that are over, 200,000 names for one file, or 150,000 links out of a folder that moves as many levels down, each within a time limit. On a volume that's wide, deep and linked at once, each of 600 calls has its own limit (test/call_cost.stet).
