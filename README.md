@@ -140,24 +140,28 @@ A file takes about 70 bytes and a directory about 90, if their names have at mos
 ## What's proved, and what's tested
 **Proved,** for calls that return. A file's *home* is the directory that it's charged to, and a budget's *unused guarantee* is what's neither written in it nor promised to the budgets inside it.
 - **The totals match the files.** After any call, each directory's `used` is the blocks of the files whose home it is, plus its subdirectories' `used`, and guarantees add up in the same way. The directories always form a tree, and each knows its nearest budget. So each block is charged once, along one chain.
-- **Nothing but its own downgrade puts a folder over its ceiling,** or further over. Part of this rests on the checks that are listed below.
+- **Nothing but its own downgrade puts a folder over its ceiling,** or further over. This relies in part on what's "checked on every change", below.
 - **The list of who is over** has just the folders at or below the one that's asked about whose totals are over their ceilings now. Each is there once, with how far over it is, and the furthest over comes first. `overage` gives the same number, or 0.
-- **Nobody else shrinks my unused guarantee.** It shrinks only by a write, a move or a change of budget that lands in my folder or below it, or when my folder is removed. So a downgrade above it or beside it leaves it whole. A handover shrinks it only if I'm the giver, and then by no more than is handed over, or if the taker is below me and gets more than the giver had unused. No call changes a ceiling or a guarantee but those that it's asked to set, downgrade, hand over, clear or remove.
+- **Nobody else shrinks my unused guarantee.** It shrinks only by a write, a move or a change of budget that lands in my folder or below it, or when my folder is removed. So a downgrade above it or beside it leaves it whole. A handover shrinks it in just two cases: I'm the giver, and lose no more than is handed over, or the taker is below me, and gets more than the giver had unused.
 - **It's there when I want it.** `available` is never negative, or less than the nearest budget's unused guarantee, and a write or a resize that fits in it is never refused for lack of room.
+- **Budgets stay as they were set.** No call changes a ceiling or a guarantee but those that it's asked to set, downgrade, hand over, clear or remove.
 - **`available` is exact.** A new file there can have any size that takes at most that many blocks, and none that takes more. A write, an append or a resize is refused for lack of room just when some budget, with its guarantees, would be over its ceiling by more than before, or the volume over its capacity.
-- **A move** of something that exists, to a free name or over a file that it may replace, is refused just when it would put a folder inside itself, or it changes budgets and would leave a hard link behind, a budget's total over its ceiling by more than before, or the volume over its capacity. No other move is accepted, except onto its own name, and `check_move` refuses the same moves. After an accepted one, a folder has its new parent, and a file with one name has its new home.
-- **A link** under a free name is made just when it has the same nearest budget as the file's home, and changes no total. **A new budget** is accepted just when its guarantee and what the folder holds are within its ceiling, there's room for the guarantee, and no hard link leads out of the folder. **A downgrade** is accepted on the same terms, except that what the folder holds needn't be within the ceiling.
+- **A move** needs something that exists, and a new name that's free, its own, or a file's that it may replace. Such a move to another name is refused in just three cases: it would put a folder inside itself, it would leave a hard link behind in another budget, or there's no room for it, in the same sense as for a write. `check_move` refuses the same moves. After an accepted move, a folder has its new parent, and a file with one name has its new home.
+- **A link** under a free name is made just when it has the same nearest budget as the file's home, and changes no total.
+- **A new budget** is accepted just when its guarantee and what the folder holds are within its ceiling, there's room for the guarantee, and no hard link leads out of the folder. **A downgrade** is accepted on the same terms, except that what the folder holds needn't be within the ceiling.
 - **A handover** is accepted just when it passes the first four checks under Handovers, and the budgets around the two have room for its net effect. One that passes those four is always accepted if the giver has that much unused. The giver's guarantee then falls by just that many blocks, and the taker's rises by as many, so they add up to the same. Both keep their budgets and their ceilings, and no other budget changes.
-- **Removing** a file's only name frees its blocks.
+- **Removing** a file's only name frees its blocks, if the call is accepted.
 - **A read** of a file that exists is refused just when it would return more than 2^30 bytes. Any other returns `count` bytes, or as many as there are before the file ends, and they're the ones that the file has there.
 - **Bytes that were cut off never come back,** at any offset. A resize keeps a file's bytes up to the smaller of its two sizes, and the rest are zeros. A write or an append puts its bytes in place and keeps the file's others. It makes the file just long enough, and any gap is zeros.
 - A refused call changes nothing, so a move, a write or a handover is refused whole.
 
-**Where the proofs stop.** They take these as they find them, so they're only tested:
-- Whether a handle is stale, what a name refers to and whether it's free, and that a file's home is a directory that names it.
+**Where the proofs stop.** These are only tested:
+- Whether a handle is stale, what a name refers to and whether it's free.
+- That a file's home is a directory that names it, and that a folder is counted under the one that it was made in, until it's moved. So it's proved that a block is charged along one chain of budgets, but only tested that this is the chain along its path.
+- That making or removing a file or a folder is accepted when it should be, as when a folder that's over deletes its files.
 - Whether a file has several names, and whether a hard link leads out of a folder. So that no file ever has names in two budgets is only tested, though the refusals that go by those records are proved.
-- That a file's bytes are left alone by moves, links and calls on other files.
-- That a replaced file's blocks are freed, and that a removed folder is gone, with its guarantee. The totals are proved to match whatever is there.
+- That a file keeps its size and its bytes through moves, links, changes of budget and calls on other files. So it isn't proved that a downgrade loses nothing, and after a downgrade or a handover, the tests compare just the files' sizes.
+- That a replaced file's blocks are freed, and that a removed folder is gone, with its guarantee, and takes nothing from the guarantees above it. The totals are proved to match whatever is there.
 - That no call panics or runs forever, such as an accepted move on its way through the budgets.
 
 The claims are on the public calls and on `Volume`, and proved.stet has the one about `available` and a new file. The terms that they use are in core/tree/terms.stet, in core's layout, loads, totals and extents, and at the ends of its inodes, contents and pages. None of them is compiled.
