@@ -13,6 +13,24 @@ test "bytes that were cut off 5 GiB into a file don't come back" {
   expect volume.read(file, 5_368_709_120, 6) == concat(["se", [0, 0, 0, 0]])
 }
 
+test "cuts 5 GiB into a file keep a header that was written late" {
+  far = 5 << 30
+  var volume = Volume.stamped(1, 1 << 50)
+  file = volume.create_file(volume.root, "a")
+  volume.write(file, far, "secret")
+  volume.write(file, 0, "head")
+  volume.resize(file, far + 2)
+  volume.resize(file, far + 6)
+  expect volume.read(file, far, 6) == concat(["se", [0, 0, 0, 0]])
+
+  volume.resize(file, far)
+  volume.resize(file, far + 6)
+  expect volume.read(file, far, 6) == [0; 6] and volume.read(file, 0, 4) == "head".bytes
+
+  volume.write(file, far + 1, "x")
+  expect volume.read(file, far, 6) == [0, 'x', 0, 0, 0, 0]
+}
+
 test "bytes that were cut off around any power of two don't come back, however the file grows" {
   for bits in 3..=56 {
     for offset in (1 << bits) - 7..=min((1 << bits) + 1, largest - 7) {
