@@ -86,14 +86,13 @@ pub fn Contents.resize(edit self, size: Size) {
     @byte_at(at) == if at < size { (old self).byte_at(at) } else { 0 }
   }
 
-  if size < @size { forget(edit @store, size, @size) }
+  if size < @size { forget(edit @store, size) }
   @size = size
 }
 
 const zeros = [u8(0); page_size]
 
-fn forget(edit store: Store, from: Size, end: Size) {
-  proved require every at: Int { at < end or store.byte_at(at) == 0 }
+fn forget(edit store: Store, from: Size) {
   claim every at: Int {
     store.byte_at(at) == if at < from { (old store).byte_at(at) } else { 0 }
   }
@@ -101,7 +100,7 @@ fn forget(edit store: Store, from: Size, end: Size) {
   match edit store {
     :short(stored) => stored.truncate(from)
     :paged(pages) => {
-      pages.drop_from(from.ceil_div(page_size), end.ceil_div(page_size))
+      pages.drop_from(from.ceil_div(page_size))
       (number, start) = (from / page_size, from % page_size)
       if pages.get(number) is not none { pages.write(number, start, zeros[start..]) }
     }

@@ -34,7 +34,7 @@ test "it behaves like one plain list of bytes" (steps: List<Step>) {
 
 fn Contents.page_count(self) -> Int {
   :paged(pages) = @store else return 0
-  pages.run.size + (pages.scattered?.size else 0)
+  pages.run.size + (pages.scattered?.pages.size else 0)
 }
 
 test "a huge file keeps only the pages that were written" {

@@ -14,13 +14,20 @@ const max_gap = 256
 pub type Pages {
   first: Size = 0,
   run: List<Page?> = [],
-  scattered: Box<Map<Int, Page>>? = none,
+  scattered: Box<Scattered>? = none,
   // The most slots that there were before a drop, since their spare room was last freed.
   most_slots: Int = 0,
 }
   claim if @scattered is some(scattered) {
-    every number, _ in scattered.value { not @first <= number < @first + @run.size }
+    every number, _ in scattered.pages { not @first <= number < @first + @run.size }
   }
+
+// `numbers` has the keys of `pages` with the highest on top, so a cut finds just the pages that go.
+internal type Scattered { pages: Map<Int, Page> = Map(), numbers: Heap<Int> = Heap() }
+  claim is_heap(@numbers.items(), is_higher)
+  claim every number, _ in @pages { @numbers.items().has(number) }
+
+fn is_higher(a: Int, b: Int) -> Bool { a > b }
 
 pub fn Pages.new() -> Pages { Pages {} }
 
@@ -28,7 +35,7 @@ pub fn Pages.is_empty(self) -> Bool { @run.is_empty() and @scattered is none }
 
 pub fn Pages.get(self, number: Size) -> [u8]? {
   if @run.get(number - @first) is some(slot) { return (try slot).value }
-  (try (try @scattered).get(number)).value
+  (try (try @scattered).pages.get(number)).value
 }
 
 // Copies bytes into one page, which is added if it's missing.
@@ -47,52 +54,56 @@ pub fn Pages.write(edit self, number: Size, start: Size, bytes: [u8]) {
     edit page = slot else panic("it was just set")
     page.value[start..][..bytes.size].copy_from(bytes)
   } else {
-    if @scattered is none { @scattered = Box.of(Map<Int, Page>()) }
+    if @scattered is none { @scattered = Box.of(Scattered {}) }
     edit scattered = @scattered else panic("it was just set")
-    scattered.get_or_insert_by(number, blank_page).value[start..][..bytes.size].copy_from(bytes)
+    scattered.write(number, start, bytes)
   }
+}
+
+fn Scattered.write(edit self, number: Size, start: Size, bytes: [u8]) {
+  count = @pages.size
+  @pages.get_or_insert_by(number, blank_page).value[start..][..bytes.size].copy_from(bytes)
+  if @pages.size > count { @numbers.push(number, is_higher) }
 }
 
 fn blank_page() -> Page { Box.of([u8(0); page_size]) }
 
-// Drops the pages from `first` on. There are none from `end` on.
-pub fn Pages.drop_from(edit self, first: Size, end: Size) {
-  proved require every at: Int { at < end * page_size or @byte_at(at) == 0 }
+// Drops the pages from `first` on.
+pub fn Pages.drop_from(edit self, first: Size) {
   claim every at: Int {
     @byte_at(at) == if at < first * page_size { (old self).byte_at(at) } else { 0 }
   }
 
   @most_slots = max(@most_slots, @slot_count())
   @run.truncate(max(first - @first, 0))
-  @drop_scattered(first, end)
+  if edit @scattered is some(scattered) {
+    scattered.drop_from(first)
+    if scattered.pages.is_empty() { @scattered = none }
+  }
 
   // This copies the slots that are left, so it waits until most have gone.
   if @slot_count() < @most_slots / 4 {
     @run.shrink_to_fit()
-    if edit @scattered is some(scattered) { scattered.shrink_to_fit() }
+    if edit @scattered is some(scattered) {
+      scattered.pages.shrink_to_fit()
+      scattered.numbers.shrink_to_fit()
+    }
+
     @most_slots = 0
   }
 }
 
-fn Pages.slot_count(self) -> Int { @run.size + (@scattered?.size else 0) }
+fn Pages.slot_count(self) -> Int { @run.size + (@scattered?.pages.size else 0) }
 
-fn Pages.drop_scattered(edit self, first: Size, end: Size) {
-  claim @first == old @first and @run == old @run
+fn Scattered.drop_from(edit self, first: Size) {
   claim every number: Int {
-    (page, was) = (@scattered_page(number), (old self).scattered_page(number))
-    if number < first { page == was } else { page is none or (number >= end and page == was) }
+    @pages.get(number) == if number < first { (old @pages).get(number) } else { none }
   }
 
-  edit scattered = @scattered else return
-
-  // A huge file may have few pages, and a full one may lose few, so go through whichever is less.
-  if end - first < scattered.size {
-    for number in first..end { scattered.swap_remove(number) }
-  } else {
-    scattered.retain((number, _) => number < first)
+  while @numbers.peek() is some(highest) and highest >= first {
+    @pages.swap_remove(highest)
+    @numbers.pop(is_higher)
   }
-
-  if scattered.is_empty() { @scattered = none }
 }
 
 // The claims above are written in these terms, which are never compiled.
@@ -109,4 +120,4 @@ spec fn Pages.page(self, number: Int) -> Page? {
   @scattered_page(number)
 }
 
-spec fn Pages.scattered_page(self, number: Int) -> Page? { (try @scattered).value.get(number) }
+spec fn Pages.scattered_page(self, number: Int) -> Page? { (try @scattered).pages.get(number) }

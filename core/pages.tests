@@ -13,7 +13,7 @@ test "pages are found wherever they're kept" (steps: List<Step>) {
         plain[spread(number)] = u8.wrap(turn)
       }
       :drop_from(number) => {
-        pages.drop_from(spread(number), spread(15) + 1)
+        pages.drop_from(spread(number))
         plain.retain((kept, _) => kept < spread(number))
       }
     }
