@@ -10,7 +10,7 @@ pub type Page = Box<[u8; page_size]>
 const max_gap = 256
 
 // Most files are written from one place onward, so `run` has the pages from `first` on, and any
-// others are in `scattered`. The run only grows while there are none of those, so they never meet.
+// others are in `scattered`. The run only grows while none of those is ahead, so they never meet.
 pub type Pages {
   first: Size = 0,
   run: List<Page?> = [],
@@ -47,7 +47,9 @@ pub fn Pages.write(edit self, number: Size, start: Size, bytes: [u8]) {
 
   if @is_empty() { @first = number }
   position = number - @first
-  if @scattered is none and position <= @run.size + max_gap { @run.grow_to(position + 1, none) }
+  if @run.size <= position <= @run.size + max_gap and @is_clear_ahead() {
+    @run.grow_to(position + 1, none)
+  }
 
   if edit @run.get(position) is some(slot) {
     if slot is none { slot = blank_page() }
@@ -58,6 +60,13 @@ pub fn Pages.write(edit self, number: Size, start: Size, bytes: [u8]) {
     edit scattered = @scattered else panic("it was just set")
     scattered.write(number, start, bytes)
   }
+}
+
+// Whether any scattered pages are all before the run, as a header that was written late is.
+fn Pages.is_clear_ahead(self) -> Bool {
+  scattered = @scattered else return true
+  highest = scattered.numbers.peek() else return true
+  highest < @first
 }
 
 fn Scattered.write(edit self, number: Size, start: Size, bytes: [u8]) {

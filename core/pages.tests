@@ -24,3 +24,9 @@ test "pages are found wherever they're kept" (steps: List<Step>) {
     }
   }
 }
+
+test "the run grows on after a page is written before it, but not toward one that's ahead" {
+  var pages = Pages.new()
+  for number in [4, 0, 5, 6, 1000, 7] { pages.write(number, 0, "x") }
+  expect pages.run.size == 3 and pages.scattered?.pages.size == 3
+}
