@@ -1,10 +1,14 @@
-// Long runs of cuts on one large file, each with its answers and a limit on its time.
+// Long runs of cuts on one large file, each with its answers and a limit on its time or memory.
 import tasks
 import tenantfs { File, Refusal, Volume }
 
 const block = 4096
 const gib = 1 << 30
 const max_slowdown = 2
+
+// A million rounds run under this, which a leak of one byte a round would break.
+const little_memory = tasks.Limits { memory: 256 << 10 }
+const gap = 128 << 10
 
 fn verify(what: Str, holds: Bool) {
   if not holds { panic("wrong answer: {what}") }
@@ -69,6 +73,30 @@ fn cut_down_far_bytes() fails Refusal {
   verify("the first byte", volume.read(file, 0, 9) == "x".bytes)
 }
 
+// A million times, writes one byte past the end, and cuts just that byte off.
+fn cut_off_each_byte(offset_after: fn(Size) -> Size, size: Size, blocks: Size) fails Refusal {
+  var volume = Volume.stamped(1, 1 << 50)
+  file = volume.create_file(volume.root, "sparse")
+  volume.write(file, 0, "a")
+  for _ in 0..1_000_000 {
+    offset = offset_after(volume.size_of(file))
+    volume.write(file, offset, "x")
+    volume.resize(file, offset)
+  }
+
+  verify_size(volume, file, size, blocks)
+  verify("the first byte", volume.read(file, 0, 1) == "a".bytes)
+  verify("the last byte", volume.read(file, size - 1, 9) == [0])
+}
+
+fn cut_inside_pages() fails Refusal {
+  cut_off_each_byte(end => end + gap, 131_072_000_001, 32_000_001)
+}
+
+fn cut_between_pages() fails Refusal {
+  cut_off_each_byte(end => (end / gap + 1) * gap, 131_072_000_000, 32_000_000)
+}
+
 fn passes(what: Str, limits: tasks.Limits, work: fn() fails Refusal) -> Bool fails Refusal {
   tasks.isolated(limits: limits, work) catch tasks.StopReport(report) {
     Log.line("{what}: {report}")
@@ -85,6 +113,8 @@ fn main() -> u8 {
     passes("holding 64 MiB", tasks.Limits { cpu: :total(60s) }, () => compare_headers(long)),
     passes("holding 1 GiB", tasks.Limits { cpu: :total(60s) }, () => compare_headers(roomy)),
     passes("bytes 1 GiB apart", tasks.Limits { cpu: :total(2s) }, cut_down_far_bytes),
+    passes("a byte 128 KiB past the end", little_memory, cut_inside_pages),
+    passes("a byte at each 128 KiB", little_memory, cut_between_pages),
   ]
 
   u8(results.count(has_passed => not has_passed))
