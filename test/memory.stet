@@ -57,9 +57,21 @@ fn fill_and_remove_old_files() {
   }
 }
 
+// What stays includes a wide gap, which is no reason to keep room for the far-off writes that go.
+fn cut_back_to_a_gap() {
+  var volume = Volume.stamped(1, 1 << 30)
+  for number in 0..file_count {
+    file = volume.create_file(volume.root, "{number}")
+    for offset in [0, 256 << 10] { volume.write(file, offset, "x") }
+    for step in 1..=700 { volume.write(file, step << 20, "x") }
+    volume.resize(file, (1 << 20) + 1)
+  }
+}
+
 fn main() -> u8 {
   limits = tasks.Limits { memory: memory_limit }
   tasks.isolated(limits: limits, fill_and_remove_old_files)
+  tasks.isolated(limits: limits, cut_back_to_a_gap)
 
   var failures: u8 = 0
   for shape in Shape.all {
