@@ -19,6 +19,7 @@ Rules 1 and 2 outrank the ticket. So after its four checks, just the handovers t
 11. The list of who is over has just the folders that are over now. Its time depends only on how many of the volume's folders are over, and how deep they lie.
 12. A handover happens whole or not at all. The two guarantees add up to the same before and after, and no ceiling and no other budget changes.
 13. The time for a run of cuts depends on how many there are and on the written bytes that they drop, and hardly at all on what the file keeps, the unwritten room that goes, or the order of the writes.
+14. A file's memory depends on the written bytes that it still holds, and doesn't grow with what was written and cut off before.
 
 ## Other rules that a user would notice
 - A tenant may guarantee its projects more than it's guaranteed itself, out of room that nobody else was promised. The extra is then held for it, like the rest.

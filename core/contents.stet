@@ -98,13 +98,33 @@ fn forget(edit store: Store, from: Size) {
   }
 
   match edit store {
-    :short(stored) => stored.truncate(from)
+    :short(stored) => if from < stored.size { store = short_store(stored[..from]) }
     :paged(pages) => {
-      pages.drop_from(from.ceil_div(page_size))
+      // The page that's cut through stays only if it's left with more than zeros.
       (number, start) = (from / page_size, from % page_size)
-      if pages.get(number) is not none { pages.write(number, start, zeros[start..]) }
+      if pages.get(number) is some(page) and page[..start] != zeros[..start] {
+        pages.drop_from(number + 1)
+        pages.write(number, start, zeros[start..])
+      } else {
+        pages.drop_from(number)
+      }
+
+      if pages.ends_before(1) {
+        page = pages.get(0) else zeros[..]
+        if page[max_short_size..] == zeros[max_short_size..] {
+          store = short_store(page[..min(from, max_short_size)])
+        }
+      }
     }
   }
+}
+
+// Keeps these bytes with no room to spare, and without the zeros at their end.
+fn short_store(bytes: [u8]) -> Store {
+  claim every at: Int { result.byte_at(at) == (bytes.get(at) else 0) }
+
+  last = bytes.find_last_where(byte => byte != 0) else return :short([])
+  :short(copy bytes[..last + 1])
 }
 
 // Visits the part of a range that's in each page, with the page's number, and the part's start in

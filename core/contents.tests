@@ -44,5 +44,5 @@ test "a huge file keeps only the pages that were written" {
   contents.write((1 << 56) - 1, "z")
   expect contents.page_count() == 2 and contents.read((1 << 56) - 2, 9) == [0, 'z']
   contents.resize(1)
-  expect contents.page_count() == 1
+  expect contents.page_count() == 0 and contents.read(0, 9) == ['a']
 }

@@ -15,15 +15,22 @@ pub type Pages {
   first: Size = 0,
   run: List<Page?> = [],
   scattered: Box<Scattered>? = none,
-  // The most slots that there were before a drop, since their spare room was last freed.
+  // The most slots that the run had before a drop, since its spare room was last freed.
   most_slots: Int = 0,
 }
   claim if @scattered is some(scattered) {
     every number, _ in scattered.pages { not @first <= number < @first + @run.size }
   }
+  // A gap is only kept for the sake of a page that's after it.
+  claim @run.is_empty() or @run[@run.size - 1] is not none
 
 // `numbers` has the keys of `pages` with the highest on top, so a cut finds just the pages that go.
-internal type Scattered { pages: Map<Int, Page> = Map(), numbers: Heap<Int> = Heap() }
+internal type Scattered {
+  pages: Map<Int, Page> = Map(),
+  numbers: Heap<Int> = Heap(),
+  // Like `most_slots`.
+  most_pages: Int = 0,
+}
   claim is_heap(@numbers.items(), is_higher)
   claim every number, _ in @pages { @numbers.items().has(number) }
 
@@ -32,6 +39,15 @@ fn is_higher(a: Int, b: Int) -> Bool { a > b }
 pub fn Pages.new() -> Pages { Pages {} }
 
 pub fn Pages.is_empty(self) -> Bool { @run.is_empty() and @scattered is none }
+
+// Whether there are no pages from this one on.
+pub fn Pages.ends_before(self, number: Size) -> Bool {
+  claim if result {
+    every at: Int { at < number * page_size or @byte_at(at) == 0 }
+  }
+
+  (@run.is_empty() or @first + @run.size <= number) and @are_scattered_before(number)
+}
 
 pub fn Pages.get(self, number: Size) -> [u8]? {
   if @run.get(number - @first) is some(slot) { return (try slot).value }
@@ -47,7 +63,7 @@ pub fn Pages.write(edit self, number: Size, start: Size, bytes: [u8]) {
 
   if @is_empty() { @first = number }
   position = number - @first
-  if @run.size <= position <= @run.size + max_gap and @is_clear_ahead() {
+  if @run.size <= position <= @run.size + max_gap and @are_scattered_before(@first) {
     @run.grow_to(position + 1, none)
   }
 
@@ -62,11 +78,10 @@ pub fn Pages.write(edit self, number: Size, start: Size, bytes: [u8]) {
   }
 }
 
-// Whether any scattered pages are all before the run, as a header that was written late is.
-fn Pages.is_clear_ahead(self) -> Bool {
+fn Pages.are_scattered_before(self, number: Size) -> Bool {
   scattered = @scattered else return true
   highest = scattered.numbers.peek() else return true
-  highest < @first
+  highest < number
 }
 
 fn Scattered.write(edit self, number: Size, start: Size, bytes: [u8]) {
@@ -83,37 +98,40 @@ pub fn Pages.drop_from(edit self, first: Size) {
     @byte_at(at) == if at < first * page_size { (old self).byte_at(at) } else { 0 }
   }
 
-  @most_slots = max(@most_slots, @slot_count())
+  @most_slots = max(@most_slots, @run.size)
   @run.truncate(max(first - @first, 0))
+  @run.truncate((@run.find_last_where(slot => slot is not none) else -1) + 1)
+  if is_worth_shrinking(@run.size, @most_slots) {
+    @run.shrink_to_fit()
+    @most_slots = 0
+  }
+
   if edit @scattered is some(scattered) {
     scattered.drop_from(first)
     if scattered.pages.is_empty() { @scattered = none }
   }
-
-  // This copies the slots that are left, so it waits until most have gone.
-  if @slot_count() < @most_slots / 4 {
-    @run.shrink_to_fit()
-    if edit @scattered is some(scattered) {
-      scattered.pages.shrink_to_fit()
-      scattered.numbers.shrink_to_fit()
-    }
-
-    @most_slots = 0
-  }
 }
-
-fn Pages.slot_count(self) -> Int { @run.size + (@scattered?.pages.size else 0) }
 
 fn Scattered.drop_from(edit self, first: Size) {
   claim every number: Int {
     @pages.get(number) == if number < first { (old @pages).get(number) } else { none }
   }
 
+  @most_pages = max(@most_pages, @pages.size)
   while @numbers.peek() is some(highest) and highest >= first {
     @pages.swap_remove(highest)
     @numbers.pop(is_higher)
   }
+
+  if is_worth_shrinking(@pages.size, @most_pages) {
+    @pages.shrink_to_fit()
+    @numbers.shrink_to_fit()
+    @most_pages = 0
+  }
 }
+
+// Freeing spare room copies what's left, so it waits until most has gone.
+fn is_worth_shrinking(left: Int, most: Int) -> Bool { left < most / 4 }
 
 // The claims above are written in these terms, which are never compiled.
 
