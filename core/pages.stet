@@ -117,8 +117,16 @@ fn Scattered.drop_from(edit self, first: Size) {
     @pages.get(number) == if number < first { (old @pages).get(number) } else { none }
   }
 
-  @most_pages = max(@most_pages, @pages.size)
+  count = @pages.size
+  @most_pages = max(@most_pages, count)
   while @numbers.peek() is some(highest) and highest >= first {
+    // Once a fair share has gone one by one, a single pass over all the rest is quicker.
+    if @pages.size < count - count / 16 {
+      @pages.retain((number, _) => number < first)
+      @numbers.retain(number => number < first, is_higher)
+      break
+    }
+
     @pages.swap_remove(highest)
     @numbers.pop(is_higher)
   }

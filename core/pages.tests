@@ -30,3 +30,14 @@ test "the run grows on after a page is written before it, but not toward one tha
   for number in [4, 0, 5, 6, 1000, 7] { pages.write(number, 0, "x") }
   expect pages.run.size == 3 and pages.scattered?.pages.size == 3
 }
+
+test "any number of scattered pages can go at once" {
+  (count, first_cut, stride) = (64, each(0..=64), 1000)
+  var pages = Pages.new()
+  for step in 0..count { pages.write(step * 27 % count * stride, 0, "x") }
+  for kept in [first_cut, first_cut / 2] {
+    pages.drop_from(kept * stride)
+    expect pages.ends_before(kept * stride)
+    for step in 0..count { expect (pages.get(step * stride) is none) == (step >= kept) }
+  }
+}
