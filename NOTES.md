@@ -1,10 +1,5 @@
 # Notes
 
-## Open question
-**May a handover be refused for lack of room?** The ticket says that it works for a customer that's full, or over its ceiling. That's so while the blocks come out of the giver's unused guarantee. But blocks that the giver has filled, or promised to the budgets inside it, stay taken when their guarantee goes, and the taker's new guarantee may need room of its own. With the ticket's /acme over by 180, and api's ceiling lifted, handing 60 from web to api would leave /acme over by 190. In its case 3, had /bolt written its 300, the volume would owe 1,300 of its 1,000 blocks.
-
-Rules 1 and 2 outrank the ticket. So after its four checks, just the handovers that would break those rules are refused, as `:breaks_guarantee` or `:over_ceiling`. Where there's room, a guarantee that's in use can be handed over.
-
 ## Rules that must always hold
 1. Nothing but a downgrade of a folder puts it over its ceiling, or further over, and the volume is never over its capacity.
 2. My unused guarantee is there when I want it, whatever anyone else writes, moves or is promised, and even if another tenant, or a folder above mine, is downgraded. A handover takes guarantee from its giver alone.
@@ -28,6 +23,7 @@ Rules 1 and 2 outrank the ticket. So after its four checks, just the handovers t
 - A refusal at a folder that's over is `:breaks_guarantee` if its files alone would fit under the ceiling, and otherwise `:over_ceiling`.
 - Ties in the list of who is over go by the bytes of the whole path, so /a-b comes between /a and /a/b.
 - A handover is judged by its net effect on the budgets around the two. If it raises their totals, that draws on their guarantees, as any promise inside them does. If it lowers them, the room is freed.
+- A handover of guarantee that's in use is accepted where there's room, and refused where there's none, as `:breaks_guarantee` or `:over_ceiling`.
 - A giver or a taker may itself be over its ceiling, and stays just as far over.
 - A budget on the root is around every other, so the root can neither give nor take.
 - Folders, names and empty files take no blocks, so nothing limits how many a tenant makes.

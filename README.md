@@ -55,6 +55,7 @@ fn main() {
 ```
 - A ceiling refuses a call just when the call would leave its folder over, and by more than before. A move is judged by its net effect, counting any file that it replaces. So room that's freed can't be used again until the total is down to the ceiling, and then it's an ordinary folder.
 - Guarantees inside it stand, since writing one doesn't raise the total.
+- A project inside it may be guaranteed what it already holds, and may then delete and refill that much. The folder stays over, and stays on the list of who is over, until that guarantee is lowered.
 - The budgets above it are charged for its whole total, and it moves only where there's room for all of that.
 - A refusal's shortfall includes what the folder was already over by. Folders that are over may be inside one another, and each is judged by itself.
 
@@ -114,7 +115,7 @@ These are methods of `Volume`. Budgets and totals are in blocks, and file sizes 
 | `remove(dir, name)` | Removes a file's name, or an empty directory. |
 | `open_dir(path)`, `open_file(path)`, `lookup(dir, path)`, `list(dir)`, `path_of(dir)` | Finds things by name. |
 
-A call that can't be done fails with a `Refusal` (parts/refusal.stet). `:over_ceiling` and `:breaks_guarantee` say which directory is in the way, and by how many blocks. `:link_across_budgets` refuses a link, a move or a new budget that would leave one file with names in two budgets. `:read_too_large` refuses a read that would return more than `max_read_size` bytes, and a read is never cut short to fit. A huge `count` is fine on a small file, or near the end of a large one.
+A call that can't be done fails with a `Refusal` (parts/refusal.stet). `:over_ceiling` and `:breaks_guarantee` say which directory is in the way, and by how many blocks. `:link_across_budgets` refuses a link, a move or a new budget that would leave one file with names in two budgets. So a hard link that leads out of a folder blocks its first budget or downgrade, and the refusal doesn't name the file. `:read_too_large` refuses a read that would return more than `max_read_size` bytes, and a read is never cut short to fit. A huge `count` is fine on a small file, or near the end of a large one.
 
 ## Speed
 bench/busy_day.stet plays a vendor's busy day: 20,000,000 calls scattered over 2,000 tenants and 2,000,000 files. When it was tuned, it made the volume in 0.6 s and the calls in about 9 s, which includes the caller's own bookkeeping and is mostly spent waiting for memory. The calls have since become about 8% slower, mainly to keep checks out of plain folders and to stamp the handles. It peaks at 1.3 GB, of which 1 GB is what the day appends to its logs. Time it with `stet build bench/busy_day.stet -o tmp/day && tmp/day`. bench/odd_shapes.stet times tiny and unusual volumes.

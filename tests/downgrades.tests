@@ -148,6 +148,25 @@ test "a budget inside a folder that's over may come down, but not go up" {
   expect volume.overage(acme) == 200
 }
 
+test "a project in a folder that's over may be guaranteed what it holds, and refill that" {
+  var volume = volume_of(1000)
+  acme = volume.make_dir(volume.root, "acme")
+  web = volume.make_dir(acme, "web")
+  _ = add_file(edit volume, web, "site", 300)
+  volume.downgrade(acme, Budget { ceiling: 100 })
+  expect refusal_of(() => volume.set_budget(web, Budget { guarantee: 301 }))
+    == over_ceiling(acme, 201)
+  volume.set_budget(web, Budget { guarantee: 300 })
+
+  volume.remove(web, "site")
+  expect who_is_over(volume, volume.root) == [("/acme", 200)] and volume.available(web) == 300
+  _ = add_file(edit volume, web, "refill", 300)
+  volume.remove(web, "refill")
+
+  volume.set_budget(web, Budget { guarantee: 100 })
+  expect who_is_over(volume, volume.root) == [] and volume.available(web) == 100
+}
+
 test "only another downgrade gives a folder that's over a ceiling below its total" {
   var (volume, made) = downgraded()
   acme = made.acme
