@@ -136,7 +136,9 @@ Some work does visit plain directories.
 - A hard link that's made, moved or removed visits the directories above its ends, within their budget.
 - When a directory with hard links that lead out of it moves, they're counted again. That visits its subdirectories on the way to those links, and the directories above their other ends, once each.
 
-A file takes about 70 bytes and a directory about 90, if their names have at most 19 bytes. What's written is kept in pages of 1 KB, unless it's all within a file's first 512 bytes. A removed file's pages are freed, and the memory for its record and its name goes to the next one that's made, as a directory's does.
+The time for a run of cuts depends on how many there are and on the written bytes that they drop, and hardly at all on what the file keeps, the unwritten room that goes, or the order of the writes. So it's cheap to hold room by `resize` and trim it afterward.
+
+A file takes about 70 bytes and a directory about 90, if their names have at most 19 bytes. What's written is kept in pages of 1 KB, unless it's all within a file's first 512 bytes. A cut frees the memory of the bytes that it drops, apart from some spare room in the index of the pages that stay. A removed file's pages are freed, and the memory for its record and its name goes to the next one that's made, as a directory's does.
 
 ## What's proved, and what's tested
 **Proved,** for calls that return. A file's *home* is the directory that it's charged to, and a budget's *unused guarantee* is what's neither written in it nor promised to the budgets inside it.
@@ -178,7 +180,8 @@ The claims are on the public calls and on `Volume`, and proved.stet has the one 
 - That a check visits only the enclosing budgets. The public checks give the same answers on a volume whose other folders and budgets have been wiped, and take about as long among thousands of files, links, budgets and deep folders as in a bare volume (test/check_cost.stet).
 - That tuning changed no answer. Random histories are compared call by call with the plain version in tests/plain, which has no downgrades or handovers, and the busy day's answers with a digest of what that version gave.
 - That every budget reaches its guarantee and stays under its ceiling, or gets no further over, when all the folders write until they can't.
-- That a file which is cut short or removed gives back its pages' memory (test/memory.stet).
+- That a cut's time depends on little but the written bytes that it drops. Cuts on drawn files are timed against plain ones (test/cut_cost.stet), and test/cuts.stet trims a log of 1 GB 250,000 times.
+- That a file which is cut short or removed gives back its pages' memory (test/memory.stet). After random writes and cuts, a file takes at most three times what it would if just the bytes that are left had been written, not counting spare room (tests/memory.tests). A million far-off bytes, each written and cut off, run within 256 KB (test/cuts.stet).
 - That making and removing things takes no more memory as it goes on. Millions of temporary files, links and folders, and random calls that are then undone, each run within 256 KB (test/churn.stet).
 - That writes, cuts and reads don't panic at offsets of any size up to 2^56, where they're also compared with a map of single bytes (tests/offsets.tests). test/large.stet makes the largest read.
 - Names and handles, including that every call refuses another volume's, or one that a copy made under another name or in another folder.
