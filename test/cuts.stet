@@ -51,12 +51,14 @@ fn keep_journal(journal: Journal, first_records: [Int]) -> Duration fails Refusa
   elapsed
 }
 
-// Each time is the best of a few, taken in turn, so a busy machine doesn't sway it.
+// Each time is the best of a few, taken in turn, so a busy machine doesn't sway it. Every second
+// run is slower, whichever it is, so each gets both places.
 fn compare_headers(journal: Journal) fails Refusal {
   var early = 1h, late = 1h
-  for _ in 0..4 {
+  for _ in 0..2 {
     early = min(early, keep_journal(journal, [0, 1]))
-    late = min(late, keep_journal(journal, [1, 0]))
+    for _ in 0..2 { late = min(late, keep_journal(journal, [1, 0])) }
+    early = min(early, keep_journal(journal, [0, 1]))
   }
 
   Log.line("{journal.rounds} trims took {late} after a late header, and {early} after an early one")
