@@ -120,6 +120,10 @@ fn Scattered.drop_from(edit self, first: Size) {
   count = @pages.size
   @most_pages = max(@most_pages, count)
   while @numbers.peek() is some(highest) and highest >= first {
+    invariant every number: Int {
+      number >= first or @pages.get(number) == (old @pages).get(number)
+    }
+
     // Once a fair share has gone one by one, a single pass over all the rest is quicker.
     if @pages.size < count - count / 16 {
       @pages.retain((number, _) => number < first)
