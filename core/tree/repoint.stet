@@ -40,6 +40,8 @@ fn repoint(
       invariant next is not some(coming) or children.parent_of(coming) == Int(dir)
       invariant Pointers { heads: heads.items, ledgers }.is_repointed(before, children, nearest)
       invariant Pointers { heads: heads.items, ledgers }.budget(Int(dir)) == nearest
+
+      // A directory is told its budget before it waits for its own children to be visited.
       invariant every other in waiting {
         Pointers { heads: heads.items, ledgers }.budget(Int(other)) == nearest
       }
