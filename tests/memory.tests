@@ -1,4 +1,4 @@
-// Rule 14: a file's memory depends on the written bytes that it still holds. Each drawn history of
+// Rule 10: a file's memory depends on the written bytes that it still holds. Each drawn history of
 // writes and cuts is weighed against a twin, which writes just the bytes that are left at the end.
 // This can't see a list's spare room, so test/memory.stet checks that that's freed.
 import bytes
