@@ -24,6 +24,13 @@ test "a name that a path couldn't spell is refused" {
   expect volume.make_dir(volume.root, each("...", ".git", "größe", " ")) succeeds
 }
 
+test "in a path, a dot or two dots find nothing" {
+  var volume = Volume.new(1000, block_size: 1)
+  _ = volume.make_dir(volume.make_dir(volume.root, "acme"), "web")
+  path = each("/acme/./web", "/acme/web/..")
+  expect volume.open_dir(path) fails :not_found and volume.open_file(path) fails :not_found
+}
+
 test "a removed directory's handle doesn't reach the one that takes its place" {
   var volume = Volume.new(100)
   gone = volume.make_dir(volume.root, "acme")
