@@ -1,6 +1,7 @@
 // Rule 6, on the public calls: each check gives the same answer once all that it shouldn't visit
 // has been wiped. test/check_cost.stet times them too.
 import random { Rng }
+import ./tests/helpers { refusal_of }
 
 // Long lines of folders, some with budgets. Each has a file, and all of those were just resized.
 fn crowded(edit rng: Rng) -> (Volume, List<Dir>) {
@@ -28,11 +29,6 @@ fn Volume.wiped_except(self, dirs: [Dir], climbed: [Dir] = []) -> Volume {
     tree: tree.wiped_except(@tree, dirs.map(dir => dir.id), climbed.map(dir => dir.id)),
     files_in: Siblings.new(),
   }
-}
-
-fn refusal_of(call: fn() fails Refusal) -> Refusal? {
-  call() catch refusal { return refusal }
-  none
 }
 
 test "a folder's room, totals and refusals come from its own budgets alone" (seed: u32) {

@@ -127,28 +127,6 @@ test "a directory's total is exact after any charges, budgets and moves" (seed: 
   }
 }
 
-// A copy that has only the budgets around these directories, and their links to the next ones up.
-// Every other link leads out of its list, so a check that followed one would panic.
-fn Tree.only_budgets_around(self, dirs: [Id]) -> Tree {
-  nowhere = LedgerId(@ledgers.size)
-  var heads = SideTable<Id, Head>.filled_by(@heads.items, head => Head { ..head, ledger: nowhere })
-  for dir in dirs { heads[dir] = @heads[dir] }
-
-  lost = Ledger { account: Account.new(), enclosing: nowhere, top: root, parent: root }
-  ledgers = @ledgers.map(ledger => {
-    if dirs.any(dir => @descends(dir, ledger.top)) { ledger } else { lost }
-  })
-
-  Tree {
-    nodes: [],
-    heads,
-    reserved: SideTable.new(),
-    children: Siblings.new(),
-    ledgers,
-    capacity: @capacity,
-  }
-}
-
 test "a check visits only the enclosing budgets" (seed: u32) {
   var rng = random.new(seed), tree = Tree.new(100), dirs: List<Id> = [root]
   for _ in 0..30 {
@@ -161,7 +139,7 @@ test "a check visits only the enclosing budgets" (seed: u32) {
 
   for from in dirs {
     to = dirs[rng.below(dirs.size)]
-    var bare = tree.only_budgets_around([from, to])
+    var bare = only_budgets_around(tree, [from, to])
     write = Change.of_files(rng.below(60))
     held = Change.of_files(tree.footprint(from).used)
     expect bare.available(to) == tree.available(to)

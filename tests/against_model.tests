@@ -124,18 +124,11 @@ test "the histories meet each way that a handover can end" {
   expect seen.has("hand_over over_ceiling") and seen.has("hand_over breaks_guarantee")
 }
 
-// This one doesn't go by the model's sums. It just writes until nobody can.
 test "however greedy the others are, each folder gets its guarantee and stays under its ceiling" (
   seed: u32,
 ) {
   set_time_limit(120s)
-  var (volume, model) = play(seed, small, (_, _, _) => {})
-  write_until_full(edit volume, edit model, seed)
-  expect model.used([]) <= small.capacity
-  for folder in model.folders {
-    limits = folder.limits else continue
-    expect limits.guarantee <= model.used(folder.route) <= (limits.ceiling else small.capacity)
-  }
+  expect_promises_kept(seed, small)
 }
 
 test "after downgrades, each folder still gets its guarantee, and none gets further over" (
@@ -150,9 +143,11 @@ test "the same holds after handovers" (seed: u32) {
   expect_promises_kept(seed, with_handovers(small))
 }
 
+// This doesn't go by the model's sums. It just writes until nobody can.
 fn expect_promises_kept(seed: Int, style: Style) {
   var (volume, model) = play(seed, style, (_, _, _) => {})
   overages = model.folders.map(folder => volume.overage(dir_at(volume, folder.route)))
+  expect style.has_downgrades or overages.all(blocks => blocks == 0)
   write_until_full(edit volume, edit model, seed)
   expect model.used([]) <= style.capacity
   for i, folder in model.folders {

@@ -61,9 +61,3 @@ test "a long path is followed through directories that have been moved, renamed 
   expect volume.open_file("{path}/g/f") fails :not_found
   expect volume.open_file("/d/d/d/new/d") succeeds
 }
-
-test "another volume's handle can't add a name that no path would find" {
-  var volume = Volume.new(100), other = Volume.new(100)
-  _ = volume.make_dir(volume.root, "acme")
-  expect volume.create_file(other.make_dir(other.root, "bolt"), "a") fails :stale_handle
-}

@@ -1,6 +1,6 @@
 import random
 import tenantfs { Budget, Dir, File, IfTaken, Refusal, Shortfall, Volume }
-import ./helpers { add_budget, add_file, volume_of, who_is_over }
+import ./helpers { add_budget, add_file, refusal_of, volume_of, who_is_over }
 
 const small_plan = Budget { ceiling: 100, guarantee: 50 }
 
@@ -25,11 +25,6 @@ fn downgraded() -> (Volume, Tenants) {
   var (volume, made) = tenants()
   volume.downgrade(made.acme, small_plan)
   (volume, made)
-}
-
-fn refusal_of(call: fn() fails Refusal) -> Refusal? {
-  call() catch refusal { return refusal }
-  none
 }
 
 fn over_ceiling(at: Dir, blocks: Int) -> Refusal { :over_ceiling(Shortfall { at, blocks }) }

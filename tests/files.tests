@@ -1,4 +1,3 @@
-import tasks
 import tenantfs { Budget, Shortfall, Volume }
 import ./helpers { add_budget, add_file, volume_of }
 
@@ -102,20 +101,4 @@ test "a new file shows nothing of a removed one" {
   volume.remove(volume.root, "a")
   file = add_file(edit volume, volume.root, "b", 6)
   expect volume.read(file, 0, 6) == [0; 6]
-}
-
-test "files that were 1 GB and are cut to a byte don't keep megabytes each" {
-  set_time_limit(120s)
-  used = tasks.isolated(limits: tasks.Limits { memory: 64 << 20 }, () => {
-    var volume = Volume.stamped(1, 1 << 20)
-    for number in 0..40 {
-      file = volume.create_file(volume.root, "{number}")
-      for step in 0..4096 { volume.write(file, step << 18, "x") }
-      volume.resize(file, 1)
-    }
-
-    volume.used(volume.root)
-  })
-
-  expect used == 40
 }

@@ -64,6 +64,12 @@ test "every call refuses another volume's directory, even its root" {
   expect volume.budget(dir) == Budget { guarantee: 60 }
 }
 
+test "another volume's handle can't add a name that no path would find" {
+  var volume = Volume.new(100), other = Volume.new(100)
+  _ = volume.make_dir(volume.root, "acme")
+  expect volume.create_file(other.make_dir(other.root, "bolt"), "a") fails :stale_handle
+}
+
 test "a copy of a volume takes the handles from before it was made, and changes alone" {
   (volume, dir, file) = tenant_with("old")
   var later = copy volume

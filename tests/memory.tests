@@ -3,6 +3,7 @@
 // This can't see a list's spare room, so test/memory.stet checks that that's freed.
 import bytes
 import random { Rng }
+import tasks
 import tenantfs { Volume }
 
 // Twins may keep the same page in different ways, and a gap before one may take two pages' memory.
@@ -91,4 +92,20 @@ test "a file takes about as much memory as if what was cut off was never written
     history = any_history(edit rng)
     expect history.weigh() <= max_ratio * history.twin().weigh()
   }
+}
+
+test "files that were 1 GB and are cut to a byte don't keep megabytes each" {
+  set_time_limit(120s)
+  used = tasks.isolated(limits: tasks.Limits { memory: 64 << 20 }, () => {
+    var volume = Volume.stamped(1, 1 << 20)
+    for number in 0..40 {
+      file = volume.create_file(volume.root, "{number}")
+      for step in 0..4096 { volume.write(file, step << 18, "x") }
+      volume.resize(file, 1)
+    }
+
+    volume.used(volume.root)
+  })
+
+  expect used == 40
 }
