@@ -1,8 +1,8 @@
 // Rule 6, on the public calls: a check takes as long in a crowded volume as in a bare one that has
 // the same enclosing budgets. Any walk over the crowd would take a hundred times as long.
 import tenantfs { Budget, Dir, File, Refusal, Volume }
+import ./helpers { best_times, verify }
 
-// Each time is the best of many short rounds, taken in turn, so a busy machine doesn't sway scene.
 const rounds = 40
 const calls_per_round = 2000
 const max_slowdown = 5
@@ -105,7 +105,7 @@ fn Scene.time(edit self, check: Check) -> Duration {
   }
 
   elapsed = Clock.monotonic() - started
-  if (total < 0) != check.name.starts_with("refused") { panic("wrong answer: {check.name}") }
+  verify(check.name, (total < 0) == check.name.starts_with("refused"))
   elapsed
 }
 
@@ -113,11 +113,7 @@ fn compare(crowd: Str, add_crowd: fn(edit Scene) fails Refusal) {
   var quiet = bare(), crowded = bare()
   add_crowd(edit crowded)
   for check in Check.all {
-    var usual = 1h, best = 1h
-    for _ in 0..rounds {
-      usual = min(usual, quiet.time(check))
-      best = min(best, crowded.time(check))
-    }
+    (usual, best) = best_times(rounds, () => quiet.time(check), () => crowded.time(check))
 
     // The slack covers a check that's too quick to time.
     if best > usual * max_slowdown + 20us {

@@ -3,8 +3,9 @@
 import random { Rng }
 import tasks
 import tenantfs { Budget, Dir, File, Refusal, Volume }
+import ./helpers { Trials }
 
-const memory_limit = 256 << 10
+const limits = tasks.Limits { memory: 256 << 10 }
 
 table Habit | rounds: Int {
   files     | 5_000_000
@@ -114,14 +115,7 @@ fn clear_out(edit volume: Volume, dir: Dir) fails Refusal {
 }
 
 fn main() -> u8 {
-  var failures: u8 = 0
-  for habit in Habit.all {
-    limits = tasks.Limits { memory: memory_limit }
-    tasks.isolated(limits: limits, () => repeat(habit)) catch tasks.StopReport(report) {
-      Log.line("{habit.name}: {report}")
-      failures += 1
-    }
-  }
-
-  failures
+  var trials = Trials.new()
+  for habit in Habit.all { trials.run(habit.name, limits, () => repeat(habit)) }
+  trials.failures
 }

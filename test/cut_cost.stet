@@ -3,11 +3,11 @@
 // whose cuts are as many, and drop as many written bytes.
 import random { Rng }
 import tenantfs { File, Refusal, Volume }
+import ./helpers { best_times }
 
 const workload_count = 150
 const max_record_size = 3000
 
-// Each time is the best of a few short rounds, taken in turn, so a busy machine doesn't sway it.
 const rounds = 12
 const records_per_round = 100
 const max_slowdown = 8
@@ -80,12 +80,7 @@ fn main() -> u8 {
   for _ in 0..workload_count {
     workload = any_workload(edit rng)
     var drawn = Writer.new(workload), plain = Writer.new(workload.plain())
-    var best = 1h, usual = 1h
-    for _ in 0..rounds {
-      usual = min(usual, plain.time_round())
-      best = min(best, drawn.time_round())
-    }
-
+    (usual, best) = best_times(rounds, () => plain.time_round(), () => drawn.time_round())
     worst = max(worst, best.float_seconds() / usual.float_seconds())
     if best > usual * max_slowdown {
       Log.line("cuts took {best}, where plain ones took {usual}: {workload}")

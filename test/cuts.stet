@@ -1,6 +1,7 @@
 // Long runs of cuts on one large file, each with its answers and a limit on its time or memory.
 import tasks
 import tenantfs { File, Refusal, Volume }
+import ./helpers { Trials, best_times, verify }
 
 const block = 4096
 const gib = 1 << 30
@@ -9,10 +10,6 @@ const max_slowdown = 2
 // A million rounds run under this, which a leak of one byte a round would break.
 const little_memory = tasks.Limits { memory: 256 << 10 }
 const gap = 128 << 10
-
-fn verify(what: Str, holds: Bool) {
-  if not holds { panic("wrong answer: {what}") }
-}
 
 fn verify_size(volume: Volume, file: File, size: Size, blocks: Size) fails Refusal {
   verify("the size", volume.size_of(file) == size)
@@ -51,16 +48,9 @@ fn keep_journal(journal: Journal, first_records: [Int]) -> Duration fails Refusa
   elapsed
 }
 
-// Each time is the best of a few, taken in turn, so a busy machine doesn't sway it. Every second
-// run is slower, whichever it is, so each gets both places.
 fn compare_headers(journal: Journal) fails Refusal {
-  var early = 1h, late = 1h
-  for _ in 0..2 {
-    early = min(early, keep_journal(journal, [0, 1]))
-    for _ in 0..2 { late = min(late, keep_journal(journal, [1, 0])) }
-    early = min(early, keep_journal(journal, [0, 1]))
-  }
-
+  (early, late) =
+    best_times(4, () => keep_journal(journal, [0, 1]), () => keep_journal(journal, [1, 0]))
   Log.line("{journal.rounds} trims took {late} after a late header, and {early} after an early one")
   if late > early * max_slowdown { panic("a trim's time depends on the order of the writes") }
 }
@@ -99,25 +89,14 @@ fn cut_between_pages() fails Refusal {
   cut_off_each_byte(end => (end / gap + 1) * gap, 131_072_000_000, 32_000_000)
 }
 
-fn passes(what: Str, limits: tasks.Limits, work: fn() fails Refusal) -> Bool fails Refusal {
-  tasks.isolated(limits: limits, work) catch tasks.StopReport(report) {
-    Log.line("{what}: {report}")
-    return false
-  }
-
-  true
-}
-
 fn main() -> u8 {
   long = Journal { held: 64 << 20, rounds: 250_000, size: 1_024_008_192, blocks: 250_002 }
   roomy = Journal { held: gib, rounds: 80_000, size: 327_688_192, blocks: 80_002 }
-  results = [
-    passes("holding 64 MiB", tasks.Limits { cpu: :total(60s) }, () => compare_headers(long)),
-    passes("holding 1 GiB", tasks.Limits { cpu: :total(60s) }, () => compare_headers(roomy)),
-    passes("bytes 1 GiB apart", tasks.Limits { cpu: :total(2s) }, cut_down_far_bytes),
-    passes("a byte 128 KiB past the end", little_memory, cut_inside_pages),
-    passes("a byte at each 128 KiB", little_memory, cut_between_pages),
-  ]
-
-  u8(results.count(has_passed => not has_passed))
+  var trials = Trials.new()
+  trials.run("holding 64 MiB", tasks.Limits { cpu: :total(60s) }, () => compare_headers(long))
+  trials.run("holding 1 GiB", tasks.Limits { cpu: :total(60s) }, () => compare_headers(roomy))
+  trials.run("bytes 1 GiB apart", tasks.Limits { cpu: :total(2s) }, cut_down_far_bytes)
+  trials.run("a byte 128 KiB past the end", little_memory, cut_inside_pages)
+  trials.run("a byte at each 128 KiB", little_memory, cut_between_pages)
+  trials.failures
 }

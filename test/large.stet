@@ -3,12 +3,9 @@
 // folder that moves far down, and the largest read. Each takes a second or two at most, and work
 // that grew with the square of any of these would take minutes.
 import tenantfs { Budget, Dir, Overage, Refusal, Volume, max_read_size }
+import ./helpers { verify }
 
 const time_limit = 15s
-
-fn verify(what: Str, holds: Bool) {
-  if not holds { panic("wrong answer: {what}") }
-}
 
 fn many_files() {
   count = 1_000_000

@@ -1,12 +1,12 @@
 // Rule 11: listing who is over takes as long among 2,000 tenants as when the three that are over
 // are alone. That holds even after all the others have been over too.
 import tenantfs { Budget, Dir, Refusal, Volume }
+import ./helpers { best_times, verify }
 
 const tenant_count = 2000
 const files_each = 1000
 const small_plan = Budget { ceiling: 400 }
 
-// Each time is the best of many short rounds, taken in turn, so a busy machine doesn't sway it.
 const rounds = 60
 const calls_per_round = 100
 const max_slowdown = 2
@@ -33,17 +33,12 @@ fn time_list(volume: Volume) -> Duration fails Refusal {
   started = Clock.monotonic()
   for _ in 0..calls_per_round { listed += volume.overages(volume.root).size }
   elapsed = Clock.monotonic() - started
-  if listed != 3 * calls_per_round { panic("wrong answer: three tenants are over") }
+  verify("three tenants are over", listed == 3 * calls_per_round)
   elapsed
 }
 
 fn compare(bare: Volume, crowded: Volume, crowd: Str) fails Refusal {
-  var usual = 1h, best = 1h
-  for _ in 0..rounds {
-    usual = min(usual, time_list(bare))
-    best = min(best, time_list(crowded))
-  }
-
+  (usual, best) = best_times(rounds, () => time_list(bare), () => time_list(crowded))
   Log.line("{calls_per_round} lists took {best} with {crowd}, and {usual} without")
   if best > usual * max_slowdown { panic("the list's time depends on folders that aren't over") }
 }
@@ -58,7 +53,7 @@ fn main() {
   compare(bare, crowded, "other tenants")
 
   for tenant in others { crowded.downgrade(tenant, small_plan) }
-  if crowded.overages(crowded.root).size != tenant_count { panic("wrong answer: all are over") }
+  verify("all are over", crowded.overages(crowded.root).size == tenant_count)
   for tenant in others { cut_until_it_fits(edit crowded, tenant) }
   compare(bare, crowded, "others that were over")
 }

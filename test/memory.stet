@@ -2,8 +2,9 @@
 // however they're cut, what's left takes little, though together they once took gigabytes.
 import tasks
 import tenantfs { File, Volume }
+import ./helpers { Trials }
 
-const memory_limit = 12 << 20
+const limits = tasks.Limits { memory: 12 << 20 }
 const file_count = 800
 const writes = 4096
 
@@ -69,22 +70,14 @@ fn cut_back_to_a_gap() {
 }
 
 fn main() -> u8 {
-  limits = tasks.Limits { memory: memory_limit }
-  tasks.isolated(limits: limits, fill_and_remove_old_files)
-  tasks.isolated(limits: limits, cut_back_to_a_gap)
-
-  var failures: u8 = 0
+  var trials = Trials.new()
+  trials.run("old files, removed", limits, fill_and_remove_old_files)
+  trials.run("files cut back to a gap", limits, cut_back_to_a_gap)
   for shape in Shape.all {
     for cut in Cut.all {
-      tasks.isolated(
-        limits: limits,
-        () => fill_and_cut(shape, cut),
-      ) catch tasks.StopReport(report) {
-        Log.line("{shape.name} files, {cut.name}: {report}")
-        failures += 1
-      }
+      trials.run("{shape.name} files, {cut.name}", limits, () => fill_and_cut(shape, cut))
     }
   }
 
-  failures
+  trials.failures
 }
