@@ -126,12 +126,12 @@ pub fn Volume.make_dir(edit self, parent: Dir, name: Str) -> Dir fails Refusal {
 // with its budget.
 pub fn Volume.remove(edit self, parent: Dir, name: Str) fails Refusal {
   // The only budget that's lost is that of a directory that's removed.
-  claim if (old self).target(key_for(parent, name)) returns found {
+  claim if (old self).item_named(key_for(parent, name)) returns found {
     @keeps_guarantees(old self, found.as_dir()) and @tree.keeps_budgets(old @tree, found.as_dir())
   }
 
   // A file's blocks go with its last name.
-  claim if succeeds and (old self).target(key_for(parent, name)) returns :file(entry) {
+  claim if succeeds and (old self).item_named(key_for(parent, name)) returns :file(entry) {
     @has_freed(old self, entry)
   }
 
@@ -139,7 +139,7 @@ pub fn Volume.remove(edit self, parent: Dir, name: Str) fails Refusal {
   @file_names.prefetch(key)
   @tree.prefetch_budget(parent.id)
   parent_id = @id_of(parent)
-  match @target(key) {
+  match @item_named(key) {
     :file(entry) => @drop_name(entry, parent_id, key)
     :dir(id) => {
       if @tree.has_children(id) or @files_in.first(u32(id)) is not none { fail Refusal.not_empty }

@@ -3,8 +3,8 @@
 import ./contents { Contents, max_read_size }
 import ./extents { Extent, Extents }
 import ./generation { Generation }
+import ./linked_dirs { LinkedDirs }
 import ./names { Seed }
-import ./places { Places }
 import ./ties { Ties }
 import ./tree { Id, Tree }
 
@@ -31,7 +31,7 @@ pub type Inodes {
   records: List<Record> = [],
   stored: List<Contents> = [],
   // For just the files that have several names.
-  places: Map<FileId, Places> = Map(),
+  linked_dirs: Map<FileId, LinkedDirs> = Map(),
   vacant: List<FileId> = [],
   vacant_stored: List<u32> = [],
 }
@@ -226,7 +226,7 @@ pub fn Inodes.add_name(edit self, file: FileId, dir: Id, edit ties: Ties, tree: 
   claim @extents() == (old self).extents()
 
   home = file.home
-  @places.get_or_insert_by(file, () => Places.new(home)).add(dir, edit ties, tree)
+  @linked_dirs.get_or_insert_by(file, () => LinkedDirs.new(home)).add(dir, edit ties, tree)
   file.has_several_names = true
 }
 
@@ -239,11 +239,11 @@ pub fn Inodes.remove_name(edit self, file: FileId, dir: Id, edit ties: Ties, tre
     home: Int(@home(file)),
   })
 
-  edit places = @places[file]
-  places.remove(dir, edit ties, tree)
-  file.home = places.home()
-  if not places.has_several_names() {
-    @places.swap_remove(file)
+  edit dirs = @linked_dirs[file]
+  dirs.remove(dir, edit ties, tree)
+  file.home = dirs.home()
+  if not dirs.has_several_names() {
+    @linked_dirs.swap_remove(file)
     file.has_several_names = false
   }
 }
@@ -335,7 +335,7 @@ spec fn Record.is_vacant(self) -> Bool {
 }
 
 // The file that a name's id stands for.
-pub spec fn Inodes.file_for(self, entry: FileId) -> Int {
+pub spec fn Inodes.file_behind(self, entry: FileId) -> Int {
   if @records.get(Int(entry)) is some(record) and record.kind == :alias {
     record.number
   } else {
@@ -345,7 +345,7 @@ pub spec fn Inodes.file_for(self, entry: FileId) -> Int {
 
 // Whether that file has other names too.
 pub spec fn Inodes.is_linked(self, entry: FileId) -> Bool {
-  @records.get(@file_for(entry)) is some(record) and record.has_several_names
+  @records.get(@file_behind(entry)) is some(record) and record.has_several_names
 }
 
 // Whether every file and alias that's left was there before, and no file has gained a name.

@@ -37,7 +37,7 @@ pub fn Ties.move(edit self, edit tree: Tree, dir: Id, parent: Id) {
 // Counts the ties that leave `dir` as they'll be once it has this parent. It takes them all
 // together, since a walk for each would cost their number times the depth.
 fn Ties.recount(edit self, tree: Tree, dir: Id, parent: Id) {
-  require tree.budget_of(dir) == tree.budget_of(parent)
+  require tree.ledger_of(dir) == tree.ledger_of(parent)
 
   top = tree.top_of(dir)
   far_ends = sum_by_subtree(tree, top, @far_ends(tree, dir))
@@ -117,7 +117,7 @@ fn Ties.count_partner(edit self, dir: Id, partner: Id, count: Int) {
 
 // A tie crosses each directory from its two ends up to, but not including, the one where they meet.
 fn Ties.count_crossings(edit self, tree: Tree, one: Id, other: Id, count: Int) {
-  require tree.budget_of(one) == tree.budget_of(other)
+  require tree.ledger_of(one) == tree.ledger_of(other)
 
   var deeper = (depth_in_budget(tree, one), one), higher = (depth_in_budget(tree, other), other)
   while deeper != higher {

@@ -22,7 +22,7 @@ fn only_budgets_around(tree: Tree, dirs: [Id]) -> Tree {
   for dir in dirs {
     wiped.heads[dir] = tree.heads[dir]
     for at in route_up(tree, dir) {
-      wiped.ledgers[tree.budget_of(at)] = tree.ledgers[tree.budget_of(at)]
+      wiped.ledgers[tree.ledger_of(at)] = tree.ledgers[tree.ledger_of(at)]
     }
   }
 

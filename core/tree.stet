@@ -38,7 +38,7 @@ type Node { used: Int = 0, parent: Id }
 // cache. `ledger` is the nearest budget's, which may be the directory's own.
 type Head { generation: Generation, ledger: LedgerId }
 
-// A budget, on the directory `top`. `enclosing` is the next one out.
+// The record of a budget, which is on the directory `top`. `enclosing` is the next one out.
 type Ledger { account: Account, enclosing: LedgerId, top: Id, parent: Id }
 
 pub type Tree {
@@ -129,18 +129,18 @@ pub fn Tree.each_child(self, dir: Id, visit: fn(Id)) {
   @children.each(u32(dir), child => visit(Id(child)))
 }
 
-// The budget that a file in this directory is charged to first, which may be the directory's own.
-pub fn Tree.budget_of(self, dir: Id) -> LedgerId { @heads[dir].ledger }
+// The ledger of a directory's nearest budget, which may be its own.
+pub fn Tree.ledger_of(self, dir: Id) -> LedgerId { @heads[dir].ledger }
 
 // The directory that has that budget, or else the root.
-pub fn Tree.top_of(self, dir: Id) -> Id { @budget_of(dir).top }
+pub fn Tree.top_of(self, dir: Id) -> Id { @ledger_of(dir).top }
 
-fn Tree.own_budget(self, dir: Id) -> LedgerId? {
-  ledger = @budget_of(dir)
+fn Tree.own_ledger(self, dir: Id) -> LedgerId? {
+  ledger = @ledger_of(dir)
   if ledger.top == dir and ledger != volume { ledger } else { none }
 }
 
-pub fn Tree.budget(self, dir: Id) -> Budget? { (try @own_budget(dir)).account.budget() }
+pub fn Tree.budget(self, dir: Id) -> Budget? { (try @own_ledger(dir)).account.budget() }
 
 // By how much a directory's total is over its own ceiling.
 pub fn Tree.overage(self, dir: Id) -> Int {
@@ -149,7 +149,7 @@ pub fn Tree.overage(self, dir: Id) -> Int {
   claim result == @over_by(Int(dir))
   claim result == max(total - (@budget(dir)?.ceiling else total), 0)
 
-  @own_budget(dir)?.account.overage() else 0
+  @own_ledger(dir)?.account.overage() else 0
 }
 
 // What a directory adds to its parent's totals.
@@ -157,7 +157,7 @@ pub fn Tree.footprint(self, dir: Id) -> Change {
   require @is_live(dir)
   claim amount_of(result) == @totals().of(Int(dir)).footprint()
 
-  ledger = @budget_of(dir)
+  ledger = @ledger_of(dir)
   if ledger.top == dir { return ledger.account.footprint() }
   Change { used: dir.used, committed: dir.used + @reserved[dir] }
 }
@@ -170,7 +170,7 @@ pub fn Tree.add(edit self, parent: Id) -> Id {
   claim @keeps_budgets(old self, outside)
   claim @keeps_ceilings(old self, outside)
 
-  ledger = @budget_of(parent)
+  ledger = @ledger_of(parent)
   dir = @vacant.pop() else @new_id()
   spec totals = @totals()
   proof none_changed((old self).totals(), totals)

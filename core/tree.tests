@@ -7,7 +7,7 @@ fn Tree.add_budget(edit self, parent: Id, budget: Budget) -> Id {
   dir
 }
 
-fn Tree.check(self, dir: Id, change: Change) -> Blocked? { @check_from(@budget_of(dir), change) }
+fn Tree.check(self, dir: Id, change: Change) -> Blocked? { @check_from(@ledger_of(dir), change) }
 
 fn Tree.fits(self, dir: Id, blocks: Int) -> Bool { @check(dir, Change.of_files(blocks)) is none }
 
@@ -50,7 +50,7 @@ test "a budget can be put above directories that are already there, and taken aw
   expect tree.available(leaf) == 5
 
   tree.clear_budget(top)
-  expect tree.budget_of(middle) == volume and tree.available(leaf) == 90
+  expect tree.ledger_of(middle) == volume and tree.available(leaf) == 90
 }
 
 test "removing a directory releases its guarantee and its id" {

@@ -3,10 +3,10 @@ part of tenantfs
 // Directories and files have a table of names each, so that the few that a path passes through
 // aren't scattered among the many. No name is in both.
 
-// A file's name has the file's own id, or an alias if it was added as a hard link.
-type Target = dir(Id) | file(FileId)
+// What a name refers to. A file's name has the file's own id, or an alias if it's a hard link.
+type Item = dir(Id) | file(FileId)
 
-spec fn Target.as_dir(self) -> Int {
+spec fn Item.as_dir(self) -> Int {
   if self is :dir(id) { Int(id) } else { outside }
 }
 
@@ -34,7 +34,7 @@ inline fn Volume.prefetch(self, key: Key) {
 }
 
 // Finds what's about to be moved or removed.
-inline fn Volume.target(self, key: Key) -> Target {
+inline fn Volume.item_named(self, key: Key) -> Item {
   found = @file_names.find(key, slot => {
     @files.prefetch(slot.entry)
     @files_in.prefetch_child(slot.id())

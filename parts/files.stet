@@ -39,7 +39,7 @@ pub fn Volume.link(edit self, file: File, parent: Dir, name: Str) fails Refusal 
   dir = @id_of(parent)
   key = key_for(parent, name)
   @check_new_name(parent, key)
-  if @tree.budget_of(dir) != @tree.budget_of(@files.home(id)) { fail Refusal.link_across_budgets }
+  if @tree.ledger_of(dir) != @tree.ledger_of(@files.home(id)) { fail Refusal.link_across_budgets }
 
   @files.add_name(id, dir, edit @ties, @tree)
   alias = @files.add_alias(id)
@@ -141,14 +141,14 @@ inline fn Volume.growth(self, id: FileId, size: Size) -> Delta {
 fn Volume.drop_name(edit self, entry: FileId, dir: Id, key: Key) {
   spec before = (old self).tree.loads()
   claim @has_freed(old self, entry)
-  claim @files.extents().differs_only_at((old @files).extents(), (old @files).file_for(entry))
-  claim before.layout.place(@files.extent((old @files).file_for(entry)).home).budget
-    == (old self).budget_charged(entry)
+  claim @files.extents().differs_only_at((old @files).extents(), (old @files).file_behind(entry))
+  claim before.layout.place(@files.extent((old @files).file_behind(entry)).home).budget
+    == (old self).ledger_charged(entry)
   claim @tree.loads()
     == if (old @files).is_linked(entry) {
       before
     } else {
-      before.after((old self).budget_charged(entry), -(old self).blocks_named(entry))
+      before.after((old self).ledger_charged(entry), -(old self).blocks_named(entry))
     }
 
   claim @tree.layout() == (old self).tree.layout()
@@ -176,7 +176,7 @@ fn Volume.drop_name(edit self, entry: FileId, dir: Id, key: Key) {
 
 // Whether the file with this name takes no blocks now, unless it had other names too.
 spec fn Volume.has_freed(self, before: Volume, entry: FileId) -> Bool {
-  before.files.is_linked(entry) or @files.extent(before.files.file_for(entry)).size == 0
+  before.files.is_linked(entry) or @files.extent(before.files.file_behind(entry)).size == 0
 }
 
 // Whether the file has these bytes at this offset, and has grown just enough to hold them.

@@ -4,7 +4,7 @@ part of tenantfs
 pub type IfTaken = refuse | replace
 
 // What a move's name refers to, and the name of the file that it replaces.
-data Plan { moved: Target, replaced: FileId? }
+data Plan { moved: Item, replaced: FileId? }
 
 // Moves or renames a file or a directory. A directory takes its own budget and those inside it
 // along. If the result would break a guarantee, leave a directory over its ceiling by more than
@@ -70,15 +70,15 @@ inline fn Volume.carry_out(edit self, plan: Plan, from: Id, old_key: Key, to: Id
 // Whether the budgets of a move's two names, which it's judged by, are the ones that it will
 // charge.
 inline fn Volume.is_charged_as_judged(self, plan: Plan, from: Id, to: Id) -> Bool {
-  @budget_of(plan.moved) == @tree.budget_of(from)
-    and (plan.replaced is not some(entry) or @budget_of(:file(entry)) == @tree.budget_of(to))
+  @ledger_of(plan.moved) == @tree.ledger_of(from)
+    and (plan.replaced is not some(entry) or @ledger_of(:file(entry)) == @tree.ledger_of(to))
 }
 
-// The nearest budget that's charged for a file, or for all of a directory.
-inline fn Volume.budget_of(self, target: Target) -> LedgerId {
-  match target {
-    :file(entry) => @tree.budget_of(@files.home(@files.named_by(entry)))
-    :dir(id) => @tree.budget_of(@tree.parent(id))
+// The ledger of the nearest budget that's charged for a file, or for all of a directory.
+inline fn Volume.ledger_of(self, item: Item) -> LedgerId {
+  match item {
+    :file(entry) => @tree.ledger_of(@files.home(@files.named_by(entry)))
+    :dir(id) => @tree.ledger_of(@tree.parent(id))
   }
 }
 
@@ -97,8 +97,8 @@ inline fn Volume.move_over(
   spec target = before.tree.nearest(to)
   proved require @tree.is_live(from) and @tree.is_live(to)
   proved require @may_move(from, to, Plan { moved: :file(entry), replaced })
-  proved require @budget_charged(entry) == source
-  proved require replaced is not some(other) or @budget_charged(other) == target
+  proved require @ledger_charged(entry) == source
+  proved require replaced is not some(other) or @ledger_charged(other) == target
   claim @keeps_guarantees(before, Int(to))
   claim @has_arrived(before, :file(entry), to)
   claim @tree.keeps_budgets(before.tree, outside)
@@ -116,9 +116,9 @@ inline fn Volume.move_over(
   }
 
   prove @tree.loads().is_no_worse(loads)
-  spec file = before.files.file_for(entry)
+  spec file = before.files.file_behind(entry)
   prove if @files.is_live(@files.named_by(entry)) {
-    @files.file_for(entry) == file and @budget_charged(entry) == source
+    @files.file_behind(entry) == file and @ledger_charged(entry) == source
   }
 
   prove if @files.is_live(@files.named_by(entry)) and source != target {
@@ -196,11 +196,11 @@ inline fn Volume.find_move(
   if_taken: IfTaken,
 ) -> Plan? {
   // Whatever exists can be given a free name, or a file another's, anywhere but inside itself.
-  claim if @has_dir(from) and @has_dir(to) and @target(old_key) returns moved {
+  claim if @has_dir(from) and @has_dir(to) and @item_named(old_key) returns moved {
     if @check_new_name(to, new_key) returns _ and not @is_into_itself(moved, to.id) { succeeds }
   }
 
-  claim if @has_dir(from) and @has_dir(to) and @target(old_key) returns :file(_) {
+  claim if @has_dir(from) and @has_dir(to) and @item_named(old_key) returns :file(_) {
     if if_taken == :replace and @find_file(new_key) returns some(_) { succeeds }
   }
 
@@ -210,7 +210,7 @@ inline fn Volume.find_move(
   }
 
   claim if succeeds and result is some(plan) {
-    plan.moved == @target(old_key) and not @is_into_itself(plan.moved, to.id)
+    plan.moved == @item_named(old_key) and not @is_into_itself(plan.moved, to.id)
   }
 
   // Either the new name is free, or the caller asked to replace the file that has it.
@@ -226,14 +226,13 @@ inline fn Volume.find_move(
   @prefetch_for_new(to)
   @tree.prefetch_budget(from.id)
   @tree.prefetch_budget(to.id)
-  source = @id_of(from)
-  destination = @id_of(to)
-  moved = @target(old_key)
-  if source == destination and old_key.name == new_key.name { return none }
+  (from_id, to_id) = (@id_of(from), @id_of(to))
+  moved = @item_named(old_key)
+  if from_id == to_id and old_key.name == new_key.name { return none }
 
   replaced = if if_taken == :replace and moved is :file(_) { @find_file(new_key) } else { none }
   if replaced is none { @check_new_name(to, new_key) }
-  if moved is :dir(id) and @tree.is_inside(destination, id) { fail Refusal.into_itself }
+  if moved is :dir(id) and @tree.is_inside(to_id, id) { fail Refusal.into_itself }
   Plan { moved, replaced }
 }
 
@@ -242,7 +241,7 @@ fn Volume.check_budgets(self, from: Id, to: Id, plan: Plan) fails Refusal {
   claim succeeds == @may_move(from, to, plan)
 
   // Within one budget, no budget's totals grow and no hard link is split.
-  if @tree.budget_of(from) == @tree.budget_of(to) { return }
+  if @tree.ledger_of(from) == @tree.ledger_of(to) { return }
   if @is_linked_outside(plan.moved) { fail Refusal.link_across_budgets }
   footprint = match plan.moved {
     :file(entry) => Change.of_files(@blocks_of(@files.named_by(entry)))
@@ -260,7 +259,7 @@ fn Volume.room_freed(self, replaced: FileId?) -> Int {
 }
 
 // Whether moving this would leave behind another name for a file that moves.
-fn Volume.is_linked_outside(self, moved: Target) -> Bool {
+fn Volume.is_linked_outside(self, moved: Item) -> Bool {
   match moved {
     :file(entry) => @files.has_several_names(@files.named_by(entry))
     :dir(id) => @ties.is_crossed(id)
@@ -269,7 +268,7 @@ fn Volume.is_linked_outside(self, moved: Target) -> Bool {
 
 // The claims above are written in these terms, which are never compiled.
 
-spec fn Volume.is_into_itself(self, moved: Target, to: Id) -> Bool {
+spec fn Volume.is_into_itself(self, moved: Item, to: Id) -> Bool {
   moved is :dir(id) and @tree.layout().is_inside(Int(to), Int(id))
 }
 
@@ -291,19 +290,19 @@ spec fn Volume.may_move(self, from: Id, to: Id, plan: Plan) -> Bool {
   not is_linked and @tree.has_room_after(from, leaving, to, leaving - freed)
 }
 
-spec fn Volume.budget_charged(self, entry: FileId) -> Int {
-  @tree.layout().place(@files.extent(@files.file_for(entry)).home).budget
+spec fn Volume.ledger_charged(self, entry: FileId) -> Int {
+  @tree.layout().place(@files.extent(@files.file_behind(entry)).home).budget
 }
 
 spec fn Volume.blocks_named(self, entry: FileId) -> Int {
-  blocks_in(@files.extent(@files.file_for(entry)).size, @block_size)
+  blocks_in(@files.extent(@files.file_behind(entry)).size, @block_size)
 }
 
 // A file that has several names may stay charged to another of them.
-spec fn Volume.has_arrived(self, before: Volume, moved: Target, to: Id) -> Bool {
+spec fn Volume.has_arrived(self, before: Volume, moved: Item, to: Id) -> Bool {
   match moved {
-    :file(entry) =>
-      before.files.is_linked(entry) or @files.extent(before.files.file_for(entry)).home == Int(to)
+    :file(entry) => before.files.is_linked(entry)
+      or @files.extent(before.files.file_behind(entry)).home == Int(to)
     :dir(id) => @tree.layout().place(Int(id)).parent == Int(to)
   }
 }

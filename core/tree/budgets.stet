@@ -6,7 +6,7 @@ part of tree
 pub fn Tree.set_budget(edit self, dir: Id, budget: Budget) {
   spec held = (old self).holding(Int(dir)).committed
   require @is_live(dir)
-  claim if (old self).own_budget(dir) is not none { @layout() == (old self).layout() }
+  claim if (old self).own_ledger(dir) is not none { @layout() == (old self).layout() }
   claim @is_live(dir) and @budget(dir) == budget
   claim @totals().is_like((old self).totals())
   claim @keeps_guarantees(old self, Int(dir))
@@ -14,7 +14,7 @@ pub fn Tree.set_budget(edit self, dir: Id, budget: Budget) {
   claim @keeps_ceilings(old self, Int(dir))
   claim @over_by(Int(dir)) == max(held - (budget.ceiling else held), 0)
 
-  ledger = @own_budget(dir) else @open_ledger(dir)
+  ledger = @own_ledger(dir) else @open_ledger(dir)
   spec layout = @layout()
   spec totals = @totals()
   proof {
@@ -42,8 +42,8 @@ pub fn Tree.set_budget(edit self, dir: Id, budget: Budget) {
 
 // Gives a plain directory a budget with no ceiling and no guarantee.
 fn Tree.open_ledger(edit self, dir: Id) -> LedgerId {
-  proved require @is_live(dir) and @own_budget(dir) is none
-  claim @is_live(dir) and @own_budget(dir) == result
+  proved require @is_live(dir) and @own_ledger(dir) is none
+  claim @is_live(dir) and @own_ledger(dir) == result
   claim @totals() == (old self).totals()
   claim @nodes == old @nodes and @ranks == old @ranks
   claim @keeps_budgets(old self, Int(dir))
@@ -56,7 +56,7 @@ fn Tree.open_ledger(edit self, dir: Id) -> LedgerId {
   }
 
   account = Account.new(@footprint(dir))
-  opened = Ledger { account, enclosing: @budget_of(dir), top: dir, parent: dir.parent }
+  opened = Ledger { account, enclosing: @ledger_of(dir), top: dir, parent: dir.parent }
   ledger = @vacant_ledgers.pop() else LedgerId(@ledgers.size)
   if Int(ledger) == @ledgers.size { @ledgers.push(opened) } else { @ledgers[ledger] = opened }
   @heads[dir].ledger = ledger
@@ -79,13 +79,13 @@ fn Tree.open_ledger(edit self, dir: Id) -> LedgerId {
 // Takes away a directory's own budget, if it has one, which always fits.
 pub fn Tree.clear_budget(edit self, dir: Id) {
   require @is_live(dir)
-  claim @is_live(dir) and @own_budget(dir) is none
+  claim @is_live(dir) and @own_ledger(dir) is none
   claim if dir != root or (old self).is_all_in_root() { @totals().is_like((old self).totals()) }
   claim @keeps_guarantees(old self, Int(dir))
   claim @keeps_budgets(old self, Int(dir))
   claim @keeps_ceilings(old self, outside)
 
-  if @own_budget(dir) is none { return }
+  if @own_ledger(dir) is none { return }
   @set_budget(dir, Budget {})
   @close_ledger(dir)
 }
@@ -93,10 +93,10 @@ pub fn Tree.clear_budget(edit self, dir: Id) {
 // Makes a directory plain again, once its budget has no ceiling and no guarantee.
 fn Tree.close_ledger(edit self, dir: Id) {
   proved require @is_live(dir)
-    and @own_budget(dir) is not none
+    and @own_ledger(dir) is not none
     and @holding(Int(dir)).guarantee == 0
     and @over_by(Int(dir)) == 0
-  claim @is_live(dir) and @own_budget(dir) is none
+  claim @is_live(dir) and @own_ledger(dir) is none
   claim every other in 0..@nodes.size {
     other == Int(dir) or @holding(other) == (old self).holding(other)
   }
@@ -111,7 +111,7 @@ fn Tree.close_ledger(edit self, dir: Id) {
     only_root_is_in_whole(@totals())
   }
 
-  ledger = @budget_of(dir)
+  ledger = @ledger_of(dir)
   dir.used = ledger.account.used
   @reserved[dir] = ledger.account.committed - ledger.account.used
   @heads[dir].ledger = ledger.enclosing

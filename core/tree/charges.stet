@@ -14,7 +14,7 @@ pub inline fn Tree.charge(edit self, dir: Id, blocks: Delta) {
     above_nearest(@layout(), Int(dir))
   }
 
-  ledger = @budget_of(dir)
+  ledger = @ledger_of(dir)
   @charge_budgets(ledger, Change.of_files(blocks))
   @charge_plain(dir, ledger.top, Change.of_files(blocks))
 }
@@ -39,7 +39,7 @@ pub inline fn Tree.charge_if_room(edit self, dir: Id, blocks: Delta) -> Blocked?
     spare_fits(@loads(), @nearest(dir), blocks)
   }
 
-  nearest = @budget_of(dir)
+  nearest = @ledger_of(dir)
   change = Change.of_files(blocks)
   verdict = @charge_three(nearest, change)
   if verdict is none { @charge_plain(dir, nearest.top, change) }
@@ -305,7 +305,7 @@ pub fn Tree.transfer(edit self, from: Id, to: Id, change: Change) {
   }
 
   // It leaves every total before it's added to any, so none counts it twice in between.
-  (source, target) = (@budget_of(from), @budget_of(to))
+  (source, target) = (@ledger_of(from), @ledger_of(to))
   @charge_plain(from, source.top, change.negated())
   if source != target {
     @charge_budgets(source, change.negated())
@@ -322,6 +322,6 @@ pub fn Tree.rehome(edit self, from: Id, to: Id, blocks: Size) {
   claim @keeps_guarantees(old self, outside)
   claim @keeps_budgets(old self, outside)
 
-  if @budget_of(from) != @budget_of(to) { panic("a file's names are all in one budget") }
+  if @ledger_of(from) != @ledger_of(to) { panic("a file's names are all in one budget") }
   @transfer(from, to, Change.of_files(blocks))
 }

@@ -11,7 +11,7 @@ pub fn Tree.available(self, dir: Id) -> Int {
   claim every blocks: Int { @has_room(dir, blocks) == (blocks <= result) }
 
   // Of a write, each budget sees only what the spare guarantees inside it haven't absorbed.
-  var at = @budget_of(dir), absorbed = 0, most = Int.max_value()
+  var at = @ledger_of(dir), absorbed = 0, most = Int.max_value()
   spec first = at
   spec spare = @spare_guarantee(dir)
   spec loads = @loads()
@@ -96,8 +96,8 @@ pub fn Tree.check_transfer(self, from: Id, leaving: Change, to: Id, arriving: Ch
     prove lighter.is_no_worse(loads)
   }
 
-  var source = @budget_of(from), source_depth = @budget_depth(source), loss = leaving.negated()
-  var target = @budget_of(to), target_depth = @budget_depth(target), gain = arriving
+  var source = @ledger_of(from), source_depth = @budget_depth(source), loss = leaving.negated()
+  var target = @ledger_of(to), target_depth = @budget_depth(target), gain = arriving
   while source != target {
     invariant layout.is_open(Int(source)) and source_depth == depth(layout, Int(source))
     invariant layout.is_open(Int(target)) and target_depth == depth(layout, Int(target))
@@ -163,10 +163,10 @@ pub fn Tree.check_budget(self, dir: Id, budget: Budget, if_over: IfOver = :refus
     outer_is_open(@layout(), @nearest(dir))
   }
 
-  (account, enclosing) = if @own_budget(dir) is some(ledger) {
+  (account, enclosing) = if @own_ledger(dir) is some(ledger) {
     (ledger.account, ledger.enclosing)
   } else {
-    (Account.new(@footprint(dir)), @budget_of(dir))
+    (Account.new(@footprint(dir)), @ledger_of(dir))
   }
 
   if if_over == :refuse and account.excess_under(budget) is some(excess) {

@@ -4,7 +4,7 @@ part of tree
 
 // The own budgets of two different directories, if the same one is the next out from both.
 pub fn Tree.peer_budgets(self, one: Id, other: Id) -> (Budget, Budget)? {
-  (first, second) = (try @own_budget(one), try @own_budget(other))
+  (first, second) = (try @own_ledger(one), try @own_ledger(other))
   if first == second or first.enclosing != second.enclosing { return none }
   (first.account.budget(), second.account.budget())
 }
@@ -21,7 +21,7 @@ pub fn Tree.hand_over_if_room(edit self, giver: Id, taker: Id, blocks: Size) -> 
   claim @spares_others(old self, giver, taker, blocks)
   claim @keeps_ceilings(old self, outside)
 
-  (from, to) = (@budget_of(giver), @budget_of(taker))
+  (from, to) = (@ledger_of(giver), @ledger_of(taker))
   proof {
     outer_is_open(@layout(), Int(from))
     outer_is_open(@layout(), Int(to))

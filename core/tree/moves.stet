@@ -10,11 +10,11 @@ pub fn Tree.is_inside(self, dir: Id, top: Id) -> Bool {
   claim terminates
 
   // Skip from budget to budget, as far as the one that `top` is in.
-  goal = @budget_of(top)
-  var at = dir, ledger = @budget_of(dir)
+  goal = @ledger_of(top)
+  var at = dir, ledger = @ledger_of(dir)
   while ledger != goal {
     decreases layout.place(Int(at)).rank
-    invariant @is_live(at) and @budget_of(at) == ledger
+    invariant @is_live(at) and @ledger_of(at) == ledger
     invariant layout.is_inside(Int(at), Int(top)) == layout.is_inside(Int(dir), Int(top))
 
     proof {
@@ -31,7 +31,7 @@ pub fn Tree.is_inside(self, dir: Id, top: Id) -> Bool {
   if top == goal.top { return true }
   while at != top {
     decreases layout.place(Int(at)).rank
-    invariant @is_live(at) and @budget_of(at) == goal
+    invariant @is_live(at) and @ledger_of(at) == goal
     invariant layout.is_inside(Int(at), Int(top)) == layout.is_inside(Int(dir), Int(top))
 
     proof nearest_is_above(layout, Int(top))
@@ -84,7 +84,7 @@ fn Tree.attach(edit self, dir: Id, parent: Id) {
     nearest_is_above(before, Int(parent))
   }
 
-  (own, outer) = (@own_budget(dir), @budget_of(parent))
+  (own, outer) = (@own_ledger(dir), @ledger_of(parent))
   @ranks = proof_only(Ranks { by_dir: before.ranks_after_move(Int(dir), Int(parent)) })
   @children.leave(u32(dir.parent), u32(dir))
   @children.join(u32(parent), u32(dir))

@@ -196,14 +196,16 @@ pub spec fn Tree.keeps_guarantees(self, before: Tree, actor: Int) -> Bool {
 }
 
 // The ceiling and the guarantee of a directory's own budget.
-spec fn Tree.terms(self, dir: Int) -> (Int, Int)? {
+spec fn Tree.ceiling_and_guarantee(self, dir: Int) -> (Int, Int)? {
   load = @own_load(dir) else return none
   (load.limit, load.guarantee)
 }
 
 // Whether every directory but this one has the budget that it had, or still has none.
 pub spec fn Tree.keeps_budgets(self, before: Tree, changed: Int) -> Bool {
-  every dir: Int { dir == changed or @terms(dir) == before.terms(dir) }
+  every dir: Int {
+    dir == changed or @ceiling_and_guarantee(dir) == before.ceiling_and_guarantee(dir)
+  }
 }
 
 // Whether the giver's guarantee has fallen by these blocks and the taker's has risen by them, and
@@ -211,7 +213,8 @@ pub spec fn Tree.keeps_budgets(self, before: Tree, changed: Int) -> Bool {
 pub spec fn Tree.has_handed_over(self, before: Tree, giver: Id, taker: Id, blocks: Int) -> Bool {
   every dir: Int {
     gain = if dir == Int(giver) { -blocks } else if dir == Int(taker) { blocks } else { 0 }
-    @terms(dir) == before.terms(dir).map(((limit, guarantee)) => (limit, guarantee + gain))
+    @ceiling_and_guarantee(dir)
+      == before.ceiling_and_guarantee(dir).map(((limit, guarantee)) => (limit, guarantee + gain))
   }
 }
 
