@@ -53,7 +53,7 @@ pub fn Account.budget(self) -> Budget {
 }
 
 // The part of the guarantee that's neither written nor promised onward to a budget below.
-pub fn Account.spare(self) -> Size { max(@guarantee - @committed, 0) }
+pub fn Account.unused_guarantee(self) -> Size { max(@guarantee - @committed, 0) }
 
 // How much more fits under this directory's own ceiling.
 pub fn Account.room(self) -> Int { max(@limit - @committed, 0) }
@@ -73,13 +73,15 @@ pub fn Account.footprint(self) -> Change {
   claim result.used == @used
   claim result.committed == max(@guarantee, @committed)
 
-  Change { used: @used, committed: @committed + @spare() }
+  Change { used: @used, committed: @committed + @unused_guarantee() }
 }
 
 // What the parent sees of a change that's made here. The guarantee absorbs the rest.
 pub fn Account.passed_up(self, change: Change) -> Change {
   // Writing within a guarantee asks nothing of anyone else, and deleting doesn't give it away.
-  claim if @committed <= @guarantee and change.committed <= @spare() { result.committed == 0 }
+  claim if @committed <= @guarantee and change.committed <= @unused_guarantee() {
+    result.committed == 0
+  }
 
   after = max(@guarantee, @committed + change.committed)
   Change { used: change.used, committed: after - max(@guarantee, @committed) }

@@ -3,9 +3,9 @@ fn plan(ceiling: Size, guarantee: Size) -> Account { Account { limit: ceiling, g
 test "a guarantee absorbs writes until it's used up" {
   var account = plan(100, 10)
   expect account.apply(Change.of_files(7)) == Change { used: 7, committed: 0 }
-  expect account.spare() == 3
+  expect account.unused_guarantee() == 3
   expect account.apply(Change.of_files(7)) == Change { used: 7, committed: 4 }
-  expect account.spare() == 0
+  expect account.unused_guarantee() == 0
 }
 
 test "deleting gives back only what was beyond the guarantee" {

@@ -139,14 +139,6 @@ pub proof fn after_by_steps(loads: Loads, first: Int, blocks: Int) {
   outer_is_open(loads.layout, first)
 }
 
-// Nothing stands in the way of a budget's spare guarantee.
-pub proof fn spare_fits(loads: Loads, first: Int, blocks: Int) {
-  require loads.is_valid(), loads.layout.is_open(first)
-  claim if blocks <= max(loads.of(first).guarantee - loads.of(first).committed, 0) {
-    loads.fits(first, blocks)
-  }
-}
-
 // A charge never reaches a budget that's nested as deeply as the one that it starts in.
 pub proof fn stays_out_of_deeper(loads: Loads, first: Int, blocks: Int, budget: Int) {
   decreases loads.layout.level(first)

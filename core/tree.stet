@@ -13,7 +13,7 @@ import ./layout {
   outer_is_open, root_has_all, same_parents, skip_to_budget,
 }
 import ./loads {
-  Load, Loads, after_by_steps, depth, fits_as_one, fits_by_steps, fits_since_by_steps, spare_fits,
+  Load, Loads, after_by_steps, depth, fits_as_one, fits_by_steps, fits_since_by_steps,
   stays_out_of_deeper,
 }
 import ./siblings { Siblings, no_parent }

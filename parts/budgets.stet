@@ -89,8 +89,9 @@ pub fn Volume.available(self, dir: Dir) -> Int fails Refusal {
     every blocks: Int { @tree.has_room(dir.id, blocks) == (blocks <= result) }
   }
 
-  claim if succeeds { result >= @tree.unused_guarantee(Int(dir.id)) }
-  claim if succeeds { result >= @tree.spare_guarantee(dir.id) }
+  // An unused guarantee is there when it's wanted, in its own directory and the plain ones below,
+  // however full the budgets around it are. proved.stet shows that what's offered can be written.
+  claim if succeeds { result >= @tree.unused_guarantee(@tree.nearest_top(dir.id)) }
 
   @tree.available(@id_of(dir))
 }

@@ -53,8 +53,6 @@ pub fn Volume.size_of(self, file: File) -> Size fails Refusal { @files.size(@fil
 // Sets a file's size in bytes. The file is charged for every block up to that size, and new bytes
 // read as zeros.
 pub fn Volume.resize(edit self, file: File, size: Size) fails Refusal {
-  // A file can always shrink, and can always grow into its budget's spare guarantee.
-  claim if (old self).is_guaranteed_room(file, size) { succeeds }
   claim succeeds == (old self).may_have_size(file, size)
   claim if succeeds { @size_of(file) == size }
   claim if succeeds { @files.has_resized(old @files, file.id, size) }
@@ -73,10 +71,6 @@ pub fn Volume.resize(edit self, file: File, size: Size) fails Refusal {
 // Writes all of the bytes at an offset, or none of them. The file grows if they reach past its end.
 // Overwriting needs no room, so it's never refused for the lack of it.
 pub fn Volume.write(edit self, file: File, offset: Size, bytes: [u8]) fails Refusal {
-  claim if Size.of(offset + bytes.size) is some(end) and (old self).is_guaranteed_room(file, end) {
-    succeeds
-  }
-
   claim succeeds == (old self).may_write(file, offset, bytes.size)
   claim if succeeds { @has_written(old self, file, offset, bytes) }
   claim @keeps_guarantees(old self, (old self).home_of(file))
@@ -189,6 +183,11 @@ spec fn Volume.has_written(self, before: Volume, file: File, offset: Int, bytes:
 // The directory that a file is charged to.
 spec fn Volume.home_of(self, file: File) -> Int { @files.extent(Int(file.id)).home }
 
+// Whether both exist, and the file is charged to the directory. It's for the laws in proved.stet.
+internal spec fn Volume.is_home_of(self, dir: Dir, file: File) -> Bool {
+  @has_dir(dir) and @has_file(file) and @home_of(file) == Int(dir.id)
+}
+
 // Whether the file exists, and there's room in its directory for the blocks that this size adds.
 spec fn Volume.may_have_size(self, file: File, size: Int) -> Bool {
   growth = blocks_in(size, @block_size) - blocks_in(@files.extent(Int(file.id)).size, @block_size)
@@ -200,13 +199,6 @@ spec fn Volume.may_write(self, file: File, offset: Int, count: Int) -> Bool {
   end = offset + count
   if count == 0 or end <= @files.extent(Int(file.id)).size { return @has_file(file) }
   end <= 1 << 56 and @may_have_size(file, end)
-}
-
-// Whether the file exists, and what this size adds to it is within its budget's spare guarantee.
-spec fn Volume.is_guaranteed_room(self, file: File, size: Size) -> Bool {
-  if not @has_file(file) { return false }
-  growth = size.ceil_div(@block_size) - @files.size(file.id).ceil_div(@block_size)
-  growth <= @tree.spare_guarantee(@files.home(file.id))
 }
 
 inline fn Volume.blocks_for(self, size: Size) -> Size {

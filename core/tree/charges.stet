@@ -22,9 +22,6 @@ pub inline fn Tree.charge(edit self, dir: Id, blocks: Delta) {
 // Charges blocks of files, unless that would break a ceiling or a guarantee.
 pub inline fn Tree.charge_if_room(edit self, dir: Id, blocks: Delta) -> Blocked? {
   require blocks == 0 or @is_live(dir)
-
-  // A budget can always use its spare guarantee, and a refusal changes nothing.
-  claim if blocks <= (old self).spare_guarantee(dir) { result is none }
   claim if result is not none { identical(self, old self) }
   claim (result is none) == (old self).has_room(dir, blocks)
   claim if result is none { @has_added(old self, dir, blocks) }
@@ -36,7 +33,6 @@ pub inline fn Tree.charge_if_room(edit self, dir: Id, blocks: Delta) -> Blocked?
   proof {
     nearest_is_above(@layout(), Int(dir))
     above_nearest(@layout(), Int(dir))
-    spare_fits(@loads(), @nearest(dir), blocks)
   }
 
   nearest = @ledger_of(dir)

@@ -4,16 +4,14 @@ part of tree
 
 // The most blocks that could be written in this directory now.
 pub fn Tree.available(self, dir: Id) -> Int {
+  spec unused = @unused_guarantee(@nearest_top(dir))
   require @is_live(dir)
-
-  // However full the budgets around it are, a budget is offered its spare guarantee.
-  claim result >= @spare_guarantee(dir)
+  claim result >= unused
   claim every blocks: Int { @has_room(dir, blocks) == (blocks <= result) }
 
-  // Of a write, each budget sees only what the spare guarantees inside it haven't absorbed.
+  // Of a write, each budget sees only what the unused guarantees inside it haven't absorbed.
   var at = @ledger_of(dir), absorbed = 0, most = Int.max_value()
   spec first = at
-  spec spare = @spare_guarantee(dir)
   spec loads = @loads()
   proof nearest_is_above(@layout(), Int(dir))
   prove every blocks: Int {
@@ -21,7 +19,7 @@ pub fn Tree.available(self, dir: Id) -> Int {
   }
 
   loop {
-    invariant most >= spare and absorbed >= 0 and (absorbed >= spare or at == first)
+    invariant most >= unused and absorbed >= 0 and (absorbed >= unused or at == first)
     invariant every blocks: Int {
       blocks < 0
         or @has_room(dir, blocks)
@@ -38,24 +36,21 @@ pub fn Tree.available(self, dir: Id) -> Int {
             and (at == volume
               or loads.fits(
                 Int(@ledgers[at].enclosing),
-                max(blocks - absorbed - account.spare(), 0),
+                max(blocks - absorbed - account.unused_guarantee(), 0),
               )))
     } by {
       fits_by_steps(loads, Int(at), max(blocks - absorbed, 0))
     }
 
     if at == volume { return most }
-    absorbed += account.spare()
+    absorbed += account.unused_guarantee()
     at = at.enclosing
   }
 }
 
 // Returns none if a change in this budget would break no ceiling and no guarantee.
 fn Tree.check_from(self, first: LedgerId, change: Change) -> Blocked? {
-  // Nothing stands in the way of a budget's spare guarantee.
-  spec is_guaranteed = change.committed <= @spare_in(first)
   proved require @layout().is_open(Int(first))
-  claim if is_guaranteed { result is none }
   claim (result is none) == @loads().fits(Int(first), change.committed)
 
   var at = first, rest = change

@@ -47,6 +47,9 @@ spec fn load_of(account: Account) -> Load {
 
 pub spec fn Tree.nearest(self, dir: Id) -> Int { @place(Int(dir)).budget }
 
+// The directory that has the nearest budget, which may be this one, or else the root.
+pub spec fn Tree.nearest_top(self, dir: Id) -> Int { @layout().post(@nearest(dir)).top }
+
 // Whether every guarantee could still be kept with these blocks added in a directory, and no budget
 // would be over its ceiling by more than it is.
 pub spec fn Tree.has_room(self, dir: Id, blocks: Int) -> Bool {
@@ -244,15 +247,3 @@ pub proof fn no_worse_keeps_ceilings(before: Tree, after: Tree) {
 
 // Whether the volume's totals are just the root's.
 pub spec fn Tree.is_all_in_root(self) -> Bool { @totals().direct(whole) == Amount {} }
-
-// What the nearest budget was guaranteed, less what has been written there or promised to the
-// budgets inside it.
-pub spec fn Tree.spare_guarantee(self, dir: Id) -> Int {
-  head = @heads.get(dir) else return 0
-  @spare_in(head.ledger)
-}
-
-spec fn Tree.spare_in(self, ledger: LedgerId) -> Int {
-  nearest = @ledgers.get(Int(ledger)) else return 0
-  max(nearest.account.guarantee - nearest.account.committed, 0)
-}
