@@ -16,7 +16,10 @@ pub data Excess { blocks: Int, is_promised: Bool }
 // Stands for no ceiling, so that a check needs no branch. It's beyond any sum of a few Sizes.
 const unlimited = 1 << 58
 
-type Limit = Int where 0 <= it <= unlimited
+// A ceiling as an account keeps it.
+pub type Limit = Int where 0 <= it <= unlimited
+
+pub fn limit_of(budget: Budget) -> Limit { budget.ceiling else unlimited }
 
 // `used` is what the files in the subtree take. `committed` adds the unused guarantees of the
 // budgets below this directory, so an outsider's write finds that room already taken. After a
@@ -27,7 +30,7 @@ pub type Account {
   pub readonly used: Int = 0,
   pub readonly committed: Int = 0,
 } where 0 <= used <= committed <= unlimited and guarantee <= limit
-  claim @limit <= 1 << 56 or @limit == unlimited
+  claim is_limit(@limit)
 
 // The change that adding this many blocks of files makes, or removing them if it's negative.
 pub fn Change.of_files(blocks: Delta) -> Change { Change { used: blocks, committed: blocks } }
@@ -119,18 +122,23 @@ pub inline fn Account.apply(edit self, change: Change) -> Change {
   for_parent
 }
 
-// What the parent would see if this directory's budget were replaced.
-pub fn Account.change_for(self, budget: Budget) -> Change {
-  Change { committed: max(budget.guarantee, @committed) - @footprint().committed }
+// What the parent would see if this directory had another guarantee.
+pub fn Account.change_for(self, guarantee: Size) -> Change {
+  Change { committed: max(guarantee, @committed) - @footprint().committed }
 }
 
 // Replaces the budget with one that has been checked, and returns the change for the parent.
-pub fn Account.set_budget(edit self, budget: Budget) -> Change {
-  claim @budget() == budget and @used == old @used and @committed == old @committed
+pub fn Account.set_budget(edit self, limit: Limit, guarantee: Size) -> Change {
+  proved require is_limit(limit)
+  claim @limit == limit and @guarantee == guarantee
+  claim @used == old @used and @committed == old @committed
   claim result.used == 0
   claim result.committed == @footprint().committed - (old self).footprint().committed
 
-  for_parent = @change_for(budget)
-  self = Account { ..self, limit: budget.ceiling else unlimited, guarantee: budget.guarantee }
+  for_parent = @change_for(guarantee)
+  self = Account { ..self, limit, guarantee }
   for_parent
 }
+
+// Whether it stands for a ceiling, or for none.
+pub spec fn is_limit(limit: Int) -> Bool { limit <= 1 << 56 or limit == unlimited }

@@ -35,13 +35,13 @@ test "an excess says whether the files or the promises are in the way" {
 test "a new guarantee costs the parent only what isn't written yet" {
   var account = Account.new()
   _ = account.apply(Change.of_files(6))
-  expect account.set_budget(Budget { guarantee: 10 }) == Change { committed: 4 }
-  expect account.set_budget(Budget {}) == Change { committed: -4 }
+  expect account.set_budget(unlimited, 10) == Change { committed: 4 }
+  expect account.set_budget(unlimited, 0) == Change { committed: -4 }
 }
 
 test "an account that's over its ceiling refuses just what would put it further over" {
   var account = Account.new(Change { used: 20, committed: 90 })
-  _ = account.set_budget(Budget { ceiling: 30 })
+  _ = account.set_budget(30, 0)
   expect account.overage() == 60 and account.room() == 0
   expect account.excess(Change.of_files(-1)) is none
   expect account.excess(Change { used: 70, committed: 0 }) is none

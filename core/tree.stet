@@ -3,10 +3,10 @@
 // The budgets have a small table of their own, which is all that a check reads, since a plain
 // directory can neither refuse a change nor absorb it. A change that has been accepted is also
 // added to the plain directories above it, so that each knows its totals when it comes to be moved.
-part tree/checks, tree/charges, tree/moves, tree/budgets, tree/handovers, tree/over, tree/repoint
-part tree/terms
+part tree/checks, tree/charges, tree/unrolled, tree/moves, tree/budgets, tree/handovers, tree/over
+part tree/repoint, tree/terms
 
-import ./account { Account, Budget, Change, Delta, Excess }
+import ./account { Account, Budget, Change, Delta, Excess, Limit, is_limit, limit_of }
 import ./generation { Generation }
 import ./layout {
   Layout, Place, Post, above_nearest, above_outer, leaf_added, leaf_removed, nearest_is_above,
@@ -95,7 +95,7 @@ pub fn Tree.new(capacity: Size) -> Tree {
   var children = Siblings.new()
   var head = Head { generation: generation.unused, ledger: volume }
 
-  _ = account.set_budget(Budget { ceiling: capacity })
+  _ = account.set_budget(limit: capacity, guarantee: 0)
   children.add_parent(u32(root))
   head.generation.begin()
   Tree {
@@ -203,7 +203,7 @@ fn Tree.new_id(edit self) -> Id {
 }
 
 // Removes an empty directory, and releases its guarantee.
-pub fn Tree.remove(edit self, dir: Id) {
+pub inline fn Tree.remove(edit self, dir: Id) {
   require @is_live(dir), dir != root, not @has_children(dir)
   claim @totals().is_like((old self).totals())
   claim @keeps_guarantees(old self, Int(dir))

@@ -3,7 +3,7 @@ part of tree
 // Setting a directory's own budget, and taking it away.
 
 // Sets a budget that has passed `check_budget`.
-pub fn Tree.set_budget(edit self, dir: Id, budget: Budget) {
+pub inline fn Tree.set_budget(edit self, dir: Id, budget: Budget) {
   spec held = (old self).holding(Int(dir)).committed
   require @is_live(dir)
   claim if (old self).own_ledger(dir) is not none { @layout() == (old self).layout() }
@@ -16,28 +16,56 @@ pub fn Tree.set_budget(edit self, dir: Id, budget: Budget) {
 
   ledger = @own_ledger(dir) else @open_ledger(dir)
   spec layout = @layout()
-  spec totals = @totals()
   proof {
     same_parents((old self).layout(), layout, Int(dir))
     outer_is_open(layout, Int(ledger))
     above_outer(layout, Int(ledger))
   }
 
-  was_over = ledger.account.is_over()
-  change = ledger.account.set_budget(budget)
-  if was_over or ledger.account.is_over() { relist(edit @over, ledger, @ledgers[ledger]) }
-  prove @layout() == layout
-  proof one_changed(totals, @totals(), Int(dir))
+  change = @replace_budget(ledger, limit_of(budget), budget.guarantee)
   spec own = @loads().of(Int(ledger))
   prove own.committed == held and own.limit == (budget.ceiling else max(own.limit, held))
-  spec budgeted = self
-  @charge_between(ledger, change)
-  proof no_worse_keeps_ceilings(budgeted, self)
   if @check_and_charge(ledger.enclosing, change) is not none {
     panic("a budget that was checked fits")
   }
 
   prove @loads().of(Int(ledger)) == own
+}
+
+// Replaces a ledger's budget, and charges the plain directories as far as the next budget out.
+// Returns the change for that one, since charging it is up to the caller.
+inline fn Tree.replace_budget(edit self, at: LedgerId, limit: Limit, guarantee: Size) -> Change {
+  spec layout = (old self).layout()
+  spec totals = (old self).totals()
+  spec load = (old self).loads().of(Int(at))
+  spec post = layout.post(Int(at))
+  proved require at != volume and layout.is_open(Int(at)) and is_limit(limit)
+  claim @layout() == layout
+  claim @loads().all
+    == (old self).loads().all.with_item_at(Int(at), Load { ..load, limit, guarantee })
+  claim result == Change { committed: load.passes_on_guarantee(guarantee - load.guarantee) }
+  claim @totals().has_shifted(totals, seat(layout, post.enclosing), outside, amount_of(result))
+  claim @keeps_ceilings(old self, if limit == load.limit { outside } else { post.top })
+  claim every dir in 0..@nodes.size {
+    @unused_guarantee(dir)
+      == if dir == post.top {
+        max(guarantee - load.committed, 0)
+      } else {
+        (old self).unused_guarantee(dir)
+      }
+  }
+
+  proof nearest_is_above(layout, post.top)
+  change = update_account(
+    edit @ledgers[at],
+    at,
+    edit @over,
+    (edit account) => account.set_budget(limit, guarantee),
+  )
+  prove @layout() == layout
+  proof one_changed(totals, @totals(), post.top)
+  @charge_between(at, change)
+  change
 }
 
 // Gives a plain directory a budget with no ceiling and no guarantee.

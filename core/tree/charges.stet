@@ -37,85 +37,12 @@ pub inline fn Tree.charge_if_room(edit self, dir: Id, blocks: Delta) -> Blocked?
 
   nearest = @ledger_of(dir)
   change = Change.of_files(blocks)
-  verdict = @charge_three(nearest, change)
+  verdict = @charge_from_first(nearest, change)
   if verdict is none { @charge_plain(dir, nearest.top, change) }
   verdict
 }
 
-// The three nearest budgets, which are usually all there are, are checked on the way up and charged
-// on the way back, which is quicker than two loops. Each is a function, so that it's proved alone.
-inline fn Tree.charge_three(edit self, at: LedgerId, change: Change) -> Blocked? {
-  proved require @layout().is_open(Int(at))
-  claim @is_charged_if_room(old self, at, change, result)
-
-  proof {
-    after_by_steps(@loads(), Int(at), change.committed)
-    if at != volume { above_outer(@layout(), Int(at)) }
-  }
-
-  @charge_last(at, change, (edit tree, outer, rest) => tree.charge_two(outer, rest))
-}
-
-inline fn Tree.charge_two(edit self, at: LedgerId, change: Change) -> Blocked? {
-  proved require @layout().is_open(Int(at))
-  claim @is_charged_if_room(old self, at, change, result)
-
-  proof {
-    after_by_steps(@loads(), Int(at), change.committed)
-    if at != volume { above_outer(@layout(), Int(at)) }
-  }
-
-  @charge_last(at, change, (edit tree, outer, rest) => tree.charge_one(outer, rest))
-}
-
-inline fn Tree.charge_one(edit self, at: LedgerId, change: Change) -> Blocked? {
-  proved require @layout().is_open(Int(at))
-  claim @is_charged_if_room(old self, at, change, result)
-
-  proof {
-    after_by_steps(@loads(), Int(at), change.committed)
-    if at != volume { above_outer(@layout(), Int(at)) }
-  }
-
-  @charge_last(at, change, (edit tree, outer, rest) => tree.check_and_charge(outer, rest))
-}
-
-// Charges one budget if the change fits there, and `outer` has charged those around it. A budget
-// that's over its ceiling, or would be, is left to the two loops.
-inline fn Tree.charge_last(
-  edit self,
-  at: LedgerId,
-  change: Change,
-  outer: fn(edit Tree, LedgerId, Change) -> Blocked?,
-) -> Blocked? {
-  if not @stays_within(at, change) { return @check_and_charge(at, change) }
-  if at != volume {
-    (enclosing, rest) = (at.enclosing, at.account.passed_up(change))
-    if outer(edit self, enclosing, rest) is some(blocked) { return blocked }
-    @charge_between(at, rest)
-  }
-
-  _ = @apply(at, change, stays_within: true)
-  none
-}
-
-// Whether one budget is within its own ceiling both before and after a change.
-inline fn Tree.stays_within(self, at: LedgerId, change: Change) -> Bool {
-  spec loads = @loads()
-  spec outer = @layout().outer(Int(at))
-  proved require @layout().is_open(Int(at))
-  claim at == volume or (@layout().has_outer(Int(at)) and @layout().is_open(outer))
-  claim result == loads.of(Int(at)).stays_within(change.committed)
-  claim if result {
-    loads.fits(Int(at), change.committed)
-      == (at == volume or loads.fits(outer, loads.of(Int(at)).passes_on(change.committed)))
-  }
-
-  proof { outer_is_open(@layout(), Int(at)) }
-
-  at.account.stays_within(change)
-}
-
+// Checks a budget and those around it in one loop, and if the change fits, charges them in another.
 fn Tree.check_and_charge(edit self, first: LedgerId, change: Change) -> Blocked? {
   proved require @layout().is_open(Int(first))
   claim if change.committed <= 0 { result is none }
@@ -166,7 +93,7 @@ fn Tree.charge_budgets(edit self, first: LedgerId, change: Change) {
       if at != volume { above_outer(layout, Int(at)) }
     }
 
-    rest = @apply(at, rest, at.account.stays_within(rest))
+    rest = @apply(at, rest)
     if at == volume { return }
     @charge_between(at, rest)
     at = at.enclosing
@@ -174,31 +101,25 @@ fn Tree.charge_budgets(edit self, first: LedgerId, change: Change) {
 }
 
 // Charges just one budget, and returns the change for the directory above it.
-inline fn Tree.apply(edit self, at: LedgerId, change: Change, stays_within: Bool) -> Change {
+inline fn Tree.apply(edit self, at: LedgerId, change: Change) -> Change {
   spec load = (old self).loads().of(Int(at))
   spec layout = (old self).layout()
-  spec totals = (old self).totals()
   spec top = layout.post(Int(at)).top
-  proved require layout.is_open(Int(at)) and stays_within == load.stays_within(change.committed)
+  proved require layout.is_open(Int(at))
   claim @layout() == layout
   claim @loads().all == (old self).loads().all.with_item_at(Int(at), load.plus(change.committed))
   claim result.used == change.used and result.committed == load.passes_on(change.committed)
-  claim @totals().has_only_changed_above(totals, layout, top, change.committed)
-  claim every dir: Int {
-    dir == outside
-      or @totals().direct(dir).plus(amount_of(result).only_if(dir == seat_above(layout, Int(at))))
-        == totals.direct(dir).plus(amount_of(change).only_if(dir == seat(layout, Int(at))))
-  }
+  claim @has_applied(old self, at, change)
 
   proof {
     nearest_is_above(layout, 0)
     nearest_is_above(layout, top)
   }
 
-  for_parent = at.account.apply(change)
-  if not stays_within { relist(edit @over, at, @ledgers[at]) }
+  for_parent =
+    update_account(edit @ledgers[at], at, edit @over, (edit account) => account.apply(change))
   prove @layout() == layout
-  proof one_changed(totals, @totals(), top)
+  proof one_changed((old self).totals(), @totals(), top)
   for_parent
 }
 
@@ -270,7 +191,7 @@ inline fn Tree.add_to_plain(edit self, dir: Id, change: Change) {
 }
 
 // Makes a transfer that has passed `check_transfer`.
-pub fn Tree.transfer(edit self, from: Id, to: Id, change: Change) {
+pub inline fn Tree.transfer(edit self, from: Id, to: Id, change: Change) {
   spec out_of = (old self).nearest(from)
   spec into = (old self).nearest(to)
   spec before = (old self).loads()

@@ -168,5 +168,5 @@ pub fn Tree.check_budget(self, dir: Id, budget: Budget, if_over: IfOver = :refus
     return Blocked { at: dir, excess }
   }
 
-  @check_from(enclosing, account.change_for(budget))
+  @check_from(enclosing, account.change_for(budget.guarantee))
 }

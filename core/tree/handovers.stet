@@ -28,8 +28,8 @@ pub fn Tree.hand_over_if_room(edit self, giver: Id, taker: Id, blocks: Size) -> 
     above_outer(@layout(), Int(to))
   }
 
-  lowered = Budget { ..from.account.budget(), guarantee: from.account.guarantee - blocks }
-  raised = Budget { ..to.account.budget(), guarantee: to.account.guarantee + blocks }
+  lowered = Size(from.account.guarantee - blocks)
+  raised = Size(to.account.guarantee + blocks)
 
   // The budgets around them see only the net change, so one that's full or over needn't refuse it.
   net = from.account.change_for(lowered).plus(to.account.change_for(raised))
@@ -43,38 +43,9 @@ pub fn Tree.hand_over_if_room(edit self, giver: Id, taker: Id, blocks: Size) -> 
   prove @loads().of(Int(from)) == (old self).loads().of(Int(from))
   prove @loads().of(Int(to)) == (old self).loads().of(Int(to))
 
-  // The giver comes first, so that no plain directory above both counts the blocks twice.
-  @set_guarantee(from, lowered)
-  @set_guarantee(to, raised)
+  // The budgets around them were charged above. The giver comes first, so that no plain directory
+  // above both counts the blocks twice.
+  _ = @replace_budget(from, from.account.limit, lowered)
+  _ = @replace_budget(to, to.account.limit, raised)
   none
-}
-
-// Replaces a budget by one with the same ceiling, and charges as far as the next budget out.
-fn Tree.set_guarantee(edit self, at: LedgerId, budget: Budget) {
-  spec layout = (old self).layout()
-  spec totals = (old self).totals()
-  spec load = (old self).loads().of(Int(at))
-  spec post = layout.post(Int(at))
-  spec passed = Amount { committed: load.passes_on_guarantee(budget.guarantee - load.guarantee) }
-  proved require at != volume and layout.is_open(Int(at))
-  proved require budget.ceiling == @ledgers[at].account.budget().ceiling
-  claim @layout() == layout
-  claim @loads().all
-    == (old self).loads().all.with_item_at(Int(at), Load { ..load, guarantee: budget.guarantee })
-  claim @totals().has_shifted(totals, seat(layout, post.enclosing), outside, passed)
-  claim @keeps_ceilings(old self, outside)
-  claim every dir in 0..@nodes.size {
-    @unused_guarantee(dir)
-      == if dir == post.top {
-        max(budget.guarantee - load.committed, 0)
-      } else {
-        (old self).unused_guarantee(dir)
-      }
-  }
-
-  proof nearest_is_above(layout, post.top)
-  change = at.account.set_budget(budget)
-  prove @layout() == layout
-  proof one_changed(totals, @totals(), post.top)
-  @charge_between(at, change)
 }

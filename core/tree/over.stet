@@ -2,15 +2,27 @@ part of tree
 
 // Finding the directories that are over their ceilings, without looking at any others' budgets.
 
-// Keeps `over` right, once a budget's account has changed. The tree is halfway through that
-// change, so this takes just the field that it needs.
-fn relist(edit over: Set<Id>, at: LedgerId, ledger: Ledger) {
-  if not ledger.account.is_over() {
-    over.swap_remove(ledger.top)
+// Updates a ledger's account, and keeps `over` right. Every change that may cross a ceiling goes
+// through here. The tree is halfway through that change, so this takes just the fields it needs.
+inline fn update_account(
+  edit ledger: Ledger,
+  at: LedgerId,
+  edit over: Set<Id>,
+  update: fn(edit Account) -> Change,
+) -> Change {
+  was_over = ledger.account.is_over()
+  for_parent = update(edit ledger.account)
+  if ledger.account.is_over() != was_over { relist(edit over, at, ledger.top, not was_over) }
+  for_parent
+}
+
+fn relist(edit over: Set<Id>, at: LedgerId, dir: Id, is_over: Bool) {
+  if not is_over {
+    over.swap_remove(dir)
   } else if at == volume {
     panic("the volume is never over its capacity")
   } else {
-    over.add(ledger.top)
+    over.add(dir)
   }
 }
 

@@ -113,6 +113,18 @@ pub spec fn Tree.has_room_to_hand_over(self, giver: Id, taker: Id, blocks: Int) 
   )
 }
 
+// Whether the totals are those that come of charging just one budget, which has yet to pass it on.
+spec fn Tree.has_applied(self, before: Tree, at: LedgerId, change: Change) -> Bool {
+  (layout, totals, load) = (before.layout(), before.totals(), before.loads().of(Int(at)))
+  passed = Amount { used: change.used, committed: load.passes_on(change.committed) }
+  @totals().has_only_changed_above(totals, layout, layout.post(Int(at)).top, change.committed)
+    and every dir: Int {
+      dir == outside
+        or @totals().direct(dir).plus(passed.only_if(dir == seat_above(layout, Int(at))))
+          == totals.direct(dir).plus(amount_of(change).only_if(dir == seat(layout, Int(at))))
+    }
+}
+
 // Whether this is the tree that comes of charging a budget and everything above it.
 spec fn Tree.is_charged(self, before: Tree, first: LedgerId, change: Change) -> Bool {
   layout = before.layout()
