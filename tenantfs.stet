@@ -5,7 +5,8 @@
 
 pub module
 
-part parts/refusal, parts/entries, parts/paths, parts/budgets, parts/files, parts/moves
+part parts/refusal, parts/entries, parts/seeds, parts/paths
+part parts/budgets, parts/overages, parts/files, parts/moves
 
 import ./core/account { Change, Delta }
 import ./core/contents
@@ -145,7 +146,7 @@ pub fn Volume.remove(edit self, parent: Dir, name: Str) fails Refusal {
       if @tree.has_children(id) or @files_in.first(u32(id)) is not none { fail Refusal.not_empty }
       @tree.remove(id)
       @dir_names.remove(u32(id), key)
-      @departed.swap_remove(@scopes[id].seed)
+      @release_seed(id)
     }
   }
 }

@@ -2,7 +2,6 @@
 //
 // A tie joins two directories of one budget that name the same file. Each directory counts the ties
 // that have exactly one end in its subtree. While it has any, it can't be cut off from its budget.
-import ./totals { outside }
 import ./tree { Id, Tree }
 
 // A directory that's missing from either table has no ties, so a volume without hard links pays
@@ -21,17 +20,10 @@ pub fn Ties.tie(edit self, tree: Tree, one: Id, other: Id) { @adjust(tree, one, 
 
 pub fn Ties.untie(edit self, tree: Tree, one: Id, other: Id) { @adjust(tree, one, other, -1) }
 
-// Moves a directory in the tree. The ties that lead out of it then pass other directories, so
-// they're counted again.
-pub fn Ties.move(edit self, edit tree: Tree, dir: Id, parent: Id) {
-  claim tree.layout().place(Int(dir)).parent == Int(parent)
-  claim tree.totals().is_like((old tree).totals())
-  claim tree.keeps_guarantees(old tree, Int(parent))
-  claim tree.keeps_budgets(old tree, outside)
-  claim if (old tree).has_room_to_move(dir, parent) { tree.keeps_ceilings(old tree, outside) }
-
+// Call this just before a directory is given a new parent. Any ties that lead out of it will then
+// pass other directories, so they're counted again.
+pub fn Ties.prepare_for_move(edit self, tree: Tree, dir: Id, parent: Id) {
   if @is_crossed(dir) { @recount(tree, dir, parent) }
-  tree.move(dir, parent)
 }
 
 // Counts the ties that leave `dir` as they'll be once it has this parent. It takes them all

@@ -18,7 +18,10 @@ test "a directory is crossed exactly when a tie has one end inside it" (seed: u3
         (first, second) = pairs.remove(rng.below(pairs.size))
         ties.untie(tree, second, first)
       }
-      else => if not tree.is_inside(other, one) { ties.move(edit tree, one, other) }
+      else => if not tree.is_inside(other, one) {
+        ties.prepare_for_move(tree, one, other)
+        tree.move(one, other)
+      }
     }
 
     for dir in dirs {

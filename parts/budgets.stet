@@ -3,9 +3,6 @@ part of tenantfs
 // `Budget { ceiling: 100, guarantee: 40 }`, in blocks. Either can be left out.
 pub type Budget = account.Budget
 
-// A directory that's over its ceiling, and by how many blocks.
-pub data Overage { dir: Dir, blocks: Int }
-
 // Gives a directory a budget, or replaces the one that it has. What the directory already holds and
 // has promised must fit under the ceiling, and the guarantee must fit in room that's really free.
 // No file may have a name inside it and another outside.
@@ -111,54 +108,6 @@ pub fn Volume.reserved(self, dir: Dir) -> Int fails Refusal {
 
   footprint = @tree.footprint(@id_of(dir))
   footprint.committed - footprint.used
-}
-
-// By how many blocks a directory's total, which is its files and the unused guarantees inside it,
-// is over its own ceiling. That's 0 if it's within its ceiling, or has none.
-pub fn Volume.overage(self, dir: Dir) -> Int fails Refusal {
-  spec total = @tree.totals().of(Int(dir.id)).committed
-  claim succeeds == @has_dir(dir)
-  claim if succeeds { result == @tree.over_by(Int(dir.id)) }
-  claim if succeeds {
-    result == max(total - (@tree.budget(dir.id)?.ceiling else total), 0)
-  }
-
-  @tree.overage(@id_of(dir))
-}
-
-// The directories at or below this one that are over their ceilings. The furthest over comes first,
-// and ties are in the byte order of their paths. It visits only the volume's directories that are
-// over, and those above them.
-pub fn Volume.overages(self, dir: Dir) -> List<Overage> fails Refusal {
-  claim succeeds == @has_dir(dir)
-
-  // It has just the directories there that are over now, once each, with the furthest over first.
-  claim if succeeds {
-    every id: Id {
-      (any found in result { found.dir.id == id })
-        == (@tree.over_by(Int(id)) > 0 and @tree.layout().is_inside(Int(id), Int(dir.id)))
-    }
-  }
-
-  claim if succeeds {
-    every found in result {
-      @has_dir(found.dir) and found.blocks == @tree.over_by(Int(found.dir.id))
-    }
-  }
-
-  claim if succeeds {
-    every i, found in result {
-      every j in 0..i {
-        result[j].dir.id != found.dir.id and result[j].blocks >= found.blocks
-      }
-    }
-  }
-
-  over = @tree.over_inside(@id_of(dir))
-  ranks = @path_ranks(over)
-  over
-    .map(id => Overage { dir: @dir_for(id), blocks: @tree.overage(id) })
-    .sorted_by(found => (-found.blocks, ranks[found.dir.id]))
 }
 
 spec fn Volume.may_have_budget(self, dir: Dir, budget: Budget, if_over: IfOver) -> Bool {

@@ -59,7 +59,11 @@ inline fn Volume.carry_out(edit self, plan: Plan, from: Id, old_key: Key, to: Id
       @add_file_name(entry, to, new_key)
     }
     :dir(id) => {
-      if @tree.parent(id) != to { @ties.move(edit @tree, id, to) }
+      if @tree.parent(id) != to {
+        @ties.prepare_for_move(@tree, id, to)
+        @tree.move(id, to)
+      }
+
       @dir_names.remove(u32(id), old_key)
       @add_dir_name(id, to, new_key)
       @note_departure(id, old_key)

@@ -84,48 +84,3 @@ pub fn Volume.path_of(self, dir: Dir) -> Text fails Refusal {
 
   path.into_text() else panic("names are text")
 }
-
-// Numbers these directories in the byte order of their paths. It visits each directory on the way
-// to them once, and builds no paths, since nested ones would take the square of their depth.
-fn Volume.path_ranks(self, dirs: [Id]) -> Map<Id, Int> {
-  var children = Map<Id, List<Id>>(), seen = Set.of([@root.id])
-  for dir in dirs {
-    var at = dir
-    while seen.add(at) {
-      children.get_or_insert(@tree.parent(at), []).push(at)
-      at = @tree.parent(at)
-    }
-  }
-
-  // "a" stands for a directory and "a/" for all that's below it, since "a-b" comes between them.
-  var ranks = Map<Id, Int>(), waiting: List<(Text, Id)> = [("/", @root.id), ("", @root.id)]
-  while waiting.pop() is some((stem, dir)) {
-    if not stem.ends_with("/") {
-      ranks[dir] = ranks.size
-    } else if children.get(dir) is some(inside) {
-      start = waiting.size
-      for child in inside {
-        name = @dir_names.name(u32(child))
-        waiting.push((name + "/", child))
-        waiting.push((name, child))
-      }
-
-      waiting[start..].sort_with((one, other) => one.0 > other.0)
-    }
-  }
-
-  ranks
-}
-
-// Directories that shared a seed would crowd the same buckets, as when each is filled under one
-// name and then renamed. So a seed that's still in use elsewhere isn't given out again.
-fn Volume.give_seed(edit self, dir: Id, key: Key) {
-  var seed = key.child_seed()
-  if @departed.has(seed) { seed = Seed.wrap(label.mix(seed, u32(dir))) }
-  @scopes.items.grow_to(Int(dir) + 1, Scope { seed })
-  @scopes[dir] = Scope { seed }
-}
-
-fn Volume.note_departure(edit self, dir: Id, old_key: Key) {
-  if @scopes[dir].seed == old_key.child_seed() { @departed.add(@scopes[dir].seed) }
-}
