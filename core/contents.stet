@@ -92,6 +92,7 @@ pub fn Contents.resize(edit self, size: Size) {
 
 const zeros = [u8(0); page_size]
 
+// Forgets the bytes from this offset on, and frees their memory.
 fn forget(edit store: Store, from: Size) {
   claim every at: Int {
     store.byte_at(at) == if at < from { (old store).byte_at(at) } else { 0 }
@@ -100,23 +101,36 @@ fn forget(edit store: Store, from: Size) {
   match edit store {
     :short(stored) => if from < stored.size { store = short_store(stored[..from]) }
     :paged(pages) => {
-      // The page that's cut through stays only if it's left with more than zeros.
-      (number, start) = (from / page_size, from % page_size)
-      if pages.get(number) is some(page) and page[..start] != zeros[..start] {
-        pages.drop_from(number + 1)
-        pages.write(number, start, zeros[start..])
-      } else {
-        pages.drop_from(number)
-      }
+      cut_pages(edit pages, from)
 
-      if pages.ends_before(1) {
-        page = pages.get(0) else zeros[..]
-        if page[max_short_size..] == zeros[max_short_size..] {
-          store = short_store(page[..min(from, max_short_size)])
-        }
-      }
+      // If what's left would fit in a short store, a whole page isn't kept for it.
+      if short_bytes(pages, from) is some(bytes) { store = short_store(bytes) }
     }
   }
+}
+
+// Drops the pages past `from`, and blanks the rest of the one that it's in. That page stays only if
+// it's left with more than zeros.
+inline fn cut_pages(edit pages: Pages, from: Size) {
+  claim every at: Int {
+    pages.byte_at(at) == if at < from { (old pages).byte_at(at) } else { 0 }
+  }
+
+  (number, start) = (from / page_size, from % page_size)
+  if pages.get(number) is some(page) and page[..start] != zeros[..start] {
+    pages.drop_from(number + 1)
+    pages.write(number, start, zeros[start..])
+  } else {
+    pages.drop_from(number)
+  }
+}
+
+// The start of a file of this size, if it has only zeros past what a short store can hold.
+inline fn short_bytes(pages: Pages, size: Size) -> [u8]? {
+  if not pages.ends_before(1) { return none }
+  page = pages.get(0) else zeros[..]
+  if page[max_short_size..] != zeros[max_short_size..] { return none }
+  page[..min(size, max_short_size)]
 }
 
 // Keeps these bytes with no room to spare, and without the zeros at their end.

@@ -15,8 +15,7 @@ pub type Pages {
   first: Size = 0,
   run: List<Page?> = [],
   scattered: Box<Scattered>? = none,
-  // The most slots that the run had before a drop, since its spare room was last freed.
-  most_slots: Int = 0,
+  run_peak: Peak = Peak {},
 }
   claim if @scattered is some(scattered) {
     every number, _ in scattered.pages { not @first <= number < @first + @run.size }
@@ -28,8 +27,7 @@ pub type Pages {
 internal type Scattered {
   pages: Map<Int, Page> = Map(),
   numbers: Heap<Int> = Heap(),
-  // Like `most_slots`.
-  most_pages: Int = 0,
+  peak: Peak = Peak {},
 }
   claim is_heap(@numbers.items(), is_higher)
   claim every number, _ in @pages { @numbers.items().has(number) }
@@ -98,13 +96,10 @@ pub fn Pages.drop_from(edit self, first: Size) {
     @byte_at(at) == if at < first * page_size { (old self).byte_at(at) } else { 0 }
   }
 
-  @most_slots = max(@most_slots, @run.size)
+  slots = @run.size
   @run.truncate(max(first - @first, 0))
   @run.truncate((@run.find_last_where(slot => slot is not none) else -1) + 1)
-  if is_worth_shrinking(@run.size, @most_slots) {
-    @run.shrink_to_fit()
-    @most_slots = 0
-  }
+  if @run_peak.should_shrink(slots, @run.size) { @run.shrink_to_fit() }
 
   if edit @scattered is some(scattered) {
     scattered.drop_from(first)
@@ -118,7 +113,6 @@ fn Scattered.drop_from(edit self, first: Size) {
   }
 
   count = @pages.size
-  @most_pages = max(@most_pages, count)
   while @numbers.peek() is some(highest) and highest >= first {
     invariant every number: Int {
       number >= first or @pages.get(number) == (old @pages).get(number)
@@ -135,15 +129,23 @@ fn Scattered.drop_from(edit self, first: Size) {
     @numbers.pop(is_higher)
   }
 
-  if is_worth_shrinking(@pages.size, @most_pages) {
+  if @peak.should_shrink(count, @pages.size) {
     @pages.shrink_to_fit()
     @numbers.shrink_to_fit()
-    @most_pages = 0
   }
 }
 
-// Freeing spare room copies what's left, so it waits until most has gone.
-fn is_worth_shrinking(left: Int, most: Int) -> Bool { left < most / 4 }
+// The most items that a collection has had before a drop, since its spare room was last freed.
+internal type Peak { most: Int = 0 }
+
+// Notes that `had` items are down to `left`, and returns whether to free the spare room now. That
+// copies what's left, so it waits until most has gone.
+fn Peak.should_shrink(edit self, had: Int, left: Int) -> Bool {
+  @most = max(@most, had)
+  if left >= @most / 4 { return false }
+  @most = 0
+  true
+}
 
 // The claims above are written in these terms, which are never compiled.
 
