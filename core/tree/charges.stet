@@ -39,6 +39,9 @@ pub inline fn Tree.charge_if_room(edit self, dir: Id, blocks: Delta) -> Blocked?
   change = Change.of_files(blocks)
   verdict = @charge_from_first(nearest, change)
   if verdict is none { @charge_plain(dir, nearest.top, change) }
+
+  // This step keeps the proof quick and steady.
+  proof no_worse_keeps_ceilings(old self, self)
   verdict
 }
 

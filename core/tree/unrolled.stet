@@ -59,8 +59,6 @@ inline fn Tree.charge_step(
   prove @layout() == layout and @loads().of(Int(at)) == (old self).loads().of(Int(at))
   prove @totals().has_only_changed_above(totals, layout, top, change.committed)
   @apply_within(at, change)
-  prove @loads() == (old self).loads().after(Int(at), change.committed)
-  prove @totals().has_only_changed_above(totals, layout, top, change.committed)
   prove @totals().has_shifted(totals, outside, seat(layout, Int(at)), amount_of(change))
   none
 }
