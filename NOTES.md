@@ -23,7 +23,6 @@ These are the ones that neither SPEC.md nor README.md gives.
 - A giver or a taker may itself be over its ceiling, and stays just as far over.
 - A budget on the root is around every other, so the root can neither give nor take.
 - If several ceilings refuse a call, the refusal names the innermost. It's `:breaks_guarantee` if that folder's files alone would fit under its ceiling, even if it's over, and otherwise `:over_ceiling`.
-- A file is charged for every block up to its size, even where nothing was written. So overwriting is never refused for lack of room.
 - Folders, names and empty files take no blocks, so nothing limits how many a tenant makes.
 - Writing no bytes doesn't extend a file.
 - Every budget is a boundary for hard links, even one that's inside another, or has no ceiling and no guarantee.
